@@ -17,7 +17,7 @@ pub fn Lift.is_clearly_worse(self) -> Bool { @high < 0.0 }
 // This is the Mantel-Haenszel risk ratio, with Greenland and Robins's variance. It compares within
 // each day and then combines the days. Dividing one total by the other would flatter whichever
 // headline happened to get more of its views on a day when everybody clicked.
-pub fn estimate(days: [SharedDay]) -> Lift? {
+pub fn estimate_lift(days: [SharedDay]) -> Lift? {
   claim (result is none) == days.is_empty()
 
   if days.is_empty() { return none }

@@ -9,7 +9,7 @@ fn lift_over(rows: [(Int, Int, Int, Int)]) -> Lift {
     favorite: count(row.2, row.3),
   })
 
-  estimate(days) else panic("there are days")
+  estimate_lift(days) else panic("there are days")
 }
 
 fn is_near(lift: Lift, estimate: F64, low: F64, high: F64) -> Bool {
@@ -48,13 +48,13 @@ test "a wildly uneven split still gets a finite range" {
 }
 
 test "the estimate lies within a finite range" (days: List<SharedDay>) {
-  lift = estimate(days) else return
+  lift = estimate_lift(days) else return
   expect -1.0 <= lift.low <= lift.estimate <= lift.high and lift.high.is_finite()
 }
 
 test "a challenger that never led on any day isn't called better" (days: List<SharedDay>) {
   behind = days.filter(day => day.challenger.rate() <= day.favorite.rate())
-  lift = estimate(behind) else return
+  lift = estimate_lift(behind) else return
   expect not lift.is_clearly_better()
 }
 

@@ -1,0 +1,73 @@
+// Compares a challenger with the favorite, and says what the evidence allows.
+import time
+import ./counts { Counts, SharedDay, Total, shared_days }
+import ./lift { Lift, estimate_lift }
+import ./plan { Plan }
+
+pub type Advice = keep | retire | carry_on
+
+pub table Finding | advice: Advice {
+  too_early       | :carry_on
+  better          | :keep
+  worse           | :retire
+  no_clear_gain   | :retire
+}
+
+// It holds nothing but the plan and the shared days, so no other day can reach a figure below.
+pub type Comparison { pub readonly plan: Plan, pub readonly days: List<SharedDay> }
+
+pub fn compare(plan: Plan, challenger: Counts, favorite: Counts) -> Comparison {
+  claim result.plan == plan
+  claim every day in result.days {
+    challenger.get(day.date) == day.challenger and favorite.get(day.date) == day.favorite
+  }
+
+  claim every date: time.Date {
+    result.days.count(day => day.date == date)
+      == if challenger.has(date) and favorite.has(date) { 1 } else { 0 }
+  }
+
+  Comparison { plan, days: shared_days(challenger, favorite) }
+}
+
+pub fn Comparison.challenger(self) -> Total { Total.of(@days.map(day => day.challenger)) }
+pub fn Comparison.favorite(self) -> Total { Total.of(@days.map(day => day.favorite)) }
+pub fn Comparison.lift(self) -> Lift? { estimate_lift(@days) }
+
+// A sample is only as far along as the side with fewer views.
+pub fn Comparison.views_so_far(self) -> Int { min(@challenger().views, @favorite().views) }
+pub fn Comparison.views_to_go(self) -> Int { max(0, @plan.views - @views_so_far()) }
+pub fn Comparison.days_to_go(self) -> Int { max(0, @plan.days - @days.size) }
+
+pub fn Comparison.is_complete(self) -> Bool {
+  claim result == has_reached_sample(@plan, @days)
+
+  @views_to_go() == 0 and @days_to_go() == 0
+}
+
+// The brief's rule, kept apart from the code above so that one slip can't change both.
+pub spec fn has_reached_sample(plan: Plan, days: [SharedDay]) -> Bool {
+  days.size >= plan.days
+    and days.sum(day => Int(day.challenger.views)) >= plan.views
+    and days.sum(day => Int(day.favorite.views)) >= plan.views
+}
+
+pub fn Comparison.finding(self) -> Finding {
+  // Nothing is decided before the sample is reached, and something always is once it has been.
+  claim (result.advice == :carry_on) == not has_reached_sample(@plan, @days)
+
+  if not @is_complete() { return :too_early }
+  found = @lift() else panic("a complete sample has at least one day")
+  if found.is_clearly_better() { return :better }
+  if found.is_clearly_worse() { :worse } else { :no_clear_gain }
+}
+
+// The lift as it looked at the end of each shared day.
+pub fn Comparison.history(self) -> List<Lift> {
+  var lifts = List<Lift>()
+  for size in 1..=@days.size {
+    lifts.push(estimate_lift(@days[..size]) else panic("there's at least one day"))
+  }
+
+  lifts
+}
