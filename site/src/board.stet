@@ -1,0 +1,163 @@
+// The board, and every way in which it can change.
+import json { Json }
+import time { Date }
+import ./card { Card, CardId, Stage, Words }
+import ./counts { Count }
+import ./plan { Plan }
+
+pub const max_places = 8
+
+// How many challengers can be tested at once. The favorite doesn't take a place.
+pub type Places = Int where 1 <= it <= max_places
+
+pub type Refusal =
+  | no_such_card
+  | no_free_place
+  | no_favorite
+  | is_favorite
+  | favorite_has_challengers
+  | needs_plan
+  | has_history
+  | not_running
+  | before_first_day
+
+pub type Board {
+  pub readonly cards: Map<CardId, Card> = Map(),
+  pub readonly favorite_id: CardId? = none,
+  pub readonly places: Places = 3,
+  pub readonly next_id: CardId = 1,
+}
+  claim every id, card in @cards { card.id == id and id < @next_id }
+  // Testing never has more cards than places.
+  claim @cards.values().count(card => card.stage == :testing) <= @places
+  // Every challenger has a planned sample, and a favorite to run against.
+  claim every _, card in @cards {
+    if card.stage == :testing { card.plan is not none and @favorite_id is not none }
+  }
+  claim if @favorite_id is some(id) { @cards.get(id)?.stage == :kept }
+  claim every method { keeps_trials(old self, self) }
+
+pub Board is Json
+
+// No change moves a trial's goal, or puts other words over its counts.
+spec fn keeps_trials(was: Board, now: Board) -> Bool {
+  every id, before in was.cards {
+    if now.cards.get(id) is some(after) {
+      (before.plan is none or after.plan == before.plan)
+        and (after.words == before.words or (after.plan is none and after.counts.size == 0))
+    }
+  }
+}
+
+pub fn Board.new() -> Board { Board {} }
+
+pub fn Board.favorite(self) -> Card? { @cards.get(try @favorite_id) }
+
+pub fn Board.challengers(self) -> List<Card> {
+  @cards.values().filter(card => card.stage == :testing)
+}
+
+pub fn Board.free_places(self) -> Int {
+  @places - @cards.values().count(card => card.stage == :testing)
+}
+
+pub fn Board.is_running(self, card: Card) -> Bool {
+  card.stage == :testing or @favorite_id == card.id
+}
+
+pub fn Board.add_draft(edit self, take words: Words) -> ignorable CardId {
+  claim not old @cards.has(result) and @cards.get(result) == Card { id: result, words }
+
+  id = @next_id
+  @next_id += 1
+  @cards[id] = Card { id, words }
+  id
+}
+
+// Says why a card can't go into testing, whatever its plan.
+pub fn Board.check_can_test(self, id: CardId) {
+  if not @cards.has(id) { fail Refusal.no_such_card }
+  if @favorite_id == id { fail Refusal.is_favorite }
+  if @favorite_id is none { fail Refusal.no_favorite }
+  if @free_places() == 0 { fail Refusal.no_free_place }
+}
+
+// A sample has to be chosen before any results are seen, so this is only for a card that has none.
+pub fn Board.start(edit self, id: CardId, plan: Plan) {
+  spec is_fresh = old @cards.get(id) is some(card) and card.plan is none and card.counts.size == 0
+  spec has_rival = old @favorite_id is some(favorite) and favorite != id
+  claim succeeds == (is_fresh and has_rival and old @challengers().size < @places)
+  claim if fails { identical(self, old self) }
+  claim if succeeds { @cards[id].stage == :testing and @cards[id].plan == plan }
+
+  @check_can_test(id)
+  if @cards[id].has_history() { fail Refusal.has_history }
+  @cards[id].plan = plan
+  @cards[id].stage = :testing
+}
+
+// Puts a stopped card back into testing, with the plan and the counts that it had.
+pub fn Board.resume(edit self, id: CardId) {
+  @check_can_test(id)
+  if @cards[id].plan is none { fail Refusal.needs_plan }
+  @cards[id].stage = :testing
+}
+
+// Makes a card the favorite. The one before it stays among the kept cards, but stops running.
+pub fn Board.keep(edit self, id: CardId) {
+  claim if succeeds { @favorite_id == id }
+
+  if not @cards.has(id) { fail Refusal.no_such_card }
+  if @favorite_id == id { return }
+  @cards[id].stage = :kept
+  @cards[id].rival = @favorite_id
+  @favorite_id = id
+}
+
+pub fn Board.retire(edit self, id: CardId) { @stop(id, :retired) }
+pub fn Board.return_to_drafts(edit self, id: CardId) { @stop(id, :draft) }
+
+fn Board.stop(edit self, id: CardId, stage: Stage) {
+  proved require stage == :draft or stage == :retired
+
+  @step_down(id)
+  if @cards[id].stage == :testing { @cards[id].rival = @favorite_id }
+  @cards[id].stage = stage
+}
+
+pub fn Board.delete(edit self, id: CardId) {
+  @step_down(id)
+  _ = @cards.swap_remove(id)
+}
+
+// Sees that a card isn't the favorite, which it can only give up once nothing is being tested.
+fn Board.step_down(edit self, id: CardId) {
+  if not @cards.has(id) { fail Refusal.no_such_card }
+  if @favorite_id != id { return }
+  if @free_places() < @places { fail Refusal.favorite_has_challengers }
+  @favorite_id = none
+}
+
+pub fn Board.set_places(edit self, places: Places) {
+  if places < @places - @free_places() { fail Refusal.no_free_place }
+  @places = places
+}
+
+// Sets what a running card got on a day, in place of any earlier count. None clears the day.
+pub fn Board.record(edit self, id: CardId, date: Date, count: Count?) {
+  claim if succeeds { @cards[id].counts.get(date) == count } else { identical(self, old self) }
+  claim every other, card in old @cards { other == id or @cards.get(other) == card }
+  claim if succeeds {
+    every day: Date {
+      day == date or @cards[id].counts.get(day) == old @cards[id].counts.get(day)
+    }
+  }
+
+  if not @cards.has(id) { fail Refusal.no_such_card }
+  if not @is_running(@cards[id]) { fail Refusal.not_running }
+  if not @cards[id].accepts_day(date) { fail Refusal.before_first_day }
+  match count {
+    some(known) => @cards[id].counts[date] = known
+    none => _ = @cards[id].counts.swap_remove(date)
+  }
+}

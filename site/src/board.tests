@@ -1,0 +1,59 @@
+import ./fixtures { count, in_march, march, record, small_board, usual_plan }
+
+test "a full testing column takes another card only after one leaves" {
+  var board = small_board()
+  board.start(3, usual_plan)
+  expect board.start(4, usual_plan) fails :no_free_place
+  expect board.set_places(1) fails :no_free_place
+  board.retire(2)
+  board.start(4, usual_plan)
+  expect board.resume(2) fails :no_free_place
+}
+
+test "a challenger needs a favorite, which can't leave while it's challenged" {
+  var board = small_board()
+  expect board.retire(1) fails :favorite_has_challengers
+  expect board.delete(1) fails :favorite_has_challengers
+  expect board.start(1, usual_plan) fails :is_favorite
+  board.return_to_drafts(2)
+  board.retire(1)
+  expect board.start(3, usual_plan) fails :no_favorite
+}
+
+test "a paused trial comes back with its plan, and can't be given a smaller one" {
+  var board = small_board()
+  record(edit board, 2, [(1, 500, 50)])
+  board.return_to_drafts(2)
+  expect board.start(2, Plan { ..usual_plan, views: 1 }) fails :has_history
+  board.resume(2)
+  expect board.cards[2].plan == usual_plan and board.cards[2].counts == in_march([(1, 500, 50)])
+  expect board.resume(3) fails :needs_plan
+}
+
+test "keeping a challenger frees its place, and stops the old favorite" {
+  var board = small_board()
+  board.keep(2)
+  expect board.favorite()?.words == "Warm bread" and board.cards[2].rival == 1
+  expect board.cards[1].stage == :kept and board.free_places() == 2
+  expect board.record(1, march(1), count(1, 1)) fails :not_running
+}
+
+test "a day is replaced and not added to, and can't come before the trial" {
+  var board = small_board()
+  board.start(3, Plan { ..usual_plan, first_day: march(5) })
+  expect board.record(3, march(4), count(10, 1)) fails :before_first_day
+  record(edit board, 3, [(5, 10, 1), (6, 30, 3)])
+  record(edit board, 3, [(5, 20, 2)])
+  board.record(3, march(6), none)
+  expect board.cards[3].counts == in_march([(5, 20, 2)])
+}
+
+test "a saved board reads back, unless it breaks a rule" {
+  var board = small_board()
+  board.start(3, usual_plan)
+  record(edit board, 2, [(1, 500, 50)])
+  saved = json.encode(board)
+  expect json.try_decode<Board>(saved) == board
+  expect json.try_decode<Board>(saved.replace(`"places":2`, `"places":1`)) is none
+  expect json.try_decode<Board>(saved.replace(`"clicks":50`, `"clicks":501`)) is none
+}
