@@ -161,3 +161,40 @@ pub fn Board.record(edit self, id: CardId, date: Date, count: Count?) {
     none => _ = @cards[id].counts.swap_remove(date)
   }
 }
+
+// Returns the card that has the new words. Words with a history keep it on their own card, so a
+// new one is made. A challenger's takes over its place with a trial from today, and any other's
+// is a draft.
+pub fn Board.reword(edit self, id: CardId, words: Words, today: Date) -> CardId {
+  spec is_new = old @cards.get(id) is some(was) and was.words != words
+  claim succeeds == old @cards.has(id)
+  claim if succeeds and not is_new { result == id and identical(self, old self) }
+  claim if succeeds and is_new {
+    @cards[result].words == words and @cards[result].counts.size == 0
+  }
+
+  claim if succeeds and is_new and old @cards[id].stage == :testing {
+    @cards[result].stage == :testing and @cards[result].plan?.first_day == today
+  }
+
+  claim if succeeds { @cards[id].counts == old @cards[id].counts }
+
+  if not @cards.has(id) { fail Refusal.no_such_card }
+  if @cards[id].words == words { return id }
+  if not @cards[id].has_history() {
+    @cards[id].words = words
+    return id
+  }
+
+  stage = @cards[id].stage
+  if stage is :testing | :draft { @retire(id) }
+  var fresh = Card { id: @next_id, words, reworded_from: id }
+  if stage == :testing and @cards[id].plan is some(plan) {
+    fresh.stage = :testing
+    fresh.plan = Plan { ..plan, first_day: today }
+  }
+
+  @next_id += 1
+  @cards[fresh.id] = fresh
+  @next_id - 1
+}

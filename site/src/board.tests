@@ -57,3 +57,35 @@ test "a saved board reads back, unless it breaks a rule" {
   expect json.try_decode<Board>(saved.replace(`"places":2`, `"places":1`)) is none
   expect json.try_decode<Board>(saved.replace(`"clicks":50`, `"clicks":501`)) is none
 }
+
+test "a reworded challenger starts over in the same place, even when testing is full" {
+  var board = small_board()
+  board.set_places(1)
+  record(edit board, 2, [(1, 500, 50)])
+  expect board.reword(2, "Hot bread", march(9)) == 5
+  expect board.challengers() == [
+    Card {
+      id: 5,
+      words: "Hot bread",
+      stage: :testing,
+      plan: Plan { ..usual_plan, first_day: march(9) },
+      reworded_from: 2,
+    },
+  ]
+  expect board.cards[2].stage == :retired and board.cards[2].words == "Warm bread"
+  expect board.record(5, march(1), count(500, 50)) fails :before_first_day
+}
+
+test "a reworded favorite stays the favorite, and the new words have to earn it" {
+  var board = small_board()
+  record(edit board, 1, [(1, 500, 50)])
+  id = board.reword(1, "Fresher bread", march(9))
+  expect board.favorite()?.words == "Fresh bread"
+  expect board.cards[id] == Card { id, words: "Fresher bread", reworded_from: 1 }
+}
+
+test "a draft that never ran is simply changed, and the same words change nothing" {
+  var board = small_board()
+  expect board.reword(2, "Warm bread", march(9)) == 2 and board == small_board()
+  expect board.reword(4, "Hot toast", march(9)) == 4 and board.cards.size == 4
+}
