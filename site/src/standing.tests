@@ -1,0 +1,57 @@
+import ./fixtures { record, small_board, usual_plan }
+
+// A, B and C are running, and the favorite A has 5% on two days.
+fn contest() -> Board {
+  var board = small_board()
+  board.start(3, usual_plan)
+  record(edit board, 1, [(1, 1000, 50), (2, 1000, 50)])
+  board
+}
+
+fn all_advice(board: Board) -> List<Advice?> {
+  board.cards.values().map(card => advice_for(board, card.id))
+}
+
+test "the favorite is only kept once every challenger has finished and lost" {
+  var board = contest()
+  record(edit board, 2, [(1, 1000, 20), (2, 1000, 20)])
+  record(edit board, 3, [(1, 1000, 50)])
+  expect all_advice(board) == [:carry_on, :retire, :carry_on, none]
+  record(edit board, 3, [(2, 1000, 55)])
+  expect all_advice(board) == [:keep, :retire, :retire, none]
+}
+
+test "a favorite that nothing challenges hasn't won anything" {
+  var board = small_board()
+  board.retire(2)
+  expect all_advice(board) == [:carry_on, none, none, none]
+}
+
+test "of two winners, the favorite gives way to the one with the larger lift" {
+  var board = contest()
+  record(edit board, 2, [(1, 1000, 80), (2, 1000, 80)])
+  record(edit board, 3, [(1, 1000, 85), (2, 1000, 85)])
+  expect all_advice(board) == [:retire, :keep, :keep, none]
+  expect best_winner(board)?.id == 3
+
+  board.keep(3)
+  expect all_advice(board) == [none, :retire, :keep, none]
+}
+
+test "a new favorite is met only on the days shared with it" {
+  var board = contest()
+  record(edit board, 2, [(1, 1000, 80), (2, 1000, 80)])
+  record(edit board, 3, [(2, 1000, 90), (3, 1000, 90)])
+  board.keep(3)
+  expect comparison_for(board, board.cards[2])?.days.map(day => day.date.day) == [2]
+  expect advice_for(board, 2) == :carry_on
+}
+
+test "a retired card is still compared with the favorite that it met" {
+  var board = contest()
+  board.retire(2)
+  board.keep(3)
+  expect rival_of(board, board.cards[2])?.id == 1
+  board.delete(1)
+  expect comparison_for(board, board.cards[2]) is none
+}
