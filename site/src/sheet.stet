@@ -1,0 +1,69 @@
+// Splits pasted text into rows of a date, a headline, views and clicks.
+import csv
+import unicode
+
+// A row's cells, as they were written. A cell that's missing is empty.
+pub data Row { line: Int, date: Text, headline: Text, views: Text, clicks: Text }
+
+// Which column has what, and how many columns there are.
+data Layout {
+  date: Size = 0,
+  headline: Size = 1,
+  views: Size = 2,
+  clicks: Size = 3,
+  width: Size = 4,
+}
+
+pub fn read_rows(text: Str) -> List<Row> {
+  separator: csv.Separator = if text.has('\t') { '\t' } else { csv.guess_separator(text) }
+  var layout = Layout {}, rows = List<Row>()
+  for index, line in text.replace("\u{feff}", "").lines() {
+    // Analytics exports often begin with comments.
+    if line.is_blank() or line.starts_with("#") { continue }
+    cells = split(line, separator)
+    if layout_named_by(cells) is some(header) {
+      layout = header
+    } else {
+      rows.push(layout.read(index + 1, cells, separator))
+    }
+  }
+
+  rows
+}
+
+// Each line is split by itself, so that a stray quote in one headline can't swallow the next rows.
+fn split(line: Str, separator: csv.Separator) -> List<Text> {
+  rows = csv.rows(line, separator) catch _ { return line.split(separator).list().map(it => "{it}") }
+  rows.first() else []
+}
+
+fn layout_named_by(cells: [Text]) -> Layout? {
+  names = cells.map(cell => unicode.lower(cell.trim()))
+  Layout {
+    date: try names.find_where(it => it is "date" | "day"),
+    headline: try names.find_where(it => it is "headline" | "title" | "variant" | "variation"),
+    views: try names.find_where(it => it is "views" | "impressions" | "pageviews" | "page views"),
+    clicks: try names.find_where(it => it is "clicks" | "link clicks"),
+    width: cells.size,
+  }
+}
+
+// Cells beyond the layout's width are taken to be a headline that has the separator in it. If
+// they were really a number such as 12,004, the headline won't be found, and the row is refused.
+fn Layout.read(self, line: Int, take cells: List<Text>, separator: csv.Separator) -> Row {
+  while cells.size > @width and cells[cells.size - 1].is_blank() { cells.pop() }
+  if cells.size > @width {
+    end = @headline + 1 + cells.size - @width
+    cells[@headline] = cells[@headline..end].join("{Char(separator)}")
+    cells.remove_range(@headline + 1, end)
+  }
+
+  cells.grow_by(@width - cells.size, "")
+  Row {
+    line,
+    date: cells[@date].trim(),
+    headline: cells[@headline].trim(),
+    views: cells[@views].trim(),
+    clicks: cells[@clicks].trim(),
+  }
+}
