@@ -1,0 +1,15 @@
+// Steps that the page tests share.
+import test_tabs { BrowserTab, css }
+import ./card { Stage }
+
+// The letters of the cards in each column, as in "DC | B | A | ".
+pub fn layout(tab: BrowserTab) -> Text {
+  Stage.all
+    .map(stage => tab.texts(css("[data-stage={stage.name}] article .letter")).join(""))
+    .join(" | ")
+}
+
+pub fn add_draft(tab: BrowserTab, words: Str) {
+  tab.type("New headline", words)
+  tab.click("Add draft")
+}

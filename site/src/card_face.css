@@ -1,0 +1,17 @@
+article {
+  display: grid;
+  flex: 1;
+  grid-template-columns: minmax(0, 1fr);
+  gap: 0.5rem;
+  min-width: 0;
+  padding: 0.6rem 0.85rem 0.85rem;
+  border: 1px solid var(--rule);
+  border-radius: 0.5rem;
+  background: var(--sheet);
+  box-shadow: 0 1px 2px #0000000d;
+}
+
+article.favorite { border-color: var(--favorite); background: var(--favorite-wash) }
+
+header { display: flex; align-items: center; gap: 0.5rem }
+h3, p { margin: 0 }
