@@ -12,13 +12,14 @@
   --rule: light-dark(#ddd4c2, #443e36);
   --soft-ink: light-dark(#665d50, #b5ab9c);
   --favorite: light-dark(#b07d10, #e2b44c);
+  --favorite-text: light-dark(#7d5806, #e2b44c);
   --favorite-wash: light-dark(#fcf3d7, #382f1b);
   --challenger: light-dark(#2f5d8a, #8ab6e3);
   --good: light-dark(#1f7042, #74cf98);
   --bad: light-dark(#ab3a2b, #f0917f);
 }
 
-body { background: var(--paper) }
+html, body { background: var(--paper) }
 :root:has(:modal) { overflow: hidden }
 
 .page {

@@ -15,3 +15,17 @@ article.favorite { border-color: var(--favorite); background: var(--favorite-was
 
 header { display: flex; align-items: center; gap: 0.5rem }
 h3, p { margin: 0 }
+
+.crown { display: inline-flex; align-items: center; gap: 0.3rem; color: var(--favorite-text) }
+
+footer {
+  display: flex;
+  flex-wrap: wrap;
+  align-items: center;
+  justify-content: space-between;
+  gap: 0.5rem;
+  margin-top: 0.1rem;
+  padding-top: 0.6rem;
+  border-top: 1px solid var(--rule);
+  font-size: 0.9rem;
+}

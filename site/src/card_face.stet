@@ -1,12 +1,63 @@
 // A card as it looks on the board.
+import icons { Icon }
 import ./card { Card }
+import ./counts { Total }
+import ./gauges { AdviceBadge, LiftGauge, SampleGauge }
+import ./standing { advice_for, comparison_for, rival_of }
 import ./store
+import ./wording
 
 pub view CardFace(card: Card) {
-  <article data-card={card.letter()} class.favorite={store.board.favorite_id == card.id}>
-    <header><Letter card={card}/></header>
+  live is_favorite = store.board.favorite_id == card.id
+
+  <article data-card={card.letter()} class.favorite={@is_favorite}>
+    <header>
+      <Letter card={card}/>
+      if @is_favorite {
+        <span class="eyebrow crown"><Icon name={icons.crown}/>"Favorite"</span>
+      }
+      if not @is_favorite and card.stage == :kept { <span class="eyebrow">"Former favorite"</span> }
+      if card.stage == :testing and advice_for(store.board, card.id) is some(advice) {
+        <AdviceBadge advice={advice}/>
+      }
+    </header>
     <h3 class="headline">{card.words}</h3>
+    if @is_favorite {
+      <FavoriteBody card={card}/>
+    } else if card.stage == :testing {
+      <ChallengerBody card={card}/>
+    } else if wording.story(store.board, card) is some(story) {
+      <p class="note story">{story}</p>
+    }
   </article>
+}
+
+view ChallengerBody(card: Card) {
+  comparison = comparison_for(store.board, card) else return
+  rival = rival_of(store.board, card)?.letter() else return
+
+  <LiftGauge comparison={comparison} rival={rival}/>
+  <SampleGauge comparison={comparison}/>
+  <footer><p class="reason">{wording.reason(comparison, rival)}</p></footer>
+}
+
+view FavoriteBody(card: Card) {
+  live total = Total.of(card.counts.values())
+
+  if card.plan is not none {
+    <p class="note story">{wording.trial_outcome(store.board, card)}</p>
+  }
+  <p class="note record">
+    if card.counts.is_empty() {
+      "It has no counts yet."
+    } else {
+      "{wording.rate_text(@total)} clicked, over all {wording.days_text(card.counts.size)} that it has run."
+    }
+  </p>
+  <footer>
+    if advice_for(store.board, card.id) is some(advice) { <AdviceBadge advice={advice}/> }
+    <p class="reason">{wording.favorite_reason(store.board, card)}</p>
+  </footer>
 }
 
 pub view Letter(card: Card) {

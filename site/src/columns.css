@@ -14,7 +14,7 @@ section {
 }
 
 header { display: flex; align-items: center; gap: 0.5rem; min-height: 2rem; padding-inline: 0.2rem }
-h2 { margin: 0; font-size: 1.15rem }
+h2 { margin: 0; font: 600 1.25rem var(--font-heading) }
 
 .cards {
   display: flex;

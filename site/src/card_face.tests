@@ -1,0 +1,47 @@
+// The figures here were worked out apart from the page, from the numbers in example.stet.
+import test_tabs { BrowserTab, css, open_tab }
+
+with test_tabs
+
+fn on_card(tab: BrowserTab, letter: Str, part: Str) -> Text {
+  tab.texts(css("[data-card={letter}] {part}")).join(" | ")
+}
+
+test "a finished challenger shows its lift over the shared days alone" {
+  tab = open_tab("/")
+  expect on_card(tab, "D", ".advice") == "Keep"
+  expect on_card(tab, "D", ".estimate") == "+24%"
+  expect on_card(tab, "D", ".range") == "95% range: +12% to +37%"
+  expect on_card(tab, "D", ".rates") == "4.95% clicked, against 4.00% for B"
+  expect on_card(tab, "D", ".progress-text strong") == "Sample complete"
+  expect on_card(tab, "D", ".amounts") == "16,190 of 10,400 views each · 9 of 7 shared days"
+  expect on_card(tab, "D", ".reason") == "It beat B over its full sample."
+}
+
+test "an unfinished challenger gets nothing for its one wonderful day alone" {
+  tab = open_tab("/")
+  expect on_card(tab, "E", ".advice") == "Continue"
+  expect on_card(tab, "E", ".estimate") == "+12%"
+  expect on_card(tab, "E", ".range") == "95% range: −6% to +34%"
+  expect on_card(tab, "E", ".rates") == "4.46% clicked, against 3.99% for B"
+  expect on_card(tab, "E", ".progress-text strong") == "Sample 53% complete"
+  expect on_card(tab, "E", ".amounts") == "5,600 of 10,400 views each · 4 of 7 shared days"
+}
+
+test "the range bar is drawn where its figures say" {
+  tab = open_tab("/")
+  expect on_card(tab, "E", ".ticks span") == "−50% | same as B | +50%"
+  expect tab.attribute(css("[data-card=E] .interval"), "x1") == "43.9%"
+  expect tab.attribute(css("[data-card=E] .interval"), "x2") == "83.6%"
+  expect tab.attribute(css("[data-card=E] .range-bar circle"), "cx") == "62%"
+}
+
+test "the favorite and the stopped cards say how they got there" {
+  tab = open_tab("/")
+  expect on_card(tab, "B", ".advice") == "Retire"
+  expect on_card(tab, "B", ".reason") == "D beat it over a full sample."
+  expect on_card(tab, "B", ".record") == "4.01% clicked, over all 19 days that it has run."
+  expect on_card(tab, "B", ".story") == "It beat A over its full sample."
+  expect on_card(tab, "C", ".story") == "It lost to A over its full sample."
+  expect on_card(tab, "A", ".advice") == ""
+}

@@ -1,0 +1,70 @@
+// Puts figures and findings into words.
+import ./board { Board }
+import ./card { Card, letter_for }
+import ./comparison { Advice, Comparison }
+import ./counts { Total }
+import ./lift { Lift }
+import ./standing { advice_for, best_winner, comparison_for, rival_of }
+
+pub table advice_label(advice: Advice) -> Str {
+  :keep     => "Keep"
+  :retire   => "Retire"
+  :carry_on => "Continue"
+}
+
+pub fn percent(rate: F64) -> Text { "{(rate * 100.0).to_fixed(2)}%" }
+
+pub fn rate_text(total: Total) -> Text { total.rate().map(rate => percent(rate)) else "–" }
+
+// A small lift gets a decimal, so that a range which just clears zero doesn't seem to touch it.
+pub fn signed(lift: F64) -> Text {
+  if lift == 0.0 { return "0%" }
+  size = lift.abs() * 100.0
+  "{if lift < 0.0 { "−" } else { "+" }}{size.to_fixed(if size < 0.95 { 1 } else { 0 })}%"
+}
+
+expect [0.256, -0.1, 0.003, 0.0].map(lift => signed(lift)) == ["+26%", "−10%", "+0.3%", "0%"]
+
+pub fn range_text(lift: Lift) -> Text { "{signed(lift.low)} to {signed(lift.high)}" }
+
+pub fn days_text(days: Int) -> Text { days.with_noun("day", "days") }
+
+// Why a challenger gets the advice that it does. `rival` is the favorite's letter.
+pub fn reason(comparison: Comparison, rival: Str) -> Text {
+  match comparison.finding() {
+    :better => "It beat {rival} over its full sample."
+    :worse => "It lost to {rival} over its full sample."
+    :no_clear_gain => "Its full sample shows no clear gain over {rival}."
+    :too_early => match comparison.lift() {
+      none => "It hasn't shared a day with {rival} yet."
+      some(lift) if lift.is_clearly_better() => "It's ahead, but early leads often fade."
+      some(lift) if lift.is_clearly_worse() => "It's behind, but it's too early to say."
+      else => "It's too early to say."
+    }
+  }
+}
+
+pub fn favorite_reason(board: Board, favorite: Card) -> Text {
+  if best_winner(board) is some(winner) { return "{winner.letter()} beat it over a full sample." }
+  if board.challengers().is_empty() { return "Nothing is challenging it." }
+  if advice_for(board, favorite.id) == :keep { return "Every trial is over, and none beat it." }
+  "It stays the favorite while the trials run."
+}
+
+// What has become of a card that isn't running. It's none for a draft with no past.
+pub fn story(board: Board, card: Card) -> Text? {
+  if card.stage != :draft { return trial_outcome(board, card) }
+  if card.has_history() {
+    return "Paused, with {days_text(card.counts.size)} of counts."
+  }
+
+  "Reworded from {letter_for(try card.reworded_from)}, with none of its clicks."
+}
+
+pub fn trial_outcome(board: Board, card: Card) -> Text {
+  if card.plan is none { return "It was never a challenger." }
+  rival = rival_of(board, card) else return "The headline that it ran against has gone."
+  comparison = comparison_for(board, card) else panic("it has a plan and a rival")
+  if comparison.is_complete() { return reason(comparison, rival.letter()) }
+  "Its trial against {rival.letter()} was stopped before the sample was complete."
+}
