@@ -13,3 +13,12 @@ pub fn add_draft(tab: BrowserTab, words: Str) {
   tab.type("New headline", words)
   tab.click("Add draft")
 }
+
+pub fn on_card(tab: BrowserTab, letter: Str, part: Str) -> Text {
+  tab.texts(css("[data-card={letter}] {part}")).join(" | ")
+}
+
+pub fn choose(tab: BrowserTab, letter: Str, item: Str) {
+  tab.click("Actions for {letter}")
+  tab.click(item)
+}

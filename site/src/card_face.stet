@@ -1,8 +1,10 @@
 // A card as it looks on the board.
 import icons { Icon }
 import ./card { Card }
+import ./card_menu { CardMenu }
 import ./counts { Total }
 import ./gauges { AdviceBadge, LiftGauge, SampleGauge }
+import ./moves
 import ./standing { advice_for, comparison_for, rival_of }
 import ./store
 import ./wording
@@ -20,6 +22,7 @@ pub view CardFace(card: Card) {
       if card.stage == :testing and advice_for(store.board, card.id) is some(advice) {
         <AdviceBadge advice={advice}/>
       }
+      <CardMenu card={card}/>
     </header>
     <h3 class="headline">{card.words}</h3>
     if @is_favorite {
@@ -38,7 +41,18 @@ view ChallengerBody(card: Card) {
 
   <LiftGauge comparison={comparison} rival={rival}/>
   <SampleGauge comparison={comparison}/>
-  <footer><p class="reason">{wording.reason(comparison, rival)}</p></footer>
+  <footer>
+    <p class="reason">{wording.reason(comparison, rival)}</p>
+    match comparison.finding().advice {
+      :keep => <button class="small" on.click={moves.move(card.id, :kept)}>
+        "Keep {card.letter()}"
+      </button>
+      :retire => <button class="small" on.click={moves.move(card.id, :retired)}>
+        "Retire {card.letter()}"
+      </button>
+      :carry_on => {}
+    }
+  </footer>
 }
 
 view FavoriteBody(card: Card) {

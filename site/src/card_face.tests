@@ -1,11 +1,8 @@
 // The figures here were worked out apart from the page, from the numbers in example.stet.
-import test_tabs { BrowserTab, css, open_tab }
+import test_tabs { css, open_tab }
+import ./browsing { on_card }
 
 with test_tabs
-
-fn on_card(tab: BrowserTab, letter: Str, part: Str) -> Text {
-  tab.texts(css("[data-card={letter}] {part}")).join(" | ")
-}
 
 test "a finished challenger shows its lift over the shared days alone" {
   tab = open_tab("/")

@@ -16,14 +16,31 @@ section {
 header { display: flex; align-items: center; gap: 0.5rem; min-height: 2rem; padding-inline: 0.2rem }
 h2 { margin: 0; font: 600 1.25rem var(--font-heading) }
 
-.cards {
-  display: flex;
-  flex: 1;
-  flex-direction: column;
-  gap: 0.6rem;
-  margin: 0;
+/* The list fills its column, so that a card can be dropped anywhere in it. */
+.drop-area { display: grid; flex: 1; grid-template-columns: minmax(0, 1fr) }
+.drop-area > * { grid-area: 1 / 1 }
+.cards { align-content: start; gap: 0.6rem; min-height: 4rem }
+
+/* A card draws its own box, and the handle sits in that beside the card's menu. */
+.cards > :global(li) {
+  display: grid;
+  grid-template-columns: minmax(0, 1fr);
   padding: 0;
-  list-style: none;
+  border: 0;
+  border-radius: 0.5rem;
+}
+
+.cards > :global(li > *) { grid-area: 1 / 1 }
+.cards > :global(li > button) { z-index: 1; place-self: start end; margin: 0.5rem 2.6rem 0 0 }
+
+.hint {
+  align-self: start;
+  margin: 0;
+  padding: 1.25rem 1rem;
+  border: 1.5px dashed var(--rule);
+  border-radius: 0.5rem;
+  text-align: center;
+  pointer-events: none;
 }
 
 .new-draft { display: flex; gap: 0.4rem; margin: 0 }

@@ -1,22 +1,50 @@
 // The board's four columns.
 import icons { Icon }
-import ./card { Stage, tidy }
+import extra/sortable
+import ./card { CardId, Stage, tidy }
 import ./card_face { CardFace }
+import ./moves
 import ./store
+import ./workspace { Spot }
 
 pub view Columns() {
+  live lists = Stage.all.map(stage => store.workspace.column(stage))
+  live dragging = sortable.board(@lists, card => card.id, card => card.words, on.move: drop(value))
+
   <div class="board">
-    for stage in Stage.all key stage {
-      cards = store.workspace.column(stage)
+    for index, stage in Stage.all key stage {
       <section data-stage={stage.name} aria-label={stage.label}>
-        <header><h2>{stage.label}</h2><span class="note tally">"{cards.size}"</span></header>
+        <header>
+          <h2>{stage.label}</h2>
+          <span class="note tally">"{@lists[index].size}"</span>
+        </header>
         if stage == :draft { <NewDraft/> }
-        <ul class="cards">
-          for card in cards { <li><CardFace card={card}/></li> }
-        </ul>
+        <div class="drop-area">
+          <sortable.Column
+            board={@dragging}
+            index={index}
+            label="Cards in {stage.label}"
+            class="cards"
+          >
+            view row(card) { <CardFace card={card}/> }
+          </sortable.Column>
+          if @lists[index].is_empty() { <p class="note hint">{hint_for(stage)}</p> }
+        </div>
       </section>
     }
   </div>
+}
+
+fn drop(move: sortable.Move<CardId>) {
+  spot = if move.before is some(other) { Spot.above(other) } else { Spot.bottom }
+  moves.move(move.id, Stage.all[move.to.list], spot: spot)
+}
+
+table hint_for(stage: Stage) -> Str {
+  :draft   => "Write the headline that you run now, and some that might beat it."
+  :testing => "Drag a draft here to run it against the favorite."
+  :kept    => "Drag the headline that you run now here. It becomes the favorite."
+  :retired => "Headlines that didn't win rest here, with their results."
 }
 
 view NewDraft() {

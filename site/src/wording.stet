@@ -1,5 +1,5 @@
 // Puts figures and findings into words.
-import ./board { Board }
+import ./board { Board, Refusal }
 import ./card { Card, letter_for }
 import ./comparison { Advice, Comparison }
 import ./counts { Total }
@@ -67,4 +67,28 @@ pub fn trial_outcome(board: Board, card: Card) -> Text {
   comparison = comparison_for(board, card) else panic("it has a plan and a rival")
   if comparison.is_complete() { return reason(comparison, rival.letter()) }
   "Its trial against {rival.letter()} was stopped before the sample was complete."
+}
+
+pub table refusal_text(refusal: Refusal) -> Str {
+  :no_such_card             => "That card has been deleted."
+  :no_free_place            => "Every place in Testing is taken. Finish a trial, or add a place."
+  :no_favorite              => "A challenger needs a favorite. First move the headline that you run now to Kept."
+  :is_favorite              => "The favorite already runs beside every challenger."
+  :favorite_has_challengers => "The challengers need a favorite. Keep one of them, or stop them first."
+  :needs_plan               => "That card needs a plan before it can be tested."
+  :has_history              => "That card's trial has already been planned."
+  :not_running              => "That card isn't running."
+  :before_first_day         => "That day is before the trial began."
+}
+
+// Why someone should think again before making this card the favorite. It's none if they needn't.
+pub fn doubt_about_keeping(board: Board, card: Card) -> Text? {
+  favorite = try board.favorite()
+  if card.stage != :testing { return "It isn't being tested against {favorite.letter()}." }
+  comparison = try comparison_for(board, card)
+  match comparison.finding().advice {
+    :keep => none
+    :retire => reason(comparison, favorite.letter())
+    :carry_on => "Its sample isn't complete, so any lead may be luck."
+  }
 }

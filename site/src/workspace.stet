@@ -23,13 +23,17 @@ pub fn Workspace.column(self, stage: Stage) -> List<Card> {
 
 fn Workspace.position(self, id: CardId) -> Int { @order.find(id) else -id }
 
-// Puts a card just above another, or else last.
-pub fn Workspace.place(edit self, id: CardId, before: CardId?) {
-  var order = @board.cards.keys().filter(other => other != id).sorted_by(other => @position(other))
-  order.insert(order.find_where(other => before == other) else order.size, id)
-  @order = order
-}
+// Where in its column a card goes.
+pub type Spot = top | above(CardId) | bottom
 
-pub fn Workspace.place_on_top(edit self, id: CardId) {
-  @place(id, @board.cards.keys().filter(other => other != id).min_by(other => @position(other)))
+pub fn Workspace.place(edit self, id: CardId, spot: Spot) {
+  var order = @board.cards.keys().filter(other => other != id).sorted_by(other => @position(other))
+  index = match spot {
+    :top => 0
+    :above(other) => order.find(other) else order.size
+    :bottom => order.size
+  }
+
+  order.insert(index, id)
+  @order = order
 }

@@ -1,0 +1,86 @@
+// What happens when a card is dragged to a column, or sent there from its menu.
+import widgets/dialog
+import widgets/toasts
+import ./board { Refusal }
+import ./card { Card, CardId, Stage, letter_for }
+import ./standing { best_winner }
+import ./store
+import ./wording
+import ./workspace { Spot }
+
+pub action move(id: CardId, to: Stage, spot: Spot = :top) {
+  skip if running
+
+  card = copy store.board.cards.get(id) else return
+  if card.stage == to { return store.change(it => it.place(id, spot)) }
+  {
+    match to {
+      :draft => send_to_drafts(id, spot)
+      :testing => send_to_testing(card, spot)
+      :kept => await keep(card)
+      :retired => await retire(card, spot)
+    }
+  } catch refusal {
+    explain(refusal)
+  }
+}
+
+// A former favorite is already among the kept cards, so it can't get there by a move.
+pub action restore_favorite(card: Card) {
+  skip if running
+
+  await keep(card) catch refusal { explain(refusal) }
+}
+
+pub fn delete(id: CardId) {
+  store.change(it => it.board.delete(id)) catch refusal { return explain(refusal) }
+  toasts.show("Deleted {letter_for(id)}.")
+}
+
+pub fn explain(refusal: Refusal) { toasts.show(wording.refusal_text(refusal), kind: :warning) }
+
+fn send_to_drafts(id: CardId, spot: Spot) {
+  store.change(it => {
+    it.board.return_to_drafts(id)
+    it.place(id, spot)
+  })
+}
+
+fn send_to_testing(card: Card, spot: Spot) {
+  store.change(it => {
+    it.board.resume(card.id)
+    it.place(card.id, spot)
+  })
+
+  toasts.show("{card.letter()} is back in testing, with the plan and counts that it had.")
+}
+
+fn keep(card: Card) {
+  if wording.doubt_about_keeping(store.board, card) is some(doubt) {
+    question = "Make {card.letter()} the favorite?"
+    if not await dialog.confirm(question, detail: doubt, accept: "Keep it anyway") { return }
+  }
+
+  store.change(it => {
+    it.board.keep(card.id)
+    it.place(card.id, :top)
+  })
+
+  toasts.show("{card.letter()} is now the favorite.", kind: :success)
+}
+
+fn retire(card: Card, spot: Spot) {
+  // A beaten favorite is advised to retire, which it can only do by handing over to the winner.
+  heir = if store.board.favorite_id == card.id { best_winner(store.board)?.id } else { none }
+  if heir is some(id) {
+    question = "Retire {card.letter()}, and keep {letter_for(id)}?"
+    detail = "{letter_for(id)} beat it, and would become the favorite."
+    if not await dialog.confirm(question, detail: detail, accept: "Hand over") { return }
+  }
+
+  store.change(it => {
+    if heir is some(id) { it.board.keep(id) }
+    it.board.retire(card.id)
+    it.place(card.id, spot)
+  })
+}
