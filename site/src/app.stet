@@ -1,6 +1,7 @@
 // Headline Trial Board. README.md says which file has what.
 import widgets/dialog
 import widgets/toasts
+import widgets/tooltips
 import ./columns { Columns }
 
 view Page() {
@@ -9,5 +10,6 @@ view Page() {
     <main><Columns/></main>
     <dialog.ConfirmDialog/>
     <toasts.ToastList/>
+    <tooltips.Tooltips/>
   </div>
 }

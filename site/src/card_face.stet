@@ -5,6 +5,7 @@ import ./card_menu { CardMenu }
 import ./counts { Total }
 import ./gauges { AdviceBadge, LiftGauge, SampleGauge }
 import ./moves
+import ./pace
 import ./standing { advice_for, comparison_for, rival_of }
 import ./store
 import ./wording
@@ -40,7 +41,11 @@ view ChallengerBody(card: Card) {
   rival = rival_of(store.board, card)?.letter() else return
 
   <LiftGauge comparison={comparison} rival={rival}/>
-  <SampleGauge comparison={comparison}/>
+
+  running = pace.running_count(store.board)
+  days_left = store.daily_views.map(views => pace.days_left(comparison, views, running))
+
+  <SampleGauge comparison={comparison} days_left={days_left}/>
   <footer>
     <p class="reason">{wording.reason(comparison, rival)}</p>
     match comparison.finding().advice {

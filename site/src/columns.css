@@ -33,7 +33,7 @@ h2 { margin: 0; font: 600 1.25rem var(--font-heading) }
 .cards > :global(li > *) { grid-area: 1 / 1 }
 .cards > :global(li > button) { z-index: 1; place-self: start end; margin: 0.5rem 2.6rem 0 0 }
 
-.hint {
+.hint, .cards[data-free]::after {
   align-self: start;
   margin: 0;
   padding: 1.25rem 1rem;
@@ -41,6 +41,14 @@ h2 { margin: 0; font: 600 1.25rem var(--font-heading) }
   border-radius: 0.5rem;
   text-align: center;
   pointer-events: none;
+}
+
+.cards[data-free]::after {
+  content: attr(data-free);
+  align-self: stretch;
+  padding: 0.7rem;
+  color: var(--soft-ink);
+  font-size: 0.85rem;
 }
 
 .new-draft { display: flex; gap: 0.4rem; margin: 0 }

@@ -4,6 +4,7 @@ import extra/sortable
 import ./card { CardId, Stage, tidy }
 import ./card_face { CardFace }
 import ./moves
+import ./places { PlaceStepper, Slowdown }
 import ./store
 import ./workspace { Spot }
 
@@ -16,7 +17,11 @@ pub view Columns() {
       <section data-stage={stage.name} aria-label={stage.label}>
         <header>
           <h2>{stage.label}</h2>
-          <span class="note tally">"{@lists[index].size}"</span>
+          if stage == :testing {
+            <PlaceStepper/>
+          } else {
+            <span class="note tally">"{@lists[index].size}"</span>
+          }
         </header>
         if stage == :draft { <NewDraft/> }
         <div class="drop-area">
@@ -25,14 +30,24 @@ pub view Columns() {
             index={index}
             label="Cards in {stage.label}"
             class="cards"
+            data-free={if stage == :testing { free_places_text() } else { none }}
           >
             view row(card) { <CardFace card={card}/> }
           </sortable.Column>
           if @lists[index].is_empty() { <p class="note hint">{hint_for(stage)}</p> }
         </div>
+        if stage == :testing and not @lists[index].is_empty() {
+          <Slowdown newcomer="One more challenger" daily_views={store.daily_views}/>
+        }
       </section>
     }
   </div>
+}
+
+// The style sheet draws this inside the list, where a card can be dropped on it.
+fn free_places_text() -> Text? {
+  free = store.board.free_places()
+  if 0 < free < store.board.places { free.with_noun("free place", "free places") } else { none }
 }
 
 fn drop(move: sortable.Move<CardId>) {

@@ -3,7 +3,7 @@ import icons { Icon }
 import ./comparison { Advice, Comparison }
 import ./lift { Lift }
 import ./scale { lift_scale }
-import ./wording { advice_label, range_text, rate_text, signed }
+import ./wording { advice_label, days_text, range_text, rate_text, signed }
 
 pub view AdviceBadge(advice: Advice) {
   <strong class="advice" data-advice={advice.name}>
@@ -58,7 +58,7 @@ view RangeBar(lift: Lift, rival: Str) {
   </div>
 }
 
-pub view SampleGauge(comparison: Comparison) {
+pub view SampleGauge(comparison: Comparison, days_left: Int? = none) {
   live plan = comparison.plan
   live views = comparison.views_so_far()
   live days = comparison.days.size
@@ -73,6 +73,9 @@ pub view SampleGauge(comparison: Comparison) {
           "Sample {@percent_done}% complete"
         }
       </strong>
+      if days_left is some(left) and left > 0 {
+        <span class="days-left">"about {days_text(left)} to go"</span>
+      }
     </p>
     <progress aria-label="Planned sample" max="100" value={@percent_done}></progress>
     <p class="note amounts">

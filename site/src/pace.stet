@@ -2,6 +2,7 @@
 import time { Date }
 import ./board { Board }
 import ./card { Card }
+import ./comparison { Comparison }
 import ./standing { comparison_for }
 
 const recent_days = 7
@@ -44,15 +45,22 @@ pub data Delay { card: Card, days_now: Int, days_with_another: Int }
 
 pub fn delays(board: Board, daily_views: Int) -> List<Delay> {
   running = running_count(board)
+  open_trials(board).map(((card, comparison)) => Delay {
+    card,
+    days_now: days_left(comparison, daily_views, running),
+    days_with_another: days_left(comparison, daily_views, running + 1),
+  })
+}
+
+pub fn days_left(comparison: Comparison, daily_views: Int, running: Int) -> Int {
+  days_needed(comparison.views_to_go(), comparison.days_to_go(), daily_views, running)
+}
+
+// The challengers whose samples aren't complete.
+pub fn open_trials(board: Board) -> List<(Card, Comparison)> {
   board.challengers().filter_map(card => {
     comparison = try comparison_for(board, card)
-    if comparison.is_complete() { return none }
-    (views, days) = (comparison.views_to_go(), comparison.days_to_go())
-    some(Delay {
-      card,
-      days_now: days_needed(views, days, daily_views, running),
-      days_with_another: days_needed(views, days, daily_views, running + 1),
-    })
+    if comparison.is_complete() { none } else { some((card, comparison)) }
   })
 }
 

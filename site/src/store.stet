@@ -3,6 +3,7 @@ import locale
 import storage
 import time { Date }
 import ./example
+import ./pace
 import ./workspace { Workspace }
 
 pub var today = local_today()
@@ -13,6 +14,7 @@ live saved = storage.slot("workspace", @first_visit, area: :unsent)
 
 pub live workspace = @saved.value
 pub live board = @saved.value.board
+pub live daily_views = pace.daily_views(@board)
 
 fn local_today() -> Date { locale.local_date(Clock.now()) else time.date(Clock.now()) }
 

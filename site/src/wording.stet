@@ -14,6 +14,8 @@ pub table advice_label(advice: Advice) -> Str {
 
 pub fn percent(rate: F64) -> Text { "{(rate * 100.0).to_fixed(2)}%" }
 
+pub fn whole_percent(fraction: F64) -> Text { "{(fraction * 100.0).to_fixed(0)}%" }
+
 pub fn rate_text(total: Total) -> Text { total.rate().map(rate => percent(rate)) else "–" }
 
 // A small lift gets a decimal, so that a range which just clears zero doesn't seem to touch it.
