@@ -60,3 +60,7 @@ html, body { background: var(--paper) }
 
 .letter.favorite { border-color: transparent; background: #e2b44c; color: #2b2108 }
 .letter.challenger { border-color: transparent; background: var(--challenger); color: var(--sheet) }
+
+dialog hgroup { display: grid; gap: 0.2rem }
+dialog hgroup > * { margin: 0 }
+dialog .headline { font-size: 1.55rem }

@@ -3,6 +3,8 @@ import widgets/dialog
 import widgets/toasts
 import ./board { Refusal }
 import ./card { Card, CardId, Stage, letter_for }
+import ./overlay
+import ./plan { Plan }
 import ./standing { best_winner }
 import ./store
 import ./wording
@@ -32,6 +34,17 @@ pub action restore_favorite(card: Card) {
   await keep(card) catch refusal { explain(refusal) }
 }
 
+pub fn start(card: Card, plan: Plan, spot: Spot) {
+  store.change(it => {
+    // A headline that only ever ran as the favorite has counts but no plan. It gets a clean card.
+    id = if card.has_history() { it.board.add_draft(card.words) } else { card.id }
+    it.board.start(id, plan)
+    it.place(id, spot)
+  }) catch refusal {
+    explain(refusal)
+  }
+}
+
 pub fn delete(id: CardId) {
   store.change(it => it.board.delete(id)) catch refusal { return explain(refusal) }
   toasts.show("Deleted {letter_for(id)}.")
@@ -47,6 +60,9 @@ fn send_to_drafts(id: CardId, spot: Spot) {
 }
 
 fn send_to_testing(card: Card, spot: Spot) {
+  store.board.check_can_test(card.id)
+  if card.plan is none { return overlay.open(:planning(card.id, spot)) }
+
   store.change(it => {
     it.board.resume(card.id)
     it.place(card.id, spot)

@@ -1,0 +1,10 @@
+// Which dialog is open over the board.
+import ./card { CardId }
+import ./workspace { Spot }
+
+pub type Overlay = planning(CardId, Spot)
+
+pub var current: Overlay? = none
+
+pub fn open(overlay: Overlay) { @current = overlay }
+pub fn close() { @current = none }
