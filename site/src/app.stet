@@ -1,15 +1,35 @@
 // Headline Trial Board. README.md says which file has what.
 import widgets/dialog
+import widgets/shortcuts
 import widgets/toasts
 import widgets/tooltips
 import ./columns { Columns }
+import ./masthead { Masthead }
 import ./overlay
 import ./plan_dialog { PlanDialog }
 import ./store
 
+type Command = undo | redo
+
+const commands = [
+  shortcuts.Command { id: Command.undo, label: "Undo", keys: "mod+z" },
+  shortcuts.Command { id: Command.redo, label: "Redo", keys: "mod+shift+z" },
+]
+
 view Page() {
-  <div class="page">
-    <h1>"Headline Trial Board"</h1>
+  var listener = shortcuts.Listener()
+
+  <div
+    class="page"
+    on.keydown={
+      command = @listener.press(event, commands) else return
+      match command {
+        :undo => store.undo()
+        :redo => store.redo()
+      }
+    }
+  >
+    <Masthead/>
     <main><Columns/></main>
     <OpenDialog/>
     <dialog.ConfirmDialog/>

@@ -47,7 +47,7 @@ pub fn start(card: Card, plan: Plan, spot: Spot) {
 
 pub fn delete(id: CardId) {
   store.change(it => it.board.delete(id)) catch refusal { return explain(refusal) }
-  toasts.show("Deleted {letter_for(id)}.")
+  toasts.show("Deleted {letter_for(id)}. Undo brings it back.")
 }
 
 pub fn explain(refusal: Refusal) { toasts.show(wording.refusal_text(refusal), kind: :warning) }

@@ -1,7 +1,8 @@
-// The workspace that's saved in the browser, and today's date.
+// The workspace that's saved in the browser, its earlier versions, and today's date.
 import locale
 import storage
 import time { Date }
+import extra/undo { History }
 import ./example
 import ./pace
 import ./workspace { Workspace }
@@ -10,11 +11,17 @@ pub var today = local_today()
 
 var first_visit = example.workspace(local_today())
 
-live saved = storage.slot("workspace", @first_visit, area: :unsent)
+var history = History<Workspace>.new(max_steps: 100)
+
+// Undoing past another tab's change would erase that change.
+live saved =
+  storage.slot("workspace", @first_visit, area: :unsent, on.outside_change: @history.clear())
 
 pub live workspace = @saved.value
 pub live board = @saved.value.board
 pub live daily_views = pace.daily_views(@board)
+pub live can_undo = @history.can_undo()
+pub live can_redo = @history.can_redo()
 
 fn local_today() -> Date { locale.local_date(Clock.now()) else time.date(Clock.now()) }
 
@@ -26,6 +33,23 @@ task follow_the_date {
   }
 }
 
+// Each change is one step for Undo. One that fails changes nothing.
 pub fn change<R: Owned, E>(make_change: pure fn(edit Workspace) -> R fails E) -> R fails E {
-  @saved.change(it => make_change(edit it))
+  @saved.read_again()
+  before = copy @saved.value
+  result = @saved.change(it => make_change(edit it))
+  if @saved.value != before { @history.record(before) }
+  result
+}
+
+pub fn undo() {
+  @saved.read_again()
+  var shown = copy @saved.value
+  if @history.undo(edit shown) { @saved.set(shown) }
+}
+
+pub fn redo() {
+  @saved.read_again()
+  var shown = copy @saved.value
+  if @history.redo(edit shown) { @saved.set(shown) }
 }

@@ -1,0 +1,56 @@
+import test_tabs { open_tab, wait }
+import ./browsing { add_draft, choose, layout, on_card }
+
+with test_tabs
+
+test "a deleted card comes back with its counts, by the button or the keys" {
+  tab = open_tab("/")
+  expect tab.is_disabled("Undo")
+  choose(tab, "E", "Delete")
+  tab.click("Undo")
+  expect on_card(tab, "E", ".estimate") == "+12%"
+  tab.press("ctrl+shift+z")
+  expect layout(tab) == "HGF | D | BA | C"
+  tab.press("ctrl+z")
+  tab.reload()
+  expect layout(tab) == "HGF | DE | BA | C"
+}
+
+test "a refused move isn't a step" {
+  tab = open_tab("/")
+  choose(tab, "B", "Delete")
+  expect tab.is_disabled("Undo")
+}
+
+test "two tabs share a board, and neither can undo the other's work" {
+  (first, second) = (open_tab("/"), open_tab("/"))
+  add_draft(first, "From the first tab")
+  add_draft(second, "From the second tab")
+  expect layout(first) == "JIHGF | DE | BA | C" and layout(second) == layout(first)
+  expect first.is_disabled("Undo") and not second.is_disabled("Undo")
+}
+
+test "two tabs can't both take the last place" {
+  (first, second) = (open_tab("/"), open_tab("/"))
+  choose(first, "F", "Start a trial")
+  choose(second, "G", "Start a trial")
+  first.click("Start the trial")
+  second.click("Start the trial")
+  expect second.is_visible("Every place in Testing is taken. Finish a trial, or add a place.")
+  expect layout(second) == "HG | FDE | BA | C"
+}
+
+test "a board that's left open overnight knows the new date" {
+  tab = open_tab("/")
+  wait(24h)
+  choose(tab, "F", "Start a trial")
+  expect tab.value("First day") == "2027-03-02"
+}
+
+test "the board's name is saved" {
+  tab = open_tab("/")
+  tab.type("Board name", " Spring sale ")
+  tab.press("enter")
+  tab.reload()
+  expect tab.value("Board name") == "Spring sale"
+}
