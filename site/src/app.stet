@@ -4,6 +4,7 @@ import widgets/shortcuts
 import widgets/toasts
 import widgets/tooltips
 import ./columns { Columns }
+import ./counts_dialog { CountsDialog }
 import ./masthead { Masthead }
 import ./overlay
 import ./plan_dialog { PlanDialog }
@@ -21,6 +22,11 @@ view Page() {
 
   <div
     class="page"
+    on.paste={
+      if event.in_text_field or overlay.current is not none { return }
+      event.prevent_default()
+      counts_dialog.open_with(event.text)
+    }
     on.keydown={
       command = @listener.press(event, commands) else return
       match command {
@@ -43,6 +49,7 @@ view OpenDialog() {
   open = overlay.current else return
 
   match open {
+    :counts => <CountsDialog/>
     :planning(id, spot) => if store.board.cards.get(id) is some(card) {
       <PlanDialog card={card} spot={spot}/>
     }

@@ -22,3 +22,11 @@ pub fn choose(tab: BrowserTab, letter: Str, item: Str) {
   tab.click("Actions for {letter}")
   tab.click(item)
 }
+
+pub const paste_field = "Rows from a spreadsheet or an export"
+
+pub fn save_rows(tab: BrowserTab, rows: Str) {
+  tab.click("Add counts")
+  tab.type(paste_field, rows)
+  tab.click(css("dialog .primary"))
+}

@@ -1,5 +1,6 @@
 // The top of the page.
 import icons { Icon }
+import ./overlay
 import ./store
 
 pub view Masthead() {
@@ -36,6 +37,9 @@ pub view Masthead() {
         on.click={store.redo()}
       >
         <Icon name={icons.redo_2}/>
+      </button>
+      <button class="primary" on.click={overlay.open(:counts)}>
+        <Icon name={icons.clipboard_paste}/>"Add counts"
       </button>
     </div>
   </header>

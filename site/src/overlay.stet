@@ -2,7 +2,7 @@
 import ./card { CardId }
 import ./workspace { Spot }
 
-pub type Overlay = planning(CardId, Spot)
+pub type Overlay = planning(CardId, Spot) | counts
 
 pub var current: Overlay? = none
 

@@ -1,0 +1,13 @@
+.counts { width: min(52rem, 100vw - 1.5rem); max-width: none }
+form { grid-template-columns: minmax(0, 1fr); gap: 0.75rem; max-width: none }
+form p { margin: 0 }
+
+textarea {
+  min-height: 7rem;
+  max-height: 12rem;
+  font: 0.85rem/1.5 ui-monospace, "DejaVu Sans Mono", monospace;
+  tab-size: 4;
+}
+
+.example { place-self: start }
+.skipped { align-self: center; margin-inline-end: auto }

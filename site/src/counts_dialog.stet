@@ -1,0 +1,102 @@
+// Takes in daily views and clicks.
+import locale
+import widgets/dialog
+import widgets/toasts
+import ./cells { Calendar }
+import ./example
+import ./intake { Line, changes }
+import ./moves
+import ./overlay
+import ./preview { Preview }
+import ./sheet { Row, read_rows }
+import ./store
+
+// This outlives the dialog, so that a stray click outside it doesn't lose a paste.
+var pasted = ""
+
+pub fn open_with(text: Str) {
+  @pasted = text
+  overlay.open(:counts)
+}
+
+pub view CountsDialog() {
+  <dialog.Dialog aria-label="Add counts" class="counts" on.close={overlay.close()}>
+    <h2 class="headline">"Add counts"</h2>
+    if store.board.favorite() is none {
+      <p>"Nothing is running yet. Move the headline that you run now to Kept, and come back."</p>
+      <footer><button on.click={overlay.close()}>"Close"</button></footer>
+    } else {
+      <PasteForm/>
+    }
+  </dialog.Dialog>
+}
+
+view PasteForm() {
+  live lines = review(read_rows(@pasted))
+  live example_rows = if store.workspace.is_example {
+    example.next_rows(store.board, store.today)
+  } else {
+    none
+  }
+
+  <form on.submit={if save(@lines) { @pasted = "" }}>
+    <label>
+      "Rows from a spreadsheet or an export"
+      <textarea
+        autofocus
+        spellcheck="false"
+        wrap="off"
+        placeholder={sample_row()}
+        value={edit @pasted}
+      ></textarea>
+    </label>
+    <p class="note">
+      "Each row has a date, a headline's words or letter, its views and its clicks. With a header row, they can be in any order. Zero views clears a day."
+    </p>
+    if @example_rows is some(rows) and @pasted.is_blank() {
+      <button type="button" class="example" on.click={@pasted = rows}>
+        "Fill in an example day"
+      </button>
+    }
+    if not @lines.is_empty() { <Preview lines={@lines}/> }
+    <Buttons lines={@lines}/>
+  </form>
+}
+
+view Buttons(lines: List<Line>) {
+  live saved = changes(lines).size
+  live skipped = lines.count(line => line.effect is :skipped(_))
+
+  <footer>
+    <p class="danger skipped" role="status">
+      if @skipped > 0 { "{@skipped.with_noun("row", "rows")} will be skipped." }
+    </p>
+    <button type="button" on.click={overlay.close()}>"Cancel"</button>
+    <button class="primary" disabled={@saved == 0}>"Save {@saved.with_noun("row", "rows")}"</button>
+  </footer>
+}
+
+fn sample_row() -> Text {
+  "{store.today}, {store.board.favorite()?.letter() else "A"}, 1400, 56"
+}
+
+fn review(rows: [Row]) -> List<Line> {
+  calendar = Calendar { today: store.today, is_month_first: locale.is_month_first() }
+  intake.review(store.board, rows, calendar)
+}
+
+// Saves every row that isn't skipped, as one step, and returns whether it did.
+fn save(lines: [Line]) -> Bool {
+  entries = changes(lines)
+  if entries.is_empty() { return false }
+  store.change(it => {
+    for entry in entries { it.board.record(entry.id, entry.date, entry.count) }
+  }) catch refusal {
+    moves.explain(refusal)
+    return false
+  }
+
+  toasts.show("Saved {entries.size.with_noun("row", "rows")}.", kind: :success)
+  overlay.close()
+  true
+}

@@ -1,0 +1,79 @@
+import test_tabs { css, open_tab }
+import ./browsing { on_card, paste_field, save_rows }
+
+with test_tabs
+
+test "a landslide is told to continue until the very view that completes its sample" {
+  tab = open_tab("/")
+  save_rows(tab, "2027-02-26,B,1600,60\n2027-02-27,B,1600,60\n2027-02-28,B,1600,60")
+  save_rows(tab, "2027-02-26,E,1600,200\n2027-02-27,E,1600,200\n2027-02-28,E,1599,200")
+  expect on_card(tab, "E", ".progress-text strong") == "Sample 99% complete"
+  expect on_card(tab, "E", ".advice") == "Continue"
+  expect on_card(tab, "E", ".reason") == "It's ahead, but early leads often fade."
+  save_rows(tab, "2027-02-28,E,1600,200")
+  expect on_card(tab, "E", ".amounts") == "10,400 of 10,400 views each · 7 of 7 shared days"
+  expect on_card(tab, "E", ".advice") == "Keep"
+}
+
+test "a day alone changes nothing in the comparison, until the favorite's row comes" {
+  tab = open_tab("/")
+  figures = ".lift, [data-card=E] .amounts"
+  before = on_card(tab, "E", figures)
+  save_rows(tab, "today,E,4400,4000")
+  expect on_card(tab, "E", figures) == before
+  save_rows(tab, "today,B,4380,176")
+  expect on_card(tab, "E", ".rates") == "42.50% clicked, against 4.00% for B"
+}
+
+test "the preview says what each row will do, with the skipped ones first" {
+  tab = open_tab("/")
+  tab.click("Add counts")
+  tab.type(
+    paste_field,
+    "2/26/2027\te\t1,500\t60\n2027-02-25\tE\t1430\t58\n2027-02-24\tE\t9\t1\ntoday\tC\t9\t1",
+  )
+  expect tab.texts(css("tbody td span")).chunks(6).map(cells => cells.join("|")) == [
+    "4|C|today|9|1|C isn't running.",
+    "1|E · Why is my bread so dense?|Feb 26, 2027|1,500|60|New",
+    "2|E · Why is my bread so dense?|Feb 25, 2027|1,430|58|Already there",
+    "3|E · Why is my bread so dense?|Feb 24, 2027|9|1|Replaces 1,370 views and 55 clicks",
+  ]
+  expect tab.is_visible("1 row will be skipped.") and tab.is_visible("Save 2 rows")
+}
+
+test "pasting the same rows twice doesn't count them twice" {
+  tab = open_tab("/")
+  rows = "today,B,1000,40\ntoday,E,1000,50"
+  save_rows(tab, rows)
+  tab.click("Add counts")
+  expect tab.value(paste_field) == ""
+  tab.type(paste_field, rows)
+  expect tab.is_disabled("Save 0 rows")
+  tab.click("Cancel")
+  expect on_card(tab, "E", ".amounts") == "6,600 of 10,400 views each · 5 of 7 shared days"
+  tab.click("Undo")
+  expect on_card(tab, "E", ".amounts") == "5,600 of 10,400 views each · 4 of 7 shared days"
+}
+
+test "a paste on the board opens the dialog, whose text outlasts Escape" {
+  tab = open_tab("/")
+  tab.paste("New headline", "Not counts")
+  expect tab.count(css("dialog")) == 0
+  tab.paste("Add counts", "today,B,10,1")
+  tab.press("escape")
+  tab.click("Add counts")
+  expect tab.value(paste_field) == "today,B,10,1"
+}
+
+test "the example's own rows take its lucky starter to no clear gain" {
+  tab = open_tab("/")
+  for _ in 0..4 {
+    tab.click("Add counts")
+    tab.click("Fill in an example day")
+    tab.click("Save 3 rows")
+  }
+
+  expect on_card(tab, "E", ".reason") == "Its full sample shows no clear gain over B."
+  tab.click("Retire E")
+  expect on_card(tab, "E", ".story") == "Its full sample shows no clear gain over B."
+}

@@ -1,0 +1,91 @@
+// Shows what each row of counts would do, before any is saved.
+import fields
+import locale
+import extra/data_table { column }
+import ./card { letter_for }
+import ./intake { Effect, Line, Problem }
+import ./store
+
+data PreviewRow {
+  line: Int,
+  day: Text,
+  headline: Text,
+  views: Text,
+  clicks: Text,
+  result: Text,
+  is_skipped: Bool,
+}
+
+PreviewRow is fields.Fields
+
+pub view Preview(lines: List<Line>) {
+  // Skipped rows come first, so that none is missed on a later page.
+  live rows = lines.map(line => row_for(line)).sorted_by(row => not row.is_skipped)
+  live columns = [
+    column("line", "Line", cell_class: "wide-only"),
+    column("headline", "Headline", cell_class: "wrap"),
+    column("day", "Day", sortable: false),
+    column("views", "Views", sortable: false, numeric: true),
+    column("clicks", "Clicks", sortable: false, numeric: true),
+    column("result", "Result", cell_class: "wrap"),
+  ]
+  live table = data_table.table(@rows, row => "{row.line}", @columns)
+
+  <data_table.Table table={@table} label="Rows to save" class="preview">
+    view cell(row, field) {
+      <span class.danger={field == "result" and row.is_skipped}>
+        {@table.cell_text(row, field)}
+      </span>
+    }
+  </data_table.Table>
+  if @table.page_count > 1 { <data_table.Footer table={@table}/> }
+}
+
+// A row that could be read is shown as it was understood, and any other as it was written.
+fn row_for(line: Line) -> PreviewRow {
+  var shown = PreviewRow {
+    line: line.row.line,
+    day: line.row.date,
+    headline: line.row.headline,
+    views: line.row.views,
+    clicks: line.row.clicks,
+    result: effect_text(line.effect),
+    is_skipped: line.effect is :skipped(_),
+  }
+
+  if line.effect.entry() is some(entry) and store.board.cards.get(entry.id) is some(card) {
+    shown.day = locale.date(entry.date)
+    shown.headline = "{card.letter()} · {card.words}"
+    shown.views = (entry.count?.views else 0).with_commas()
+    shown.clicks = (entry.count?.clicks else 0).with_commas()
+  }
+
+  shown
+}
+
+fn effect_text(effect: Effect) -> Text {
+  match effect {
+    :adds(_) => "New"
+    :replaces(entry, earlier) => {
+      verb = if entry.count is none { "Clears" } else { "Replaces" }
+      "{verb} {earlier.views.with_commas()} views and {earlier.clicks.with_commas()} clicks"
+    }
+    :unchanged(entry) => if entry.count is none { "Didn't run" } else { "Already there" }
+    :skipped(problem) => problem_text(problem)
+  }
+}
+
+pub fn problem_text(problem: Problem) -> Text {
+  match problem {
+    :incomplete => "It needs a date, a headline, views and clicks."
+    :not_a_date => "That isn't a date. Try one like {store.today}."
+    :in_the_future => "That day hasn't come yet."
+    :unknown_headline => "No card has this letter or these words."
+    :several_headlines => "Several running cards have these words. Use a letter."
+    :not_running(id) => "{letter_for(id)} isn't running."
+    :before_first_day(first_day) => "Its trial only began on {locale.date(first_day)}."
+    :not_a_count => "Views and clicks are whole numbers, up to a billion."
+    :more_clicks_than_views => "It has more clicks than views."
+    :disagrees => "Another row gives this day different counts."
+  }
+}
