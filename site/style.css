@@ -64,3 +64,6 @@ html, body { background: var(--paper) }
 dialog hgroup { display: grid; gap: 0.2rem }
 dialog hgroup > * { margin: 0 }
 dialog .headline { font-size: 1.55rem }
+
+/* Toasts stay above a dialog, and on the right they'd cover its buttons. */
+.toasts { --toasts-inset: auto auto 1rem 1rem }

@@ -28,5 +28,5 @@ pub const paste_field = "Rows from a spreadsheet or an export"
 pub fn save_rows(tab: BrowserTab, rows: Str) {
   tab.click("Add counts")
   tab.type(paste_field, rows)
-  tab.click(css("dialog .primary"))
+  tab.click(css("dialog form:has(textarea) .primary"))
 }

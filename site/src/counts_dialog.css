@@ -11,3 +11,4 @@ textarea {
 
 .example { place-self: start }
 .skipped { align-self: center; margin-inline-end: auto }
+.day { max-width: 12rem }

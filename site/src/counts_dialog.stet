@@ -1,8 +1,11 @@
 // Takes in daily views and clicks.
 import locale
+import time { Date }
 import widgets/dialog
+import widgets/tabs
 import widgets/toasts
 import ./cells { Calendar }
+import ./day_fields { DayFields, Typed }
 import ./example
 import ./intake { Line, changes }
 import ./moves
@@ -11,11 +14,19 @@ import ./preview { Preview }
 import ./sheet { Row, read_rows }
 import ./store
 
+table Way | label: Str {
+  paste   | "Paste rows"
+  one_day | "Type one day"
+}
+
+var way = Way.paste
+
 // This outlives the dialog, so that a stray click outside it doesn't lose a paste.
 var pasted = ""
 
 pub fn open_with(text: Str) {
   @pasted = text
+  @way = :paste
   overlay.open(:counts)
 }
 
@@ -26,7 +37,20 @@ pub view CountsDialog() {
       <p>"Nothing is running yet. Move the headline that you run now to Kept, and come back."</p>
       <footer><button on.click={overlay.close()}>"Close"</button></footer>
     } else {
-      <PasteForm/>
+      <tabs.Tabs
+        id="ways"
+        aria-label="Ways to add counts"
+        items={Way.all}
+        selected={@way}
+        on.select={@way = value}
+      >
+        view label(choice) { {choice.label} }
+      </tabs.Tabs>
+      <tabs.Panel id="ways">
+        // Both stay drawn, so that a look at one doesn't lose what was typed in the other.
+        <div hidden={@way != :paste}><PasteForm/></div>
+        <div hidden={@way != :one_day}><DayForm/></div>
+      </tabs.Panel>
     }
   </dialog.Dialog>
 }
@@ -59,6 +83,41 @@ view PasteForm() {
       </button>
     }
     if not @lines.is_empty() { <Preview lines={@lines}/> }
+    <Buttons lines={@lines}/>
+  </form>
+}
+
+view DayForm() {
+  var date: Date? = store.today.plus_days(-1)
+  var typed = store.workspace.running().map(card => Typed { card })
+
+  // A headline whose fields are both blank didn't run, and gets no row.
+  live rows = @typed
+    .filter(it => not (it.views.is_blank() and it.clicks.is_blank()))
+    .map(it => Row {
+      line: 1,
+      id: it.card.id,
+      date: @date.map(day => "{day}") else "",
+      headline: it.card.letter(),
+      views: it.views,
+      clicks: it.clicks,
+    })
+
+  live lines = review(@rows)
+
+  <form on.submit={_ = save(@lines)}>
+    <label class="day">
+      "Day" <input type="date" required max="{store.today}" value={edit @date}/>
+    </label>
+    <div>
+      for index, it in @typed key it.card.id {
+        effect = @lines.first_where(line => line.row.id == it.card.id)?.effect
+        <DayFields typed={edit @typed[index]} date={@date} effect={effect}/>
+      }
+    </div>
+    <p class="note">
+      "Skip any headline that didn't run. To clear a saved day, give it 0 views and 0 clicks."
+    </p>
     <Buttons lines={@lines}/>
   </form>
 }

@@ -77,3 +77,36 @@ test "the example's own rows take its lucky starter to no clear gain" {
   tab.click("Retire E")
   expect on_card(tab, "E", ".story") == "Its full sample shows no clear gain over B."
 }
+
+test "a day can be typed, and a half-filled headline is pointed out and skipped" {
+  tab = open_tab("/")
+  tab.click("Add counts")
+  tab.click("Type one day")
+  expect tab.value("Day") == "2027-02-28"
+  for (field, text) in [
+    ("Views of B", "1,000"), ("Clicks on B", "40"), ("Views of D", "900"), ("Views of E", "1100"),
+    ("Clicks on E", "50"),
+  ] {
+    tab.type(field, text)
+  }
+
+  tab.click("Paste rows")
+  tab.click("Type one day")
+  expect tab.is_visible("There's nothing for its clicks.")
+  tab.click("Save 2 rows")
+  expect on_card(tab, "E", ".amounts") == "6,620 of 10,400 views each · 5 of 7 shared days"
+  expect on_card(tab, "D", ".amounts") == "16,190 of 10,400 views each · 9 of 7 shared days"
+}
+
+test "typing over a saved day says what it replaces" {
+  tab = open_tab("/")
+  tab.click("Add counts")
+  tab.click("Type one day")
+  tab.type("Day", "2027-02-25")
+  expect tab.attribute("Views of E", "placeholder") == "1430"
+  tab.type("Views of E", "0")
+  tab.type("Clicks on E", "0")
+  expect tab.is_visible("Clears 1,430 views and 58 clicks")
+  tab.click("Save 1 row")
+  expect on_card(tab, "E", ".amounts") == "4,170 of 10,400 views each · 3 of 7 shared days"
+}

@@ -11,7 +11,7 @@ import ./sheet { Row }
 pub data Entry { id: CardId, date: Date, count: Count? }
 
 pub type Problem =
-  | incomplete
+  | missing(cell: Text)
   | not_a_date
   | in_the_future
   | unknown_headline
@@ -75,13 +75,19 @@ fn effect_of(board: Board, row: Row, calendar: Calendar) -> Effect {
 }
 
 fn read_entry(board: Board, row: Row, calendar: Calendar) -> Entry {
-  if [row.date, row.headline, row.views, row.clicks].any(cell => cell.is_blank()) {
-    fail Problem.incomplete
+  named = [
+    ("date", row.date),
+    ("headline", row.headline),
+    ("views", row.views),
+    ("clicks", row.clicks),
+  ]
+  for (name, cell) in named {
+    if cell.is_blank() { fail Problem.missing(name) }
   }
 
   date = read_date(row.date, calendar) else fail Problem.not_a_date
   if date > calendar.today { fail Problem.in_the_future }
-  card = running_card(board, row.headline)
+  card = running_card(board, row)
   if card.plan is some(plan) and not card.accepts_day(date) {
     fail Problem.before_first_day(plan.first_day)
   }
@@ -93,26 +99,30 @@ fn read_entry(board: Board, row: Row, calendar: Calendar) -> Entry {
   Entry { id: card.id, date, count: Count.from_numbers(views, clicks) }
 }
 
-// Stopped cards are searched too, and exact words come first. Otherwise the rows of an old wording
-// could land on a new one that differs from it only in its capitals.
-fn running_card(board: Board, name: Str) -> read Card {
-  words = tidy(name) else fail Problem.unknown_headline
-  var named = ids_where(board, card => card.words == words)
-  if named.is_empty() {
-    named = ids_where(board, card => card.letter() == words.upper_ascii())
-  }
-
-  if named.is_empty() {
-    named = ids_where(board, card => unicode.equals_no_case(card.words, words))
+fn running_card(board: Board, row: Row) -> read Card {
+  named = if row.id is some(id) {
+    ids_where(board, card => card.id == id)
+  } else {
+    ids_named(board, row.headline)
   }
 
   last = named.last() else fail Problem.unknown_headline
-
   match named.filter(id => board.is_running(board.cards[id])) {
     [] => fail Problem.not_running(last)
     [id] => board.cards[id]
     else => fail Problem.several_headlines
   }
+}
+
+// Stopped cards are searched too, and exact words come first. Otherwise the rows of an old wording
+// could land on a new one that differs from it only in its capitals.
+fn ids_named(board: Board, name: Str) -> List<CardId> {
+  words = tidy(name) else return []
+  exact = ids_where(board, card => card.words == words)
+  if not exact.is_empty() { return exact }
+  lettered = ids_where(board, card => card.letter() == words.upper_ascii())
+  if not lettered.is_empty() { return lettered }
+  ids_where(board, card => unicode.equals_no_case(card.words, words))
 }
 
 fn ids_where(board: Board, is_match: fn(Card) -> Bool) -> List<CardId> {

@@ -26,7 +26,7 @@ test "a day that's already there is left, replaced or cleared" {
 
 test "each kind of bad row is skipped, with its reason" {
   (row, problem) = each(
-    ("today,B,100", Problem.incomplete),
+    ("today,B,100", Problem.missing("clicks")),
     ("Total,B,100,3", Problem.not_a_date),
     ("2026-03-10,B,100,3", Problem.in_the_future),
     ("today,Cake,100,3", Problem.unknown_headline),
@@ -59,4 +59,12 @@ test "two running cards with the same words need their letters" {
   board.start(board.add_draft("Warm bread"), usual_plan)
   expect effects(board, "today,Warm bread,100,3\ntoday,E,100,3")
     == [:skipped(:several_headlines), :adds(entry(5, 9, 100, 3))]
+}
+
+test "a typed row goes to its own card, even if another card's words are its letter" {
+  var board = small_board()
+  _ = board.reword(1, "B", march(9))
+  row = Row { line: 1, date: "today", headline: "B", views: "100", clicks: "3", id: 2 }
+  lines = review(board, [row], Calendar { today: march(9), is_month_first: true })
+  expect changes(lines) == [entry(2, 9, 100, 3)]
 }

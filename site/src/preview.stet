@@ -63,7 +63,7 @@ fn row_for(line: Line) -> PreviewRow {
   shown
 }
 
-fn effect_text(effect: Effect) -> Text {
+pub fn effect_text(effect: Effect) -> Text {
   match effect {
     :adds(_) => "New"
     :replaces(entry, earlier) => {
@@ -75,9 +75,9 @@ fn effect_text(effect: Effect) -> Text {
   }
 }
 
-pub fn problem_text(problem: Problem) -> Text {
+fn problem_text(problem: Problem) -> Text {
   match problem {
-    :incomplete => "It needs a date, a headline, views and clicks."
+    :missing(cell) => "There's nothing for its {cell}."
     :not_a_date => "That isn't a date. Try one like {store.today}."
     :in_the_future => "That day hasn't come yet."
     :unknown_headline => "No card has this letter or these words."

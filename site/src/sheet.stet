@@ -1,9 +1,18 @@
 // Splits pasted text into rows of a date, a headline, views and clicks.
 import csv
 import unicode
+import ./card { CardId }
 
-// A row's cells, as they were written. A cell that's missing is empty.
-pub data Row { line: Int, date: Text, headline: Text, views: Text, clicks: Text }
+// A row's cells, as they were written. A cell that's missing is empty. A row that was typed
+// beside a card has that card's id, which is then used in place of `headline`.
+pub data Row {
+  line: Int,
+  date: Text,
+  headline: Text,
+  views: Text,
+  clicks: Text,
+  id: CardId? = none,
+}
 
 // Which column has what, and how many columns there are.
 data Layout {

@@ -21,6 +21,11 @@ pub fn Workspace.column(self, stage: Stage) -> List<Card> {
   cards
 }
 
+// The favorite, and then its challengers.
+pub fn Workspace.running(self) -> List<Card> {
+  (@column(:kept) + @column(:testing)).filter(card => @board.is_running(card))
+}
+
 fn Workspace.position(self, id: CardId) -> Int { @order.find(id) else -id }
 
 // Where in its column a card goes.
