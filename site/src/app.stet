@@ -8,6 +8,7 @@ import ./counts_dialog { CountsDialog }
 import ./masthead { Masthead }
 import ./overlay
 import ./plan_dialog { PlanDialog }
+import ./reword_dialog { RewordDialog }
 import ./store
 
 type Command = undo | redo
@@ -49,9 +50,12 @@ view OpenDialog() {
   open = overlay.current else return
 
   match open {
+    :rewording(id) => if store.board.cards.get(id) is some(card) {
+      <RewordDialog key={id} card={card}/>
+    }
     :counts => <CountsDialog/>
     :planning(id, spot) => if store.board.cards.get(id) is some(card) {
-      <PlanDialog card={card} spot={spot}/>
+      <PlanDialog key={id} card={card} spot={spot}/>
     }
   }
 }

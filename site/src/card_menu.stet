@@ -3,6 +3,7 @@ import icons { Icon }
 import widgets/menus { Menu, MenuItem }
 import ./card { Card }
 import ./moves
+import ./overlay
 import ./store
 
 pub view CardMenu(card: Card) {
@@ -33,6 +34,7 @@ pub view CardMenu(card: Card) {
     if card.stage != :retired {
       <MenuItem on.click={moves.move(card.id, :retired)}>"Move to Retired"</MenuItem>
     }
+    <MenuItem on.click={overlay.open(:rewording(card.id))}>"Edit the words"</MenuItem>
     <MenuItem on.click={copy_to_drafts()}>"Copy as a new draft"</MenuItem>
     <MenuItem class="danger" on.click={moves.delete(card.id)}>"Delete"</MenuItem>
   </Menu>

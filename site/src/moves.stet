@@ -2,7 +2,7 @@
 import widgets/dialog
 import widgets/toasts
 import ./board { Refusal }
-import ./card { Card, CardId, Stage, letter_for }
+import ./card { Card, CardId, Stage, Words, letter_for }
 import ./overlay
 import ./plan { Plan }
 import ./standing { best_winner }
@@ -42,6 +42,30 @@ pub fn start(card: Card, plan: Plan, spot: Spot) {
     it.place(id, spot)
   }) catch refusal {
     explain(refusal)
+  }
+}
+
+pub fn reword(card: Card, words: Words) {
+  today = store.today
+  id = store.change(it => {
+    reworded = it.board.reword(card.id, words, today)
+    if reworded == card.id { return reworded }
+
+    // If the old card has just retired, the new one takes its spot.
+    has_retired = card.stage is :draft | :testing
+    it.place(reworded, if has_retired { :above(card.id) } else { :top })
+    if has_retired { it.place(card.id, :top) }
+
+    reworded
+  }) catch refusal {
+    return explain(refusal)
+  }
+
+  if id == card.id { return }
+
+  toasts.show("The new words are card {letter_for(id)}, which starts with no clicks.")
+  if store.board.favorite_id == card.id and store.board.free_places() > 0 {
+    overlay.open(:planning(id, :top))
   }
 }
 

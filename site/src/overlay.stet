@@ -2,7 +2,7 @@
 import ./card { CardId }
 import ./workspace { Spot }
 
-pub type Overlay = planning(CardId, Spot) | counts
+pub type Overlay = planning(CardId, Spot) | rewording(CardId) | counts
 
 pub var current: Overlay? = none
 
