@@ -5,6 +5,7 @@ import widgets/toasts
 import widgets/tooltips
 import ./columns { Columns }
 import ./counts_dialog { CountsDialog }
+import ./details { Details }
 import ./masthead { Masthead }
 import ./overlay
 import ./plan_dialog { PlanDialog }
@@ -45,17 +46,15 @@ view Page() {
   </div>
 }
 
-// A dialog about a card goes away if another tab deletes the card.
 view OpenDialog() {
-  open = overlay.current else return
+  if overlay.current == :counts { <CountsDialog/> }
 
-  match open {
-    :rewording(id) => if store.board.cards.get(id) is some(card) {
-      <RewordDialog key={id} card={card}/>
-    }
-    :counts => <CountsDialog/>
-    :planning(id, spot) => if store.board.cards.get(id) is some(card) {
-      <PlanDialog key={id} card={card} spot={spot}/>
-    }
+  card = overlay.card else return
+
+  match overlay.current {
+    some(:planning(_, spot)) => <PlanDialog key={card.id} card={card} spot={spot}/>
+    some(:rewording(_)) => <RewordDialog key={card.id} card={card}/>
+    some(:details(_)) => <Details card={card}/>
+    some(:counts) | none => {}
   }
 }

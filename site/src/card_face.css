@@ -29,3 +29,6 @@ footer {
   border-top: 1px solid var(--rule);
   font-size: 0.9rem;
 }
+
+.buttons { display: flex; align-items: center; gap: 0.75rem; margin-inline-start: auto }
+.evidence { display: inline-flex; align-items: center; justify-self: start; gap: 0.3rem; font-size: 0.85rem }

@@ -5,6 +5,7 @@ import ./card_menu { CardMenu }
 import ./counts { Total }
 import ./gauges { AdviceBadge, LiftGauge, SampleGauge }
 import ./moves
+import ./overlay
 import ./pace
 import ./standing { advice_for, comparison_for, rival_of }
 import ./store
@@ -32,6 +33,7 @@ pub view CardFace(card: Card) {
       <ChallengerBody card={card}/>
     } else if wording.story(store.board, card) is some(story) {
       <p class="note story">{story}</p>
+      <EvidenceButton card={card}/>
     }
   </article>
 }
@@ -48,15 +50,18 @@ view ChallengerBody(card: Card) {
   <SampleGauge comparison={comparison} days_left={days_left}/>
   <footer>
     <p class="reason">{wording.reason(comparison, rival)}</p>
-    match comparison.finding().advice {
-      :keep => <button class="small" on.click={moves.move(card.id, :kept)}>
-        "Keep {card.letter()}"
-      </button>
-      :retire => <button class="small" on.click={moves.move(card.id, :retired)}>
-        "Retire {card.letter()}"
-      </button>
-      :carry_on => {}
-    }
+    <div class="buttons">
+      <EvidenceButton card={card}/>
+      match comparison.finding().advice {
+        :keep => <button class="small" on.click={moves.move(card.id, :kept)}>
+          "Keep {card.letter()}"
+        </button>
+        :retire => <button class="small" on.click={moves.move(card.id, :retired)}>
+          "Retire {card.letter()}"
+        </button>
+        :carry_on => {}
+      }
+    </div>
   </footer>
 }
 
@@ -73,10 +78,22 @@ view FavoriteBody(card: Card) {
       "{wording.rate_text(@total)} clicked, over all {wording.days_text(card.counts.size)} that it has run."
     }
   </p>
+  <EvidenceButton card={card}/>
   <footer>
     if advice_for(store.board, card.id) is some(advice) { <AdviceBadge advice={advice}/> }
     <p class="reason">{wording.favorite_reason(store.board, card)}</p>
   </footer>
+}
+
+view EvidenceButton(card: Card) {
+  if card.counts.is_empty() { return }
+  <button
+    class="link evidence"
+    aria-label="Evidence for {card.letter()}"
+    on.click={overlay.open(:details(card.id))}
+  >
+    <Icon name={icons.chart_line}/>"Evidence"
+  </button>
 }
 
 pub view Letter(card: Card) {

@@ -1,10 +1,24 @@
 // Which dialog is open over the board.
-import ./card { CardId }
+import ./card { Card, CardId }
+import ./store
 import ./workspace { Spot }
 
-pub type Overlay = planning(CardId, Spot) | rewording(CardId) | counts
+pub type Overlay = planning(CardId, Spot) | rewording(CardId) | details(CardId) | counts
 
 pub var current: Overlay? = none
 
 pub fn open(overlay: Overlay) { @current = overlay }
 pub fn close() { @current = none }
+
+// The card that the open dialog is about.
+pub live card: Card? = match @current {
+  some(:planning(id, _) | :rewording(id) | :details(id)) => store.board.cards.get(id)
+  some(:counts) | none => none
+}
+
+// Another tab can delete that card.
+task close_without_card {
+  run while @current is not none and @current != :counts and @card is none
+
+  close()
+}

@@ -1,0 +1,1 @@
+.left-out { color: var(--soft-ink); font-style: italic }

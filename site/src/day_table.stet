@@ -1,0 +1,53 @@
+// A trial's counts, one day to a row.
+import fields
+import locale
+import time { Date }
+import extra/data_table { column }
+import ./counts { Count }
+import ./ledger { LedgerDay }
+import ./wording { percent }
+
+data DayRow { date: Date, own: Text, rival: Text, use: Text, is_left_out: Bool }
+
+DayRow is fields.Fields
+
+// `own` and `rival` are the cards' letters.
+pub view DayTable(days: List<LedgerDay>, own: Str, rival: Text?) {
+  live rows = days.map(day => DayRow {
+    date: day.date,
+    own: count_text(day.own),
+    rival: count_text(day.rival),
+    use: if day.is_shared() { "Compared" } else { "Left out" },
+    is_left_out: rival is not none and not day.is_shared(),
+  })
+
+  live columns = columns_for(own, rival)
+  live table = data_table.table(@rows, row => "{row.date}", @columns, default_sort: "-date")
+
+  <data_table.Table table={@table} label="Daily counts">
+    view cell(row, field) {
+      <span class.left-out={row.is_left_out}>
+        if field == "date" { {locale.date(row.date)} } else { {@table.cell_text(row, field)} }
+      </span>
+    }
+  </data_table.Table>
+  if @table.page_count > 1 { <data_table.Footer table={@table}/> }
+}
+
+fn columns_for(own: Str, rival: Text?) -> List<data_table.Column> {
+  var columns: List<data_table.Column> = [
+    column("date", "Day"),
+    column("own", "Clicks on {own}", sortable: false, numeric: true),
+  ]
+  if rival is some(letter) {
+    columns.push(column("rival", "Clicks on {letter}", sortable: false, numeric: true))
+    columns.push(column("use", "Use"))
+  }
+
+  columns
+}
+
+fn count_text(count: Count?) -> Text {
+  known = count else return "didn't run"
+  "{known.clicks.with_commas()} of {known.views.with_commas()} · {percent(known.rate())}"
+}

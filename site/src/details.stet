@@ -1,0 +1,61 @@
+// All the evidence about one card.
+import icons { Icon }
+import widgets/dialog
+import ./card { Card }
+import ./card_face { Letter }
+import ./comparison { Comparison }
+import ./day_table { DayTable }
+import ./gauges { AdviceBadge, LiftGauge, SampleGauge }
+import ./ledger { ledger }
+import ./overlay
+import ./standing { comparison_for, rival_of }
+import ./store
+import ./wording
+
+pub view Details(card: Card) {
+  live comparison = comparison_for(store.board, card)
+  live rival = if card.plan is none { none } else { rival_of(store.board, card) }
+  live days = ledger(store.board, card)
+
+  <dialog.Sheet side={:right} aria-label="The evidence" class="details" on.close={overlay.close()}>
+    <header>
+      <div class="pairing">
+        <h2 class="headline"><Letter card={card}/>{card.words}</h2>
+        if @rival is some(other) {
+          <p class="against">
+            <span class="note">"against"</span><Letter card={other}/>{other.words}
+          </p>
+        }
+      </div>
+      <button class="ghost icon" aria-label="Close" on.click={overlay.close()}>
+        <Icon name={icons.x}/>
+      </button>
+    </header>
+    if @comparison is some(comparison) and @rival is some(other) {
+      <Summary card={card} comparison={comparison} rival={other.letter()}/>
+    }
+    if @days.is_empty() {
+      <p class="note">"It has no counts yet."</p>
+    } else {
+      <section>
+        <h3>"Daily counts"</h3>
+        <DayTable days={@days} own={card.letter()} rival={@rival?.letter()}/>
+      </section>
+    }
+  </dialog.Sheet>
+}
+
+view Summary(card: Card, comparison: Comparison, rival: Str) {
+  <section class="summary">
+    <p class="verdict">
+      if card.stage == :testing {
+        <AdviceBadge advice={comparison.finding().advice}/>
+        {wording.reason(comparison, rival)}
+      } else {
+        {wording.trial_outcome(store.board, card)}
+      }
+    </p>
+    <LiftGauge comparison={comparison} rival={rival}/>
+    <SampleGauge comparison={comparison}/>
+  </section>
+}

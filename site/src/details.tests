@@ -1,0 +1,39 @@
+import test_tabs { BrowserTab, css, open_tab }
+import ./browsing { choose, save_rows }
+
+with test_tabs
+
+fn table_rows(tab: BrowserTab, width: Int) -> List<Text> {
+  tab.texts(css("dialog td span")).chunks(width).map(cells => cells.join(" | "))
+}
+
+test "the evidence lists every day, and which were left out" {
+  tab = open_tab("/")
+  save_rows(tab, "today,B,1000,40")
+  tab.click("Evidence for E")
+  expect table_rows(tab, 4) == [
+    "Mar 1, 2027 | didn't run | 40 of 1,000 · 4.00% | Left out",
+    "Feb 25, 2027 | 58 of 1,430 · 4.06% | 57 of 1,390 · 4.10% | Compared",
+    "Feb 24, 2027 | 55 of 1,370 · 4.01% | 61 of 1,440 · 4.24% | Compared",
+    "Feb 23, 2027 | 60 of 1,400 · 4.29% | 58 of 1,380 · 4.20% | Compared",
+    "Feb 22, 2027 | 77 of 1,400 · 5.50% | 48 of 1,410 · 3.40% | Compared",
+    "Feb 21, 2027 | 286 of 3,110 · 9.20% | didn't run | Left out",
+  ]
+}
+
+test "a card that was never a challenger has just its own days" {
+  tab = open_tab("/")
+  tab.click("Evidence for A")
+  expect table_rows(tab, 2).first() == "Feb 13, 2027 | 45 of 1,400 · 3.21%"
+  expect tab.count(css("dialog .estimate")) == 0
+}
+
+test "the evidence closes if another tab deletes its card, and the page goes on" {
+  (tab, other) = (open_tab("/"), open_tab("/"))
+  tab.click("Evidence for C")
+  expect tab.texts(css("dialog .estimate")) == ["−23%"]
+  choose(other, "C", "Delete")
+  expect tab.count(css("dialog")) == 0
+  tab.paste("Add counts", "today,B,10,1")
+  expect tab.is_visible("Save 1 row")
+}
