@@ -12,3 +12,6 @@ h3 { font: 600 1.15rem var(--font-heading) }
 
 section { display: grid; grid-template-columns: minmax(0, 1fr); gap: 0.4rem; margin-top: 1.25rem }
 .summary { gap: 0.8rem; padding: 1rem; border-radius: 0.6rem; background: var(--paper) }
+
+.own { color: var(--challenger) }
+.rival { color: var(--favorite-text) }

@@ -3,6 +3,7 @@ import icons { Icon }
 import widgets/dialog
 import ./card { Card }
 import ./card_face { Letter }
+import ./charts { HistoryChart, RatesChart }
 import ./comparison { Comparison }
 import ./day_table { DayTable }
 import ./gauges { AdviceBadge, LiftGauge, SampleGauge }
@@ -33,6 +34,25 @@ pub view Details(card: Card) {
     </header>
     if @comparison is some(comparison) and @rival is some(other) {
       <Summary card={card} comparison={comparison} rival={other.letter()}/>
+      if comparison.days.size > 1 {
+        <section class="history">
+          <h3>"How it looked along the way"</h3>
+          <p class="note">
+            "The lift after each shared day, inside its 95% range. Early swings are mostly luck."
+          </p>
+          <HistoryChart comparison={comparison} rival={other.letter()}/>
+        </section>
+      }
+      if not @days.is_empty() {
+        <section class="daily-rates">
+          <h3>"Each day's click rate"</h3>
+          <p class="note">
+            <b class="own">"● {card.letter()}"</b> " and " <b class="rival">"● {other.letter()}"</b>
+            ". On a shaded day only one of them ran, so it's left out."
+          </p>
+          <RatesChart days={@days}/>
+        </section>
+      }
     }
     if @days.is_empty() {
       <p class="note">"It has no counts yet."</p>

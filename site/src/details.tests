@@ -37,3 +37,24 @@ test "the evidence closes if another tab deletes its card, and the page goes on"
   tab.paste("Add counts", "today,B,10,1")
   expect tab.is_visible("Save 1 row")
 }
+
+// Its lifts were +61.6%, +28.8%, +16.6% and +12.0%, on a scale from +100% down to −100%.
+test "the history chart shows a lucky start fading" {
+  tab = open_tab("/")
+  tab.click("Evidence for E")
+  expect tab.texts(css(".history text"))
+    == ["+100%", "same as B", "−100%", "Feb 22", "Feb 23", "Feb 24", "Feb 25"]
+  expect tab.attribute(css(".trend"), "points") == "12.5,19.2 37.5,35.6 62.5,41.7 87.5,44"
+  expect tab.attribute(css(".band"), "points")
+    == "12.5,0 37.5,17.5 62.5,28.6 87.5,33.2 87.5,53.1 62.5,52.4 37.5,49.7 12.5,43.2"
+}
+
+test "the daily chart shades the day alone, and puts each dot at its rate" {
+  tab = open_tab("/")
+  tab.click("Evidence for E")
+  expect tab.texts(css(".daily-rates .level-label")) == ["10.00%", "5.00%", "0.00%"]
+  expect tab.attribute(css(".daily-rates rect"), "x") == "0%"
+  expect tab.attribute(css(".daily-rates .left-out .own"), "cy") == "8%"
+  expect tab.attribute(css(".daily-rates .own[cx='30%']"), "cy") == "45%"
+  expect tab.attribute(css(".daily-rates .rival[cx='30%']"), "cy") == "66%"
+}
