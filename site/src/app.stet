@@ -11,6 +11,7 @@ import ./overlay
 import ./plan_dialog { PlanDialog }
 import ./reword_dialog { RewordDialog }
 import ./store
+import ./timeline { Timeline }
 
 type Command = undo | redo
 
@@ -38,7 +39,7 @@ view Page() {
     }
   >
     <Masthead/>
-    <main><Columns/></main>
+    <main><Columns/><Timeline/></main>
     <OpenDialog/>
     <dialog.ConfirmDialog/>
     <toasts.ToastList/>

@@ -4,6 +4,7 @@ import ./card { Card }
 import ./card_menu { CardMenu }
 import ./counts { Total }
 import ./gauges { AdviceBadge, LiftGauge, SampleGauge }
+import ./ledger { ledger }
 import ./moves
 import ./overlay
 import ./pace
@@ -47,7 +48,9 @@ view ChallengerBody(card: Card) {
   running = pace.running_count(store.board)
   days_left = store.daily_views.map(views => pace.days_left(comparison, views, running))
 
-  <SampleGauge comparison={comparison} days_left={days_left}/>
+  left_out = ledger(store.board, card).count(day => not day.is_shared())
+
+  <SampleGauge comparison={comparison} days_left={days_left} days_left_out={left_out}/>
   <footer>
     <p class="reason">{wording.reason(comparison, rival)}</p>
     <div class="buttons">

@@ -58,7 +58,7 @@ view RangeBar(lift: Lift, rival: Str) {
   </div>
 }
 
-pub view SampleGauge(comparison: Comparison, days_left: Int? = none) {
+pub view SampleGauge(comparison: Comparison, days_left: Int? = none, days_left_out: Int = 0) {
   live plan = comparison.plan
   live views = comparison.views_so_far()
   live days = comparison.days.size
@@ -78,8 +78,16 @@ pub view SampleGauge(comparison: Comparison, days_left: Int? = none) {
       }
     </p>
     <progress aria-label="Planned sample" max="100" value={@percent_done}></progress>
-    <p class="note amounts">
-      "{@views.with_commas()} of {@plan.views.with_commas()} views each · {@days} of {@plan.days.with_noun("shared day", "shared days")}"
+    <p class="note progress-text">
+      <span class="amounts">
+        "{@views.with_commas()} of {@plan.views.with_commas()} views each"
+        " · {@days} of {@plan.days.with_noun("shared day", "shared days")}"
+      </span>
+      if days_left_out > 0 {
+        <span class="left-out" data-tip="Only one of the two headlines ran">
+          "{days_text(days_left_out)} left out"
+        </span>
+      }
     </p>
   </div>
 }
