@@ -3,6 +3,7 @@ import widgets/dialog
 import widgets/shortcuts
 import widgets/toasts
 import widgets/tooltips
+import ./board_menu { BackupDialog, ExampleNotice }
 import ./columns { Columns }
 import ./counts_dialog { CountsDialog }
 import ./details { Details }
@@ -39,6 +40,7 @@ view Page() {
     }
   >
     <Masthead/>
+    <ExampleNotice/>
     <main><Columns/><Timeline/></main>
     <OpenDialog/>
     <dialog.ConfirmDialog/>
@@ -50,12 +52,14 @@ view Page() {
 view OpenDialog() {
   if overlay.current == :counts { <CountsDialog/> }
 
+  if overlay.current == :backups { <BackupDialog/> }
+
   card = overlay.card else return
 
   match overlay.current {
     some(:planning(_, spot)) => <PlanDialog key={card.id} card={card} spot={spot}/>
     some(:rewording(_)) => <RewordDialog key={card.id} card={card}/>
     some(:details(_)) => <Details card={card}/>
-    some(:counts) | none => {}
+    some(:counts | :backups) | none => {}
   }
 }

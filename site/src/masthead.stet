@@ -1,5 +1,6 @@
 // The top of the page.
 import icons { Icon }
+import ./board_menu { BoardMenu }
 import ./overlay
 import ./store
 
@@ -38,6 +39,7 @@ pub view Masthead() {
       >
         <Icon name={icons.redo_2}/>
       </button>
+      <BoardMenu/>
       <button class="primary" on.click={overlay.open(:counts)}>
         <Icon name={icons.clipboard_paste}/>"Add counts"
       </button>

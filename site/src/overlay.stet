@@ -3,7 +3,7 @@ import ./card { Card, CardId }
 import ./store
 import ./workspace { Spot }
 
-pub type Overlay = planning(CardId, Spot) | rewording(CardId) | details(CardId) | counts
+pub type Overlay = planning(CardId, Spot) | rewording(CardId) | details(CardId) | counts | backups
 
 pub var current: Overlay? = none
 
@@ -13,12 +13,12 @@ pub fn close() { @current = none }
 // The card that the open dialog is about.
 pub live card: Card? = match @current {
   some(:planning(id, _) | :rewording(id) | :details(id)) => store.board.cards.get(id)
-  some(:counts) | none => none
+  some(:counts | :backups) | none => none
 }
 
 // Another tab can delete that card.
 task close_without_card {
-  run while @current is not none and @current != :counts and @card is none
+  run while @current is some(:planning(_, _) | :rewording(_) | :details(_)) and @card is none
 
   close()
 }

@@ -20,6 +20,8 @@ live saved =
 pub live workspace = @saved.value
 pub live board = @saved.value.board
 pub live daily_views = pace.daily_views(@board)
+pub live is_unreadable = @saved.is_unreadable
+pub live has_own_work = @board.cards.size > 0 and @board != @first_visit.board
 pub live can_undo = @history.can_undo()
 pub live can_redo = @history.can_redo()
 
