@@ -109,8 +109,8 @@ pub fn Board.keep(edit self, id: CardId) {
 
   if not @cards.has(id) { fail Refusal.no_such_card }
   if @favorite_id == id { return }
+  if @cards[id].stage == :testing { @cards[id].rival = @favorite_id }
   @cards[id].stage = :kept
-  @cards[id].rival = @favorite_id
   @favorite_id = id
 }
 

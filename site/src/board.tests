@@ -89,3 +89,11 @@ test "a draft that never ran is simply changed, and the same words change nothin
   expect board.reword(2, "Warm bread", march(9)) == 2 and board == small_board()
   expect board.reword(4, "Hot toast", march(9)) == 4 and board.cards.size == 4
 }
+
+test "a card that's kept again still knows whom it was tested against" {
+  var board = small_board()
+  board.keep(2)
+  board.retire(2)
+  board.keep(2)
+  expect board.cards[2].rival == 1
+}

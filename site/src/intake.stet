@@ -122,7 +122,9 @@ fn ids_named(board: Board, name: Str) -> List<CardId> {
   if not exact.is_empty() { return exact }
   lettered = ids_where(board, card => card.letter() == words.upper_ascii())
   if not lettered.is_empty() { return lettered }
-  ids_where(board, card => unicode.equals_no_case(card.words, words))
+  loose = ids_where(board, card => unicode.equals_no_case(card.words, words))
+  if loose.size > 1 { fail Problem.several_headlines }
+  loose
 }
 
 fn ids_where(board: Board, is_match: fn(Card) -> Bool) -> List<CardId> {

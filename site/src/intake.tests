@@ -52,6 +52,7 @@ test "an old wording's rows never reach the new one" {
   _ = board.reword(2, "Warm Bread", march(9))
   expect effects(board, "today,Warm bread,100,3\ntoday,B,100,3\nyesterday,Warm Bread,100,3")
     == [:skipped(:not_running(2)), :skipped(:not_running(2)), :skipped(:before_first_day(march(9)))]
+  expect effects(board, "today,warm bread,100,3") == [:skipped(:several_headlines)]
 }
 
 test "two running cards with the same words need their letters" {

@@ -81,7 +81,7 @@ fn problem_text(problem: Problem) -> Text {
     :not_a_date => "That isn't a date. Try one like {store.today}."
     :in_the_future => "That day hasn't come yet."
     :unknown_headline => "No card has this letter or these words."
-    :several_headlines => "Several running cards have these words. Use a letter."
+    :several_headlines => "Several cards have these words. Use a letter."
     :not_running(id) => "{letter_for(id)} isn't running."
     :before_first_day(first_day) => "Its trial only began on {locale.date(first_day)}."
     :not_a_count => "Views and clicks are whole numbers, up to a billion."
