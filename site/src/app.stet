@@ -10,6 +10,7 @@ import ./details { Details }
 import ./masthead { Masthead }
 import ./overlay
 import ./plan_dialog { PlanDialog }
+import ./primer { Primer }
 import ./reword_dialog { RewordDialog }
 import ./store
 import ./timeline { Timeline }
@@ -42,6 +43,7 @@ view Page() {
     <Masthead/>
     <ExampleNotice/>
     <main><Columns/><Timeline/></main>
+    <Primer/>
     <OpenDialog/>
     <dialog.ConfirmDialog/>
     <toasts.ToastList/>

@@ -1,6 +1,6 @@
 // The figures here were worked out apart from the page, from the numbers in example.stet.
 import test_tabs { css, open_tab }
-import ./browsing { on_card }
+import ./browsing { on_card, save_rows }
 
 with test_tabs
 
@@ -41,4 +41,17 @@ test "the favorite and the stopped cards say how they got there" {
   expect on_card(tab, "B", ".story") == "It beat A over its full sample."
   expect on_card(tab, "C", ".story") == "It lost to A over its full sample."
   expect on_card(tab, "A", ".advice") == ""
+}
+
+test "a challenger that only had more of a good day isn't kept, and the card says why" {
+  tab = open_tab("/")
+  expect on_card(tab, "E", ".uneven") == ""
+  save_rows(
+    tab,
+    "2027-02-26,E,90000,9000\n2027-02-26,B,10000,1100\ntoday,E,10000,90\ntoday,B,90000,900",
+  )
+  save_rows(tab, "yesterday,E,100,4\nyesterday,B,100,4")
+  expect on_card(tab, "E", ".rates") == "8.84% clicked, against 2.11% for B"
+  expect on_card(tab, "E", ".advice") == "Retire"
+  expect on_card(tab, "E", ".uneven").starts_with("The views were split unevenly")
 }

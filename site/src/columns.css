@@ -2,6 +2,7 @@
   display: grid;
   grid-template-columns: minmax(0, 1fr) minmax(0, 1.65fr) minmax(0, 1.1fr) minmax(0, 1fr);
   gap: 0.9rem;
+  min-height: min(30rem, 60vh);
 }
 
 section {

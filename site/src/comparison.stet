@@ -62,6 +62,17 @@ pub fn Comparison.finding(self) -> Finding {
   if found.is_clearly_worse() { :worse } else { :no_clear_gain }
 }
 
+// Whether the two totals suggest a lift that's far from the one found within each day.
+pub fn Comparison.totals_mislead(self) -> Bool {
+  (ours, theirs) = (@challenger(), @favorite())
+
+  // With a handful of clicks, a difference would come from the estimate's own caution instead.
+  if min(ours.clicks, theirs.clicks) < 10 { return false }
+  (some(our_rate), some(their_rate), some(lift)) =
+    (ours.rate(), theirs.rate(), @lift()) else return false
+  (our_rate / their_rate - 1.0 - lift.estimate).abs() > 0.05
+}
+
 // The lift as it looked at the end of each shared day.
 pub fn Comparison.history(self) -> List<Lift> {
   var lifts = List<Lift>()

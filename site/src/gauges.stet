@@ -30,6 +30,11 @@ pub view LiftGauge(comparison: Comparison, rival: Str) {
         </div>
       </div>
       <RangeBar lift={lift} rival={rival}/>
+      if comparison.totals_mislead() {
+        <p class="note uneven">
+          "The views were split unevenly, so the overall rates mislead. The lift compares the two within each day."
+        </p>
+      }
     </div>
   }
 }
