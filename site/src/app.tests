@@ -1,5 +1,5 @@
 import test_tabs { css, open_tab }
-import ./browsing { add_draft, layout }
+import ./browsing { add_draft, choose, layout }
 
 with test_tabs
 
@@ -14,4 +14,32 @@ test "a new draft goes on top, and is still there after a reload" {
   tab.reload()
   expect layout(tab) == "IHGF | DE | BA | C"
   expect tab.texts(css("[data-card=I] h3")) == ["Rise and shine"]
+}
+
+test "the page and its dialogs fit a phone, even with a very long word" {
+  tab = open_tab("/")
+  tab.resize(360, 740)
+  add_draft(tab, "Sourdough".repeat(12))
+  choose(tab, "I", "Start a trial")
+  expect not tab.overflows_horizontally(css("dialog"))
+  tab.click("Start the trial")
+  expect not tab.overflows_horizontally(css("html"))
+  tab.click(each("Evidence for E", "Add counts"))
+  expect not tab.overflows_horizontally(css("dialog"))
+}
+
+test "a card can be moved with the keys alone" {
+  tab = open_tab("/")
+  tab.resize(1440, 900)
+  tab.focus("Move Stop buying $9 bread")
+  for key in ["space", "right", "space"] { tab.press(key) }
+  tab.press("enter")
+  expect layout(tab) == "GF | HDE | BA | C"
+}
+
+test "clicking about at random never breaks the page" {
+  set_time_limit(180s)
+  tab = open_tab("/")
+  if each(false, true) { tab.click("Start my own board") }
+  tab.run_random_steps(120)
 }

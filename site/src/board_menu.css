@@ -10,3 +10,4 @@ aside {
 }
 
 aside p { flex: 1 1 24rem; margin: 0 }
+aside button { box-shadow: inset 0 0 0 1px var(--rule) }

@@ -32,3 +32,4 @@ footer {
 
 .buttons { display: flex; align-items: center; gap: 0.75rem; margin-inline-start: auto }
 .evidence { display: inline-flex; align-items: center; justify-self: start; gap: 0.3rem; font-size: 0.85rem }
+.buttons .small { box-shadow: inset 0 0 0 1px var(--rule) }

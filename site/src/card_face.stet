@@ -21,7 +21,7 @@ pub view CardFace(card: Card) {
       if @is_favorite {
         <span class="eyebrow crown"><Icon name={icons.crown}/>"Favorite"</span>
       }
-      if not @is_favorite and card.stage == :kept { <span class="eyebrow">"Former favorite"</span> }
+      if not @is_favorite and card.stage == :kept { <span class="note">"Past favorite"</span> }
       if card.stage == :testing and advice_for(store.board, card.id) is some(advice) {
         <AdviceBadge advice={advice}/>
       }

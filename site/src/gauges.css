@@ -16,8 +16,10 @@ p { margin: 0 }
 [data-advice="keep"], [data-finding="better"] { --tone: var(--good) }
 [data-advice="retire"], [data-finding="worse"] { --tone: var(--bad) }
 
-.figures { display: flex; flex-wrap: wrap; align-items: center; gap: 0 0.75rem }
-.estimate { color: var(--tone); font: 600 2.1rem/1.1 var(--font-heading) }
+.figures { display: flex; flex-wrap: wrap; align-items: center; gap: 0.3rem 0.9rem }
+.lead { display: grid }
+.lead .note { font-size: 0.72rem }
+.estimate { color: var(--tone); font: 600 2.1rem/1 var(--font-heading) }
 .range { color: var(--foreground) }
 
 .range-bar svg { display: block; width: 100%; height: 22px; overflow: visible }

@@ -21,7 +21,10 @@ pub view LiftGauge(comparison: Comparison, rival: Str) {
   if comparison.lift() is some(lift) {
     <div class="lift" data-finding={comparison.finding().name}>
       <div class="figures">
-        <strong class="estimate">{signed(lift.estimate)}</strong>
+        <p class="lead">
+          <strong class="estimate">{signed(lift.estimate)}</strong>
+          <span class="note">"clicks per view"</span>
+        </p>
         <div class="note">
           <p class="range">"95% range: {range_text(lift)}"</p>
           <p class="rates">

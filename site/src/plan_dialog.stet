@@ -15,13 +15,14 @@ import ./workspace { Spot }
 type Percent = F64 where 0.0 < it < 100.0, "Give a percentage between 0 and 100."
 
 const lifts_offered = [10, 20, 30, 50]
+const usual_lift = 20
 
 pub view PlanDialog(card: Card, spot: Spot) {
   var usual_percent: Percent? = favorite_percent()
   var daily_views: Sample? = Sample.of(store.daily_views else 0)
 
   // With no lift chosen, the person gives the sample themselves.
-  var chosen_lift: Int? = 20
+  var chosen_lift: Int? = usual_lift
   var own_sample: Sample? = none
   var days: Days? = 7
   var first_day: Date? = store.today
@@ -77,6 +78,7 @@ pub view PlanDialog(card: Card, spot: Spot) {
                 type="radio"
                 name="lift"
                 aria-label="+{lift}%"
+                autofocus={lift == usual_lift}
                 checked={@chosen_lift == lift}
                 on.change={@chosen_lift = lift}
               />
@@ -117,7 +119,7 @@ pub view PlanDialog(card: Card, spot: Spot) {
       <Promise plan={planned()}/>
       <footer>
         <button type="button" on.click={overlay.close()}>"Cancel"</button>
-        <button class="primary" autofocus disabled={planned() is none}>"Start the trial"</button>
+        <button class="primary" disabled={planned() is none}>"Start the trial"</button>
       </footer>
     </form>
   </dialog.Dialog>

@@ -22,12 +22,12 @@ pub view Preview(lines: List<Line>) {
   // Skipped rows come first, so that none is missed on a later page.
   live rows = lines.map(line => row_for(line)).sorted_by(row => not row.is_skipped)
   live columns = [
-    column("line", "Line", cell_class: "wide-only"),
-    column("headline", "Headline", cell_class: "wrap"),
+    column("line", "Line", sortable: false, cell_class: "wide-only"),
+    column("headline", "Headline", sortable: false, cell_class: "wrap"),
     column("day", "Day", sortable: false),
     column("views", "Views", sortable: false, numeric: true),
     column("clicks", "Clicks", sortable: false, numeric: true),
-    column("result", "Result", cell_class: "wrap"),
+    column("result", "Result", sortable: false, cell_class: "wrap"),
   ]
   live table = data_table.table(@rows, row => "{row.line}", @columns)
 
