@@ -43,7 +43,7 @@ pub view HistoryChart(comparison: Comparison, rival: Str) {
         class="own"
         cx="{column_middle(index, @history.size)}%"
         cy="{@scale.percent_down(lift.estimate)}%"
-        r="4"
+        r="{dot_radius(@history.size)}"
       >
         <title>
           "{short_date(@dates[index])}: {signed(lift.estimate)}, from {range_text(lift)}"
@@ -85,7 +85,7 @@ pub view RatesChart(days: List<LedgerDay>) {
             class={if side == 0 { "rival" } else { "own" }}
             cx="{x}%"
             cy="{@scale.percent_down(rate)}%"
-            r={if side == 0 { "6.5" } else { "4" }}
+            r="{dot_radius(days.size) * if side == 0 { 1.6 } else { 1.0 }}"
           >
             <title>"{short_date(day.date)}: {percent(rate)}"</title>
           </circle>
@@ -113,5 +113,8 @@ view Frame(label: Str, scale: Scale, levels: [(F64, Text)], dates: [Date], child
     children()
   </svg>
 }
+
+// Dots shrink in a long trial, so that they don't bury each other.
+fn dot_radius(days: Int) -> F64 { (120.0 / F64(days)).clamp(0.5, 4.0) }
 
 fn short_date(date: Date) -> Text { locale.date(date, style: :month_and_day) }

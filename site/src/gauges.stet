@@ -23,7 +23,7 @@ pub view LiftGauge(comparison: Comparison, rival: Str) {
       <div class="figures">
         <p class="lead">
           <strong class="estimate">{signed(lift.estimate)}</strong>
-          <span class="note">"clicks per view"</span>
+          <span class="note">"lift in click rate"</span>
         </p>
         <div class="note">
           <p class="range">"95% range: {range_text(lift)}"</p>
