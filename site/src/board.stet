@@ -36,6 +36,7 @@ pub type Board {
   }
   claim if @favorite_id is some(id) { @cards.get(id)?.stage == :kept }
   claim every method { keeps_trials(old self, self) }
+  claim every method except [record] { moves_no_counts(old self, self) }
 
 pub Board is Json
 
@@ -49,9 +50,24 @@ spec fn keeps_trials(was: Board, now: Board) -> Bool {
   }
 }
 
+// A card's counts stay as they are, and a new card has none.
+spec fn moves_no_counts(was: Board, now: Board) -> Bool {
+  every id, after in now.cards {
+    if was.cards.get(id) is some(before) {
+      after.counts == before.counts
+    } else {
+      after.counts.size == 0
+    }
+  }
+}
+
 pub fn Board.new() -> Board { Board {} }
 
-pub fn Board.favorite(self) -> Card? { @cards.get(try @favorite_id) }
+pub fn Board.favorite(self) -> Card? {
+  claim result?.id == @favorite_id
+
+  @cards.get(try @favorite_id)
+}
 
 pub fn Board.challengers(self) -> List<Card> {
   @cards.values().filter(card => card.stage == :testing)
@@ -146,6 +162,10 @@ pub fn Board.set_places(edit self, places: Places) {
 // Sets what a running card got on a day, in place of any earlier count. None clears the day.
 pub fn Board.record(edit self, id: CardId, date: Date, count: Count?) {
   claim if succeeds { @cards[id].counts.get(date) == count } else { identical(self, old self) }
+  claim if succeeds and @cards[id].plan is some(plan) {
+    plan.first_day.day_number() <= date.day_number()
+  }
+
   claim every other, card in old @cards { other == id or @cards.get(other) == card }
   claim if succeeds {
     every day: Date {

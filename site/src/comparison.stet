@@ -30,8 +30,20 @@ pub fn compare(plan: Plan, challenger: Counts, favorite: Counts) -> Comparison {
   Comparison { plan, days: shared_days(challenger, favorite) }
 }
 
-pub fn Comparison.challenger(self) -> Total { Total.of(@days.map(day => day.challenger)) }
-pub fn Comparison.favorite(self) -> Total { Total.of(@days.map(day => day.favorite)) }
+pub fn Comparison.challenger(self) -> Total {
+  claim result.views == @days.sum(day => Int(day.challenger.views))
+  claim result.clicks == @days.sum(day => Int(day.challenger.clicks))
+
+  Total.of(@days.map(day => day.challenger))
+}
+
+pub fn Comparison.favorite(self) -> Total {
+  claim result.views == @days.sum(day => Int(day.favorite.views))
+  claim result.clicks == @days.sum(day => Int(day.favorite.clicks))
+
+  Total.of(@days.map(day => day.favorite))
+}
+
 pub fn Comparison.lift(self) -> Lift? { estimate_lift(@days) }
 
 // A sample is only as far along as the side with fewer views.

@@ -89,14 +89,14 @@ view PasteForm() {
 
 view DayForm() {
   var date: Date? = store.today.plus_days(-1)
-  var typed = store.workspace.running().map(card => Typed { card })
+  var typed = store.workspace.running().map(card => Typed { id: card.id, card })
 
   // A headline whose fields are both blank didn't run, and gets no row.
   live rows = @typed
     .filter(it => not (it.views.is_blank() and it.clicks.is_blank()))
     .map(it => Row {
       line: 1,
-      id: it.card.id,
+      id: it.id,
       date: @date.map(day => "{day}") else "",
       headline: it.card.letter(),
       views: it.views,
@@ -110,8 +110,8 @@ view DayForm() {
       "Day" <input type="date" required max="{store.today}" value={edit @date}/>
     </label>
     <div>
-      for index, it in @typed key it.card.id {
-        effect = @lines.first_where(line => line.row.id == it.card.id)?.effect
+      for index, it in @typed {
+        effect = @lines.first_where(line => line.row.id == it.id)?.effect
         <DayFields typed={edit @typed[index]} date={@date} effect={effect}/>
       }
     </div>

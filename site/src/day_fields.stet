@@ -1,11 +1,11 @@
 // The fields for typing one running headline's counts.
 import time { Date }
-import ./card { Card }
+import ./card { Card, CardId }
 import ./card_face { Letter }
 import ./intake { Effect }
 import ./preview { effect_text }
 
-pub data Typed { card: Card, views: Text = "", clicks: Text = "" }
+pub data Typed { key id: CardId, card: Card, views: Text = "", clicks: Text = "" }
 
 // What's already saved for the day shows as a placeholder.
 pub view DayFields(edit typed: Typed, date: Date?, effect: Effect?) {

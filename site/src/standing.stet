@@ -12,6 +12,15 @@ pub fn rival_of(board: Board, card: Card) -> Card? {
 }
 
 pub fn comparison_for(board: Board, card: Card) -> Comparison? {
+  // A challenger is compared with the current favorite, by its own plan, over their shared days.
+  claim if card.stage == :testing
+      and card.plan is some(plan)
+      and board.favorite() is some(favorite) {
+    result is some(found)
+      and found.plan == plan
+      and found.days == shared_days(card.counts, favorite.counts)
+  }
+
   compare(try card.plan, card.counts, (try rival_of(board, card)).counts)
 }
 
@@ -34,6 +43,11 @@ pub fn advice_for(board: Board, id: CardId) -> Advice? {
   // A challenger is told to carry on until its own sample is complete, and no longer.
   claim if board.cards.get(id) is some(card) and card.stage == :testing {
     result is some(advice) and (advice == :carry_on) == not has_finished(board, card)
+  }
+
+  // Nothing is ever kept on the strength of days that it ran alone.
+  claim if board.cards.get(id) is some(card) and card.stage == :testing and result == :keep {
+    board.favorite() is some(favorite) and any date, _ in card.counts { favorite.counts.has(date) }
   }
 
   // The favorite isn't declared the winner while any trial is open, or the loser before one ends.
