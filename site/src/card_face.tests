@@ -1,6 +1,6 @@
 // The figures here were worked out apart from the page, from the numbers in example.stet.
 import test_tabs { css, open_tab }
-import ./browsing { on_card, save_rows }
+import ./browsing { choose, on_card, save_rows }
 
 with test_tabs
 
@@ -54,4 +54,30 @@ test "a challenger that only had more of a good day isn't kept, and the card say
   expect on_card(tab, "E", ".rates") == "8.84% clicked, against 2.11% for B"
   expect on_card(tab, "E", ".advice") == "Retire"
   expect on_card(tab, "E", ".uneven").starts_with("The views were split unevenly")
+}
+
+test "a sample is only as complete as the lesser of its views and its days" {
+  tab = open_tab("/")
+  save_rows(tab, "today,B,9000,360\ntoday,E,9000,900")
+  expect on_card(tab, "E", ".progress-text strong") == "Sample 71% complete"
+  expect tab.attribute(css("[data-card=E] progress"), "value") == "71"
+  expect on_card(tab, "E", ".days-left") == "about 2 days to go"
+}
+
+test "the favorite is told to continue until it has seen off every challenger" {
+  tab = open_tab("/")
+  choose(tab, "D", "Move to Retired")
+  advice = ".advice, [data-card=B] .reason"
+  expect on_card(tab, "B", advice) == "Continue | It stays the favorite while the trials run."
+  for day in 26..=28 {
+    save_rows(tab, "2027-02-{day},B,2000,80\n2027-02-{day},E,2000,70")
+  }
+
+  expect on_card(tab, "B", advice) == "Keep | Every trial is over, and none beat it."
+
+  choose(tab, "E", "Make it the favorite")
+  expect tab.has_text(css("dialog"), "Its full sample shows no clear gain over B.")
+  tab.click("Cancel")
+  tab.click("Retire E")
+  expect on_card(tab, "B", advice) == "Continue | Nothing is challenging it."
 }

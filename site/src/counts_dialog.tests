@@ -1,4 +1,4 @@
-import test_tabs { css, open_tab }
+import test_tabs { css, open_blank_tab, open_tab }
 import ./browsing { on_card, paste_field, save_rows }
 
 with test_tabs
@@ -109,4 +109,13 @@ test "typing over a saved day says what it replaces" {
   expect tab.is_visible("Clears 1,430 views and 58 clicks")
   tab.click("Save 1 row")
   expect on_card(tab, "E", ".amounts") == "4,170 of 10,400 views each · 3 of 7 shared days"
+}
+
+test "a British reader's dates have the day first" {
+  tab = open_blank_tab()
+  tab.set_language("en-GB")
+  tab.visit("/")
+  tab.paste("Add counts", "1/3/2027,B,10,1\n1/3/2027,E,10,1")
+  tab.click("Save 2 rows")
+  expect on_card(tab, "E", ".amounts") == "5,610 of 10,400 views each · 5 of 7 shared days"
 }
