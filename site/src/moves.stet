@@ -37,7 +37,8 @@ pub action restore_favorite(card: Card) {
 pub fn start(card: Card, plan: Plan, spot: Spot) {
   store.change(it => {
     // A headline that only ever ran as the favorite has counts but no plan. It gets a clean card.
-    id = if card.has_history() { it.board.add_draft(card.words) } else { card.id }
+    needs_clean_card = card.plan is none and card.has_history()
+    id = if needs_clean_card { it.board.add_draft(card.words) } else { card.id }
     it.board.start(id, plan)
     it.place(id, spot)
   }) catch refusal {

@@ -40,6 +40,19 @@ test "two tabs can't both take the last place" {
   expect layout(second) == "HG | FDE | BA | C"
 }
 
+test "a draft that two tabs plan at once gets one trial, by the first plan" {
+  (first, second) = (open_tab("/"), open_tab("/"))
+  first.click("Add a place")
+  choose(first, "F", "Start a trial")
+  choose(second, "F", "Start a trial")
+  second.click("+50%")
+  first.click("Start the trial")
+  second.click("Start the trial")
+  expect second.is_visible("That card's trial has already been planned.")
+  expect layout(second) == "HG | FDE | BA | C"
+  expect on_card(second, "F", ".amounts") == "0 of 10,300 views each · 0 of 7 shared days"
+}
+
 test "a board that's left open overnight knows the new date" {
   tab = open_tab("/")
   wait(24h)
