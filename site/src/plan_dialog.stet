@@ -73,33 +73,20 @@ pub view PlanDialog(card: Card, spot: Spot) {
         <legend>"The smallest lift that you'd hate to miss"</legend>
         <div class="choices">
           for lift in lifts_offered {
-            <label class="choice">
-              <input
-                type="radio"
-                name="lift"
-                aria-label="+{lift}%"
-                autofocus={lift == usual_lift}
-                checked={@chosen_lift == lift}
-                on.change={@chosen_lift = lift}
-              />
-              <strong>"+{lift}%"</strong>
+            <Choice
+              title="+{lift}%"
+              is_chosen={@chosen_lift == lift}
+              on.choose={@chosen_lift = lift}
+            >
               if sample_for(lift) is some(views) {
                 <span>"{views.with_commas()} views"</span>
                 if duration_of(views) is some(duration) { <span class="note">{duration}</span> }
               }
-            </label>
+            </Choice>
           }
-          <label class="choice">
-            <input
-              type="radio"
-              name="lift"
-              aria-label="Other"
-              checked={@chosen_lift is none}
-              on.change={@chosen_lift = none}
-            />
-            <strong>"Other"</strong>
+          <Choice title="Other" is_chosen={@chosen_lift is none} on.choose={@chosen_lift = none}>
             <span class="note">"Set the views yourself"</span>
-          </label>
+          </Choice>
         </div>
       </fieldset>
       if @chosen_lift is none {
@@ -123,6 +110,21 @@ pub view PlanDialog(card: Card, spot: Spot) {
       </footer>
     </form>
   </dialog.Dialog>
+}
+
+view Choice(title: Str, is_chosen: Bool, on.choose, children: view()) {
+  <label class="choice">
+    <input
+      type="radio"
+      name="lift"
+      aria-label={title}
+      autofocus={is_chosen}
+      checked={is_chosen}
+      on.change={on.choose()}
+    />
+    <strong>{title}</strong>
+    children()
+  </label>
 }
 
 view Promise(plan: Plan?) {
