@@ -64,9 +64,25 @@ pub spec fn has_reached_sample(plan: Plan, days: [SharedDay]) -> Bool {
     and days.sum(day => Int(day.favorite.views)) >= plan.views
 }
 
+// The sample is in, and the lift's whole range is above zero.
+pub spec fn is_win(plan: Plan, days: [SharedDay]) -> Bool {
+  has_reached_sample(plan, days) and estimate_lift(days) is some(lift) and lift.low > 0.0
+}
+
+// The sample is in, it's no win, and the lift's whole range is below zero.
+pub spec fn is_loss(plan: Plan, days: [SharedDay]) -> Bool {
+  has_reached_sample(plan, days)
+    and not is_win(plan, days)
+    and estimate_lift(days) is some(lift)
+    and lift.high < 0.0
+}
+
 pub fn Comparison.finding(self) -> Finding {
   // Nothing is decided before the sample is reached, and something always is once it has been.
   claim (result.advice == :carry_on) == not has_reached_sample(@plan, @days)
+  claim (result.advice == :keep) == is_win(@plan, @days)
+  claim (result == :better) == is_win(@plan, @days)
+  claim (result == :worse) == is_loss(@plan, @days)
 
   if not @is_complete() { return :too_early }
   found = @lift() else panic("a complete sample has at least one day")

@@ -58,6 +58,40 @@ test "a challenger that never led on any day isn't called better" (days: List<Sh
   expect not lift.is_clearly_better()
 }
 
+// The Mantel-Haenszel ratio and its variance, by the table of counts that textbooks use.
+fn textbook_lift(rows: [(Int, Int, Int, Int)]) -> Lift {
+  var ours = 0.0, theirs = 0.0, spread = 0.0
+  for row in rows {
+    (our_views, our_clicks) = (F64(row.0), F64(row.1))
+    (their_views, their_clicks) = (F64(row.2), F64(row.3))
+    all = our_views + their_views
+    ours += our_clicks * their_views / all
+    theirs += their_clicks * our_views / all
+    spread += (
+      our_views * their_views * (our_clicks + their_clicks) - our_clicks * their_clicks * all
+    ) / (all * all)
+  }
+
+  (center, error) = ((ours / theirs).ln(), (spread / (ours * theirs)).sqrt())
+  Lift {
+    estimate: center.exp() - 1.0,
+    low: (center - 1.959964 * error).exp() - 1.0,
+    high: (center + 1.959964 * error).exp() - 1.0,
+  }
+}
+
+// Each side gets enough clicks here that none has to be lent.
+test "any days give the textbook's ratio and range" (seed: u32) {
+  var rng = random.new(seed), rows = List<(Int, Int, Int, Int)>()
+  for _ in 0..=rng.below(20) {
+    (ours, theirs) = (200 + rng.below(5000), 200 + rng.below(5000))
+    rows.push((ours, 20 + rng.below(ours / 2), theirs, 20 + rng.below(theirs / 2)))
+  }
+
+  expected = textbook_lift(rows)
+  expect is_near(lift_over(rows), expected.estimate, expected.low, expected.high)
+}
+
 fn clicks_among(edit rng: random.Rng, views: Int, rate: F64) -> Int {
   var clicks = 0
   for _ in 0..views {

@@ -1,8 +1,9 @@
 // Where each card on a board stands against its rival, and what's recommended for it.
 import ./board { Board }
 import ./card { Card, CardId }
-import ./comparison { Advice, Comparison, compare, has_reached_sample }
+import ./comparison { Advice, Comparison, compare, has_reached_sample, is_win }
 import ./counts { shared_days }
+import ./lift { estimate_lift }
 
 // A challenger's rival is today's favorite, and a card that has stopped keeps the one it had.
 pub fn rival_of(board: Board, card: Card) -> Card? {
@@ -27,9 +28,26 @@ pub fn comparison_for(board: Board, card: Card) -> Comparison? {
 // The challenger that has beaten the favorite by the most, if any has.
 pub fn best_winner(board: Board) -> Card? {
   claim if result is some(card) { card.stage == :testing and has_finished(board, card) }
+  claim if result is some(card) {
+    board.cards.has(card.id) and identical(board.cards[card.id], card) and has_won(board, card)
+  }
+
+  claim (result is none) == not is_favorite_beaten(board)
+  claim every _, card in board.cards {
+    if has_won(board, card) and result is some(best) {
+      not (estimate_for(board, card) > estimate_for(board, best))
+    }
+  }
 
   var best: Card? = none, best_lift = 0.0
   for _, card in board.cards {
+    invariant if best is some(leader) { identical(best_lift, estimate_for(board, leader)) }
+    invariant every id, seen in board.cards {
+      if not _rest.has(id) and has_won(board, seen) {
+        best is not none and not (estimate_for(board, seen) > best_lift)
+      }
+    }
+
     if card.stage != :testing or challenger_advice(board, card) != :keep { continue }
     lift = comparison_for(board, card)?.lift()?.estimate else panic("a winner has a lift")
     if best is none or lift > best_lift { (best, best_lift) = (card, lift) }
@@ -59,6 +77,20 @@ pub fn advice_for(board: Board, id: CardId) -> Advice? {
     any _, card in board.cards { card.stage == :testing and has_finished(board, card) }
   }
 
+  // A challenger is kept exactly if it has won, so any other that has finished is retired.
+  claim if board.cards.get(id) is some(card) and card.stage == :testing {
+    (result == :keep) == has_won(board, card)
+  }
+
+  // The favorite is retired exactly if it's beaten, and kept exactly if it has seen off them all.
+  claim if board.favorite_id == id {
+    result is some(advice)
+      and (advice == :retire) == is_favorite_beaten(board)
+      and (advice == :keep) == has_favorite_held(board)
+  }
+
+  claim (result is not none) == (board.favorite_id == id or board.cards.get(id)?.stage == :testing)
+
   card = try board.cards.get(id)
   if card.stage == :testing { return challenger_advice(board, card) }
   if board.favorite_id == id { favorite_advice(board) } else { none }
@@ -82,4 +114,39 @@ spec fn has_finished(board: Board, card: Card) -> Bool {
   card.plan is some(plan)
     and board.favorite() is some(favorite)
     and has_reached_sample(plan, shared_days(card.counts, favorite.counts))
+}
+
+// The card is a challenger, and beat the favorite over its own full sample of their shared days.
+pub spec fn has_won(board: Board, card: Card) -> Bool {
+  card.stage == :testing
+    and card.plan is some(plan)
+    and board.favorite() is some(favorite)
+    and is_win(plan, shared_days(card.counts, favorite.counts))
+}
+
+pub spec fn is_favorite_beaten(board: Board) -> Bool {
+  any _, card in board.cards { has_won(board, card) }
+}
+
+// It has challengers, and each of them has finished without winning.
+pub spec fn has_favorite_held(board: Board) -> Bool {
+  (any _, card in board.cards { card.stage == :testing }) and every _, card in board.cards {
+    card.stage != :testing or (has_finished(board, card) and not has_won(board, card))
+  }
+}
+
+spec fn estimate_for(board: Board, card: Card) -> F64 {
+  favorite = board.favorite() else return 0.0
+  estimate_lift(shared_days(card.counts, favorite.counts))?.estimate else 0.0
+}
+
+// The board never says to keep both a challenger and the favorite, or to retire the favorite
+// without saying to keep its heir.
+pub proof fn advice_never_conflicts(board: Board, favorite: CardId, challenger: CardId) {
+  require board.favorite_id == favorite and board.cards.get(challenger)?.stage == :testing
+
+  claim if advice_for(board, challenger) == :keep { advice_for(board, favorite) == :retire }
+  claim if advice_for(board, favorite) == :retire {
+    best_winner(board) is some(heir) and advice_for(board, heir.id) == :keep
+  }
 }

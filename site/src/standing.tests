@@ -1,4 +1,5 @@
-import ./fixtures { record, small_board, usual_plan }
+import ./counts { Count }
+import ./fixtures { march, record, small_board, usual_plan }
 
 // A, B and C are running, and the favorite A has 5% on two days.
 fn contest() -> Board {
@@ -54,4 +55,31 @@ test "a retired card is still compared with the favorite that it met" {
   expect rival_of(board, board.cards[2])?.id == 1
   board.delete(1)
   expect comparison_for(board, board.cards[2]) is none
+}
+
+// The claims take the lift's range on trust, so this judges the advice by the raw counts.
+test "a headline that never led on any day is never said to have beaten the other" (
+  days: List<(Count, Count)>,
+) {
+  var board = small_board(), upside_down = small_board()
+  for index, (one, other) in days[..min(31, days.size)] {
+    is_one_ahead = Int(one.clicks) * other.views > Int(other.clicks) * one.views
+    (ahead, behind) = if is_one_ahead { (one, other) } else { (other, one) }
+    board.record(1, march(index + 1), ahead)
+    board.record(2, march(index + 1), behind)
+    upside_down.record(1, march(index + 1), behind)
+    upside_down.record(2, march(index + 1), ahead)
+  }
+
+  expect advice_for(board, 2) != :keep and advice_for(board, 1) != :retire
+  expect comparison_for(upside_down, upside_down.cards[2])?.finding() != :worse
+}
+
+// Against 100 clicks, the textbook's range starts at −0.7% for 128, and at +0.9% for 130.
+test "a lead is only kept once its whole range clears zero" {
+  (clicks, advice) = each((64, [Advice.keep, :retire]), (65, [Advice.retire, :keep]))
+  var board = contest()
+  board.retire(3)
+  record(edit board, 2, [(1, 1000, clicks), (2, 1000, clicks)])
+  expect [1, 2].map(id => advice_for(board, id)) == advice.map(it => some(it))
 }

@@ -4,7 +4,7 @@ import ./card { Card, letter_for }
 import ./comparison { Advice, Comparison }
 import ./counts { Total }
 import ./lift { Lift }
-import ./standing { advice_for, best_winner, comparison_for, rival_of }
+import ./standing { advice_for, best_winner, comparison_for, has_won, rival_of }
 
 pub table advice_label(advice: Advice) -> Str {
   :keep     => "Keep"
@@ -85,6 +85,11 @@ pub table refusal_text(refusal: Refusal) -> Str {
 
 // Why someone should think again before making this card the favorite. It's none if they needn't.
 pub fn doubt_about_keeping(board: Board, card: Card) -> Text? {
+  // Only a winner takes the favorite's place without a warning.
+  claim if board.cards.get(card.id) == card {
+    (result is none) == (board.favorite_id is none or has_won(board, card))
+  }
+
   favorite = try board.favorite()
   if card.stage != :testing { return "It isn't being tested against {favorite.letter()}." }
   comparison = try comparison_for(board, card)
