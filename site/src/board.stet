@@ -37,6 +37,7 @@ pub type Board {
   claim if @favorite_id is some(id) { @cards.get(id)?.stage == :kept }
   claim every method { keeps_trials(old self, self) }
   claim every method except [record] { moves_no_counts(old self, self) }
+  claim every method { remembers_rivals(old self, self) }
 
 pub Board is Json
 
@@ -57,6 +58,20 @@ spec fn moves_no_counts(was: Board, now: Board) -> Bool {
       after.counts == before.counts
     } else {
       after.counts.size == 0
+    }
+  }
+}
+
+// A card that leaves testing remembers the favorite that it was up against, and nothing else
+// changes a card's rival. A deleted card's id isn't used again, so no other card can stand in for
+// it.
+spec fn remembers_rivals(was: Board, now: Board) -> Bool {
+  now.next_id >= was.next_id and every id, after in now.cards {
+    if was.cards.get(id) is some(before) {
+      has_left = before.stage == :testing and after.stage != :testing
+      after.rival == if has_left { was.favorite_id } else { before.rival }
+    } else {
+      id >= was.next_id and after.rival is none
     }
   }
 }

@@ -37,6 +37,10 @@ pub fn shared_days(challenger: Counts, favorite: Counts) -> List<SharedDay> {
       == if challenger.has(date) and favorite.has(date) { 1 } else { 0 }
   }
 
+  claim every i in 1..result.size {
+    result[i - 1].date.day_number() <= result[i].date.day_number()
+  }
+
   var days = List<SharedDay>()
   for date, count in challenger {
     if favorite.get(date) is some(other) {

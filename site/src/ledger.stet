@@ -11,6 +11,14 @@ pub fn LedgerDay.is_shared(self) -> Bool { @own is not none and @rival is not no
 
 // Every day that the card ran, and those that its rival ran alone during the trial, oldest first.
 pub fn ledger(board: Board, card: Card) -> List<LedgerDay> {
+  // The days that it marks as compared are just those that both headlines ran.
+  claim every day in result { day.own == card.counts.get(day.date) }
+  claim if card.plan is not none and rival_of(board, card) is some(other) {
+    every day in result { day.rival == other.counts.get(day.date) }
+  }
+
+  claim every date, _ in card.counts { result.any(day => day.date == date) }
+
   rival = if card.plan is none { none } else { rival_of(board, card) }
   rival_counts = rival?.counts else Map()
   last_day = card.counts.keys().max()

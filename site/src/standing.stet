@@ -8,6 +8,9 @@ import ./lift { estimate_lift }
 // A challenger's rival is today's favorite, and a card that has stopped keeps the one it had.
 pub fn rival_of(board: Board, card: Card) -> Card? {
   claim if card.stage == :testing { result == board.favorite() }
+  claim if card.stage != :testing {
+    if card.rival is some(id) { result == board.cards.get(id) } else { result is none }
+  }
 
   if card.stage == :testing { board.favorite() } else { board.cards.get(try card.rival) }
 }
@@ -20,6 +23,23 @@ pub fn comparison_for(board: Board, card: Card) -> Comparison? {
     result is some(found)
       and found.plan == plan
       and found.days == shared_days(card.counts, favorite.counts)
+  }
+
+  // So is a kept, retired or paused card, with the favorite that it last met.
+  claim if card.stage != :testing {
+    if card.plan is some(plan) and card.rival is some(id) and board.cards.get(id) is some(rival) {
+      result is some(found)
+        and found.plan == plan
+        and found.days == shared_days(card.counts, rival.counts)
+    } else {
+      result is none
+    }
+  }
+
+  // Whatever its stage, no day that either of the two missed gets in.
+  claim if result is some(found) {
+    rival_of(board, card) is some(rival)
+      and every day in found.days { card.counts.has(day.date) and rival.counts.has(day.date) }
   }
 
   compare(try card.plan, card.counts, (try rival_of(board, card)).counts)

@@ -1,10 +1,12 @@
 // Puts figures and findings into words.
 import ./board { Board, Refusal }
 import ./card { Card, letter_for }
-import ./comparison { Advice, Comparison }
-import ./counts { Total }
+import ./comparison { Advice, Comparison, is_loss, is_win }
+import ./counts { Total, shared_days }
 import ./lift { Lift }
-import ./standing { advice_for, best_winner, comparison_for, has_won, rival_of }
+import ./standing {
+  advice_for, best_winner, comparison_for, has_favorite_held, has_won, is_favorite_beaten, rival_of,
+}
 
 pub table advice_label(advice: Advice) -> Str {
   :keep     => "Keep"
@@ -33,6 +35,12 @@ pub fn days_text(days: Int) -> Text { days.with_noun("day", "days") }
 
 // Why a challenger gets the advice that it does. `rival` is the favorite's letter.
 pub fn reason(comparison: Comparison, rival: Str) -> Text {
+  claim result.starts_with("It beat") == is_win(comparison.plan, comparison.days)
+  claim result.starts_with("It lost") == is_loss(comparison.plan, comparison.days)
+  claim if is_win(comparison.plan, comparison.days) {
+    result == "It beat {rival} over its full sample."
+  }
+
   match comparison.finding() {
     :better => "It beat {rival} over its full sample."
     :worse => "It lost to {rival} over its full sample."
@@ -47,6 +55,11 @@ pub fn reason(comparison: Comparison, rival: Str) -> Text {
 }
 
 pub fn favorite_reason(board: Board, favorite: Card) -> Text {
+  claim if board.favorite_id == favorite.id {
+    result.ends_with("beat it over a full sample.") == is_favorite_beaten(board)
+      and result.ends_with("none beat it.") == has_favorite_held(board)
+  }
+
   if best_winner(board) is some(winner) { return "{winner.letter()} beat it over a full sample." }
   if board.challengers().is_empty() { return "Nothing is challenging it." }
   if advice_for(board, favorite.id) == :keep { return "Every trial is over, and none beat it." }
@@ -64,11 +77,26 @@ pub fn story(board: Board, card: Card) -> Text? {
 }
 
 pub fn trial_outcome(board: Board, card: Card) -> Text {
+  // A card that has stopped says that it won exactly if it did, and names the card that it met.
+  claim if card.stage != :testing {
+    if beaten_by(board, card) is some(rival) {
+      result == "It beat {rival.letter()} over its full sample."
+    } else {
+      not result.starts_with("It beat")
+    }
+  }
+
   if card.plan is none { return "It was never a challenger." }
   rival = rival_of(board, card) else return "The headline that it ran against has gone."
   comparison = comparison_for(board, card) else panic("it has a plan and a rival")
   if comparison.is_complete() { return reason(comparison, rival.letter()) }
   "Its trial against {rival.letter()} was stopped before the sample was complete."
+}
+
+// The card that this one last met, if it beat that over a full sample of their shared days.
+spec fn beaten_by(board: Board, card: Card) -> Card? {
+  rival = try board.cards.get(try card.rival)
+  if is_win(try card.plan, shared_days(card.counts, rival.counts)) { rival } else { none }
 }
 
 pub table refusal_text(refusal: Refusal) -> Str {
