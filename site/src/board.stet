@@ -37,6 +37,7 @@ pub type Board {
   claim if @favorite_id is some(id) { @cards.get(id)?.stage == :kept }
   claim every method { keeps_trials(old self, self) }
   claim every method except [record] { moves_no_counts(old self, self) }
+  claim every method except [delete] { keeps_cards(old self, self) }
   claim every method { remembers_rivals(old self, self) }
 
 pub Board is Json
@@ -62,6 +63,10 @@ spec fn moves_no_counts(was: Board, now: Board) -> Bool {
   }
 }
 
+spec fn keeps_cards(was: Board, now: Board) -> Bool {
+  every id, _ in was.cards { now.cards.has(id) }
+}
+
 // A card that leaves testing remembers the favorite that it was up against, and nothing else
 // changes a card's rival. A deleted card's id isn't used again, so no other card can stand in for
 // it.
@@ -85,6 +90,8 @@ pub fn Board.favorite(self) -> Card? {
 }
 
 pub fn Board.challengers(self) -> List<Card> {
+  claim result.size == @cards.values().count(card => card.stage == :testing)
+
   @cards.values().filter(card => card.stage == :testing)
 }
 
@@ -129,6 +136,11 @@ pub fn Board.start(edit self, id: CardId, plan: Plan) {
 
 // Puts a stopped card back into testing, with the plan and the counts that it had.
 pub fn Board.resume(edit self, id: CardId) {
+  spec has_rival = old @favorite_id is some(favorite) and favorite != id
+  claim succeeds
+    == (old @cards.get(id)?.plan is not none and has_rival and old @challengers().size < @places)
+  claim if succeeds { @cards[id].stage == :testing } else { identical(self, old self) }
+
   @check_can_test(id)
   if @cards[id].plan is none { fail Refusal.needs_plan }
   @cards[id].stage = :testing
@@ -157,6 +169,9 @@ fn Board.stop(edit self, id: CardId, stage: Stage) {
 }
 
 pub fn Board.delete(edit self, id: CardId) {
+  claim if succeeds { not @cards.has(id) } else { identical(self, old self) }
+  claim every other, card in old @cards { other == id or @cards.get(other) == card }
+
   @step_down(id)
   _ = @cards.swap_remove(id)
 }
@@ -176,6 +191,11 @@ pub fn Board.set_places(edit self, places: Places) {
 
 // Sets what a running card got on a day, in place of any earlier count. None clears the day.
 pub fn Board.record(edit self, id: CardId, date: Date, count: Count?) {
+  // Only a running card takes counts, and it takes them for any day of its trial.
+  claim succeeds
+    == (old @cards.get(id) is some(card)
+      and (card.stage == :testing or @favorite_id == id)
+      and card.accepts_day(date))
   claim if succeeds { @cards[id].counts.get(date) == count } else { identical(self, old self) }
   claim if succeeds and @cards[id].plan is some(plan) {
     plan.first_day.day_number() <= date.day_number()
@@ -212,7 +232,30 @@ pub fn Board.reword(edit self, id: CardId, words: Words, today: Date) -> CardId 
     @cards[result].stage == :testing and @cards[result].plan?.first_day == today
   }
 
+  // A challenger's new trial asks for as much as its old one, and its old words stop running.
+  claim if succeeds and is_new and old @cards[id].stage == :testing {
+    @cards[result].plan?.views == old @cards[id].plan?.views
+      and @cards[result].plan?.days == old @cards[id].plan?.days
+      and result != id
+      and @cards[id].stage == :retired
+      and @favorite_id != id
+  }
+
+  // Any other new card is a draft, so new words never take over what the old ones won.
+  claim if succeeds and result != id {
+    not old @cards.has(result)
+      and @cards[result].reworded_from == id
+      and (old @cards[id].stage == :testing
+        or (@cards[result].stage == :draft and @cards[result].plan is none))
+  }
+
+  claim if succeeds and is_new {
+    (result == id) == (old @cards[id].plan is none and old @cards[id].counts.size == 0)
+  }
+
   claim if succeeds { @cards[id].counts == old @cards[id].counts }
+  claim @favorite_id == old @favorite_id
+  claim every other, card in old @cards { other == id or @cards.get(other) == card }
 
   if not @cards.has(id) { fail Refusal.no_such_card }
   if @cards[id].words == words { return id }

@@ -74,6 +74,7 @@ test "a reworded challenger starts over in the same place, even when testing is 
   ]
   expect board.cards[2].stage == :retired and board.cards[2].words == "Warm bread"
   expect board.record(5, march(1), count(500, 50)) fails :before_first_day
+  expect board.record(2, march(9), count(500, 50)) fails :not_running
 }
 
 test "a reworded favorite stays the favorite, and the new words have to earn it" {
