@@ -35,6 +35,16 @@ pub type Board {
     if card.stage == :testing { card.plan is not none and @favorite_id is not none }
   }
   claim if @favorite_id is some(id) { @cards.get(id)?.stage == :kept }
+  // No card has counts from before its trial's first day.
+  claim every _, card in @cards {
+    if card.plan is some(plan) {
+      every date, _ in card.counts { plan.first_day.day_number() <= date.day_number() }
+    }
+  }
+  // A rival is another card, and one that has already been made.
+  claim every id, card in @cards {
+    if card.rival is some(rival) { rival != id and rival < @next_id }
+  }
   claim every method { keeps_trials(old self, self) }
   claim every method except [record] { moves_no_counts(old self, self) }
   claim every method except [delete] { keeps_cards(old self, self) }

@@ -98,3 +98,18 @@ test "a card that's kept again still knows whom it was tested against" {
   board.keep(2)
   expect board.cards[2].rival == 1
 }
+
+test "a saved board isn't read if a card has counts from before its trial, or a false rival" {
+  var board = small_board()
+  record(edit board, 2, [(2, 500, 50)])
+  board.retire(2)
+  saved = json.encode(board)
+  expect json.try_decode<Board>(saved.replace("2026-03-01", "2026-03-02")) is not none
+  (part, forged) = each(
+    ("2026-03-01", "2026-03-03"),
+    ("2026-03-02", "2026-02-28"),
+    (`"rival":1`, `"rival":2`),
+    (`"rival":1`, `"rival":5`),
+  )
+  expect json.try_decode<Board>(saved.replace(part, forged)) is none
+}

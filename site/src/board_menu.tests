@@ -57,11 +57,9 @@ test "a backup opens in another browser, unless it breaks a rule" {
 
   other = open_tab("/", browser: "laptop")
   other.add_file("good.json", "application/json", backup.bytes)
-  other.add_file(
-    "bad.json",
-    "application/json",
-    backup.replace(`"clicks":44`, `"clicks":4400`).bytes,
-  )
+  (part, forged) =
+    each((`"clicks":44`, `"clicks":4400`), (`"first_day":"2027-02-21"`, `"first_day":"2027-02-22"`))
+  other.add_file("bad.json", "application/json", backup.replace(part, forged).bytes)
   from_menu(other, "Back up or restore")
   other.type(css("input[type=file]"), "bad.json")
   expect other.is_visible("That file isn't a backup of a board, or it's damaged.")
