@@ -20,6 +20,7 @@ pub type Refusal =
   | has_history
   | not_running
   | before_first_day
+  | before_edit
 
 pub type Board {
   pub readonly cards: Map<CardId, Card> = Map(),
@@ -41,11 +42,19 @@ pub type Board {
       every date, _ in card.counts { plan.first_day.day_number() <= date.day_number() }
     }
   }
+  // Edited words have neither counts nor a trial from before the edit.
+  claim every _, card in @cards {
+    if card.edited_on is some(edit_day) {
+      (every date, _ in card.counts { edit_day.day_number() <= date.day_number() })
+        and if card.plan is some(plan) { edit_day.day_number() <= plan.first_day.day_number() }
+    }
+  }
   // A rival is another card, and one that has already been made.
   claim every id, card in @cards {
     if card.rival is some(rival) { rival != id and rival < @next_id }
   }
   claim every method { keeps_trials(old self, self) }
+  claim every method except [reword] { keeps_words(old self, self) }
   claim every method except [record] { moves_no_counts(old self, self) }
   claim every method except [delete] { keeps_cards(old self, self) }
   claim every method { remembers_rivals(old self, self) }
@@ -58,6 +67,15 @@ spec fn keeps_trials(was: Board, now: Board) -> Bool {
     if now.cards.get(id) is some(after) {
       (before.plan is none or after.plan == before.plan)
         and (after.words == before.words or (after.plan is none and after.counts.size == 0))
+    }
+  }
+}
+
+// A card's words stay as they are, and so does the day that they were edited.
+spec fn keeps_words(was: Board, now: Board) -> Bool {
+  every id, before in was.cards {
+    if now.cards.get(id) is some(after) {
+      after.words == before.words and after.edited_on == before.edited_on
     }
   }
 }
@@ -134,12 +152,14 @@ pub fn Board.check_can_test(self, id: CardId) {
 pub fn Board.start(edit self, id: CardId, plan: Plan) {
   spec is_fresh = old @cards.get(id) is some(card) and card.plan is none and card.counts.size == 0
   spec has_rival = old @favorite_id is some(favorite) and favorite != id
-  claim succeeds == (is_fresh and has_rival and old @challengers().size < @places)
+  spec is_in_time = old @cards.get(id) is some(card) and card.had_words_on(plan.first_day)
+  claim succeeds == (is_fresh and is_in_time and has_rival and old @challengers().size < @places)
   claim if fails { identical(self, old self) }
   claim if succeeds { @cards[id].stage == :testing and @cards[id].plan == plan }
 
   @check_can_test(id)
   if @cards[id].has_history() { fail Refusal.has_history }
+  if not @cards[id].had_words_on(plan.first_day) { fail Refusal.before_edit }
   @cards[id].plan = plan
   @cards[id].stage = :testing
 }
@@ -220,7 +240,10 @@ pub fn Board.record(edit self, id: CardId, date: Date, count: Count?) {
 
   if not @cards.has(id) { fail Refusal.no_such_card }
   if not @is_running(@cards[id]) { fail Refusal.not_running }
-  if not @cards[id].accepts_day(date) { fail Refusal.before_first_day }
+  if not @cards[id].accepts_day(date) {
+    fail if @cards[id].plan is none { Refusal.before_edit } else { Refusal.before_first_day }
+  }
+
   match count {
     some(known) => @cards[id].counts[date] = known
     none => _ = @cards[id].counts.swap_remove(date)
@@ -235,7 +258,13 @@ pub fn Board.reword(edit self, id: CardId, words: Words, today: Date) -> CardId 
   claim succeeds == old @cards.has(id)
   claim if succeeds and not is_new { result == id and identical(self, old self) }
   claim if succeeds and is_new {
-    @cards[result].words == words and @cards[result].counts.size == 0
+    @cards[result].words == words
+      and @cards[result].counts.size == 0
+      and @cards[result].edited_on == today
+  }
+
+  claim if succeeds and result != id {
+    @cards[id].words == old @cards[id].words and @cards[id].edited_on == old @cards[id].edited_on
   }
 
   claim if succeeds and is_new and old @cards[id].stage == :testing {
@@ -271,12 +300,13 @@ pub fn Board.reword(edit self, id: CardId, words: Words, today: Date) -> CardId 
   if @cards[id].words == words { return id }
   if not @cards[id].has_history() {
     @cards[id].words = words
+    @cards[id].edited_on = today
     return id
   }
 
   stage = @cards[id].stage
   if stage is :testing | :draft { @retire(id) }
-  var fresh = Card { id: @next_id, words, reworded_from: id }
+  var fresh = Card { id: @next_id, words, reworded_from: id, edited_on: today }
   if stage == :testing and @cards[id].plan is some(plan) {
     fresh.stage = :testing
     fresh.plan = Plan { ..plan, first_day: today }

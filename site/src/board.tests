@@ -70,6 +70,7 @@ test "a reworded challenger starts over in the same place, even when testing is 
       stage: :testing,
       plan: Plan { ..usual_plan, first_day: march(9) },
       reworded_from: 2,
+      edited_on: march(9),
     },
   ]
   expect board.cards[2].stage == :retired and board.cards[2].words == "Warm bread"
@@ -82,7 +83,8 @@ test "a reworded favorite stays the favorite, and the new words have to earn it"
   record(edit board, 1, [(1, 500, 50)])
   id = board.reword(1, "Fresher bread", march(9))
   expect board.favorite()?.words == "Fresh bread"
-  expect board.cards[id] == Card { id, words: "Fresher bread", reworded_from: 1 }
+  expect board.cards[id]
+    == Card { id, words: "Fresher bread", reworded_from: 1, edited_on: march(9) }
 }
 
 test "a draft that never ran is simply changed, and the same words change nothing" {
@@ -112,4 +114,50 @@ test "a saved board isn't read if a card has counts from before its trial, or a 
     (`"rival":1`, `"rival":5`),
   )
   expect json.try_decode<Board>(saved.replace(part, forged)) is none
+}
+
+// Edits a card of each kind on the 9th, and returns the one that has the new words.
+fn edit_any_stopped_or_favorite(edit board: Board) -> CardId {
+  if each(false, true) { record(edit board, 1, [(1, 500, 50)]) }
+  if each(false, true) { board.retire(2) } else { board.return_to_drafts(2) }
+  board.reword(each(1, 2, 4), "Rye", march(9))
+}
+
+test "edited words can't be given a trial from before the edit" {
+  var board = small_board()
+  id = edit_any_stopped_or_favorite(edit board)
+  board.keep(3)
+  expect board.start(id, Plan { ..usual_plan, first_day: march(8) }) fails :before_edit
+  board.start(id, Plan { ..usual_plan, first_day: march(9) })
+  board.record(id, march(9), count(10, 1))
+}
+
+test "edited words that become the favorite with no trial take no earlier counts either" {
+  var board = small_board()
+  id = edit_any_stopped_or_favorite(edit board)
+  board.keep(id)
+  expect board.record(id, march(8), count(10, 1)) fails :before_edit
+  board.record(id, march(9), count(10, 1))
+}
+
+test "words that are edited again count from the second edit" {
+  var board = small_board()
+  _ = board.reword(1, "Rye", march(5))
+  _ = board.reword(1, "Dark rye", march(9))
+  expect board.record(1, march(8), count(10, 1)) fails :before_edit
+}
+
+test "a saved board isn't read if edited words have a trial or counts from before the edit" {
+  var board = small_board()
+  id = board.reword(each(1, 2), "Rye", march(9))
+  if id == 1 { record(edit board, id, [(9, 10, 1)]) }
+  saved = json.encode(board)
+  expect json.try_decode<Board>(saved) == board
+  forged = saved.replace(`"edited_on":"2026-03-09"`, `"edited_on":"2026-03-10"`)
+  expect json.try_decode<Board>(forged) is none
+}
+
+test "a board that was saved before edits had dates still reads" {
+  saved = `{"cards":[[2,{"id":2,"words":"Rye","reworded_from":1}]],"next_id":3}`
+  expect json.try_decode<Board>(saved)?.cards[2] == Card { id: 2, words: "Rye", reworded_from: 1 }
 }

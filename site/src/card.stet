@@ -28,6 +28,8 @@ pub data Card {
   rival: CardId? = none,
   // The card whose words were edited to make this one.
   reworded_from: CardId? = none,
+  // The day of the edit that made these words. Until then, only the old ones could have run.
+  edited_on: Date? = none,
 }
 
 pub Card is Json
@@ -35,7 +37,17 @@ pub Card is Json
 // Whether the card has a plan or counts, which belong to its present words.
 pub fn Card.has_history(self) -> Bool { @plan is not none or @counts.size > 0 }
 
+pub fn Card.had_words_on(self, date: Date) -> Bool {
+  claim result == not (@edited_on is some(edit_day) and date < edit_day)
+
+  edit_day = @edited_on else return true
+  edit_day.day_number() <= date.day_number()
+}
+
 pub fn Card.accepts_day(self, date: Date) -> Bool {
+  claim result == (@had_words_on(date) and not (@plan is some(plan) and date < plan.first_day))
+
+  if not @had_words_on(date) { return false }
   plan = @plan else return true
   plan.first_day.day_number() <= date.day_number()
 }

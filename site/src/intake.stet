@@ -18,6 +18,7 @@ pub type Problem =
   | several_headlines
   | not_running(CardId)
   | before_first_day(Date)
+  | before_edit(Date)
   | not_a_count
   | more_clicks_than_views
   | disagrees
@@ -90,6 +91,10 @@ fn read_entry(board: Board, row: Row, calendar: Calendar) -> Entry {
   card = running_card(board, row)
   if card.plan is some(plan) and not card.accepts_day(date) {
     fail Problem.before_first_day(plan.first_day)
+  }
+
+  if card.edited_on is some(edit_day) and not card.had_words_on(date) {
+    fail Problem.before_edit(edit_day)
   }
 
   views = read_whole(row.views) else fail Problem.not_a_count

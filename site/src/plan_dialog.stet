@@ -1,4 +1,5 @@
 // Asks for a trial's sample size, before it has any results.
+import locale
 import time { Date }
 import widgets/dialog
 import ./card { Card }
@@ -99,9 +100,23 @@ pub view PlanDialog(card: Card, spot: Spot) {
           "Shared days, at least" <input inputmode="numeric" required value={edit @days}/>
         </label>
         <label>
-          "First day" <input type="date" required max="{store.today}" value={edit @first_day}/>
+          "First day"
+          <input
+            type="date"
+            required
+            min={card.edited_on.map(day => "{day}")}
+            max="{store.today}"
+            value={edit @first_day}
+          />
         </label>
       </div>
+      if card.edited_on is some(day)
+          and @first_day is some(first)
+          and not card.had_words_on(first) {
+        <p class="danger too-early" role="status">
+          "These words were written on {locale.date(day)}, so their trial can't begin before that."
+        </p>
+      }
       <Slowdown newcomer="This challenger" daily_views={@daily_views}/>
       <Promise plan={planned()}/>
       <footer>

@@ -84,6 +84,7 @@ fn problem_text(problem: Problem) -> Text {
     :several_headlines => "Several cards have these words. Use a letter."
     :not_running(id) => "{letter_for(id)} isn't running."
     :before_first_day(first_day) => "Its trial only began on {locale.date(first_day)}."
+    :before_edit(edit_day) => "Its words were only written on {locale.date(edit_day)}."
     :not_a_count => "Views and clicks are whole numbers, up to a billion."
     :more_clicks_than_views => "It has more clicks than views."
     :disagrees => "Another row gives this day different counts."

@@ -32,7 +32,7 @@ pub view RewordDialog(card: Card) {
         ></textarea>
         <small>{@typed.trim().char_count().with_noun("character", "characters")}</small>
       </label>
-      if consequence(card) is some(text) { <p class="consequence">{text}</p> }
+      <p class="consequence">{consequence(card)}</p>
       <footer>
         <button type="button" on.click={overlay.close()}>"Cancel"</button>
         <button class="primary" disabled={@new_words is none}>
@@ -43,8 +43,11 @@ pub view RewordDialog(card: Card) {
   </dialog.Dialog>
 }
 
-fn consequence(card: Card) -> Text? {
-  if not card.has_history() { return none }
+fn consequence(card: Card) -> Text {
+  if not card.has_history() {
+    return "New words take no counts for the days before today. If they've already been running, add them as a new draft."
+  }
+
   letter = card.letter()
   if store.board.favorite_id == card.id {
     return "New words haven't won anything. {letter} stays the favorite, and they get a card and a trial of their own, with no clicks."

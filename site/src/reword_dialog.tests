@@ -47,3 +47,34 @@ test "blank words, or the same ones with more spaces, don't end a trial" {
   tab.press("escape")
   expect layout(tab) == "HGF | DE | BA | C" and tab.is_disabled("Undo")
 }
+
+test "a favorite's new words can't be backdated to take the old words' rows" {
+  tab = open_tab("/")
+  reword(tab, "B", "One Good Loaf, Every Weekend")
+  tab.type("First day", "2027-02-08")
+  expect tab.texts(css(".too-early"))
+    == ["These words were written on Mar 1, 2027, so their trial can't begin before that."]
+  tab.click("Start the trial")
+  expect layout(tab) == "IHGF | DE | BA | C"
+  tab.type("First day", "2027-03-01")
+  expect tab.count(css(".too-early")) == 0
+  tab.click("Start the trial")
+
+  tab.click("Add counts")
+  tab.type(paste_field, "2027-02-20,One Good Loaf, Every Weekend,2110,82\ntoday,I,9,1")
+  expect tab.texts(css("td .danger")) == ["Its trial only began on Mar 1, 2027."]
+  expect tab.is_visible("Save 1 row")
+}
+
+test "nor can they take those rows by becoming the favorite without a trial" {
+  tab = open_tab("/")
+  reword(tab, "B", "One Good Loaf, Every Weekend")
+  tab.click("Cancel")
+  choose(tab, "I", "Make it the favorite")
+  tab.click("Keep it anyway")
+  tab.reload()
+  tab.click("Add counts")
+  tab.type(paste_field, "2027-02-20,One Good Loaf, Every Weekend,2110,82\ntoday,I,9,1")
+  expect tab.texts(css("td .danger")) == ["Its words were only written on Mar 1, 2027."]
+  expect tab.is_visible("Save 1 row")
+}
