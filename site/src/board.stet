@@ -140,6 +140,21 @@ pub fn Board.add_draft(edit self, take words: Words) -> ignorable CardId {
   id
 }
 
+// A copy has no plan or counts, but its words are no older than they were.
+pub fn Board.copy_as_draft(edit self, original: CardId) -> ignorable CardId {
+  claim succeeds == old @cards.has(original)
+  claim if succeeds and old @cards.get(original) is some(was) {
+    not old @cards.has(result)
+      and @cards.get(result) == Card { id: result, words: was.words, edited_on: was.edited_on }
+  }
+
+  if not @cards.has(original) { fail Refusal.no_such_card }
+  id = @next_id
+  @next_id += 1
+  @cards[id] = Card { id, words: @cards[original].words, edited_on: @cards[original].edited_on }
+  id
+}
+
 // Says why a card can't go into testing, whatever its plan.
 pub fn Board.check_can_test(self, id: CardId) {
   if not @cards.has(id) { fail Refusal.no_such_card }

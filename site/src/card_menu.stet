@@ -13,11 +13,6 @@ pub view CardMenu(card: Card) {
     if card.stage == :kept { moves.restore_favorite(card) } else { moves.move(card.id, :kept) }
   }
 
-  fn copy_to_drafts() {
-    words = card.words
-    _ = store.change(it => it.board.add_draft(words))
-  }
-
   <Menu aria-label="Actions for {card.letter()}" class="ghost icon small end">
     view label() { <Icon name={icons.ellipsis}/> }
     if card.stage != :testing and not @is_favorite {
@@ -35,7 +30,7 @@ pub view CardMenu(card: Card) {
       <MenuItem on.click={moves.move(card.id, :retired)}>"Move to Retired"</MenuItem>
     }
     <MenuItem on.click={overlay.open(:rewording(card.id))}>"Edit the words"</MenuItem>
-    <MenuItem on.click={copy_to_drafts()}>"Copy as a new draft"</MenuItem>
+    <MenuItem on.click={moves.copy_to_drafts(card.id)}>"Copy as a new draft"</MenuItem>
     <MenuItem class="danger" on.click={moves.delete(card.id)}>"Delete"</MenuItem>
   </Menu>
 }

@@ -38,7 +38,7 @@ pub fn start(card: Card, plan: Plan, spot: Spot) {
   store.change(it => {
     // A headline that only ever ran as the favorite has counts but no plan. It gets a clean card.
     needs_clean_card = card.plan is none and card.has_history()
-    id = if needs_clean_card { it.board.add_draft(card.words) } else { card.id }
+    id = if needs_clean_card { it.board.copy_as_draft(card.id) } else { card.id }
     it.board.start(id, plan)
     it.place(id, spot)
   }) catch refusal {
@@ -68,6 +68,10 @@ pub fn reword(card: Card, words: Words) {
   if store.board.favorite_id == card.id and store.board.free_places() > 0 {
     overlay.open(:planning(id, :top))
   }
+}
+
+pub fn copy_to_drafts(id: CardId) {
+  _ = store.change(it => it.board.copy_as_draft(id)) catch refusal { explain(refusal) }
 }
 
 pub fn delete(id: CardId) {

@@ -1,5 +1,5 @@
 import test_tabs { BrowserTab, css, open_tab }
-import ./browsing { choose, layout, on_card, paste_field }
+import ./browsing { choose, layout, on_card, paste_field, save_rows }
 
 with test_tabs
 
@@ -77,4 +77,29 @@ test "nor can they take those rows by becoming the favorite without a trial" {
   tab.type(paste_field, "2027-02-20,One Good Loaf, Every Weekend,2110,82\ntoday,I,9,1")
   expect tab.texts(css("td .danger")) == ["Its words were only written on Mar 1, 2027."]
   expect tab.is_visible("Save 1 row")
+}
+
+test "a copy of edited words can't be backdated either" {
+  tab = open_tab("/")
+  reword(tab, "G", "A forgiving loaf")
+  if each(false, true) {
+    choose(tab, "G", "Copy as a new draft")
+  } else {
+    // A former favorite that has counts but no plan is retested on a copy.
+    choose(tab, "G", "Make it the favorite")
+    tab.click("Keep it anyway")
+    save_rows(tab, "today,G,9,1")
+    choose(tab, "B", "Make it the favorite")
+    tab.click("Keep it anyway")
+    choose(tab, "G", "Start a trial")
+    tab.click("Start the trial")
+    choose(tab, "I", "Copy as a new draft")
+    choose(tab, "I", "Delete")
+  }
+
+  choose(tab, layout(tab).first_bytes(1), "Make it the favorite")
+  tab.click("Keep it anyway")
+  tab.click("Add counts")
+  tab.type(paste_field, "yesterday,A forgiving loaf,9,1")
+  expect tab.texts(css("td .danger")) == ["Its words were only written on Mar 1, 2027."]
 }
