@@ -1,5 +1,5 @@
 import test_tabs { css, open_blank_tab, open_tab }
-import ./browsing { on_card, paste_field, save_rows }
+import ./browsing { add_draft, choose, on_card, paste_field, save_rows }
 
 with test_tabs
 
@@ -118,4 +118,17 @@ test "a British reader's dates have the day first" {
   tab.paste("Add counts", "1/3/2027,B,10,1\n1/3/2027,E,10,1")
   tab.click("Save 2 rows")
   expect on_card(tab, "E", ".amounts") == "5,610 of 10,400 views each · 5 of 7 shared days"
+}
+
+test "a headline that begins with # has its row saved, or shown as skipped" {
+  tab = open_tab("/")
+  add_draft(tab, "#1 bread in town")
+  rows = "Headline\tDate\tViews\tClicks\n#1 bread in town\ttoday\t100\t3\nB\ttoday\t90\t4"
+  tab.paste("Add counts", rows)
+  expect tab.texts(css("td .danger")) == ["I isn't running."]
+  tab.click("Cancel")
+  choose(tab, "I", "Start a trial")
+  tab.click("Start the trial")
+  save_rows(tab, rows)
+  expect on_card(tab, "I", ".rates") == "3.00% clicked, against 4.44% for B"
 }

@@ -24,11 +24,22 @@ data Layout {
 }
 
 pub fn read_rows(text: Str) -> List<Row> {
-  separator: csv.Separator = if text.has('\t') { '\t' } else { csv.guess_separator(text) }
+  // Each line gives one row, unless it's blank, a comment or a header.
+  claim every index, line in text.replace("\u{feff}", "").lines() {
+    result.count(row => row.line == index + 1) == rows_owed(line, separator_in(text))
+  }
+
+  separator = separator_in(text)
+  unmarked = text.replace("\u{feff}", "")
+  lines = unmarked.lines()
   var layout = Layout {}, rows = List<Row>()
-  for index, line in text.replace("\u{feff}", "").lines() {
-    // Analytics exports often begin with comments.
-    if line.is_blank() or line.starts_with("#") { continue }
+  for index, line in lines {
+    invariant every at in 0..lines.size {
+      rows.count(row => row.line == at + 1)
+        == if at < index { rows_owed(lines[at], separator) } else { 0 }
+    }
+
+    if line.is_blank() or is_comment(line) { continue }
     cells = split(line, separator)
     if layout_named_by(cells) is some(header) {
       layout = header
@@ -40,6 +51,32 @@ pub fn read_rows(text: Str) -> List<Row> {
   rows
 }
 
+spec fn rows_owed(line: Str, separator: csv.Separator) -> Int {
+  is_header = layout_named_by(split(line, separator)) is not none
+  if line.is_blank() or is_comment(line) or is_header { 0 } else { 1 }
+}
+
+fn separator_in(text: Str) -> csv.Separator {
+  if text.has('\t') { '\t' } else { csv.guess_separator(text) }
+}
+
+const separators = ascii_set("\t,;|")
+const padding = ascii_set("\t,;| ")
+
+// Analytics exports often begin with comments, which a spreadsheet pads with empty cells. But a
+// headline can begin with # too, so a line that has a second cell is always read as a row.
+fn is_comment(line: Str) -> Bool {
+  // No count is lost in a comment, since it has no digit after its first cell.
+  claim if result {
+    line.starts_with("#") and every at in 1..line.size {
+      if line[at - 1] is '\t' | ',' | ';' | '|' { not line[at..].bytes.any(c => c.is_digit()) }
+    }
+  }
+
+  end = line.bytes.find_in(separators) else line.size
+  (line[..end] == "#" or line.starts_with("# ")) and line.bytes.skip(end, padding) == line.size
+}
+
 // Each line is split by itself, so that a stray quote in one headline can't swallow the next rows.
 fn split(line: Str, separator: csv.Separator) -> List<Text> {
   rows = csv.rows(line, separator) catch _ { return line.split(separator).list().map(it => "{it}") }
@@ -47,6 +84,11 @@ fn split(line: Str, separator: csv.Separator) -> List<Text> {
 }
 
 fn layout_named_by(cells: [Text]) -> Layout? {
+  // A row has a number for its clicks, and a header has that column's name.
+  claim if result is not none {
+    cells.any(cell => unicode.lower(cell.trim()) is "clicks" | "link clicks")
+  }
+
   names = cells.map(cell => unicode.lower(cell.trim()))
   Layout {
     date: try names.find_where(it => it is "date" | "day"),
@@ -60,6 +102,8 @@ fn layout_named_by(cells: [Text]) -> Layout? {
 // Cells beyond the layout's width are taken to be a headline that has the separator in it. If
 // they were really a number such as 12,004, the headline won't be found, and the row is refused.
 fn Layout.read(self, line: Int, take cells: List<Text>, separator: csv.Separator) -> Row {
+  claim result.line == line and result.id is none
+
   while cells.size > @width and cells[cells.size - 1].is_blank() { cells.pop() }
   if cells.size > @width {
     end = @headline + 1 + cells.size - @width

@@ -28,3 +28,25 @@ test "no text makes it panic" (text: Text) {
   _ = read_rows(text)
   _ = read_rows("clicks,views,date,headline\n{text}")
 }
+
+test "a line that begins with # is a row if it has another cell" {
+  separator = each("\t", ",", ";")
+  headline = each("#1 bread in town", "# of loaves", "#")
+  text = "Headline,Date,Views,Clicks\n{headline},today,100,3".replace(",", separator)
+  expect cells_of(text) == ["2: today|{headline}|100|3"]
+}
+
+test "a spreadsheet's error, or a headline with no counts, isn't a comment" {
+  expect cells_of("#N/A\tB\t100\t3\n########\tB\t90\t4")
+    == ["1: #N/A|B|100|3", "2: ########|B|90|4"]
+  expect cells_of("Headline\tDate\tViews\tClicks\n#1 bread in town") == ["2: |#1 bread in town||"]
+}
+
+test "a header may begin with a column of row numbers" {
+  expect cells_of("#,Headline,Date,Views,Clicks\n1,Toast,today,100,3") == ["2: today|Toast|100|3"]
+}
+
+test "an export's comments are passed over, even with empty cells after them" {
+  text = "# --------\n# Start date: 20260301,,,\n#\ntoday,B,100,3"
+  expect cells_of(text.replace(",", each(",", "\t"))) == ["4: today|B|100|3"]
+}
