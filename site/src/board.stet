@@ -246,7 +246,15 @@ pub fn Board.record(edit self, id: CardId, date: Date, count: Count?) {
     plan.first_day.day_number() <= date.day_number()
   }
 
-  claim every other, card in old @cards { other == id or @cards.get(other) == card }
+  claim @favorite_id == old @favorite_id
+  claim every other, card in old @cards {
+    @cards.has(other)
+      and identical(
+        @cards[other],
+        if other == id { Card { ..card, counts: @cards[id].counts } } else { card },
+      )
+  }
+
   claim if succeeds {
     every day: Date {
       day == date or @cards[id].counts.get(day) == old @cards[id].counts.get(day)

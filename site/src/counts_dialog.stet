@@ -148,9 +148,7 @@ fn review(rows: [Row]) -> List<Line> {
 fn save(lines: [Line]) -> Bool {
   entries = changes(lines)
   if entries.is_empty() { return false }
-  store.change(it => {
-    for entry in entries { it.board.record(entry.id, entry.date, entry.count) }
-  }) catch refusal {
+  store.change(it => intake.save(edit it.board, lines)) catch refusal {
     moves.explain(refusal)
     return false
   }

@@ -28,18 +28,56 @@ pub type Effect = adds(Entry) | replaces(Entry, Count) | unchanged(Entry) | skip
 pub data Line { row: Row, effect: Effect }
 
 pub fn review(board: Board, rows: [Row], calendar: Calendar) -> List<Line> {
+  // Each row gets a line, which either says why it's skipped or has just what the row gave.
+  claim result.size == rows.size and every at in 0..rows.size { result[at].row == rows[at] }
+  claim every line in result {
+    if line.effect.entry() is some(entry) {
+      is_reading_of(entry, line.row, calendar) and can_take(board, entry)
+    }
+  }
+
+  claim all_agree(result)
+
+  // A row is only called unchanged if the board has it, or an earlier row puts it there.
+  claim every at, line in result {
+    if line.effect is :unchanged(entry) { is_settled(board, result[..at], entry) }
+  }
+
   var lines = rows.map(row => Line { row, effect: effect_of(board, row, calendar) })
 
   // Rows that disagree about a day may be parts of it or corrections, so none of them is trusted.
   var counts_given = Map<(CardId, Date), List<Count?>>()
-  for line in lines {
+  for at, line in lines {
+    invariant every done in 0..at {
+      if lines[done].effect.entry() is some(entry) {
+        counts_given.get((entry.id, entry.date)) is some(given) and given.has(entry.count)
+      }
+    }
+
     entry = line.effect.entry() else continue
     edit given = counts_given.get_or_insert((entry.id, entry.date), [])
     if not given.has(entry.count) { given.push(entry.count) }
   }
 
+  spec read = lines
   var seen = Set<(CardId, Date)>()
-  for edit line in lines {
+  for at, edit line in lines {
+    invariant every done in 0..at {
+      if lines[done].effect.entry() is some(entry) {
+        read[done].effect.entry() == entry and counts_given.get((entry.id, entry.date))?.size == 1
+      }
+    }
+
+    invariant every day in seen {
+      counts_given.get(day) is some(given)
+        and (given.size != 1
+          or is_settled(board, lines[..at], Entry { id: day.0, date: day.1, count: given[0] }))
+    }
+
+    invariant every done in 0..at {
+      if lines[done].effect is :unchanged(entry) { is_settled(board, lines[..done], entry) }
+    }
+
     entry = line.effect.entry() else continue
     day = (entry.id, entry.date)
     if counts_given[day].size > 1 {
@@ -61,12 +99,103 @@ pub fn Effect.entry(self) -> Entry? {
   }
 }
 
+fn Effect.change(self) -> Entry? {
+  if self is :unchanged(_) { none } else { @entry() }
+}
+
 // The entries that would change the board.
-pub fn changes(lines: [Line]) -> List<Entry> {
-  lines.filter_map(line => if line.effect is :unchanged(_) { none } else { line.effect.entry() })
+pub fn changes(lines: [Line]) -> List<Entry> { lines.filter_map(line => line.effect.change()) }
+
+// Puts every line that isn't skipped on the board.
+pub fn save(edit board: Board, lines: [Line]) {
+  claim if (every line in lines {
+    if line.effect.entry() is some(entry) { can_take(old board, entry) }
+  }) {
+    succeeds
+  }
+
+  claim if succeeds and all_agree(lines) {
+    every line in lines {
+      if line.effect.entry() is some(entry) { holds(board, entry) }
+    }
+  }
+
+  // A day that no line is about stays as it was.
+  claim every id, card in old board.cards {
+    every date: Date {
+      is_given(lines, id, date) or board.cards[id].counts.get(date) == card.counts.get(date)
+    }
+  }
+
+  for at, line in lines {
+    invariant board.favorite_id == old board.favorite_id
+    invariant every id, card in old board.cards {
+      board.cards.has(id)
+        and identical(board.cards[id], Card { ..card, counts: board.cards[id].counts })
+    }
+
+    invariant every id, card in old board.cards {
+      every date: Date {
+        is_given(lines, id, date) or board.cards[id].counts.get(date) == card.counts.get(date)
+      }
+    }
+
+    invariant if all_agree(lines) {
+      every done in 0..at {
+        if lines[done].effect.entry() is some(entry) { holds(board, entry) }
+      }
+    }
+
+    if line.effect.entry() is some(entry) { board.record(entry.id, entry.date, entry.count) }
+  }
+}
+
+// The entry has the row's own date and numbers, and that day has come.
+spec fn is_reading_of(entry: Entry, row: Row, calendar: Calendar) -> Bool {
+  read_date(row.date, calendar) == entry.date
+    and entry.date <= calendar.today
+    and read_whole(row.views) == (entry.count?.views else 0)
+    and read_whole(row.clicks) == (entry.count?.clicks else 0)
+}
+
+spec fn can_take(board: Board, entry: Entry) -> Bool {
+  board.cards.get(entry.id) is some(card)
+    and board.is_running(card)
+    and card.accepts_day(entry.date)
+}
+
+spec fn holds(board: Board, entry: Entry) -> Bool {
+  board.cards.get(entry.id) is some(card) and card.counts.get(entry.date) == entry.count
+}
+
+spec fn is_settled(board: Board, earlier: [Line], entry: Entry) -> Bool {
+  holds(board, entry) or earlier.any(line => line.effect.change() == entry)
+}
+
+spec fn is_given(lines: [Line], id: CardId, date: Date) -> Bool {
+  any line in lines {
+    line.effect.entry() is some(entry) and entry.id == id and entry.date == date
+  }
+}
+
+// No line would overwrite another.
+spec fn all_agree(lines: [Line]) -> Bool {
+  every one in lines {
+    every other in lines {
+      if one.effect.entry() is some(ours) and other.effect.entry() is some(theirs) {
+        ours.id != theirs.id or ours.date != theirs.date or ours.count == theirs.count
+      }
+    }
+  }
 }
 
 fn effect_of(board: Board, row: Row, calendar: Calendar) -> Effect {
+  claim if result.entry() is some(entry) {
+    is_reading_of(entry, row, calendar)
+      and can_take(board, entry)
+      and (result is :unchanged(_)) == holds(board, entry)
+  }
+
   entry = read_entry(board, row, calendar) catch problem { return :skipped(problem) }
   match board.cards[entry.id].counts.get(entry.date) {
     some(earlier) if entry.count != earlier => :replaces(entry, earlier)

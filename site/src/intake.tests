@@ -1,4 +1,6 @@
+import ./card { Words }
 import ./fixtures { count, march, record, small_board, usual_plan }
+import ./plan { Plan }
 import ./sheet { read_rows }
 
 fn lines_for(board: Board, text: Str) -> List<Line> {
@@ -68,4 +70,71 @@ test "a typed row goes to its own card, even if another card's words are its let
   row = Row { line: 1, date: "today", headline: "B", views: "100", clicks: "3", id: 2 }
   lines = review(board, [row], Calendar { today: march(9), is_month_first: true })
   expect changes(lines) == [entry(2, 9, 100, 3)]
+}
+
+// These headlines could be taken for a comment, a header or several cells. The last is a draft.
+table Headline | words: Str {
+  ranked       | "#1 bread in town"
+  counted      | "# of loaves"
+  heading      | "Clicks"
+  listed       | "Flour, water; salt"
+  quoted       | `The "real" loaf`
+  waiting      | "#toast"
+}
+
+type FewViews = Int where 0 <= it <= 2
+type FewDays = Int where 7 <= it <= 10
+data Given { headline: Headline, day: FewDays, views: FewViews, clicks: FewViews }
+
+fn Given.id(self) -> CardId { Int(@headline) + 1 }
+
+// The trials began on the 8th, today is the 9th, and each running card has a count for the 8th.
+fn awkward_board() -> Board {
+  var board = Board()
+  for headline in Headline.all { board.add_draft(Words(headline.words)) }
+  board.set_places(4)
+  board.keep(1)
+  for id in 2..=5 { board.start(id, Plan { ..usual_plan, first_day: march(8) }) }
+  for id in 1..=5 { board.record(id, march(8), count(2, 1)) }
+  board
+}
+
+fn Given.is_sound(self) -> Bool {
+  is_in_time = @day <= 9 and (@day >= 8 or @headline == :ranked)
+  is_in_time and @headline != :waiting and @clicks <= @views
+}
+
+fn as_pasted(given: [Given], first_column: Int, separator: Str) -> Text {
+  var table: List<List<Text>> = [["Headline", "Date", "Views", "Clicks"]]
+  for it in given {
+    table.push([it.headline.words, "{march(it.day)}", "{it.views}", "{it.clicks}"])
+  }
+
+  table.map(cells => (cells[first_column..] + cells[..first_column]).join(separator)).join("\n")
+}
+
+test "each pasted row is saved or skipped, and only a bad or disputed one is skipped" (
+  given: List<Given>,
+  first_column: u8,
+  has_tabs: Bool,
+) {
+  var board = awkward_board(), expected = awkward_board()
+  lines = lines_for(board, as_pasted(given, first_column % 4, if has_tabs { "\t" } else { "," }))
+  expect lines.size == given.size
+  for at, it in given {
+    is_disputed = given.any(other => {
+      is_same_day = other.headline == it.headline and other.day == it.day
+      other.is_sound() and is_same_day and other != it
+    })
+
+    is_good = it.is_sound() and not is_disputed
+    expect lines[at].row.line == at + 2 and (lines[at].effect is :skipped(_)) == not is_good
+    if is_good {
+      expected.record(it.id(), march(it.day), Count.from_numbers(it.views, it.clicks))
+    }
+  }
+
+  save(edit board, lines)
+  expect board == expected
+  expect changes(lines).is_empty() == (board == awkward_board())
 }
