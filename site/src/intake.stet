@@ -32,7 +32,9 @@ pub fn review(board: Board, rows: [Row], calendar: Calendar) -> List<Line> {
   claim result.size == rows.size and every at in 0..rows.size { result[at].row == rows[at] }
   claim every line in result {
     if line.effect.entry() is some(entry) {
-      is_reading_of(entry, line.row, calendar) and can_take(board, entry)
+      is_reading_of(entry, line.row, calendar)
+        and is_for(board, line.row, entry.id)
+        and can_take(board, entry)
     }
   }
 
@@ -158,6 +160,18 @@ spec fn is_reading_of(entry: Entry, row: Row, calendar: Calendar) -> Bool {
     and read_whole(row.clicks) == (entry.count?.clicks else 0)
 }
 
+spec fn is_for(board: Board, row: Row, id: CardId) -> Bool {
+  if row.id is none { is_named(board, id, row.headline) } else { row.id == id }
+}
+
+// If any card has these very words, even one that has stopped, so does this one. So a row for old
+// words doesn't go to an edit of them.
+spec fn is_named(board: Board, id: CardId, written: Str) -> Bool {
+  (some(card), some(name)) = (board.cards.get(id), tidy(written)) else return false
+  if any _, other in board.cards { other.words == name } { return card.words == name }
+  card.letter() == name.upper_ascii() or unicode.equals_no_case(card.words, name)
+}
+
 spec fn can_take(board: Board, entry: Entry) -> Bool {
   board.cards.get(entry.id) is some(card)
     and board.is_running(card)
@@ -192,6 +206,7 @@ spec fn all_agree(lines: [Line]) -> Bool {
 fn effect_of(board: Board, row: Row, calendar: Calendar) -> Effect {
   claim if result.entry() is some(entry) {
     is_reading_of(entry, row, calendar)
+      and is_for(board, row, entry.id)
       and can_take(board, entry)
       and (result is :unchanged(_)) == holds(board, entry)
   }
@@ -234,6 +249,13 @@ fn read_entry(board: Board, row: Row, calendar: Calendar) -> Entry {
 }
 
 fn running_card(board: Board, row: Row) -> read Card {
+  claim if succeeds { is_for(board, row, result.id) }
+  claim if succeeds {
+    board.cards.has(result.id) and identical(board.cards[result.id], result)
+  }
+
+  claim if succeeds { board.is_running(result) }
+
   named = if row.id is some(id) {
     ids_where(board, card => card.id == id)
   } else {
@@ -251,6 +273,10 @@ fn running_card(board: Board, row: Row) -> read Card {
 // Stopped cards are searched too, and exact words come first. Otherwise the rows of an old wording
 // could land on a new one that differs from it only in its capitals.
 fn ids_named(board: Board, name: Str) -> List<CardId> {
+  claim if succeeds {
+    every id in result { is_named(board, id, name) }
+  }
+
   words = tidy(name) else return []
   exact = ids_where(board, card => card.words == words)
   if not exact.is_empty() { return exact }
@@ -262,6 +288,11 @@ fn ids_named(board: Board, name: Str) -> List<CardId> {
 }
 
 fn ids_where(board: Board, is_match: fn(Card) -> Bool) -> List<CardId> {
+  claim every id in result { board.cards.has(id) and is_match(board.cards[id]) }
+  claim every id, card in board.cards {
+    if is_match(card) { result.has(id) }
+  }
+
   var ids = List<CardId>()
   for id, card in board.cards {
     if is_match(card) { ids.push(id) }
