@@ -113,6 +113,7 @@ pub fn Board.new() -> Board { Board {} }
 
 pub fn Board.favorite(self) -> Card? {
   claim result?.id == @favorite_id
+  claim if @favorite_id is some(id) { result == @cards.get(id) }
 
   @cards.get(try @favorite_id)
 }
