@@ -330,6 +330,9 @@ pub fn Board.reword(edit self, id: CardId, words: Words, today: Date) -> CardId 
 
   stage = @cards[id].stage
   if stage is :testing | :draft { @retire(id) }
+
+  // The old words have given up the place that the new ones take.
+  prove stage != :testing or @cards.values().count(card => card.stage == :testing) < @places
   var fresh = Card { id: @next_id, words, reworded_from: id, edited_on: today }
   if stage == :testing and @cards[id].plan is some(plan) {
     fresh.stage = :testing

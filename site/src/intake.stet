@@ -130,7 +130,6 @@ pub fn save(edit board: Board, lines: [Line]) {
   }
 
   for at, line in lines {
-    invariant board.favorite_id == old board.favorite_id
     invariant every id, card in old board.cards {
       board.cards.has(id)
         and identical(board.cards[id], Card { ..card, counts: board.cards[id].counts })
