@@ -316,6 +316,12 @@ pub fn Board.reword(edit self, id: CardId, words: Words, today: Date) -> CardId 
     (result == id) == (old @cards[id].plan is none and old @cards[id].counts.size == 0)
   }
 
+  // Paused words retire too once they're replaced, and no other card changes its column.
+  claim if succeeds {
+    is_replaced = result != id and old @cards[id].stage is :testing | :draft
+    @cards[id].stage == if is_replaced { Stage.retired } else { old @cards[id].stage }
+  }
+
   claim if succeeds { @cards[id].counts == old @cards[id].counts }
   claim @favorite_id == old @favorite_id
   claim every other, card in old @cards { other == id or @cards.get(other) == card }

@@ -95,6 +95,8 @@ pub fn review(board: Board, rows: [Row], calendar: Calendar) -> List<Line> {
 }
 
 pub fn Effect.entry(self) -> Entry? {
+  claim (result is none) == (self is :skipped(_))
+
   match self {
     :adds(entry) | :replaces(entry, _) | :unchanged(entry) => entry
     :skipped(_) => none
@@ -102,11 +104,17 @@ pub fn Effect.entry(self) -> Entry? {
 }
 
 fn Effect.change(self) -> Entry? {
+  claim (result is not none) == (self is :adds(_) | :replaces(_, _))
+
   if self is :unchanged(_) { none } else { @entry() }
 }
 
 // The entries that would change the board.
-pub fn changes(lines: [Line]) -> List<Entry> { lines.filter_map(line => line.effect.change()) }
+pub fn changes(lines: [Line]) -> List<Entry> {
+  claim result.size == lines.count(line => line.effect is :adds(_) | :replaces(_, _))
+
+  lines.filter_map(line => line.effect.change())
+}
 
 // Puts every line that isn't skipped on the board.
 pub fn save(edit board: Board, lines: [Line]) {
