@@ -27,28 +27,57 @@ is saved in this browser, and the board's menu downloads or opens a backup.
 
 ## Its rules
 
-**Days when only one of two headlines ran never enter their comparison.** It's proved that a
-challenger's comparison holds each day on which it and the current favorite both have counts, once,
-with their own numbers, and no other day, and that the totals add up just those. The lift and its
-range are worked out from that list alone. Their arithmetic is only tested.
+**Days when only one of two headlines ran never enter their comparison.**
+- It's proved that a comparison holds each day on which both headlines have counts, once, with their
+  own numbers, and no other day, and that the totals add up just those.
+- It's proved that a challenger is compared with the current favorite, and a kept, retired or paused
+  card with the one that was the favorite when it left Testing. If that's deleted, it has no comparison.
+- The lift and its range are worked out from those days alone. Their arithmetic is only tested,
+  against the textbook's formula and simulated traffic.
 
-**No winner is recommended before the sample size set at the start is reached.** It's proved that a
-challenger is told to continue exactly until both headlines have the planned views, over the planned
-number of shared days. The favorite is never told "Keep" while a trial is open, or "Retire" before
-one has finished. No operation on the board changes a card's plan once it's set. Whether a finished
-trial says "Keep" or "Retire" is only tested.
+**No winner is recommended before the sample size set at the start is reached.** A card has *won* once
+both headlines have the planned views, over the planned number of shared days, and its whole range is
+above zero. These are proved, taking the range as it's given:
+- A challenger is told "Continue" until its sample is in. Then it's told "Keep" if it has won, and
+  "Retire" if it hasn't.
+- The favorite is told "Retire" exactly if a challenger has won, and the heir that it's offered is a
+  winner with the largest lift. It's told "Keep" exactly if it has challengers, and they've all
+  finished without winning.
+- A stopped card's outcome reads "It beat…" exactly if it has won, and then names the card that it met.
+- There's a warning for any card but a winner that would take the favorite's place. That the page
+  shows it is only tested.
+- No operation on the board changes a card's plan once it's set.
 
-**Editing a headline's words starts a new trial with no inherited clicks.** It's proved that edited
-words have no counts, that a challenger's new words are in testing with a plan that begins that day,
-and that recording refuses any earlier day. No operation puts new words over existing counts, and
-none but recording changes a card's counts. Matching a pasted row to its card is only tested.
+**Editing a headline's words starts a new trial with no inherited clicks.**
+- It's proved that edited words have no counts, and never get counts or a trial for a day before the
+  edit, whether they were a challenger's, the favorite's or a draft's. A copy keeps that day.
+- It's proved that a challenger's old words retire, and that its new ones are in Testing with a plan
+  that begins that day, and asks for the same views and days.
+- It's proved that no card has counts from before its trial's first day, that no operation puts new
+  words over existing counts, and that none but recording changes a card's counts.
+- That the page passes today's date, and makes its copies by that operation, is only tested.
+- Counts come by the day, so the day of the edit can't be split between two wordings. And the board
+  only knows of edits that it has dated. Words typed as a new draft have no such day, and nor do those
+  that were edited before it began to record one.
+
+**Each pasted row is either saved or shown as skipped.**
+- It's proved that each line gives one row, unless it's blank, a header or a comment, and that each
+  row is either marked as skipped or is on the board after saving. No other day changes.
+- It's proved that a row only goes to a running card whose words or letter it gives. While a card has
+  the row's very words, even one that has stopped, the row can't go to a card with other words.
+- Splitting a line into cells, recognizing a header, reading dates and numbers, that a good row isn't
+  skipped, and drawing the preview are only tested.
 
 **Testing has limited places.** It's proved that it never holds more cards than places, and that a
-fresh draft is accepted whenever there's a free place and a favorite to run against.
+fresh draft is accepted whenever there's a free place and a favorite to run against, unless its plan
+begins before its words were edited.
 
-The proofs cover the board's operations. Undo and opening a backup swap in a whole board instead.
-Everything else is only tested, including the sample-size formula, the estimate of a slowdown, reading
-pasted text, saving, and all that the page draws.
+The proofs cover the board's operations, in calls that return. They don't rule out a panic. Undo and
+opening a backup swap in a whole board instead. A backup or a saved board is **checked as it's read**,
+and refused if it has more challengers than places, a challenger with no plan or no favorite, a card
+that's its own rival, or counts from before a card's trial or edit. That can't tell whether someone has
+changed a plan or a number by hand. Everything else is only tested, including the sample-size formula,
+the estimate of a slowdown, saving in the browser, and all that the page draws.
 
 ## What was decided
 
@@ -57,6 +86,8 @@ The brief leaves these open.
 - **A day** counts as run if the headline had at least one view. Counts for a day replace earlier
   ones, and zero views clears it. Rows are skipped if they're for the future, for a card that isn't
   running, or disagree with another row.
+- **A comment** in pasted text is a line with just one cell, which is `#` or begins with `#` and a
+  space. Any other line that begins with `#` is a row, since a headline can.
 - **The lift** is the Mantel-Haenszel ratio of click rates, with a 95% range. It compares within each
   day, so getting more of a good day's traffic isn't a lift. It takes each view to be independent.
 - **The sample** gives an 80% chance of finding the chosen lift, or you can set it yourself. It also
@@ -70,6 +101,8 @@ The brief leaves these open.
 - **A paused or retired trial** resumes with its plan and counts. For a rematch, copy it as a new draft.
 - **Edited words** get a new card if the old ones have a plan or counts. A challenger's old words
   retire. A favorite stays the favorite, and its new words have to challenge it.
+- **Every edit counts,** even of a typo in a draft, since the board can't tell which words really ran.
+  To enter earlier counts for words that have been running all along, add them as a new draft.
 - **The slowdown** assumes that a typical day's views, the median of the last seven days with counts,
   are split evenly among the running headlines, and that none of them stops.
 
