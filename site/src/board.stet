@@ -203,7 +203,15 @@ pub fn Board.keep(edit self, id: CardId) {
   @favorite_id = id
 }
 
-pub fn Board.retire(edit self, id: CardId) { @stop(id, :retired) }
+pub fn Board.retire(edit self, id: CardId) {
+  claim if succeeds { @cards[id].stage == :retired }
+  claim if old @cards.get(id)?.stage == :testing {
+    succeeds and @cards.values().count(card => card.stage == :testing) < @places
+  }
+
+  @stop(id, :retired)
+}
+
 pub fn Board.return_to_drafts(edit self, id: CardId) { @stop(id, :draft) }
 
 fn Board.stop(edit self, id: CardId, stage: Stage) {
@@ -336,9 +344,6 @@ pub fn Board.reword(edit self, id: CardId, words: Words, today: Date) -> CardId 
 
   stage = @cards[id].stage
   if stage is :testing | :draft { @retire(id) }
-
-  // The old words have given up the place that the new ones take.
-  prove stage != :testing or @cards.values().count(card => card.stage == :testing) < @places
   var fresh = Card { id: @next_id, words, reworded_from: id, edited_on: today }
   if stage == :testing and @cards[id].plan is some(plan) {
     fresh.stage = :testing
