@@ -23,6 +23,12 @@ pub fn choose(tab: BrowserTab, letter: Str, item: Str) {
   tab.click(item)
 }
 
+pub fn edit_words(tab: BrowserTab, letter: Str, words: Str) {
+  choose(tab, letter, "Edit the words")
+  tab.type(css("dialog textarea"), words)
+  tab.press("enter")
+}
+
 pub const paste_field = "Rows from a spreadsheet or an export"
 
 pub fn save_rows(tab: BrowserTab, rows: Str) {

@@ -1,5 +1,5 @@
 import test_tabs { css, open_tab }
-import ./browsing { choose, layout, on_card }
+import ./browsing { choose, edit_words, layout, on_card }
 
 with test_tabs
 
@@ -65,4 +65,12 @@ test "a card is dragged to another column, unless Escape interrupts" {
   expect layout(tab) == "HGF | DE | BA | C"
   tab.drag(css("[data-card=G] h3"), css("[data-stage=retired] ul"))
   expect layout(tab) == "HF | DE | BA | CG"
+}
+
+test "a favorite isn't handed over to words that another tab has since retired" {
+  (tab, other) = (open_tab("/"), open_tab("/"))
+  choose(tab, "B", "Move to Retired")
+  edit_words(other, "D", "Your first sourdough in four lazy steps")
+  tab.click("Hand over")
+  expect layout(tab) == "HGF | IE | BA | DC"
 }

@@ -1,17 +1,11 @@
-import test_tabs { BrowserTab, css, open_tab }
-import ./browsing { choose, layout, on_card, paste_field, save_rows }
+import test_tabs { css, open_tab }
+import ./browsing { choose, edit_words, layout, on_card, paste_field, save_rows }
 
 with test_tabs
 
-fn reword(tab: BrowserTab, letter: Str, words: Str) {
-  choose(tab, letter, "Edit the words")
-  tab.type(css("dialog textarea"), words)
-  tab.press("enter")
-}
-
 test "a winner with one word changed starts over, and its old rows can't be pasted back" {
   tab = open_tab("/")
-  reword(tab, "D", "Your first sourdough in four lazy steps")
+  edit_words(tab, "D", "Your first sourdough in four lazy steps")
   expect layout(tab) == "HGF | IE | BA | DC"
   expect on_card(tab, "I", ".advice") == "Continue" and on_card(tab, "B", ".advice") == "Continue"
   expect on_card(tab, "I", ".amounts") == "0 of 10,400 views each · 0 of 7 shared days"
@@ -25,10 +19,10 @@ test "a winner with one word changed starts over, and its old rows can't be past
 
 test "a reworded favorite has to challenge its old words" {
   tab = open_tab("/")
-  reword(tab, "B", "One great loaf, every weekend")
+  edit_words(tab, "B", "One great loaf, every weekend")
   tab.click("Cancel")
   expect on_card(tab, "I", ".story") == "Reworded from B, with none of its clicks."
-  reword(tab, "B", "One fine loaf, every weekend")
+  edit_words(tab, "B", "One fine loaf, every weekend")
   tab.click("Start the trial")
   expect layout(tab) == "IHGF | JDE | BA | C"
   expect on_card(tab, "J", ".reason") == "It hasn't shared a day with B yet."
@@ -36,13 +30,13 @@ test "a reworded favorite has to challenge its old words" {
 
 test "a draft's words just change" {
   tab = open_tab("/")
-  reword(tab, "G", "A forgiving loaf")
+  edit_words(tab, "G", "A forgiving loaf")
   expect layout(tab) == "HGF | DE | BA | C" and on_card(tab, "G", "h3") == "A forgiving loaf"
 }
 
 test "blank words, or the same ones with more spaces, don't end a trial" {
   tab = open_tab("/")
-  reword(tab, "E", each(" ", " Why is my  bread so dense? "))
+  edit_words(tab, "E", each(" ", " Why is my  bread so dense? "))
   expect tab.is_disabled("Start over with these words")
   tab.press("escape")
   expect layout(tab) == "HGF | DE | BA | C" and tab.is_disabled("Undo")
@@ -50,7 +44,7 @@ test "blank words, or the same ones with more spaces, don't end a trial" {
 
 test "a favorite's new words can't be backdated to take the old words' rows" {
   tab = open_tab("/")
-  reword(tab, "B", "One Good Loaf, Every Weekend")
+  edit_words(tab, "B", "One Good Loaf, Every Weekend")
   tab.type("First day", "2027-02-08")
   expect tab.texts(css(".too-early"))
     == ["These words were written on Mar 1, 2027, so their trial can't begin before that."]
@@ -68,7 +62,7 @@ test "a favorite's new words can't be backdated to take the old words' rows" {
 
 test "nor can they take those rows by becoming the favorite without a trial" {
   tab = open_tab("/")
-  reword(tab, "B", "One Good Loaf, Every Weekend")
+  edit_words(tab, "B", "One Good Loaf, Every Weekend")
   tab.click("Cancel")
   choose(tab, "I", "Make it the favorite")
   tab.click("Keep it anyway")
@@ -81,7 +75,7 @@ test "nor can they take those rows by becoming the favorite without a trial" {
 
 test "a copy of edited words can't be backdated either" {
   tab = open_tab("/")
-  reword(tab, "G", "A forgiving loaf")
+  edit_words(tab, "G", "A forgiving loaf")
   if each(false, true) {
     choose(tab, "G", "Copy as a new draft")
   } else {
