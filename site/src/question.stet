@@ -1,0 +1,1 @@
+// Asks before a change to the board.
