@@ -9,6 +9,7 @@ import widgets/toasts
 import ./board { Board }
 import ./example
 import ./overlay
+import ./question { ask }
 import ./store
 import ./workspace { Workspace }
 
@@ -80,14 +81,7 @@ action replace_with(next: Workspace) {
 
   if store.has_own_work {
     detail = "Its cards and counts will be gone once you leave this page, unless you have a backup."
-    if not await dialog.confirm(
-      "Replace this board?",
-      detail: detail,
-      accept: "Replace it",
-      is_destructive: true,
-    ) {
-      return
-    }
+    if not await ask("Replace this board?", detail, "Replace it", is_destructive: true) { return }
   }
 
   store.change(it => it = copy next)

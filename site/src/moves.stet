@@ -1,10 +1,10 @@
 // What happens when a card is dragged to a column, or sent there from its menu.
-import widgets/dialog
 import widgets/toasts
 import ./board { Refusal }
 import ./card { Card, CardId, Stage, Words, letter_for }
 import ./overlay
 import ./plan { Plan }
+import ./question { ask }
 import ./standing { best_winner }
 import ./store
 import ./wording
@@ -103,7 +103,7 @@ fn send_to_testing(card: Card, spot: Spot) {
 fn keep(card: Card) {
   if wording.doubt_about_keeping(store.board, card) is some(doubt) {
     question = "Make {card.letter()} the favorite?"
-    if not await dialog.confirm(question, detail: doubt, accept: "Keep it anyway") { return }
+    if not await ask(question, doubt, "Keep it anyway") { return }
   }
 
   store.change(it => {
@@ -120,7 +120,7 @@ fn retire(card: Card, spot: Spot) {
   if heir is some(id) {
     question = "Retire {card.letter()}, and keep {letter_for(id)}?"
     detail = "{letter_for(id)} beat it, and would become the favorite."
-    if not await dialog.confirm(question, detail: detail, accept: "Hand over") { return }
+    if not await ask(question, detail, "Hand over") { return }
   }
 
   store.change(it => {

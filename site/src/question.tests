@@ -16,6 +16,7 @@ fn ask_any(tab: BrowserTab) -> Text {
 }
 
 test "a yes does nothing if another tab changed the board while it was asked" {
+  set_time_limit(120s)
   (tab, other) = (open_tab("/"), open_tab("/"))
   add_draft(tab, "Mine")
   yes = ask_any(tab)

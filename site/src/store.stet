@@ -35,6 +35,9 @@ task follow_the_date {
   }
 }
 
+// Takes in any change that another tab has made, and that this one hasn't heard of yet.
+pub fn catch_up() { @saved.read_again() }
+
 // Each change is one step for Undo. One that fails changes nothing.
 pub fn change<R: Owned, E>(make_change: pure fn(edit Workspace) -> R fails E) -> R fails E {
   @saved.read_again()
