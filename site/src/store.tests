@@ -1,5 +1,5 @@
-import test_tabs { open_tab, wait }
-import ./browsing { add_draft, choose, layout, on_card }
+import test_tabs { BrowserTab, css, open_tab, wait }
+import ./browsing { add_draft, choose, edit_words, layout, on_card }
 
 with test_tabs
 
@@ -58,6 +58,25 @@ test "a board that's left open overnight knows the new date" {
   wait(24h)
   choose(tab, "F", "Start a trial")
   expect tab.value("First day") == "2027-03-02"
+}
+
+fn open_just_before_midnight() -> BrowserTab {
+  tab = open_tab("/")
+  wait(15h - 10s)
+  tab.reload()
+  tab
+}
+
+// The day turns before the page's timer has run again, as it does when a laptop is woken.
+fn turn_the_day() { wait(15s) }
+
+test "words that are edited as the day turns take no counts from the day before" {
+  tab = open_just_before_midnight()
+  turn_the_day()
+  edit_words(tab, "D", "Your first sourdough in four lazy steps")
+  wait(1m)
+  tab.paste("Add counts", "2027-03-01,I,9,1\n2027-03-02,I,9,1")
+  expect tab.texts(css("td .danger")) == ["Its trial only began on Mar 2, 2027."]
 }
 
 test "the board's name is saved" {
