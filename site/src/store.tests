@@ -1,3 +1,4 @@
+import json
 import test_tabs { BrowserTab, css, open_tab, wait }
 import ./browsing { add_draft, choose, edit_words, layout, on_card }
 
@@ -77,6 +78,37 @@ test "words that are edited as the day turns take no counts from the day before"
   wait(1m)
   tab.paste("Add counts", "2027-03-01,I,9,1\n2027-03-02,I,9,1")
   expect tab.texts(css("td .danger")) == ["Its trial only began on Mar 2, 2027."]
+}
+
+test "every dialog that needs the date has the new one as soon as the day turns" {
+  tab = open_just_before_midnight()
+  turn_the_day()
+  match each(0..3) {
+    0 => {
+      tab.paste("Add counts", "today,B,9,1")
+      expect tab.is_visible("Mar 2, 2027")
+    }
+    1 => {
+      tab.click("Add counts")
+      tab.click("Type one day")
+      expect tab.value("Day") == "2027-03-01"
+    }
+    else => {
+      choose(tab, "F", "Start a trial")
+      expect tab.value("First day") == "2027-03-02"
+    }
+  }
+}
+
+test "an edit of any kind of card is dated as it's saved, however long it took to write" {
+  tab = open_just_before_midnight()
+  choose(tab, each("B", "C", "D", "G"), "Edit the words")
+  tab.type(css("dialog textarea"), "Rye")
+  turn_the_day()
+  tab.press("enter")
+  kept = json.decode<Workspace>(tab.stored(:unsent, "workspace") else "")
+  edit_days = kept.board.cards.values().filter_map(card => card.edited_on)
+  expect edit_days.map(day => "{day}") == ["2027-03-02"]
 }
 
 test "the board's name is saved" {
