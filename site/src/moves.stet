@@ -47,6 +47,7 @@ pub fn start(card: Card, plan: Plan, spot: Spot) {
 }
 
 pub fn reword(card: Card, words: Words) {
+  store.check_the_date()
   today = store.today
   id = store.change(it => {
     reworded = it.board.reword(card.id, words, today)

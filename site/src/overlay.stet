@@ -7,7 +7,11 @@ pub type Overlay = planning(CardId, Spot) | rewording(CardId) | details(CardId) 
 
 pub var current: Overlay? = none
 
-pub fn open(overlay: Overlay) { @current = overlay }
+pub fn open(overlay: Overlay) {
+  store.check_the_date()
+  @current = overlay
+}
+
 pub fn close() { @current = none }
 
 // The card that the open dialog is about.

@@ -27,11 +27,14 @@ pub live can_redo = @history.can_redo()
 
 fn local_today() -> Date { locale.local_date(Clock.now()) else time.date(Clock.now()) }
 
+// Timers stand still while a laptop sleeps, so this also comes before anything that's dated.
+pub fn check_the_date() { @today = local_today() }
+
 // A board is often left open overnight.
 task follow_the_date {
   loop {
     await sleep(1m)
-    @today = local_today()
+    check_the_date()
   }
 }
 
