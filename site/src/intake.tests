@@ -57,6 +57,16 @@ test "an old wording's rows never reach the new one" {
   expect effects(board, "today,warm bread,100,3") == [:skipped(:several_headlines)]
 }
 
+test "nor do they once no card has the old words" {
+  var board = small_board()
+  id = each(1, 2)
+  (old_words, new_words) = (copy board.cards[id].words, board.cards[id].words.upper_ascii())
+
+  // A favorite with no counts yet is edited in place, and a challenger's old card can be deleted.
+  if board.reword(id, Words(new_words), march(9)) != id { board.delete(id) }
+  expect changes(lines_for(board, "today,{old_words},900,90")) == []
+}
+
 test "two running cards with the same words need their letters" {
   var board = small_board()
   board.start(board.add_draft("Warm bread"), usual_plan)
