@@ -38,6 +38,11 @@ pub fn review(board: Board, rows: [Row], calendar: Calendar) -> List<Line> {
     }
   }
 
+  // Edited words take no row that's written for other words, however alike they are.
+  claim every line in result {
+    if line.effect.entry() is some(entry) { is_exact_if_edited(board, line.row, entry.id) }
+  }
+
   claim all_agree(result)
 
   // A row is only called unchanged if the board has it, or an earlier row puts it there.
@@ -177,6 +182,12 @@ spec fn is_named(board: Board, id: CardId, written: Str) -> Bool {
   (some(card), some(name)) = (board.cards.get(id), tidy(written)) else return false
   if any _, other in board.cards { other.words == name } { return card.words == name }
   card.letter() == name.upper_ascii() or unicode.equals_no_case(card.words, name)
+}
+
+spec fn is_exact_if_edited(board: Board, row: Row, id: CardId) -> Bool {
+  card = board.cards.get(id) else return false
+  if card.edited_on is none or row.id == id { return true }
+  tidy(row.headline) is some(name) and (card.words == name or card.letter() == name.upper_ascii())
 }
 
 spec fn can_take(board: Board, entry: Entry) -> Bool {
