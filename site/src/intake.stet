@@ -16,6 +16,7 @@ pub type Problem =
   | in_the_future
   | unknown_headline
   | several_headlines
+  | not_quite_edited_words(CardId)
   | not_running(CardId)
   | before_first_day(Date)
   | before_edit(Date)
@@ -181,7 +182,8 @@ spec fn is_for(board: Board, row: Row, id: CardId) -> Bool {
 spec fn is_named(board: Board, id: CardId, written: Str) -> Bool {
   (some(card), some(name)) = (board.cards.get(id), tidy(written)) else return false
   if any _, other in board.cards { other.words == name } { return card.words == name }
-  card.letter() == name.upper_ascii() or unicode.equals_no_case(card.words, name)
+  card.letter() == name.upper_ascii()
+    or (card.edited_on is none and unicode.equals_no_case(card.words, name))
 }
 
 spec fn is_exact_if_edited(board: Board, row: Row, id: CardId) -> Bool {
@@ -302,6 +304,12 @@ fn ids_named(board: Board, name: Str) -> List<CardId> {
   if not lettered.is_empty() { return lettered }
   loose = ids_where(board, card => unicode.equals_no_case(card.words, words))
   if loose.size > 1 { fail Problem.several_headlines }
+
+  // The capitals may be just what was edited, and no card need have the old words any more.
+  if loose.first() is some(id) and board.cards[id].edited_on is not none {
+    fail Problem.not_quite_edited_words(id)
+  }
+
   loose
 }
 

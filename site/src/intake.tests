@@ -63,8 +63,10 @@ test "nor do they once no card has the old words" {
   (old_words, new_words) = (copy board.cards[id].words, board.cards[id].words.upper_ascii())
 
   // A favorite with no counts yet is edited in place, and a challenger's old card can be deleted.
-  if board.reword(id, Words(new_words), march(9)) != id { board.delete(id) }
-  expect changes(lines_for(board, "today,{old_words},900,90")) == []
+  edited = board.reword(id, Words(new_words), march(9))
+  if edited != id { board.delete(id) }
+  expect effects(board, "today,{old_words},900,90\ntoday,{new_words},90,9")
+    == [:skipped(:not_quite_edited_words(edited)), :adds(entry(edited, 9, 90, 9))]
 }
 
 test "two running cards with the same words need their letters" {
