@@ -69,6 +69,17 @@ test "nor do they once no card has the old words" {
     == [:skipped(:not_quite_edited_words(edited)), :adds(entry(edited, 9, 90, 9))]
 }
 
+test "a headline that's all in quotes gets its own rows, and its edit without them doesn't" {
+  var board = small_board()
+  quoted = board.add_draft(`"Best loaf ever"`)
+  board.start(quoted, usual_plan)
+  row = "today\t\"Best loaf ever\"\t900\t90"
+  before = effects(board, row)
+  _ = board.reword(quoted, "Best loaf ever", march(9))
+  expect (before, effects(board, row))
+    == ([:adds(entry(quoted, 9, 900, 90))], [:skipped(:several_headlines)])
+}
+
 test "two running cards with the same words need their letters" {
   var board = small_board()
   board.start(board.add_draft("Warm bread"), usual_plan)
