@@ -161,3 +161,63 @@ test "each pasted row is saved or skipped, and only a bad or disputed one is ski
   expect board == expected
   expect changes(lines).is_empty() == (board == awkward_board())
 }
+
+table Piece | text: Str {
+  word      | "rye"
+  number    | "12"
+  space     | " "
+  quote     | `"`
+  comma     | ","
+  semicolon | ";"
+  bar       | "|"
+}
+
+data Drawn { pieces: List<Piece>, is_in_quotes: Bool }
+
+fn Drawn.words(self) -> Words? {
+  inner = try tidy(@pieces.map(piece => piece.text).join(""))
+  if @is_in_quotes { Words("\"{inner}\"") } else { inner }
+}
+
+table Mark   | text: Str {
+  tabs       | "\t"
+  commas     | ","
+  semicolons | ";"
+}
+
+// The ways in which spreadsheets, exports and people write their rows.
+data Style { separator: Mark, quotes_cells: Bool }
+
+// Only a spreadsheet's tabs can leave a cell's own quotes as they are.
+fn Style.cell(self, text: Str) -> Text {
+  needs_quotes = @quotes_cells or (@separator != :tabs and text.has('"'))
+  if needs_quotes { "\"{text.replace(`"`, `""`)}\"" } else { text }
+}
+
+fn Style.text_of(self, rows: [List<Text>]) -> Text {
+  var table: List<List<Text>> = [["Date", "Headline", "Views", "Clicks"]]
+  table.extend(rows)
+  table.map(cells => cells.map(cell => @cell(cell)).join(@separator.text)).join("\n")
+}
+
+// The favorite and its challenger have these words.
+fn board_of(favorite: Words, challenger: Words) -> Board {
+  var board = Board()
+  board.keep(board.add_draft(favorite))
+  board.start(board.add_draft(challenger), usual_plan)
+  board
+}
+
+test "any headline's row reaches its own card, unless only quotes tell it from another" (
+  drawn: (Drawn, Drawn),
+  style: Style,
+) {
+  (some(first), some(second)) = (drawn.0.words(), drawn.1.words()) else return
+  text = style.text_of([["today", first, "900", "90"], ["yesterday", second, "800", "80"]])
+  found = effects(board_of(first, second), text)
+  expect found.size == 2
+  are_alike = first.replace(`"`, "") == second.replace(`"`, "")
+  for at, own in [entry(1, 9, 900, 90), entry(2, 8, 800, 80)] {
+    expect found[at] == :adds(own) or (are_alike and found[at] == :skipped(:several_headlines))
+  }
+}
