@@ -174,7 +174,16 @@ spec fn is_reading_of(entry: Entry, row: Row, calendar: Calendar) -> Bool {
 }
 
 spec fn is_for(board: Board, row: Row, id: CardId) -> Bool {
-  if row.id is none { is_named(board, id, row.headline) } else { row.id == id }
+  if row.id is not none { return row.id == id }
+  if row.with_quotes is some(quoted) and is_on_board(board, quoted) {
+    is_named(board, id, quoted) and not is_on_board(board, row.headline)
+  } else {
+    is_named(board, id, row.headline)
+  }
+}
+
+spec fn is_on_board(board: Board, written: Str) -> Bool {
+  tidy(written) is some(name) and any _, card in board.cards { card.words == name }
 }
 
 // If any card has these very words, even one that has stopped, so does this one. So a row for old
@@ -189,6 +198,7 @@ spec fn is_named(board: Board, id: CardId, written: Str) -> Bool {
 spec fn is_exact_if_edited(board: Board, row: Row, id: CardId) -> Bool {
   card = board.cards.get(id) else return false
   if card.edited_on is none or row.id == id { return true }
+  if row.with_quotes is some(quoted) and tidy(quoted) == card.words { return true }
   tidy(row.headline) is some(name) and (card.words == name or card.letter() == name.upper_ascii())
 }
 
@@ -242,7 +252,7 @@ fn effect_of(board: Board, row: Row, calendar: Calendar) -> Effect {
 fn read_entry(board: Board, row: Row, calendar: Calendar) -> Entry {
   named = [
     ("date", row.date),
-    ("headline", row.headline),
+    ("headline", row.with_quotes else row.headline),
     ("views", row.views),
     ("clicks", row.clicks),
   ]
@@ -278,6 +288,9 @@ fn running_card(board: Board, row: Row) -> read Card {
 
   named = if row.id is some(id) {
     ids_where(board, card => card.id == id)
+  } else if row.with_quotes is some(quoted) and has_words(board, quoted) {
+    if has_words(board, row.headline) { fail Problem.several_headlines }
+    ids_named(board, quoted)
   } else {
     ids_named(board, row.headline)
   }
@@ -288,6 +301,11 @@ fn running_card(board: Board, row: Row) -> read Card {
     [id] => board.cards[id]
     else => fail Problem.several_headlines
   }
+}
+
+fn has_words(board: Board, written: Str) -> Bool {
+  words = tidy(written) else return false
+  board.cards.any((_, card) => card.words == words)
 }
 
 // Stopped cards are searched too, and exact words come first. Otherwise the rows of an old wording

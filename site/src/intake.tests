@@ -80,6 +80,10 @@ test "a headline that's all in quotes gets its own rows, and its edit without th
     == ([:adds(entry(quoted, 9, 900, 90))], [:skipped(:several_headlines)])
 }
 
+test "a headline of nothing but quotes isn't taken for an empty cell" {
+  expect effects(board_of("Rye", `""`), "today\t\"\"\t900\t90") == [:adds(entry(2, 9, 900, 90))]
+}
+
 test "two running cards with the same words need their letters" {
   var board = small_board()
   board.start(board.add_draft("Warm bread"), usual_plan)

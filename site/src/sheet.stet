@@ -12,6 +12,9 @@ pub data Row {
   views: Text,
   clicks: Text,
   id: CardId? = none,
+  // The headline before its quotes were taken for CSV's. A spreadsheet copies a cell as it is, so
+  // they may have been part of its words.
+  with_quotes: Text? = none,
 }
 
 // Which column has what, and how many columns there are.
@@ -44,7 +47,10 @@ pub fn read_rows(text: Str) -> List<Row> {
     if layout_named_by(cells) is some(header) {
       layout = header
     } else {
-      rows.push(layout.read(index + 1, cells, separator))
+      var row = layout.read(index + 1, cells, separator)
+      literal = layout.read(index + 1, split_plainly(line, separator), separator).headline
+      if literal != row.headline { row.with_quotes = literal }
+      rows.push(row)
     }
   }
 
@@ -79,8 +85,12 @@ fn is_comment(line: Str) -> Bool {
 
 // Each line is split by itself, so that a stray quote in one headline can't swallow the next rows.
 fn split(line: Str, separator: csv.Separator) -> List<Text> {
-  rows = csv.rows(line, separator) catch _ { return line.split(separator).list().map(it => "{it}") }
+  rows = csv.rows(line, separator) catch _ { return split_plainly(line, separator) }
   rows.first() else []
+}
+
+fn split_plainly(line: Str, separator: csv.Separator) -> List<Text> {
+  line.split(separator).list().map(it => "{it}")
 }
 
 fn layout_named_by(cells: [Text]) -> Layout? {
