@@ -50,3 +50,12 @@ test "an export's comments are passed over, even with empty cells after them" {
   text = "# --------\n# Start date: 20260301,,,\n#\ntoday,B,100,3"
   expect cells_of(text.replace(",", each(",", "\t"))) == ["4: today|B|100|3"]
 }
+
+test "a headline's own bars and semicolons aren't taken for the separator" {
+  expect cells_of("today,Rye | Loaf,100,3\ntoday,Flour, water | Loaf,90,4")
+    == ["1: today|Rye | Loaf|100|3", "2: today|Flour, water | Loaf|90|4"]
+  expect cells_of("today,Flour; water; salt,100,3") == ["1: today|Flour; water; salt|100|3"]
+  expect cells_of("Date,Headline,Views,Clicks\ntoday,;,,9,1\ntoday,,,;,8,1").size == 2
+}
+
+test "nor is a stray tab" { expect cells_of("today,B,100,3\t") == ["1: today|B|100|3"] }
