@@ -190,7 +190,7 @@ table Mark   | text: Str {
 }
 
 // The ways in which spreadsheets, exports and people write their rows.
-data Style { separator: Mark, quotes_cells: Bool }
+data Style { separator: Mark, quotes_cells: Bool, has_header: Bool }
 
 // Only a spreadsheet's tabs can leave a cell's own quotes as they are.
 fn Style.cell(self, text: Str) -> Text {
@@ -199,7 +199,8 @@ fn Style.cell(self, text: Str) -> Text {
 }
 
 fn Style.text_of(self, rows: [List<Text>]) -> Text {
-  var table: List<List<Text>> = [["Date", "Headline", "Views", "Clicks"]]
+  var table = List<List<Text>>()
+  if @has_header { table.push(["Date", "Headline", "Views", "Clicks"]) }
   table.extend(rows)
   table.map(cells => cells.map(cell => @cell(cell)).join(@separator.text)).join("\n")
 }
