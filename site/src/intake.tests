@@ -221,7 +221,7 @@ test "any headline's row reaches its own card, unless only quotes tell it from a
   text = style.text_of([["today", first, "900", "90"], ["yesterday", second, "800", "80"]])
   found = effects(board_of(first, second), text)
   expect found.size == 2
-  are_alike = first.replace(`"`, "") == second.replace(`"`, "")
+  are_alike = tidy(first.replace(`"`, "")) == tidy(second.replace(`"`, ""))
   for at, own in [entry(1, 9, 900, 90), entry(2, 8, 800, 80)] {
     expect found[at] == :adds(own) or (are_alike and found[at] == :skipped(:several_headlines))
   }

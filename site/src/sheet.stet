@@ -2,6 +2,7 @@
 import csv
 import unicode
 import ./card { CardId }
+import ./cells { read_whole }
 
 // A row's cells, as they were written. A cell that's missing is empty. A row that was typed
 // beside a card has that card's id, which is then used in place of `headline`.
@@ -62,8 +63,24 @@ spec fn rows_owed(line: Str, separator: csv.Separator) -> Int {
   if line.is_blank() or is_comment(line) or is_header { 0 } else { 1 }
 }
 
+const likely_separators: List<csv.Separator> = ['\t', ',', ';', '|']
+
+// Headlines are full of punctuation, so it's the one that gives a header, or else the most counts.
 fn separator_in(text: Str) -> csv.Separator {
-  if text.has('\t') { '\t' } else { csv.guess_separator(text) }
+  lines = text.lines()
+  var best = if text.has('\t') { '\t' } else { csv.guess_separator(text) }, most = 0
+  for separator in likely_separators {
+    table = lines.map(line => split(line, separator))
+    if table.any(cells => layout_named_by(cells) is not none) { return separator }
+    found = table.count(cells => has_counts(Layout {}.read(1, cells, separator)))
+    if found > most { (best, most) = (separator, found) }
+  }
+
+  best
+}
+
+fn has_counts(row: Row) -> Bool {
+  read_whole(row.views) is not none and read_whole(row.clicks) is not none
 }
 
 const separators = ascii_set("\t,;|")
