@@ -132,3 +132,9 @@ test "a headline that begins with # has its row saved, or shown as skipped" {
   save_rows(tab, rows)
   expect on_card(tab, "I", ".rates") == "3.00% clicked, against 4.44% for B"
 }
+
+test "rows that end in a carriage return alone are all read" {
+  tab = open_tab("/")
+  tab.paste("Add counts", "Date,Headline,Views,Clicks,CTR\rtoday,B,10,1,10%\rtoday,E,10,2,20%")
+  expect tab.is_visible("Save 2 rows")
+}
