@@ -189,8 +189,14 @@ table Mark   | text: Str {
   semicolons | ";"
 }
 
+table Ending | text: Str {
+  unix       | "\n"
+  windows    | "\r\n"
+  old_mac    | "\r"
+}
+
 // The ways in which spreadsheets, exports and people write their rows.
-data Style { separator: Mark, quotes_cells: Bool, has_header: Bool }
+data Style { separator: Mark, ending: Ending, quotes_cells: Bool, has_header: Bool }
 
 // Only a spreadsheet's tabs can leave a cell's own quotes as they are.
 fn Style.cell(self, text: Str) -> Text {
@@ -202,7 +208,7 @@ fn Style.text_of(self, rows: [List<Text>]) -> Text {
   var table = List<List<Text>>()
   if @has_header { table.push(["Date", "Headline", "Views", "Clicks"]) }
   table.extend(rows)
-  table.map(cells => cells.map(cell => @cell(cell)).join(@separator.text)).join("\n")
+  table.map(cells => cells.map(cell => @cell(cell)).join(@separator.text)).join(@ending.text)
 }
 
 // The favorite and its challenger have these words.
