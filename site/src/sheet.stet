@@ -29,13 +29,13 @@ data Layout {
 
 pub fn read_rows(text: Str) -> List<Row> {
   // Each line gives one row, unless it's blank, a comment or a header.
-  claim every index, line in text.replace("\u{feff}", "").lines() {
-    result.count(row => row.line == index + 1) == rows_owed(line, separator_in(text))
+  claim every index, line in plain(text).lines() {
+    result.count(row => row.line == index + 1) == rows_owed(line, separator_in(plain(text)))
   }
 
-  separator = separator_in(text)
-  unmarked = text.replace("\u{feff}", "")
-  lines = unmarked.lines()
+  cleaned = plain(text)
+  separator = separator_in(cleaned)
+  lines = cleaned.lines()
   var layout = Layout {}, rows = List<Row>()
   for index, line in lines {
     invariant every at in 0..lines.size {
@@ -56,6 +56,11 @@ pub fn read_rows(text: Str) -> List<Row> {
   }
 
   rows
+}
+
+// Takes out byte order marks, and ends each line in a line feed.
+fn plain(text: Str) -> Text {
+  text.replace("\u{feff}", "").replace("\r\n", "\n").replace("\r", "\n")
 }
 
 spec fn rows_owed(line: Str, separator: csv.Separator) -> Int {
