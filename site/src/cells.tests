@@ -38,6 +38,10 @@ test "rates, fractions and negative numbers aren't counts" {
   expect read_whole(each("", "4.5", "0.045", "4%", "-3", "1,20", "1,,204", ",204", "1.2k")) is none
 }
 
+test "three decimals aren't taken for thousands, if the thousands have another mark" {
+  expect read_whole(each("1,204.000", "1 204,000")) is none
+}
+
 test "no text makes a reader panic" (text: Text) {
   _ = read_date(text, american)
   _ = read_whole(text)

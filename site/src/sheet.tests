@@ -22,6 +22,11 @@ test "an unquoted 12,004 isn't taken for 12 views and 4 clicks" {
   expect cells_of("date,headline,views,clicks\ntoday,B,12,004,3") == ["2: today|B,12|004|3"]
 }
 
+test "nor is it if the row ends in an empty column of notes" {
+  expect cells_of("date,headline,views,clicks,notes\ntoday,B,12,004,3,\ntoday,Rye, at last,9,1,")
+    == ["2: today|B,12|004|3", "3: today|Rye, at last|9|1"]
+}
+
 test "a short row has empty cells" { expect cells_of("today,B,100") == ["1: today|B|100|"] }
 
 test "no text makes it panic" (text: Text) {
