@@ -195,8 +195,10 @@ table Ending | text: Str {
   old_mac    | "\r"
 }
 
+type Header = absent | plain | with_empty_notes
+
 // The ways in which spreadsheets, exports and people write their rows.
-data Style { separator: Mark, ending: Ending, quotes_cells: Bool, has_header: Bool }
+data Style { separator: Mark, ending: Ending, quotes_cells: Bool, header: Header }
 
 // Only a spreadsheet's tabs can leave a cell's own quotes as they are.
 fn Style.cell(self, text: Str) -> Text {
@@ -206,8 +208,14 @@ fn Style.cell(self, text: Str) -> Text {
 
 fn Style.text_of(self, rows: [List<Text>]) -> Text {
   var table = List<List<Text>>()
-  if @has_header { table.push(["Date", "Headline", "Views", "Clicks"]) }
+  if @header != :absent { table.push(["Date", "Headline", "Views", "Clicks"]) }
   table.extend(rows)
+  if @header == :with_empty_notes {
+    for at, edit cells in table {
+      cells.push(if at == 0 { "Notes" } else { "" })
+    }
+  }
+
   table.map(cells => cells.map(cell => @cell(cell)).join(@separator.text)).join(@ending.text)
 }
 
@@ -230,5 +238,33 @@ test "any headline's row reaches its own card, unless only quotes tell it from a
   are_alike = tidy(first.replace(`"`, "")) == tidy(second.replace(`"`, ""))
   for at, own in [entry(1, 9, 900, 90), entry(2, 8, 800, 80)] {
     expect found[at] == :adds(own) or (are_alike and found[at] == :skipped(:several_headlines))
+  }
+}
+
+table Notation | thousands: Str | point: Str {
+  english      | ","            | "."
+  german       | "."            | ","
+  french       | " "            | ","
+  swiss        | "'"            | "."
+}
+
+type Thousands = Int where 1 <= it <= 999
+type Units = Int where 0 <= it <= 999
+type Decimals = Int where 0 <= it <= 4
+
+test "a row of thousands is saved with its own numbers, or not at all" (
+  number: (Thousands, Units, Decimals),
+  notation: Notation,
+  style: Style,
+) {
+  (thousands, units, decimals) = number
+  fraction = if decimals == 0 { "" } else { "{notation.point}{"0".repeat(decimals)}" }
+  views = "{thousands}{notation.thousands}{units.zero_pad(3)}{fraction}"
+  found = effects(small_board(), style.text_of([["today", "Warm bread", views, "3"]]))
+  is_cut_in_two = views.contains(style.separator.text) and not style.quotes_cells
+  if decimals == 0 and not is_cut_in_two {
+    expect found == [:adds(entry(2, 9, thousands * 1000 + units, 3))]
+  } else {
+    expect found.size == 1 and found[0] is :skipped(_)
   }
 }
