@@ -37,12 +37,13 @@ fn month_named(word: Str) -> Int? {
 
 // Reads 1204, or 1,204 with any usual mark between its thousands. A fraction such as 4.5 is none.
 pub fn read_whole(cell: Str) -> Int? {
-  groups =
-    unicode.split_where(cell.trim(), c => c is ',' | '.' | ' ' | '\'' | '\u{a0}' | '\u{202f}')
-  if groups.size > 1 {
-    is_grouped = 1 <= groups[0].size <= 3 and groups[1..].all(group => group.size == 3)
-    if not is_grouped or groups[0].starts_with("0") { return none }
-  }
+  // A second kind of mark would be a decimal point, so only the first kind parts the groups.
+  text = cell.trim()
+  mark = text.chars.first_where(c => not c.is_digit()) else return text.parse_digits(10)
+  if mark is not ',' | '.' | ' ' | '\'' | '\u{a0}' | '\u{202f}' { return none }
 
+  groups = unicode.split_where(text, c => c == mark)
+  is_grouped = 1 <= groups[0].size <= 3 and groups[1..].all(group => group.size == 3)
+  if not is_grouped or groups[0].starts_with("0") { return none }
   groups.join("").parse_digits(10)
 }

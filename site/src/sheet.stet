@@ -136,7 +136,9 @@ fn layout_named_by(cells: [Text]) -> Layout? {
 fn Layout.read(self, line: Int, take cells: List<Text>, separator: csv.Separator) -> Row {
   claim result.line == line and result.id is none
 
-  while cells.size > @width and cells[cells.size - 1].is_blank() { cells.pop() }
+  // An empty cell at the end is only padding if it can't be a last column that was left empty.
+  is_padded = separator == '\t' or [@date, @headline, @views, @clicks].any(at => at + 1 == @width)
+  while is_padded and cells.size > @width and cells[cells.size - 1].is_blank() { cells.pop() }
   if cells.size > @width {
     end = @headline + 1 + cells.size - @width
     cells[@headline] = cells[@headline..end].join("{Char(separator)}")
