@@ -1,5 +1,5 @@
-import test_tabs { css, open_blank_tab, open_tab }
-import ./browsing { add_draft, choose, on_card, paste_field, save_rows }
+import test_tabs { BrowserTab, css, open_blank_tab, open_tab }
+import ./browsing { add_draft, choose, edit_words, on_card, paste_field, save_rows }
 
 with test_tabs
 
@@ -137,4 +137,25 @@ test "rows that end in a carriage return alone are all read" {
   tab = open_tab("/")
   tab.paste("Add counts", "Date,Headline,Views,Clicks,CTR\rtoday,B,10,1,10%\rtoday,E,10,2,20%")
   expect tab.is_visible("Save 2 rows")
+}
+
+// G becomes the favorite, and has no counts yet, so an edit changes its words in place.
+fn type_today_for_g_and_e(tab: BrowserTab) {
+  choose(tab, "G", "Make it the favorite")
+  tab.click("Keep it anyway")
+  tab.click("Add counts")
+  tab.click("Type one day")
+  tab.type("Day", "2027-03-01")
+  for letter in ["G", "E"] {
+    tab.type("Views of {letter}", "900")
+    tab.type("Clicks on {letter}", "90")
+  }
+}
+
+test "counts that are typed for some words don't go to another tab's edit of them" {
+  (tab, other) = (open_tab("/"), open_tab("/"))
+  type_today_for_g_and_e(tab)
+  edit_words(other, "G", "A forgiving loaf")
+  tab.click(css("dialog form:has([type=date]) .primary"))
+  expect on_card(tab, "G", ".record") == "It has no counts yet."
 }
