@@ -159,3 +159,32 @@ test "counts that are typed for some words don't go to another tab's edit of the
   tab.click(css("dialog form:has([type=date]) .primary"))
   expect on_card(tab, "G", ".record") == "It has no counts yet."
 }
+
+test "the day's form follows the board, and keeps only what was typed for the same words" {
+  set_time_limit(120s)
+  (tab, other) = (open_tab("/"), open_tab("/"))
+  type_today_for_g_and_e(tab)
+  expected = match each(0..4) {
+    0 => {
+      edit_words(other, "G", "Rye")
+      "G: , D: , E: 900"
+    }
+    1 => {
+      edit_words(other, "E", "Rye")
+      "G: 900, D: , I: "
+    }
+    2 => {
+      choose(other, "E", "Delete")
+      "G: 900, D: "
+    }
+    else => {
+      choose(other, "C", "Resume its trial")
+      "G: 900, C: , D: , E: 900"
+    }
+  }
+
+  letters = tab.texts(css(".day-fields .letter"))
+  expect letters.map(letter => "{letter}: {tab.value("Views of {letter}")}").join(", ") == expected
+  expect tab.texts(css(".day-fields .name"))
+    == letters.map(letter => "{letter}{on_card(other, letter, "h3")}")
+}
