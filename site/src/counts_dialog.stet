@@ -4,6 +4,7 @@ import time { Date }
 import widgets/dialog
 import widgets/tabs
 import widgets/toasts
+import ./card { Card, CardId, Words }
 import ./cells { Calendar }
 import ./day_fields { DayFields, Typed }
 import ./example
@@ -89,19 +90,23 @@ view PasteForm() {
 
 view DayForm() {
   var date: Date? = store.today.plus_days(-1)
-  var typed = store.workspace.running().map(card => Typed { id: card.id, card })
+
+  // Another tab can edit a card meanwhile, and what's typed belongs to the words that it was for.
+  var typed = Map<(CardId, Words), Typed>()
+
+  fn typed_for(card: Card) -> Typed { @typed.get((card.id, card.words)) else Typed {} }
+
+  live cards = store.workspace.running()
 
   // A headline whose fields are both blank didn't run, and gets no row.
-  live rows = @typed
-    .filter(it => not (it.views.is_blank() and it.clicks.is_blank()))
-    .map(it => Row {
-      line: 1,
-      id: it.id,
-      date: @date.map(day => "{day}") else "",
-      headline: it.card.letter(),
-      views: it.views,
-      clicks: it.clicks,
-    })
+  live rows = @cards.filter(card => not typed_for(card).is_blank()).map(card => Row {
+    line: 1,
+    id: card.id,
+    date: @date.map(day => "{day}") else "",
+    headline: card.letter(),
+    views: typed_for(card).views,
+    clicks: typed_for(card).clicks,
+  })
 
   live lines = review(@rows)
 
@@ -110,9 +115,14 @@ view DayForm() {
       "Day" <input type="date" required max="{store.today}" value={edit @date}/>
     </label>
     <div>
-      for index, it in @typed {
-        effect = @lines.first_where(line => line.row.id == it.id)?.effect
-        <DayFields typed={edit @typed[index]} date={@date} effect={effect}/>
+      for card in @cards {
+        <DayFields
+          card={card}
+          typed={typed_for(card)}
+          date={@date}
+          effect={@lines.first_where(line => line.row.id == card.id)?.effect}
+          on.retype={@typed[(card.id, card.words)] = value}
+        />
       }
     </div>
     <p class="note">

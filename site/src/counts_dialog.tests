@@ -186,5 +186,5 @@ test "the day's form follows the board, and keeps only what was typed for the sa
   letters = tab.texts(css(".day-fields .letter"))
   expect letters.map(letter => "{letter}: {tab.value("Views of {letter}")}").join(", ") == expected
   expect tab.texts(css(".day-fields .name"))
-    == letters.map(letter => "{letter}{on_card(other, letter, "h3")}")
+    == letters.map(letter => "{letter} {on_card(other, letter, "h3")}")
 }

@@ -1,30 +1,34 @@
 // The fields for typing one running headline's counts.
 import time { Date }
-import ./card { Card, CardId }
+import ./card { Card }
 import ./card_face { Letter }
 import ./intake { Effect }
 import ./preview { effect_text }
 
-pub data Typed { key id: CardId, card: Card, views: Text = "", clicks: Text = "" }
+pub data Typed { views: Text = "", clicks: Text = "" }
+
+pub fn Typed.is_blank(self) -> Bool { @views.is_blank() and @clicks.is_blank() }
 
 // What's already saved for the day shows as a placeholder.
-pub view DayFields(edit typed: Typed, date: Date?, effect: Effect?) {
-  live letter = @typed.card.letter()
-  live saved = if date is some(day) { @typed.card.counts.get(day) } else { none }
+pub view DayFields(card: Card, typed: Typed, date: Date?, effect: Effect?, on.retype: Typed) {
+  live letter = card.letter()
+  live saved = if date is some(day) { card.counts.get(day) } else { none }
 
   <div class="day-fields">
-    <span class="name"><Letter card={@typed.card}/>{@typed.card.words}</span>
+    <span class="name"><Letter card={card}/>{card.words}</span>
     <input
       aria-label="Views of {@letter}"
       inputmode="numeric"
       placeholder={@saved.map(it => "{it.views}") else "Views"}
-      value={edit @typed.views}
+      value={typed.views}
+      on.input={on.retype(Typed { ..typed, views: value })}
     />
     <input
       aria-label="Clicks on {@letter}"
       inputmode="numeric"
       placeholder={@saved.map(it => "{it.clicks}") else "Clicks"}
-      value={edit @typed.clicks}
+      value={typed.clicks}
+      on.input={on.retype(Typed { ..typed, clicks: value })}
     />
     <small class="effect" class.danger={effect is some(:skipped(_))}>
       if effect is some(it) and it is not :adds(_) { {effect_text(it)} }
