@@ -29,6 +29,12 @@ pub fn edit_words(tab: BrowserTab, letter: Str, words: Str) {
   tab.press("enter")
 }
 
+pub fn click_outside_dialog(tab: BrowserTab) {
+  tab.point_at(css("dialog"), -10.0, 10.0)
+  tab.pointer_down()
+  tab.pointer_up()
+}
+
 pub const paste_field = "Rows from a spreadsheet or an export"
 
 pub fn save_rows(tab: BrowserTab, rows: Str) {

@@ -1,5 +1,7 @@
 import test_tabs { BrowserTab, css, open_blank_tab, open_tab }
-import ./browsing { add_draft, choose, edit_words, on_card, paste_field, save_rows }
+import ./browsing {
+  add_draft, choose, click_outside_dialog, edit_words, on_card, paste_field, save_rows,
+}
 
 with test_tabs
 
@@ -187,4 +189,25 @@ test "the day's form follows the board, and keeps only what was typed for the sa
   expect letters.map(letter => "{letter}: {tab.value("Views of {letter}")}").join(", ") == expected
   expect tab.texts(css(".day-fields .name"))
     == letters.map(letter => "{letter} {on_card(other, letter, "h3")}")
+}
+
+test "a typed day outlasts a stray click, Escape or saving a paste, until it's saved itself" {
+  tab = open_tab("/")
+  type_today_for_g_and_e(tab)
+  match each(0..3) {
+    0 => click_outside_dialog(tab)
+    1 => tab.press("escape")
+    else => {
+      tab.click("Paste rows")
+      tab.type(paste_field, "today,D,10,1")
+      tab.click("Save 1 row")
+    }
+  }
+
+  tab.click("Add counts")
+  tab.click("Type one day")
+  expect (tab.value("Day"), tab.value("Views of E")) == ("2027-03-01", "900")
+  tab.click("Save 2 rows")
+  tab.click("Add counts")
+  expect (tab.value("Day"), tab.value("Views of E")) == ("2027-02-28", "")
 }
