@@ -1,5 +1,5 @@
 import test_tabs { css, open_tab }
-import ./browsing { add_draft, choose, layout }
+import ./browsing { add_draft, choose, click_outside_dialog, layout }
 
 with test_tabs
 
@@ -35,6 +35,24 @@ test "a card can be moved with the keys alone" {
   for key in ["space", "right", "space"] { tab.press(key) }
   tab.press("enter")
   expect layout(tab) == "GF | HDE | BA | C"
+}
+
+test "a stray click loses nothing that has been typed in any dialog" {
+  tab = open_tab("/")
+  (openers, field) = each(
+    (["Actions for E", "Edit the words"], css("dialog textarea")),
+    (["Actions for G", "Start a trial"], "Shared days, at least"),
+    (["Add counts", "Paste rows"], css("dialog textarea")),
+    (["Add counts", "Type one day"], "Views of E"),
+  )
+  for opener in openers { tab.click(opener) }
+  tab.type(field, "123")
+  click_outside_dialog(tab)
+  if tab.count(css("dialog")) == 0 {
+    for opener in openers { tab.click(opener) }
+  }
+
+  expect tab.value(field) == "123"
 }
 
 test "clicking about at random never breaks the page" {
