@@ -22,8 +22,14 @@ table Way | label: Str {
 
 var way = Way.paste
 
-// This outlives the dialog, so that a stray click outside it doesn't lose a paste.
+// These outlive the dialog, so that closing it doesn't lose a paste or a day's typing.
 var pasted = ""
+var date: Date? = none
+
+// Another tab can edit a card meanwhile, and what's typed belongs to the words that it was for.
+var typed = Map<(CardId, Words), Typed>()
+
+fn typed_for(card: Card) -> Typed { @typed.get((card.id, card.words)) else Typed {} }
 
 pub fn open_with(text: Str) {
   @pasted = text
@@ -89,14 +95,15 @@ view PasteForm() {
 }
 
 view DayForm() {
-  var date: Date? = store.today.plus_days(-1)
-
-  // Another tab can edit a card meanwhile, and what's typed belongs to the words that it was for.
-  var typed = Map<(CardId, Words), Typed>()
-
-  fn typed_for(card: Card) -> Typed { @typed.get((card.id, card.words)) else Typed {} }
-
   live cards = store.workspace.running()
+
+  // Counts that were left unsaved keep their day.
+  task start_afresh {
+    if @cards.all(card => typed_for(card).is_blank()) {
+      @typed.clear()
+      @date = store.today.plus_days(-1)
+    }
+  }
 
   // A headline whose fields are both blank didn't run, and gets no row.
   live rows = @cards.filter(card => not typed_for(card).is_blank()).map(card => Row {
@@ -110,7 +117,7 @@ view DayForm() {
 
   live lines = review(@rows)
 
-  <form on.submit={_ = save(@lines)}>
+  <form on.submit={if save(@lines) { @typed.clear() }}>
     <label class="day">
       "Day" <input type="date" required max="{store.today}" value={edit @date}/>
     </label>

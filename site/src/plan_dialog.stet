@@ -49,7 +49,7 @@ pub view PlanDialog(card: Card, spot: Spot) {
     overlay.close()
   }
 
-  <dialog.Dialog aria-label="Plan a trial" class="planning" on.close={overlay.close()}>
+  <dialog.AlertDialog aria-label="Plan a trial" class="planning" on.close={overlay.close()}>
     <form on.submit={start()}>
       <hgroup>
         <p class="eyebrow">
@@ -124,7 +124,7 @@ pub view PlanDialog(card: Card, spot: Spot) {
         <button class="primary" disabled={planned() is none}>"Start the trial"</button>
       </footer>
     </form>
-  </dialog.Dialog>
+  </dialog.AlertDialog>
 }
 
 view Choice(title: Str, is_chosen: Bool, on.choose, children: view()) {

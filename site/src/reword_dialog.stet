@@ -20,7 +20,7 @@ pub view RewordDialog(card: Card) {
     moves.reword(card, words)
   }
 
-  <dialog.Dialog aria-label="Edit the words" on.close={overlay.close()}>
+  <dialog.AlertDialog aria-label="Edit the words" on.close={overlay.close()}>
     <form on.submit={save()}>
       <label>
         "The words of {card.letter()}"
@@ -40,7 +40,7 @@ pub view RewordDialog(card: Card) {
         </button>
       </footer>
     </form>
-  </dialog.Dialog>
+  </dialog.AlertDialog>
 }
 
 fn consequence(card: Card) -> Text {
