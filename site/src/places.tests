@@ -1,5 +1,5 @@
 import test_tabs { css, open_tab }
-import ./browsing { choose, layout, on_card }
+import ./browsing { choose, layout, on_card, save_rows }
 
 with test_tabs
 
@@ -20,6 +20,14 @@ test "the cost of another challenger is given in days" {
 test "a finished trial isn't slowed" {
   tab = open_tab("/")
   choose(tab, "E", "Move to Retired")
+  expect tab.texts(css(".slowdown"))
+    == ["One more challenger would slow nothing, since no trial is waiting for views."]
+}
+
+test "nor is one that has all its views, and only waits for days" {
+  tab = open_tab("/")
+  save_rows(tab, "today,B,9000,360\ntoday,E,9000,400")
+  expect on_card(tab, "E", ".amounts") == "14,600 of 10,400 views each · 5 of 7 shared days"
   expect tab.texts(css(".slowdown"))
     == ["One more challenger would slow nothing, since no trial is waiting for views."]
 }
