@@ -65,4 +65,15 @@ pub fn open_trials(board: Board) -> List<(Card, Comparison)> {
 }
 
 // One more challenger makes the others' views take this much longer to come, as a fraction.
-pub fn slowdown(board: Board) -> F64 { 1.0 / F64(running_count(board)) }
+pub fn slowdown(board: Board) -> F64 {
+  // There's a cost exactly if some trial is still short of views.
+  claim (result > 0.0) == any _, card in board.cards { is_short_of_views(board, card) }
+
+  1.0 / F64(running_count(board))
+}
+
+spec fn is_short_of_views(board: Board, card: Card) -> Bool {
+  card.stage == :testing
+    and comparison_for(board, card) is some(found)
+    and min(found.challenger().views, found.favorite().views) < found.plan.views
+}
