@@ -57,7 +57,7 @@ pub fn days_left(comparison: Comparison, daily_views: Int, running: Int) -> Int 
 }
 
 // The challengers whose samples aren't complete.
-pub fn open_trials(board: Board) -> List<(Card, Comparison)> {
+fn open_trials(board: Board) -> List<(Card, Comparison)> {
   board.challengers().filter_map(card => {
     comparison = try comparison_for(board, card)
     if comparison.is_complete() { none } else { some((card, comparison)) }
@@ -69,7 +69,11 @@ pub fn slowdown(board: Board) -> F64 {
   // There's a cost exactly if some trial is still short of views.
   claim (result > 0.0) == any _, card in board.cards { is_short_of_views(board, card) }
 
-  1.0 / F64(running_count(board))
+  is_waiting = board.cards.any((_, card) => {
+    card.stage == :testing and (comparison_for(board, card)?.views_to_go() else 0) > 0
+  })
+
+  if is_waiting { 1.0 / F64(running_count(board)) } else { 0.0 }
 }
 
 spec fn is_short_of_views(board: Board, card: Card) -> Bool {

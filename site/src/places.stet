@@ -41,17 +41,18 @@ pub view PlaceStepper() {
 // `newcomer` names the challenger that might be added.
 pub view Slowdown(newcomer: Str, daily_views: Int?) {
   live running = pace.running_count(store.board)
+  live slowdown = pace.slowdown(store.board)
   live delays = daily_views.map(views => pace.delays(store.board, views)) else []
 
   <div class="slowdown">
     <Icon name={icons.snail}/>
     <div>
-      if pace.open_trials(store.board).is_empty() {
+      if @slowdown == 0.0 {
         <p class="cost">"{newcomer} would slow nothing, since no trial is waiting for views."</p>
       } else {
         <p class="cost">
           "{newcomer} would make the others' views take "
-          <strong>"{whole_percent(pace.slowdown(store.board))} longer"</strong>
+          <strong>"{whole_percent(@slowdown)} longer"</strong>
           " to come in."
         </p>
         <ul>
