@@ -7,17 +7,17 @@ fn table_rows(tab: BrowserTab, width: Int) -> List<Text> {
   tab.texts(css("dialog td span")).chunks(width).map(cells => cells.join(" | "))
 }
 
-test "the evidence lists every day, and which were left out" {
+test "the evidence lists every day, which were left out, and the lift after each" {
   tab = open_tab("/")
   save_rows(tab, "today,B,1000,40")
   tab.click("Evidence for E")
-  expect table_rows(tab, 4) == [
-    "Mar 1, 2027 | didn't run | 40 of 1,000 · 4.00% | Left out",
-    "Feb 25, 2027 | 58 of 1,430 · 4.06% | 57 of 1,390 · 4.10% | Compared",
-    "Feb 24, 2027 | 55 of 1,370 · 4.01% | 61 of 1,440 · 4.24% | Compared",
-    "Feb 23, 2027 | 60 of 1,400 · 4.29% | 58 of 1,380 · 4.20% | Compared",
-    "Feb 22, 2027 | 77 of 1,400 · 5.50% | 48 of 1,410 · 3.40% | Compared",
-    "Feb 21, 2027 | 286 of 3,110 · 9.20% | didn't run | Left out",
+  expect table_rows(tab, 5) == [
+    "Mar 1, 2027 | didn't run | 40 of 1,000 · 4.00% | Left out | –",
+    "Feb 25, 2027 | 58 of 1,430 · 4.06% | 57 of 1,390 · 4.10% | Compared | +12%, from −6% to +34%",
+    "Feb 24, 2027 | 55 of 1,370 · 4.01% | 61 of 1,440 · 4.24% | Compared | +17%, from −5% to +43%",
+    "Feb 23, 2027 | 60 of 1,400 · 4.29% | 58 of 1,380 · 4.20% | Compared | +29%, from +0.5% to +65%",
+    "Feb 22, 2027 | 77 of 1,400 · 5.50% | 48 of 1,410 · 3.40% | Compared | +62%, from +14% to +130%",
+    "Feb 21, 2027 | 286 of 3,110 · 9.20% | didn't run | Left out | –",
   ]
 }
 
