@@ -1,5 +1,7 @@
 import test_tabs { BrowserTab, css, open_tab }
+import time { Date }
 import ./browsing { choose, save_rows }
+import ./example
 
 with test_tabs
 
@@ -57,4 +59,20 @@ test "the daily chart shades the day alone, and puts each dot at its rate" {
   expect tab.attribute(css(".daily-rates .left-out .own"), "cy") == "8%"
   expect tab.attribute(css(".daily-rates .own[cx='30%']"), "cy") == "45%"
   expect tab.attribute(css(".daily-rates .rival[cx='30%']"), "cy") == "66%"
+}
+
+test "each figure that the charts draw is in the table too, on its own day" {
+  board = example.workspace(Date.of(2027, 3, 1) else panic("it's a date")).board
+  card = board.cards[each(2, 3, 4, 5)]
+  compared = comparison_for(board, card) else panic("it has had a trial")
+  tab = open_tab("/")
+  tab.click("Evidence for {card.letter()}")
+  rows = tab.texts(css("dialog tbody tr"))
+  for at, lift in compared.history() {
+    day = compared.days[at]
+    row = rows.first_where(it => it.starts_with("Feb {day.date.day},")) else panic("it has a row")
+    expect row.contains(wording.percent(day.challenger.rate()))
+    expect row.contains(wording.percent(day.favorite.rate()))
+    expect row.ends_with("{wording.signed(lift.estimate)}, from {wording.range_text(lift)}")
+  }
 }
