@@ -1,10 +1,10 @@
-// The two charts of a trial. The table below them has the same counts, for screen readers.
+// The two charts of a trial. The table below them has the same figures, for those with no mouse.
 import locale
 import time { Date }
 import ./comparison { Comparison }
 import ./ledger { LedgerDay }
 import ./scale { Scale, column_middle, history_scale, rate_scale }
-import ./wording { percent, range_text, signed }
+import ./wording { lift_text, percent, signed }
 
 // The lift and its range as they stood after each shared day.
 pub view HistoryChart(comparison: Comparison, rival: Str) {
@@ -46,7 +46,7 @@ pub view HistoryChart(comparison: Comparison, rival: Str) {
         r="{dot_radius(@history.size)}"
       >
         <title>
-          "{short_date(@dates[index])}: {signed(lift.estimate)}, from {range_text(lift)}"
+          "{short_date(@dates[index])}: {lift_text(lift)}"
         </title>
       </circle>
     }

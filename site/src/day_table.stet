@@ -3,21 +3,24 @@ import fields
 import locale
 import time { Date }
 import extra/data_table { column }
+import ./comparison { Comparison }
 import ./counts { Count }
 import ./ledger { LedgerDay }
-import ./wording { percent }
+import ./wording { lift_text, percent }
 
-data DayRow { date: Date, own: Text, rival: Text, use: Text, is_left_out: Bool }
+data DayRow { date: Date, own: Text, rival: Text, use: Text, lift: Text, is_left_out: Bool }
 
 DayRow is fields.Fields
 
 // `own` and `rival` are the cards' letters.
-pub view DayTable(days: List<LedgerDay>, own: Str, rival: Text?) {
+pub view DayTable(days: List<LedgerDay>, own: Str, rival: Text?, comparison: Comparison?) {
+  live lifts = comparison.map(it => lifts_by_day(it)) else Map()
   live rows = days.map(day => DayRow {
     date: day.date,
     own: count_text(day.own),
     rival: count_text(day.rival),
     use: if day.is_shared() { "Compared" } else { "Left out" },
+    lift: @lifts.get(day.date) else "–",
     is_left_out: rival is not none and not day.is_shared(),
   })
 
@@ -42,9 +45,16 @@ fn columns_for(own: Str, rival: Text?) -> List<data_table.Column> {
   if rival is some(letter) {
     columns.push(column("rival", "Clicks on {letter}", sortable: false, numeric: true))
     columns.push(column("use", "Use"))
+    columns.push(column("lift", "Lift so far", sortable: false, cell_class: "wrap"))
   }
 
   columns
+}
+
+fn lifts_by_day(comparison: Comparison) -> Map<Date, Text> {
+  var lifts = Map<Date, Text>()
+  for index, lift in comparison.history() { lifts[comparison.days[index].date] = lift_text(lift) }
+  lifts
 }
 
 fn count_text(count: Count?) -> Text {

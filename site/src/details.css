@@ -1,4 +1,4 @@
-.details { width: min(46rem, 100vw); max-width: none }
+.details { width: min(53rem, 100vw); max-width: none }
 .details > * { flex: none }
 
 header { display: flex; flex-wrap: nowrap; align-items: start; justify-content: space-between; gap: 1rem }

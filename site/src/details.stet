@@ -59,7 +59,12 @@ pub view Details(card: Card) {
     } else {
       <section>
         <h3>"Daily counts"</h3>
-        <DayTable days={@days} own={card.letter()} rival={@rival?.letter()}/>
+        <DayTable
+          days={@days}
+          own={card.letter()}
+          rival={@rival?.letter()}
+          comparison={@comparison}
+        />
       </section>
     }
   </dialog.Sheet>

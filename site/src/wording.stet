@@ -31,6 +31,8 @@ expect [0.256, -0.1, 0.003, 0.0].map(lift => signed(lift)) == ["+26%", "−10%",
 
 pub fn range_text(lift: Lift) -> Text { "{signed(lift.low)} to {signed(lift.high)}" }
 
+pub fn lift_text(lift: Lift) -> Text { "{signed(lift.estimate)}, from {range_text(lift)}" }
+
 pub fn days_text(days: Int) -> Text { days.with_noun("day", "days") }
 
 // Why a challenger gets the advice that it does. `rival` is the favorite's letter.
