@@ -45,9 +45,7 @@ pub view HistoryChart(comparison: Comparison, rival: Str) {
         cy="{@scale.percent_down(lift.estimate)}%"
         r="{dot_radius(@history.size)}"
       >
-        <title>
-          "{short_date(@dates[index])}: {lift_text(lift)}"
-        </title>
+        <title>"{short_date(@dates[index])}: {lift_text(lift)}"</title>
       </circle>
     }
   </Frame>

@@ -82,7 +82,8 @@ fn problem_text(problem: Problem) -> Text {
     :in_the_future => "That day hasn't come yet."
     :unknown_headline => "No card has this letter or these words."
     :several_headlines => "Several cards have these words. Use a letter."
-    :not_quite_edited_words(id) => "{letter_for(id)} was edited, so match its capitals or use its letter."
+    :not_quite_edited_words(id) =>
+      "{letter_for(id)} was edited, so match its capitals or use its letter."
     :not_running(id) => "{letter_for(id)} isn't running."
     :before_first_day(first_day) => "Its trial only began on {locale.date(first_day)}."
     :before_edit(edit_day) => "Its words were only written on {locale.date(edit_day)}."
