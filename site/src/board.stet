@@ -58,6 +58,8 @@ pub type Board {
   claim every method except [record] { moves_no_counts(old self, self) }
   claim every method except [delete] { keeps_cards(old self, self) }
   claim every method { remembers_rivals(old self, self) }
+  // Nothing but keeping a card crowns it.
+  claim every method except [keep] { @favorite_id is none or @favorite_id == old @favorite_id }
 
 pub Board is Json
 
@@ -194,7 +196,9 @@ pub fn Board.resume(edit self, id: CardId) {
 
 // Makes a card the favorite. The one before it stays among the kept cards, but stops running.
 pub fn Board.keep(edit self, id: CardId) {
+  claim succeeds == old @cards.has(id)
   claim if succeeds { @favorite_id == id }
+  claim every other, card in old @cards { other == id or @cards.get(other) == card }
 
   if not @cards.has(id) { fail Refusal.no_such_card }
   if @favorite_id == id { return }
@@ -205,6 +209,7 @@ pub fn Board.keep(edit self, id: CardId) {
 
 pub fn Board.retire(edit self, id: CardId) {
   claim if succeeds { @cards[id].stage == :retired }
+  claim every other, card in old @cards { other == id or @cards.get(other) == card }
   claim if old @cards.get(id)?.stage == :testing {
     succeeds and @cards.values().count(card => card.stage == :testing) < @places
   }
@@ -212,7 +217,13 @@ pub fn Board.retire(edit self, id: CardId) {
   @stop(id, :retired)
 }
 
-pub fn Board.return_to_drafts(edit self, id: CardId) { @stop(id, :draft) }
+pub fn Board.return_to_drafts(edit self, id: CardId) {
+  claim if old @cards.has(id) and old @favorite_id != id { succeeds }
+  claim if succeeds { @cards[id].stage == :draft }
+  claim every other, card in old @cards { other == id or @cards.get(other) == card }
+
+  @stop(id, :draft)
+}
 
 fn Board.stop(edit self, id: CardId, stage: Stage) {
   proved require stage == :draft or stage == :retired
@@ -239,6 +250,9 @@ fn Board.step_down(edit self, id: CardId) {
 }
 
 pub fn Board.set_places(edit self, places: Places) {
+  claim succeeds == (old @challengers().size <= places)
+  claim if succeeds { @places == places } else { identical(self, old self) }
+
   if places < @places - @free_places() { fail Refusal.no_free_place }
   @places = places
 }
