@@ -14,7 +14,7 @@ pub view Primer() {
       <p>
         "Until both have the planned views and days, the advice is to continue. Then a challenger is"
         " worth keeping if its whole 95% range is above zero. About 1 in 40 that are no better will"
-        " still get there by luck."
+        " still get there by luck, and more if you leave them running after the sample is in."
       </p>
     </section>
     <section>
