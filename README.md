@@ -11,6 +11,27 @@ been tried only in Chromium.
     stet prove          # proves the claims
     stet release        # writes the site to site/dist
 
+## Questions for the owner
+
+The brief doesn't settle these, and each lets through something that it warns against.
+
+1. **Should the verdict be fixed on the day that the sample is complete?** Now later days count, so a
+   "Retire" can still turn into "Keep". In a simulation, a headline that was no better won 2.6% of the
+   time on that day, 6% within a week of it, and 9% within three. Fixing it would ignore later evidence.
+2. **Should edited words begin the day after the edit?** Now they take counts for the day itself. If
+   a tool reports by slot and not by words, that row has the old words' morning in it. Waiting would
+   lose a day.
+3. **Should a trial be allowed to begin in the past?** Now it can, for a test that's already under
+   way. So someone can copy a card, plan a sample of its one lucky day, paste that day and be told "Keep".
+4. **How many views make a day count as run?** Now it's one. Two headlines that took turns, each with
+   a few stray views on its days off, complete their sample without running side by side, and the
+   challenger is told "Retire" on next to no evidence. The sample could count each day's smaller side.
+5. **Should words that were edited before edits had dates be given one?** Now they have none, and can
+   take earlier counts. So can any edit after a rollback to that build. Dating them on first sight
+   would refuse some good counts.
+6. **Should a saved board that can't be read be offered as a download?** Now the page says so and shows
+   the example. At the next change, the old text is set aside in the browser, out of the page's reach.
+
 ## Using it
 
 A first visit shows an example with made-up numbers. Play with that, or press **Start my own board**.
@@ -45,8 +66,8 @@ above zero. These are proved, taking the range as it's given:
   finished without winning.
 - A stopped card's outcome reads "It beat…" exactly if it has won, and then names the card that it met.
 - There's a warning for any card but a winner that would take the favorite's place. That the page
-  shows it is only tested.
-- No operation on the board changes a card's plan once it's set.
+  shows it, and drops a yes if another tab has changed the board meanwhile, is only tested.
+- No operation on the board changes a card's plan once it's set, and none but keeping crowns a card.
 
 **Editing a headline's words starts a new trial with no inherited clicks.**
 - It's proved that edited words have no counts, and never get counts or a trial for a day before the
@@ -55,7 +76,10 @@ above zero. These are proved, taking the range as it's given:
   that begins that day, and asks for the same views and days.
 - It's proved that no card has counts from before its trial's first day, that no operation puts new
   words over existing counts, and that none but recording changes a card's counts.
-- That the page passes today's date, and makes its copies by that operation, is only tested.
+- It's proved that a pasted row only goes to edited words if it gives them exactly, capitals and all,
+  or gives their letter. Quotes round a whole cell may be CSV's, so they're allowed.
+- That the page passes today's date, makes its copies by that operation, and doesn't give edited words
+  what was typed for the old ones, is only tested.
 - Counts come by the day, so the day of the edit can't be split between two wordings. And the board
   only knows of edits that it has dated. Words typed as a new draft have no such day, and nor do those
   that were edited before it began to record one.
@@ -64,9 +88,10 @@ above zero. These are proved, taking the range as it's given:
 - It's proved that each line gives one row, unless it's blank, a header or a comment, and that each
   row is either marked as skipped or is on the board after saving. No other day changes.
 - It's proved that a row only goes to a running card whose words or letter it gives. While a card has
-  the row's very words, even one that has stopped, the row can't go to a card with other words.
-- Splitting a line into cells, recognizing a header, reading dates and numbers, that a good row isn't
-  skipped, and drawing the preview are only tested.
+  the row's very words, even one that has stopped, the row can't go to a card with other words. If
+  there are cards for its words both with and without their quotes, it's skipped.
+- Splitting the text into lines and cells, recognizing a header, reading dates and numbers, that a
+  good row isn't skipped, and drawing the preview are only tested.
 
 **Testing has limited places.** It's proved that it never holds more cards than places, and that a
 fresh draft is accepted whenever there's a free place and a favorite to run against, unless its plan
@@ -77,7 +102,7 @@ opening a backup swap in a whole board instead. A backup or a saved board is **c
 and refused if it has more challengers than places, a challenger with no plan or no favorite, a card
 that's its own rival, or counts from before a card's trial or edit. That can't tell whether someone has
 changed a plan or a number by hand. Everything else is only tested, including the sample-size formula,
-the estimate of a slowdown, saving in the browser, and all that the page draws.
+the size of a slowdown, saving in the browser, and all that the page draws.
 
 ## What was decided
 
@@ -86,6 +111,7 @@ The brief leaves these open.
 - **A day** counts as run if the headline had at least one view. Counts for a day replace earlier
   ones, and zero views clears it. Rows are skipped if they're for the future, for a card that isn't
   running, or disagree with another row.
+- **A number** may have one kind of mark between its thousands, so 1.204 is read as 1,204.
 - **A comment** in pasted text is a line with just one cell, which is `#` or begins with `#` and a
   space. Any other line that begins with `#` is a row, since a headline can.
 - **The lift** is the Mantel-Haenszel ratio of click rates, with a 95% range. It compares within each
@@ -105,6 +131,7 @@ The brief leaves these open.
   To enter earlier counts for words that have been running all along, add them as a new draft.
 - **The slowdown** assumes that a typical day's views, the median of the last seven days with counts,
   are split evenly among the running headlines, and that none of them stops.
+- **Unsaved counts,** pasted or typed, are still there when the dialog is opened again, until a reload.
 
 ## The code
 
@@ -115,7 +142,7 @@ It's all in site/src, with each file's tests and styles beside it.
 | The rules and their claims | counts, lift, plan, comparison, card, board, standing, pace |
 | Reading counts | sheet, cells, intake |
 | Other plain functions | workspace, ledger, scale, wording, example |
-| State | store, overlay, moves |
+| State | store, overlay, question, moves |
 | Views | app, and the rest |
 
 It uses Stet's look, sortable, data_table, undo, uploads, icons, dialog, menus, tabs, toasts, tooltips
