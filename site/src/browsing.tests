@@ -1,5 +1,5 @@
 // Steps that the page tests share.
-import test_tabs { BrowserTab, css }
+import test_tabs { BrowserTab, css, open_tab }
 import ./card { Stage }
 
 // The letters of the cards in each column, as in "DC | B | A | ".
@@ -41,4 +41,24 @@ pub fn save_rows(tab: BrowserTab, rows: Str) {
   tab.click("Add counts")
   tab.type(paste_field, rows)
   tab.click(css("dialog form:has(textarea) .primary"))
+}
+
+// Opens a new board. A is the favorite, and B has challenged it since Feb 20 with this plan.
+pub fn open_trial(views: Int = 2000, days: Int = 2) -> BrowserTab {
+  tab = open_tab("/")
+  tab.click("Start my own board")
+  for words in ["Fresh bread", "Warm bread"] { add_draft(tab, words) }
+  choose(tab, "A", "Make it the favorite")
+  choose(tab, "B", "Start a trial")
+  tab.click("Other")
+  tab.type("Views for each headline", "{views}")
+  tab.type("Shared days, at least", "{days}")
+  tab.type("First day", "2027-02-20")
+  tab.click("Start the trial")
+  tab
+}
+
+// Saves A's and B's counts for a day of February. Each is views and clicks, as in "1000,40".
+pub fn save_day(tab: BrowserTab, day: Int, for_a: Str, for_b: Str) {
+  save_rows(tab, "2027-02-{day},A,{for_a}\n2027-02-{day},B,{for_b}")
 }

@@ -1,6 +1,6 @@
-// The figures here were worked out apart from the page, from the numbers in example.stet.
-import test_tabs { css, open_tab }
-import ./browsing { choose, on_card, save_rows }
+// The figures here were worked out apart from the page. The example's come from example.stet.
+import test_tabs { BrowserTab, css, open_tab }
+import ./browsing { choose, layout, on_card, open_trial, save_day, save_rows }
 
 with test_tabs
 
@@ -80,4 +80,54 @@ test "the favorite is told to continue until it has seen off every challenger" {
   tab.click("Cancel")
   tab.click("Retire E")
   expect on_card(tab, "B", advice) == "Continue | Nothing is challenging it."
+}
+
+fn verdict(tab: BrowserTab, letter: Str) -> Text {
+  [".advice", ".estimate", ".range"].map(part => on_card(tab, letter, part)).join(" | ")
+}
+
+// B's sample is complete on Feb 21, and Feb 22 is its lucky day.
+fn open_trial_with_late_luck() -> BrowserTab {
+  tab = open_trial()
+  for day in [20, 21] { save_day(tab, day, "1000,40", "1000,50") }
+  expect verdict(tab, "B") == "Retire | +25% | 95% range: −6% to +67%"
+  save_day(tab, 22, "1000,40", "1000,90")
+  tab
+}
+
+test "a lucky day after the sample doesn't make a winner" {
+  tab = open_trial_with_late_luck()
+  expect verdict(tab, "B") == "Retire | +25% | 95% range: −6% to +67%"
+  expect on_card(tab, "B", ".rates") == "5.00% clicked, against 4.00% for A"
+  expect on_card(tab, "B", ".amounts") == "2,000 of 2,000 views each · 2 of 2 shared days"
+  expect on_card(tab, "A", ".advice") == "Keep"
+  tab.click("Retire B")
+  expect on_card(tab, "B", ".story") == "Its full sample shows no clear gain over A."
+}
+
+test "a bad day after the sample doesn't undo a win, whatever the order of the pastes" {
+  tab = open_trial()
+  for day in each(
+    [20, 21, 22],
+    [20, 22, 21],
+    [21, 20, 22],
+    [21, 22, 20],
+    [22, 20, 21],
+    [22, 21, 20],
+  ) {
+    (for_a, for_b) = if day == 22 { ("1000,60", "1000,30") } else { ("1000,40", "1000,60") }
+    save_day(tab, day, for_a, for_b)
+  }
+
+  expect verdict(tab, "B") == "Keep | +50% | 95% range: +14% to +98%"
+  tab.click("Keep B")
+  expect tab.count(css("dialog")) == 0 and layout(tab) == " |  | BA | "
+}
+
+test "correcting a day of the sample works it out again, and clearing one moves its end" {
+  tab = open_trial_with_late_luck()
+  save_rows(tab, "2027-02-21,B,1000,70")
+  expect verdict(tab, "B") == "Keep | +50% | 95% range: +14% to +98%"
+  save_rows(tab, "2027-02-21,B,0,0")
+  expect verdict(tab, "B") == "Keep | +75% | 95% range: +34% to +129%"
 }
