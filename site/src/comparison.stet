@@ -15,6 +15,8 @@ pub table Finding | advice: Advice {
 
 // It holds nothing but the plan and the shared days, so no other day can reach a figure below.
 pub type Comparison { pub readonly plan: Plan, pub readonly days: List<SharedDay> }
+  // It never goes on past the day on which its sample is complete.
+  claim every size in 0..@days.size { not has_reached_sample(@plan, @days[..size]) }
 
 pub fn compare(plan: Plan, challenger: Counts, favorite: Counts) -> Comparison {
   claim result.plan == plan

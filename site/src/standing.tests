@@ -1,5 +1,6 @@
 import ./counts { Count }
 import ./fixtures { march, record, small_board, usual_plan }
+import ./plan { Plan }
 
 // A, B and C are running, and the favorite A has 5% on two days.
 fn contest() -> Board {
@@ -82,4 +83,43 @@ test "a lead is only kept once its whole range clears zero" {
   board.retire(3)
   record(edit board, 2, [(1, 1000, clicks), (2, 1000, clicks)])
   expect [1, 2].map(id => advice_for(board, id)) == advice.map(it => some(it))
+}
+
+type FewViews = Int where 0 <= it <= 4
+type FewDays = Int where 1 <= it <= 3
+type Share = Int where 0 <= it <= 10
+
+// A headline's day, in hundreds of views and the percentage that clicked. It may not have run.
+data Day { hundreds: FewViews, percent: Share }
+
+fn Day.count(self) -> Count? { Count.from_numbers(@hundreds * 100, @hundreds * @percent) }
+
+type Sequel = still_testing | paused | retired | kept | new_favorite
+
+// C's comparison, once the board has moved on.
+fn comparison_after(take board: Board, sequel: Sequel) -> Comparison {
+  match sequel {
+    :still_testing => {}
+    :paused => board.return_to_drafts(3)
+    :retired => board.retire(3)
+    :kept => board.keep(3)
+    :new_favorite => board.keep(2)
+  }
+
+  comparison_for(board, board.cards[3]) else panic("it has a plan and a rival")
+}
+
+test "once a sample is complete, no later day changes its comparison" (
+  days: List<(Day, Day, Day)>,
+  least_days: FewDays,
+  sequel: Sequel,
+) {
+  var board = small_board(), settled: Comparison? = none
+  board.start(3, Plan { ..usual_plan, views: 500, days: least_days })
+  for index, (a, b, c) in days[..min(31, days.size)] {
+    for at, day in [a, b, c] { board.record(CardId(at + 1), march(index + 1), day.count()) }
+    found = comparison_after(board, sequel)
+    if settled is some(first) { expect found == first }
+    if found.is_complete() { settled = found }
+  }
 }
