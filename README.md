@@ -15,9 +15,10 @@ been tried only in Chromium.
 
 The brief doesn't settle these, and each lets through something that it warns against.
 
-1. **Should the verdict be fixed on the day that the sample is complete?** Now later days count, so a
-   "Retire" can still turn into "Keep". In a simulation, a headline that was no better won 2.6% of the
-   time on that day, 6% within a week of it, and 9% within three. Fixing it would ignore later evidence.
+1. **A comparison ends with its sample,** on the earliest shared day, by date, on which that's complete.
+   Later days are saved, but don't enter the lift, its range, the rates compared, the progress or any
+   advice. Adding, correcting or clearing counts for the last day or an earlier one works it all out
+   again, and may move the last day. That goes for a stopped card too, and against a new favorite.
 2. **Should edited words begin the day after the edit?** Now they take counts for the day itself. If
    a tool reports by slot and not by words, that row has the old words' morning in it. Waiting would
    lose a day.
@@ -49,8 +50,9 @@ is saved in this browser, and the board's menu downloads or opens a backup.
 ## Its rules
 
 **Days when only one of two headlines ran never enter their comparison.**
-- It's proved that a comparison holds each day on which both headlines have counts, once, with their
-  own numbers, and no other day, and that the totals add up just those.
+- It's proved that a comparison holds each day on which both headlines have counts, up to the one that
+  completes its sample, once, with their own numbers, and no other day, and that the totals add up
+  just those.
 - It's proved that a challenger is compared with the current favorite, and a kept, retired or paused
   card with the one that was the favorite when it left Testing. If that's deleted, it has no comparison.
 - The lift and its range are worked out from those days alone. Their arithmetic is only tested,
@@ -119,8 +121,8 @@ The brief leaves these open.
 - **The sample** gives an 80% chance of finding the chosen lift, or you can set it yourself. It also
   has a least number of shared days, seven by default, so that one busy afternoon can't complete it.
 - **A finished challenger** is worth keeping if its whole range is above zero, and otherwise should
-  retire. Days after the sample still count. The range isn't widened for that, or for having several
-  challengers, and both add to the chance of a lucky winner.
+  retire. The range isn't widened for having several challengers, which adds to the chance of a
+  lucky winner.
 - **It's only advice.** You can keep a card against it after a warning. The card then says how its
   trial really ended.
 - **A new favorite** is compared with the remaining challengers over the days that it shared with them.

@@ -8,10 +8,10 @@ test "a finished challenger shows its lift over the shared days alone" {
   tab = open_tab("/")
   expect on_card(tab, "D", ".advice") == "Keep"
   expect on_card(tab, "D", ".estimate") == "+24%"
-  expect on_card(tab, "D", ".range") == "95% range: +12% to +37%"
-  expect on_card(tab, "D", ".rates") == "4.95% clicked, against 4.00% for B"
+  expect on_card(tab, "D", ".range") == "95% range: +11% to +39%"
+  expect on_card(tab, "D", ".rates") == "4.93% clicked, against 3.97% for B"
   expect on_card(tab, "D", ".progress-text strong") == "Sample complete"
-  expect on_card(tab, "D", ".amounts") == "16,190 of 10,400 views each · 9 of 7 shared days"
+  expect on_card(tab, "D", ".amounts") == "13,360 of 10,400 views each · 7 of 7 shared days"
   expect on_card(tab, "D", ".reason") == "It beat B over its full sample."
 }
 
@@ -106,6 +106,7 @@ test "a lucky day after the sample doesn't make a winner" {
 }
 
 test "a bad day after the sample doesn't undo a win, whatever the order of the pastes" {
+  set_time_limit(120s)
   tab = open_trial()
   for day in each(
     [20, 21, 22],

@@ -1,5 +1,5 @@
 // Compares a challenger with the favorite, and says what the evidence allows.
-import time
+import time { Date }
 import ./counts { Counts, SharedDay, Total, shared_days }
 import ./lift { Lift, estimate_lift }
 import ./plan { Plan }
@@ -13,7 +13,7 @@ pub table Finding | advice: Advice {
   no_clear_gain   | :retire
 }
 
-// It holds nothing but the plan and the shared days, so no other day can reach a figure below.
+// It holds nothing but the plan and the sample's days, so no other day can reach a figure below.
 pub type Comparison { pub readonly plan: Plan, pub readonly days: List<SharedDay> }
   // It never goes on past the day on which its sample is complete.
   claim every size in 0..@days.size { not has_reached_sample(@plan, @days[..size]) }
@@ -24,12 +24,43 @@ pub fn compare(plan: Plan, challenger: Counts, favorite: Counts) -> Comparison {
     challenger.get(day.date) == day.challenger and favorite.get(day.date) == day.favorite
   }
 
-  claim every date: time.Date {
-    result.days.count(day => day.date == date)
-      == if challenger.has(date) and favorite.has(date) { 1 } else { 0 }
+  // It has each shared day once, up to the one that completes its sample.
+  claim every date: Date {
+    is_in = challenger.has(date) and favorite.has(date) and not result.ended_before(date)
+    result.days.count(day => day.date == date) == if is_in { 1 } else { 0 }
   }
 
-  Comparison { plan, days: shared_days(challenger, favorite) }
+  claim has_reached_sample(plan, result.days)
+    == has_reached_sample(plan, shared_days(challenger, favorite))
+
+  var days = shared_days(challenger, favorite)
+  days.truncate(days_in_sample(plan, days))
+  Comparison { plan, days }
+}
+
+// How many of these days it takes to complete the sample. That's all of them if they fall short.
+fn days_in_sample(plan: Plan, days: [SharedDay]) -> Size {
+  claim result <= days.size
+  claim result == days.size or has_reached_sample(plan, days[..result])
+  claim every size in 0..result { not has_reached_sample(plan, days[..size]) }
+
+  var our_views = 0, their_views = 0
+  for at, day in days {
+    if at >= plan.days and min(our_views, their_views) >= plan.views { return at }
+    our_views += day.challenger.views
+    their_views += day.favorite.views
+  }
+
+  days.size
+}
+
+// The day on which the sample was complete, if it has been.
+pub fn Comparison.last_day(self) -> Date? {
+  if @is_complete() { @days.last()?.date } else { none }
+}
+
+spec fn Comparison.ended_before(self, date: Date) -> Bool {
+  @last_day() is some(last) and last < date
 }
 
 pub fn Comparison.challenger(self) -> Total {

@@ -97,7 +97,7 @@ test "a day can be typed, and a half-filled headline is pointed out and skipped"
   expect tab.is_visible("There's nothing for its clicks.")
   tab.click("Save 2 rows")
   expect on_card(tab, "E", ".amounts") == "6,620 of 10,400 views each · 5 of 7 shared days"
-  expect on_card(tab, "D", ".amounts") == "16,190 of 10,400 views each · 9 of 7 shared days"
+  expect on_card(tab, "D", ".amounts") == "13,360 of 10,400 views each · 7 of 7 shared days"
 }
 
 test "typing over a saved day says what it replaces" {

@@ -12,9 +12,9 @@ pub view Primer() {
     <section>
       <h2>"No winner before the sample"</h2>
       <p>
-        "Until both have the planned views and days, the advice is to continue. Then a challenger is"
-        " worth keeping if its whole 95% range is above zero. About 1 in 40 that are no better will"
-        " still get there by luck, and more if you leave them running after the sample is in."
+        "Until both have the planned views and days, the advice is to continue. Then the comparison"
+        " ends, and later days don't change it. A challenger is worth keeping if its whole 95% range"
+        " is above zero. About 1 in 40 that are no better will still get there by luck."
       </p>
     </section>
     <section>

@@ -20,17 +20,13 @@ pub fn comparison_for(board: Board, card: Card) -> Comparison? {
   claim if card.stage == :testing
       and card.plan is some(plan)
       and board.favorite() is some(favorite) {
-    result is some(found)
-      and found.plan == plan
-      and found.days == shared_days(card.counts, favorite.counts)
+    result == compare(plan, card.counts, favorite.counts)
   }
 
   // So is a kept, retired or paused card, with the favorite that it last met.
   claim if card.stage != :testing {
     if card.plan is some(plan) and card.rival is some(id) and board.cards.get(id) is some(rival) {
-      result is some(found)
-        and found.plan == plan
-        and found.days == shared_days(card.counts, rival.counts)
+      result == compare(plan, card.counts, rival.counts)
     } else {
       result is none
     }
@@ -141,7 +137,7 @@ pub spec fn has_won(board: Board, card: Card) -> Bool {
   card.stage == :testing
     and card.plan is some(plan)
     and board.favorite() is some(favorite)
-    and is_win(plan, shared_days(card.counts, favorite.counts))
+    and is_win(plan, compare(plan, card.counts, favorite.counts).days)
 }
 
 pub spec fn is_favorite_beaten(board: Board) -> Bool {
@@ -156,8 +152,8 @@ pub spec fn has_favorite_held(board: Board) -> Bool {
 }
 
 spec fn estimate_for(board: Board, card: Card) -> F64 {
-  favorite = board.favorite() else return 0.0
-  estimate_lift(shared_days(card.counts, favorite.counts))?.estimate else 0.0
+  (some(plan), some(favorite)) = (card.plan, board.favorite()) else return 0.0
+  estimate_lift(compare(plan, card.counts, favorite.counts).days)?.estimate else 0.0
 }
 
 // The board never says to keep both a challenger and the favorite, or to retire the favorite

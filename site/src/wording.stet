@@ -1,8 +1,8 @@
 // Puts figures and findings into words.
 import ./board { Board, Refusal }
 import ./card { Card, letter_for }
-import ./comparison { Advice, Comparison, is_loss, is_win }
-import ./counts { Total, shared_days }
+import ./comparison { Advice, Comparison, compare, is_loss, is_win }
+import ./counts { Total }
 import ./lift { Lift }
 import ./standing {
   advice_for, best_winner, comparison_for, has_favorite_held, has_won, is_favorite_beaten, rival_of,
@@ -98,7 +98,8 @@ pub fn trial_outcome(board: Board, card: Card) -> Text {
 // The card that this one last met, if it beat that over a full sample of their shared days.
 spec fn beaten_by(board: Board, card: Card) -> Card? {
   rival = try board.cards.get(try card.rival)
-  if is_win(try card.plan, shared_days(card.counts, rival.counts)) { rival } else { none }
+  plan = try card.plan
+  if is_win(plan, compare(plan, card.counts, rival.counts).days) { rival } else { none }
 }
 
 pub table refusal_text(refusal: Refusal) -> Str {
