@@ -1,6 +1,6 @@
 // Compares a challenger with the favorite, and says what the evidence allows.
 import time { Date }
-import ./counts { Counts, SharedDay, Total, shared_days }
+import ./counts { Counts, SharedDay, Total, agree_through, shared_days, shared_days_begin_alike }
 import ./lift { Lift, estimate_lift }
 import ./plan { Plan }
 
@@ -142,4 +142,21 @@ pub fn Comparison.history(self) -> List<Lift> {
   }
 
   lifts
+}
+
+// Whatever is added, corrected or cleared after a sample's last day, its comparison stays the same.
+pub proof fn later_counts_change_nothing(plan: Plan, was: (Counts, Counts), now: (Counts, Counts)) {
+  spec first = compare(plan, was.0, was.1)
+
+  require first.last_day() is some(last)
+    and agree_through(last, was.0, now.0)
+    and agree_through(last, was.1, now.1)
+
+  claim compare(plan, now.0, now.1) == first
+
+  size = first.days.size
+  shared_days_begin_alike(was, now, size - 1)
+  prove shared_days(now.0, now.1)[..size] == first.days
+  prove compare(plan, now.0, now.1).days.size <= size
+  prove compare(plan, now.0, now.1).days == first.days[..compare(plan, now.0, now.1).days.size]
 }

@@ -37,9 +37,7 @@ pub fn shared_days(challenger: Counts, favorite: Counts) -> List<SharedDay> {
       == if challenger.has(date) and favorite.has(date) { 1 } else { 0 }
   }
 
-  claim every i in 1..result.size {
-    result[i - 1].date.day_number() <= result[i].date.day_number()
-  }
+  claim is_oldest_first(result)
 
   var days = List<SharedDay>()
   for date, count in challenger {
@@ -50,6 +48,37 @@ pub fn shared_days(challenger: Counts, favorite: Counts) -> List<SharedDay> {
 
   days.sort_by(day => day.date.day_number())
   days
+}
+
+spec fn is_oldest_first(days: [SharedDay]) -> Bool {
+  every later in 0..days.size {
+    every earlier in 0..later {
+      days[earlier].date.day_number() < days[later].date.day_number()
+    }
+  }
+}
+
+pub spec fn agree_through(last: Date, was: Counts, now: Counts) -> Bool {
+  every date: Date {
+    last.day_number() < date.day_number() or now.get(date) == was.get(date)
+  }
+}
+
+// The shared days up to the one at `at` don't depend on any later counts.
+pub proof fn shared_days_begin_alike(was: (Counts, Counts), now: (Counts, Counts), at: Int) {
+  spec before = shared_days(was.0, was.1)
+  spec after = shared_days(now.0, now.1)
+
+  require 0 <= at < before.size
+  require agree_through(before[at].date, was.0, now.0), agree_through(before[at].date, was.1, now.1)
+
+  claim at < after.size and every i in 0..=at { after[i] == before[i] }
+
+  if at > 0 { shared_days_begin_alike(was, now, at - 1) }
+  prove after.any(day => day.date == before[at].date)
+  prove at < after.size and after[at].date.day_number() <= before[at].date.day_number()
+  prove before.any(day => day.date == after[at].date)
+  prove after[at].date == before[at].date
 }
 
 // Counts added up over several days.
