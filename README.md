@@ -17,8 +17,10 @@ The brief doesn't settle these, and each lets through something that it warns ag
 
 1. **A comparison ends with its sample,** on the earliest shared day, by date, on which that's complete.
    Later days are saved, but don't enter the lift, its range, the rates compared, the progress or any
-   advice. Adding, correcting or clearing counts for the last day or an earlier one works it all out
-   again, and may move the last day. That goes for a stopped card too, and against a new favorite.
+   advice. Evidence lists them as after the sample, whether one headline ran or both, and the card
+   says how many there are. Adding, correcting or clearing counts for the last day or an earlier one
+   works it all out again, and may move the last day. That goes for a stopped card too, and against a
+   new favorite.
 2. **Should edited words begin the day after the edit?** Now they take counts for the day itself. If
    a tool reports by slot and not by words, that row has the old words' morning in it. Waiting would
    lose a day.
@@ -52,7 +54,7 @@ is saved in this browser, and the board's menu downloads or opens a backup.
 **Days when only one of two headlines ran never enter their comparison.**
 - It's proved that a comparison holds each day on which both headlines have counts, up to the one that
   completes its sample, once, with their own numbers, and no other day, and that the totals add up
-  just those.
+  just those. It's proved that the days listed as compared are those too.
 - It's proved that a challenger is compared with the current favorite, and a kept, retired or paused
   card with the one that was the favorite when it left Testing. If that's deleted, it has no comparison.
 - The lift and its range are worked out from those days alone. Their arithmetic is only tested,
@@ -67,6 +69,8 @@ above zero. These are proved, taking the range as it's given:
   winner with the largest lift. It's told "Keep" exactly if it has challengers, and they've all
   finished without winning.
 - A stopped card's outcome reads "It beat…" exactly if it has won, and then names the card that it met.
+- Once a sample is complete, no counts for a later day, added, corrected or cleared, change its
+  comparison, and so its lift, range or verdict. No comparison goes on past that day.
 - There's a warning for any card but a winner that would take the favorite's place. That the page
   shows it, and drops a yes if another tab has changed the board meanwhile, is only tested.
 - No operation on the board changes a card's plan once it's set, and none but keeping crowns a card.

@@ -34,6 +34,7 @@ pub view CardFace(card: Card) {
       <ChallengerBody card={card}/>
     } else if wording.story(store.board, card) is some(story) {
       <p class="note story">{story}</p>
+      <DaysAfterSample card={card}/>
       <EvidenceButton card={card}/>
     }
   </article>
@@ -48,9 +49,10 @@ view ChallengerBody(card: Card) {
   running = pace.running_count(store.board)
   days_left = store.daily_views.map(views => pace.days_left(comparison, views, running))
 
-  left_out = ledger(store.board, card).count(day => not day.is_shared())
+  left_out = ledger(store.board, card).count(day => day.use == :left_out)
 
   <SampleGauge comparison={comparison} days_left={days_left} days_left_out={left_out}/>
+  <DaysAfterSample card={card}/>
   <footer>
     <p class="reason">{wording.reason(comparison, rival)}</p>
     <div class="buttons">
@@ -73,6 +75,7 @@ view FavoriteBody(card: Card) {
 
   if card.plan is not none {
     <p class="note story">{wording.trial_outcome(store.board, card)}</p>
+    <DaysAfterSample card={card}/>
   }
   <p class="note record">
     if card.counts.is_empty() {
@@ -86,6 +89,16 @@ view FavoriteBody(card: Card) {
     if advice_for(store.board, card.id) is some(advice) { <AdviceBadge advice={advice}/> }
     <p class="reason">{wording.favorite_reason(store.board, card)}</p>
   </footer>
+}
+
+view DaysAfterSample(card: Card) {
+  live days = ledger(store.board, card).count(day => day.use == :after_sample)
+
+  if @days > 0 {
+    <p class="note after-sample">
+      "Its result doesn't count {wording.days_text(@days)} after the sample."
+    </p>
+  }
 }
 
 view EvidenceButton(card: Card) {

@@ -12,6 +12,8 @@ test "a finished challenger shows its lift over the shared days alone" {
   expect on_card(tab, "D", ".rates") == "4.93% clicked, against 3.97% for B"
   expect on_card(tab, "D", ".progress-text strong") == "Sample complete"
   expect on_card(tab, "D", ".amounts") == "13,360 of 10,400 views each · 7 of 7 shared days"
+  expect on_card(tab, "D", ".left-out") == "1 day left out"
+  expect on_card(tab, "D", ".after-sample") == "Its result doesn't count 2 days after the sample."
   expect on_card(tab, "D", ".reason") == "It beat B over its full sample."
 }
 
@@ -39,6 +41,7 @@ test "the favorite and the stopped cards say how they got there" {
   expect on_card(tab, "B", ".reason") == "D beat it over a full sample."
   expect on_card(tab, "B", ".record") == "4.01% clicked, over all 19 days that it has run."
   expect on_card(tab, "B", ".story") == "It beat A over its full sample."
+  expect on_card(tab, "B", ".after-sample") == "Its result doesn't count 11 days after the sample."
   expect on_card(tab, "C", ".story") == "It lost to A over its full sample."
   expect on_card(tab, "A", ".advice") == ""
 }
@@ -100,9 +103,11 @@ test "a lucky day after the sample doesn't make a winner" {
   expect verdict(tab, "B") == "Retire | +25% | 95% range: −6% to +67%"
   expect on_card(tab, "B", ".rates") == "5.00% clicked, against 4.00% for A"
   expect on_card(tab, "B", ".amounts") == "2,000 of 2,000 views each · 2 of 2 shared days"
+  expect on_card(tab, "B", ".after-sample") == "Its result doesn't count 1 day after the sample."
   expect on_card(tab, "A", ".advice") == "Keep"
   tab.click("Retire B")
   expect on_card(tab, "B", ".story") == "Its full sample shows no clear gain over A."
+  expect on_card(tab, "B", ".after-sample") == "Its result doesn't count 1 day after the sample."
 }
 
 test "a bad day after the sample doesn't undo a win, whatever the order of the pastes" {
@@ -131,4 +136,6 @@ test "correcting a day of the sample works it out again, and clearing one moves 
   expect verdict(tab, "B") == "Keep | +50% | 95% range: +14% to +98%"
   save_rows(tab, "2027-02-21,B,0,0")
   expect verdict(tab, "B") == "Keep | +75% | 95% range: +34% to +129%"
+  expect on_card(tab, "B", ".after-sample") == ""
+    and on_card(tab, "B", ".left-out") == "1 day left out"
 }

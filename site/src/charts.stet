@@ -6,7 +6,7 @@ import ./ledger { LedgerDay }
 import ./scale { Scale, column_middle, history_scale, rate_scale }
 import ./wording { lift_text, percent, signed }
 
-// The lift and its range as they stood after each shared day.
+// The lift and its range as they stood after each day of the sample.
 pub view HistoryChart(comparison: Comparison, rival: Str) {
   live history = comparison.history()
   live scale = history_scale(@history)
@@ -51,7 +51,7 @@ pub view HistoryChart(comparison: Comparison, rival: Str) {
   </Frame>
 }
 
-// Each day's click rates. A day that's left out of the comparison is shaded, and its dot is hollow.
+// Each day's click rates. A day that isn't compared is shaded, and its dots are hollow.
 pub view RatesChart(days: List<LedgerDay>) {
   live scale = rate_scale(days.flat_map(day => [day.own, day.rival].filter_map(it => it?.rate())))
   live levels = [@scale.high, @scale.high / 2.0, 0.0].map(rate => (rate, percent(rate)))
@@ -65,8 +65,8 @@ pub view RatesChart(days: List<LedgerDay>) {
   >
     for index, day in days {
       x = column_middle(index, days.size)
-      <g class.left-out={not day.is_shared()}>
-        if day.own is some(own) and day.rival is some(rival) {
+      <g class.left-out={day.use != :compared}>
+        if day.use == :compared and day.own is some(own) and day.rival is some(rival) {
           <line
             class="gap"
             x1="{x}%"

@@ -19,9 +19,9 @@ pub view DayTable(days: List<LedgerDay>, own: Str, rival: Text?, comparison: Com
     date: day.date,
     own: count_text(day.own),
     rival: count_text(day.rival),
-    use: if day.is_shared() { "Compared" } else { "Left out" },
+    use: day.use.label,
     lift: @lifts.get(day.date) else "–",
-    is_left_out: rival is not none and not day.is_shared(),
+    is_left_out: rival is not none and day.use != :compared,
   })
 
   live columns = columns_for(own, rival)

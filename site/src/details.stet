@@ -38,7 +38,7 @@ pub view Details(card: Card) {
         <section class="history">
           <h3>"How it looked along the way"</h3>
           <p class="note">
-            "The lift after each shared day, inside its 95% range. Early swings are mostly luck."
+            "The lift after each day of the sample, inside its 95% range. Early swings are mostly luck."
           </p>
           <HistoryChart comparison={comparison} rival={other.letter()}/>
         </section>
@@ -48,7 +48,7 @@ pub view Details(card: Card) {
           <h3>"Each day's click rate"</h3>
           <p class="note">
             <b class="own">"● {card.letter()}"</b> " and " <b class="rival">"● {other.letter()}"</b>
-            ". On a shaded day only one of them ran, so it's left out."
+            ". A shaded day isn't compared, because only one of them ran or it's after the sample."
           </p>
           <RatesChart days={@days}/>
         </section>

@@ -23,6 +23,20 @@ test "the evidence lists every day, which were left out, and the lift after each
   ]
 }
 
+test "days after the sample are listed and shaded, and have no lift" {
+  tab = open_tab("/")
+  tab.click("Evidence for D")
+  expect table_rows(tab, 5)[..3] == [
+    "Feb 25, 2027 | 69 of 1,410 · 4.89% | 57 of 1,390 · 4.10% | After the sample | –",
+    "Feb 24, 2027 | 73 of 1,400 · 5.21% | 61 of 1,440 · 4.24% | After the sample | –",
+    "Feb 23, 2027 | 68 of 1,420 · 4.79% | 58 of 1,380 · 4.20% | Compared | +24%, from +11% to +39%",
+  ]
+  expect tab.count(css(".history circle")) == 7
+
+  // D also had a day alone.
+  expect tab.count(css(".daily-rates rect")) == 3
+}
+
 test "a card that was never a challenger has just its own days" {
   tab = open_tab("/")
   tab.click("Evidence for A")

@@ -7,9 +7,9 @@ import ./lift { estimate_lift }
 
 // A challenger's rival is today's favorite, and a card that has stopped keeps the one it had.
 pub fn rival_of(board: Board, card: Card) -> Card? {
-  claim if card.stage == :testing { result == board.favorite() }
+  claim if card.stage == :testing { identical(result, board.favorite()) }
   claim if card.stage != :testing {
-    if card.rival is some(id) { result == board.cards.get(id) } else { result is none }
+    if card.rival is some(id) { identical(result, board.cards.get(id)) } else { result is none }
   }
 
   if card.stage == :testing { board.favorite() } else { board.cards.get(try card.rival) }
