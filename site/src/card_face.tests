@@ -139,3 +139,30 @@ test "correcting a day of the sample works it out again, and clearing one moves 
   expect on_card(tab, "B", ".after-sample") == ""
     and on_card(tab, "B", ".left-out") == "1 day left out"
 }
+
+test "headlines that took turns don't complete a sample by their stray views" {
+  tab = open_trial(views: 3000, days: 7)
+  for day in [20, 22, 24, 26] {
+    save_day(tab, day, "1000,40", "2,0")
+    save_day(tab, day + 1, "2,0", "1000,80")
+  }
+
+  expect on_card(tab, "B", ".amounts") == "16 of 3,000 views each · 8 of 7 shared days"
+  expect on_card(tab, "B", ".progress-text strong") == "Sample 0% complete"
+  expect on_card(tab, "B", ".advice") == "Continue" and on_card(tab, "A", ".advice") == "Continue"
+
+  // It needs 2,984 more views, from half of 1,002 a day, or else from a third.
+  expect on_card(tab, "B", ".days-left") == "about 6 days to go"
+  expect tab.texts(css(".slowdown li")) == ["B would need 9 days, instead of 6."]
+}
+
+test "each day adds its smaller views to the sample, and its full counts to the lift" {
+  tab = open_trial()
+  save_day(tab, 20, "1500,60", "500,30")
+  save_day(tab, 21, "600,24", "1400,84")
+  expect on_card(tab, "B", ".amounts") == "1,100 of 2,000 views each · 2 of 2 shared days"
+  expect on_card(tab, "B", ".advice") == "Continue"
+  save_day(tab, 22, "900,36", "900,54")
+  expect on_card(tab, "B", ".amounts") == "2,000 of 2,000 views each · 3 of 2 shared days"
+  expect verdict(tab, "B") == "Keep | +50% | 95% range: +17% to +92%"
+}
