@@ -80,7 +80,12 @@ pub fn Comparison.favorite(self) -> Total {
 pub fn Comparison.lift(self) -> Lift? { estimate_lift(@days) }
 
 // A sample is only as far along as the side with fewer views.
-pub fn Comparison.views_so_far(self) -> Int { min(@challenger().views, @favorite().views) }
+pub fn Comparison.views_so_far(self) -> Int {
+  claim result == views_side_by_side(@days)
+
+  min(@challenger().views, @favorite().views)
+}
+
 pub fn Comparison.views_to_go(self) -> Int { max(0, @plan.views - @views_so_far()) }
 pub fn Comparison.days_to_go(self) -> Int { max(0, @plan.days - @days.size) }
 
@@ -92,9 +97,11 @@ pub fn Comparison.is_complete(self) -> Bool {
 
 // The brief's rule, kept apart from the code above so that one slip can't change both.
 pub spec fn has_reached_sample(plan: Plan, days: [SharedDay]) -> Bool {
-  days.size >= plan.days
-    and days.sum(day => Int(day.challenger.views)) >= plan.views
-    and days.sum(day => Int(day.favorite.views)) >= plan.views
+  days.size >= plan.days and views_side_by_side(days) >= plan.views
+}
+
+pub spec fn views_side_by_side(days: [SharedDay]) -> Int {
+  days.sum(day => Int(min(day.challenger.views, day.favorite.views)))
 }
 
 // The sample is in, and the lift's whole range is above zero.

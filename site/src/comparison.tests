@@ -51,3 +51,21 @@ test "a day that only one headline ran changes nothing" (
   expect compare(two_days, more_of_ours, theirs) == compare(two_days, ours, theirs)
   expect compare(two_days, ours, more_of_theirs) == compare(two_days, ours, theirs)
 }
+
+type FewViews = Int where 1 <= it <= 1500
+
+test "views that the other headline didn't match that day bring a verdict no closer" (
+  days: List<(FewViews, FewViews, Bool)>,
+) {
+  var even = List<(Int, Int, Int)>(), ours = copy even, theirs = copy even
+  for index, (views, extra, is_ours) in days[..min(31, days.size)] {
+    even.push((index + 1, views, 0))
+    ours.push((index + 1, views + if is_ours { extra } else { 0 }, 0))
+    theirs.push((index + 1, views + if is_ours { 0 } else { extra }, 0))
+  }
+
+  matched = compare(two_days, in_march(even), in_march(even))
+  lopsided = compare(two_days, in_march(ours), in_march(theirs))
+  expect lopsided.views_to_go() == matched.views_to_go()
+  expect lopsided.last_day() == matched.last_day()
+}

@@ -2,7 +2,7 @@
 import time { Date }
 import ./board { Board }
 import ./card { Card }
-import ./comparison { Comparison }
+import ./comparison { Comparison, views_side_by_side }
 import ./standing { comparison_for }
 
 const recent_days = 7
@@ -79,5 +79,5 @@ pub fn slowdown(board: Board) -> F64 {
 spec fn is_short_of_views(board: Board, card: Card) -> Bool {
   card.stage == :testing
     and comparison_for(board, card) is some(found)
-    and min(found.challenger().views, found.favorite().views) < found.plan.views
+    and views_side_by_side(found.days) < found.plan.views
 }
