@@ -26,9 +26,9 @@ The brief doesn't settle these, and each lets through something that it warns ag
    lose a day.
 3. **Should a trial be allowed to begin in the past?** Now it can, for a test that's already under
    way. So someone can copy a card, plan a sample of its one lucky day, paste that day and be told "Keep".
-4. **How many views make a day count as run?** Now it's one. Two headlines that took turns, each with
-   a few stray views on its days off, complete their sample without running side by side, and the
-   challenger is told "Retire" on next to no evidence. The sample could count each day's smaller side.
+4. **Each shared day adds only the smaller of its two headlines' views to the sample.** The progress,
+   the days to go and the slowdown all go by that sum. The limit is that one view still makes a day
+   count as run, so it's one of the planned shared days, and the lift still uses each day's full counts.
 5. **Should words that were edited before edits had dates be given one?** Now they have none, and can
    take earlier counts. So can any edit after a rollback to that build. Dating them on first sight
    would refuse some good counts.
@@ -61,8 +61,8 @@ is saved in this browser, and the board's menu downloads or opens a backup.
   against the textbook's formula and simulated traffic.
 
 **No winner is recommended before the sample size set at the start is reached.** A card has *won* once
-both headlines have the planned views, over the planned number of shared days, and its whole range is
-above zero. These are proved, taking the range as it's given:
+its shared days' smaller views add up to the planned views, over at least the planned number of days,
+and its whole range is above zero. These are proved, taking the range as it's given:
 - A challenger is told "Continue" until its sample is in. Then it's told "Keep" if it has won, and
   "Retire" if it hasn't.
 - The favorite is told "Retire" exactly if a challenger has won, and the heir that it's offered is a

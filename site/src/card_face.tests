@@ -11,7 +11,7 @@ test "a finished challenger shows its lift over the shared days alone" {
   expect on_card(tab, "D", ".range") == "95% range: +11% to +39%"
   expect on_card(tab, "D", ".rates") == "4.93% clicked, against 3.97% for B"
   expect on_card(tab, "D", ".progress-text strong") == "Sample complete"
-  expect on_card(tab, "D", ".amounts") == "13,360 of 10,400 views each · 7 of 7 shared days"
+  expect on_card(tab, "D", ".amounts") == "13,270 of 10,400 views each · 7 of 7 shared days"
   expect on_card(tab, "D", ".left-out") == "1 day left out"
   expect on_card(tab, "D", ".after-sample") == "Its result doesn't count 2 days after the sample."
   expect on_card(tab, "D", ".reason") == "It beat B over its full sample."
@@ -24,7 +24,7 @@ test "an unfinished challenger gets nothing for its one wonderful day alone" {
   expect on_card(tab, "E", ".range") == "95% range: −6% to +34%"
   expect on_card(tab, "E", ".rates") == "4.46% clicked, against 3.99% for B"
   expect on_card(tab, "E", ".progress-text strong") == "Sample 53% complete"
-  expect on_card(tab, "E", ".amounts") == "5,600 of 10,400 views each · 4 of 7 shared days"
+  expect on_card(tab, "E", ".amounts") == "5,540 of 10,400 views each · 4 of 7 shared days"
 }
 
 test "the range bar is drawn where its figures say" {

@@ -44,11 +44,10 @@ fn days_in_sample(plan: Plan, days: [SharedDay]) -> Size {
   claim result == days.size or has_reached_sample(plan, days[..result])
   claim every size in 0..result { not has_reached_sample(plan, days[..size]) }
 
-  var our_views = 0, their_views = 0
+  var views = 0
   for at, day in days {
-    if at >= plan.days and min(our_views, their_views) >= plan.views { return at }
-    our_views += day.challenger.views
-    their_views += day.favorite.views
+    if at >= plan.days and views >= plan.views { return at }
+    views += day.matched_views()
   }
 
   days.size
@@ -79,11 +78,10 @@ pub fn Comparison.favorite(self) -> Total {
 
 pub fn Comparison.lift(self) -> Lift? { estimate_lift(@days) }
 
-// A sample is only as far along as the side with fewer views.
 pub fn Comparison.views_so_far(self) -> Int {
   claim result == views_side_by_side(@days)
 
-  min(@challenger().views, @favorite().views)
+  @days.sum(day => day.matched_views())
 }
 
 pub fn Comparison.views_to_go(self) -> Int { max(0, @plan.views - @views_so_far()) }

@@ -30,7 +30,7 @@ test "views from a day alone don't count toward the sample" {
   comparison = compare(two_days, challenger, in_march([(1, 800, 8), (2, 400, 4), (4, 9000, 0)]))
   expect comparison.challenger() == Total { views: 1300, clicks: 13 }
   expect comparison.favorite() == Total { views: 1200, clicks: 12 }
-  expect (comparison.views_to_go(), comparison.days_to_go()) == (800, 0)
+  expect (comparison.views_to_go(), comparison.days_to_go()) == (900, 0)
 }
 
 test "the history adds one shared day at a time" {

@@ -26,6 +26,9 @@ pub fn Count.rate(self) -> F64 { F64(@clicks) / F64(@views) }
 
 pub data SharedDay { date: Date, challenger: Count, favorite: Count }
 
+// What the day adds to a sample. Only so many views of each ran side by side with the other's.
+pub fn SharedDay.matched_views(self) -> Int { min(@challenger.views, @favorite.views) }
+
 // The days on which both headlines ran, oldest first. A comparison sees counts only through this.
 pub fn shared_days(challenger: Counts, favorite: Counts) -> List<SharedDay> {
   claim every day in result {

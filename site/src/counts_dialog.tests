@@ -7,12 +7,12 @@ with test_tabs
 
 test "a landslide is told to continue until the very view that completes its sample" {
   tab = open_tab("/")
-  save_rows(tab, "2027-02-26,B,1600,60\n2027-02-27,B,1600,60\n2027-02-28,B,1600,60")
-  save_rows(tab, "2027-02-26,E,1600,200\n2027-02-27,E,1600,200\n2027-02-28,E,1599,200")
+  save_rows(tab, "2027-02-26,B,1620,60\n2027-02-27,B,1620,60\n2027-02-28,B,1620,60")
+  save_rows(tab, "2027-02-26,E,1620,200\n2027-02-27,E,1620,200\n2027-02-28,E,1619,200")
   expect on_card(tab, "E", ".progress-text strong") == "Sample 99% complete"
   expect on_card(tab, "E", ".advice") == "Continue"
   expect on_card(tab, "E", ".reason") == "It's ahead, but early leads often fade."
-  save_rows(tab, "2027-02-28,E,1600,200")
+  save_rows(tab, "2027-02-28,E,1620,200")
   expect on_card(tab, "E", ".amounts") == "10,400 of 10,400 views each · 7 of 7 shared days"
   expect on_card(tab, "E", ".advice") == "Keep"
 }
@@ -52,9 +52,9 @@ test "pasting the same rows twice doesn't count them twice" {
   tab.type(paste_field, rows)
   expect tab.is_disabled("Save 0 rows")
   tab.click("Cancel")
-  expect on_card(tab, "E", ".amounts") == "6,600 of 10,400 views each · 5 of 7 shared days"
+  expect on_card(tab, "E", ".amounts") == "6,540 of 10,400 views each · 5 of 7 shared days"
   tab.click("Undo")
-  expect on_card(tab, "E", ".amounts") == "5,600 of 10,400 views each · 4 of 7 shared days"
+  expect on_card(tab, "E", ".amounts") == "5,540 of 10,400 views each · 4 of 7 shared days"
 }
 
 test "a paste on the board opens the dialog, whose text outlasts Escape" {
@@ -96,8 +96,8 @@ test "a day can be typed, and a half-filled headline is pointed out and skipped"
   tab.click("Type one day")
   expect tab.is_visible("There's nothing for its clicks.")
   tab.click("Save 2 rows")
-  expect on_card(tab, "E", ".amounts") == "6,620 of 10,400 views each · 5 of 7 shared days"
-  expect on_card(tab, "D", ".amounts") == "13,360 of 10,400 views each · 7 of 7 shared days"
+  expect on_card(tab, "E", ".amounts") == "6,540 of 10,400 views each · 5 of 7 shared days"
+  expect on_card(tab, "D", ".amounts") == "13,270 of 10,400 views each · 7 of 7 shared days"
 }
 
 test "typing over a saved day says what it replaces" {
@@ -110,7 +110,7 @@ test "typing over a saved day says what it replaces" {
   tab.type("Clicks on E", "0")
   expect tab.is_visible("Clears 1,430 views and 58 clicks")
   tab.click("Save 1 row")
-  expect on_card(tab, "E", ".amounts") == "4,170 of 10,400 views each · 3 of 7 shared days"
+  expect on_card(tab, "E", ".amounts") == "4,150 of 10,400 views each · 3 of 7 shared days"
 }
 
 test "a British reader's dates have the day first" {
@@ -119,7 +119,7 @@ test "a British reader's dates have the day first" {
   tab.visit("/")
   tab.paste("Add counts", "1/3/2027,B,10,1\n1/3/2027,E,10,1")
   tab.click("Save 2 rows")
-  expect on_card(tab, "E", ".amounts") == "5,610 of 10,400 views each · 5 of 7 shared days"
+  expect on_card(tab, "E", ".amounts") == "5,550 of 10,400 views each · 5 of 7 shared days"
 }
 
 test "a headline that begins with # has its row saved, or shown as skipped" {

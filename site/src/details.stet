@@ -6,7 +6,7 @@ import ./card_face { Letter }
 import ./charts { HistoryChart, RatesChart }
 import ./comparison { Comparison }
 import ./day_table { DayTable }
-import ./gauges { AdviceBadge, LiftGauge, SampleGauge }
+import ./gauges { AdviceBadge, LiftGauge, SampleGauge, how_views_count }
 import ./ledger { ledger }
 import ./overlay
 import ./standing { comparison_for, rival_of }
@@ -82,5 +82,6 @@ view Summary(card: Card, comparison: Comparison, rival: Str) {
     </p>
     <LiftGauge comparison={comparison} rival={rival}/>
     <SampleGauge comparison={comparison}/>
+    <p class="note">{how_views_count}</p>
   </section>
 }

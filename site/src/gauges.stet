@@ -66,6 +66,8 @@ view RangeBar(lift: Lift, rival: Str) {
   </div>
 }
 
+pub const how_views_count = "Each shared day adds only the smaller of the two headlines' views."
+
 pub view SampleGauge(comparison: Comparison, days_left: Int? = none, days_left_out: Int = 0) {
   live plan = comparison.plan
   live views = comparison.views_so_far()
@@ -87,7 +89,7 @@ pub view SampleGauge(comparison: Comparison, days_left: Int? = none, days_left_o
     </p>
     <progress aria-label="Planned sample" max="100" value={@percent_done}></progress>
     <p class="note progress-text">
-      <span class="amounts">
+      <span class="amounts" data-tip={how_views_count}>
         "{@views.with_commas()} of {@plan.views.with_commas()} views each"
         " · {@days} of {@plan.days.with_noun("shared day", "shared days")}"
       </span>

@@ -10,7 +10,7 @@ test "keeping a winner makes it the favorite, and the others are compared with i
   expect tab.texts(css("article.favorite h3")) == ["Your first sourdough in three lazy steps"]
 
   // D ran on the day that B missed, so E now has five shared days.
-  expect on_card(tab, "E", ".amounts") == "8,670 of 10,400 views each · 5 of 7 shared days"
+  expect on_card(tab, "E", ".amounts") == "8,620 of 10,400 views each · 5 of 7 shared days"
   expect on_card(tab, "E", ".rates") == "6.15% clicked, against 6.04% for D"
 }
 
@@ -41,7 +41,7 @@ test "a paused trial goes on from where it was" {
   choose(tab, "E", "Pause its trial")
   expect on_card(tab, "E", ".story") == "Paused, with 5 days of counts."
   choose(tab, "E", "Resume its trial")
-  expect on_card(tab, "E", ".amounts") == "5,600 of 10,400 views each · 4 of 7 shared days"
+  expect on_card(tab, "E", ".amounts") == "5,540 of 10,400 views each · 4 of 7 shared days"
 }
 
 test "a former favorite can come back, and a card can be copied or deleted" {

@@ -7,7 +7,7 @@ with test_tabs
 test "the cost of another challenger is given in days" {
   tab = open_tab("/")
 
-  // E needs 4,800 more views, from a third of 4,230 a day, or else from a quarter.
+  // E needs 4,860 more views, from a third of 4,230 a day, or else from a quarter.
   expect on_card(tab, "E", ".days-left") == "about 4 days to go"
   expect tab.texts(css(".slowdown p, .slowdown li")) == [
     "One more challenger would make the others' views take 33% longer to come in.",
@@ -27,7 +27,7 @@ test "a finished trial isn't slowed" {
 test "nor is one that has all its views, and only waits for days" {
   tab = open_tab("/")
   save_rows(tab, "today,B,9000,360\ntoday,E,9000,400")
-  expect on_card(tab, "E", ".amounts") == "14,600 of 10,400 views each · 5 of 7 shared days"
+  expect on_card(tab, "E", ".amounts") == "14,540 of 10,400 views each · 5 of 7 shared days"
   expect tab.texts(css(".slowdown"))
     == ["One more challenger would slow nothing, since no trial is waiting for views."]
 }

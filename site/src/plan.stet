@@ -9,7 +9,7 @@ pub const max_days = 365
 pub type Sample = Int where 1 <= it <= max_sample, "Give a whole number from 1 to 1,000,000,000."
 pub type Days = Int where 1 <= it <= max_days, "Give a whole number from 1 to 365."
 
-// The challenger and the favorite each need `views`, over at least `days` shared days.
+// Each shared day's smaller views have to add up to `views`, over at least `days` such days.
 pub data Plan { first_day: Date, views: Sample, days: Days }
 pub Plan is Json
 

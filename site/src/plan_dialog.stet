@@ -146,8 +146,9 @@ view Promise(plan: Plan?) {
   <p class="promise" role="status">
     if plan is some(it) {
       "No winner until both headlines have " <strong>"{it.views.with_commas()} views"</strong>
-      ", over at least " <strong>{it.days.with_noun("shared day", "shared days")}</strong>
-      ". This can't be changed later."
+      " side by side, over at least "
+      <strong>{it.days.with_noun("shared day", "shared days")}</strong>
+      ". A day counts only the smaller of their views. This can't be changed later."
     } else {
       "Fill in the plan to see its sample. A lift can't take the click rate past 100%."
     }
