@@ -44,7 +44,7 @@ pub type Board {
   }
   // Edited words have neither counts nor a trial from before the edit.
   claim every _, card in @cards {
-    if card.edited_on is some(edit_day) {
+    if card.edit_starts_on is some(edit_day) {
       (every date, _ in card.counts { edit_day.day_number() <= date.day_number() })
         and if card.plan is some(plan) { edit_day.day_number() <= plan.first_day.day_number() }
     }
@@ -73,11 +73,11 @@ spec fn keeps_trials(was: Board, now: Board) -> Bool {
   }
 }
 
-// A card's words stay as they are, and so does the day that they were edited.
+// A card's words stay as they are, and so does the day from which their edit counts.
 spec fn keeps_words(was: Board, now: Board) -> Bool {
   every id, before in was.cards {
     if now.cards.get(id) is some(after) {
-      after.words == before.words and after.edited_on == before.edited_on
+      after.words == before.words and after.edit_starts_on == before.edit_starts_on
     }
   }
 }
@@ -148,13 +148,19 @@ pub fn Board.copy_as_draft(edit self, original: CardId) -> ignorable CardId {
   claim succeeds == old @cards.has(original)
   claim if succeeds and old @cards.get(original) is some(was) {
     not old @cards.has(result)
-      and @cards.get(result) == Card { id: result, words: was.words, edited_on: was.edited_on }
+      and @cards.get(result)
+        == Card { id: result, words: was.words, edit_starts_on: was.edit_starts_on }
   }
 
   if not @cards.has(original) { fail Refusal.no_such_card }
   id = @next_id
   @next_id += 1
-  @cards[id] = Card { id, words: @cards[original].words, edited_on: @cards[original].edited_on }
+  @cards[id] = Card {
+    id,
+    words: @cards[original].words,
+    edit_starts_on: @cards[original].edit_starts_on,
+  }
+
   id
 }
 
@@ -306,11 +312,12 @@ pub fn Board.reword(edit self, id: CardId, words: Words, today: Date) -> CardId 
   claim if succeeds and is_new {
     @cards[result].words == words
       and @cards[result].counts.size == 0
-      and @cards[result].edited_on == today
+      and @cards[result].edit_starts_on == today
   }
 
   claim if succeeds and result != id {
-    @cards[id].words == old @cards[id].words and @cards[id].edited_on == old @cards[id].edited_on
+    @cards[id].words == old @cards[id].words
+      and @cards[id].edit_starts_on == old @cards[id].edit_starts_on
   }
 
   claim if succeeds and is_new and old @cards[id].stage == :testing {
@@ -352,13 +359,13 @@ pub fn Board.reword(edit self, id: CardId, words: Words, today: Date) -> CardId 
   if @cards[id].words == words { return id }
   if not @cards[id].has_history() {
     @cards[id].words = words
-    @cards[id].edited_on = today
+    @cards[id].edit_starts_on = today
     return id
   }
 
   stage = @cards[id].stage
   if stage is :testing | :draft { @retire(id) }
-  var fresh = Card { id: @next_id, words, reworded_from: id, edited_on: today }
+  var fresh = Card { id: @next_id, words, reworded_from: id, edit_starts_on: today }
   if stage == :testing and @cards[id].plan is some(plan) {
     fresh.stage = :testing
     fresh.plan = Plan { ..plan, first_day: today }

@@ -70,7 +70,7 @@ test "a reworded challenger starts over in the same place, even when testing is 
       stage: :testing,
       plan: Plan { ..usual_plan, first_day: march(9) },
       reworded_from: 2,
-      edited_on: march(9),
+      edit_starts_on: march(9),
     },
   ]
   expect board.cards[2].stage == :retired and board.cards[2].words == "Warm bread"
@@ -84,7 +84,7 @@ test "a reworded favorite stays the favorite, and the new words have to earn it"
   id = board.reword(1, "Fresher bread", march(9))
   expect board.favorite()?.words == "Fresh bread"
   expect board.cards[id]
-    == Card { id, words: "Fresher bread", reworded_from: 1, edited_on: march(9) }
+    == Card { id, words: "Fresher bread", reworded_from: 1, edit_starts_on: march(9) }
 }
 
 test "a draft that never ran is simply changed, and the same words change nothing" {

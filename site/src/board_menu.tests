@@ -68,6 +68,39 @@ test "a backup opens in another browser, unless it breaks a rule" {
   expect on_card(other, "E", ".rates") == on_card(tab, "E", ".rates")
 }
 
+// An earlier build wrote this. C was edited from B on Mar 1, and has counts for that day.
+const old_backup = """
+  \{"name":"","board":\{"cards":[
+  [1,\{"id":1,"words":"Fresh bread","stage":"kept","counts":\{}}],
+  [2,\{"id":2,"words":"Warm bread","stage":"retired",
+  "plan":\{"first_day":"2027-02-20","views":2000,"days":2},"counts":\{},"rival":1}],
+  [3,\{"id":3,"words":"Warm by six","stage":"testing",
+  "plan":\{"first_day":"2027-03-01","views":2000,"days":2},
+  "counts":\{"2027-03-01":\{"views":1000,"clicks":50}},"reworded_from":2,"edited_on":"2027-03-01"}]
+  ],"favorite_id":1,"places":3,"next_id":4},"order":[2,3,1],"is_example":false}
+  """
+
+test "an older backup or saved board opens with its plan and its counts for the day of an edit" {
+  tab = open_tab("/")
+  if each(false, true) {
+    tab.store(:unsent, "workspace", old_backup)
+    tab.reload()
+  } else {
+    tab.add_file("old.json", "application/json", old_backup.bytes)
+    from_menu(tab, "Back up or restore")
+    tab.type(css("input[type=file]"), "old.json")
+  }
+
+  expect layout(tab) == " | C | A | B"
+  save_rows(tab, "today,A,1000,40")
+  expect on_card(tab, "C", ".amounts") == "1,000 of 2,000 views each · 1 of 2 shared days"
+  expect on_card(tab, "C", ".rates") == "5.00% clicked, against 4.00% for A"
+
+  // It still knows that C's words were edited.
+  tab.paste("Add counts", "today,WARM BY SIX,9,1")
+  expect tab.texts(css("td .danger")) == ["C was edited, so match its capitals or use its letter."]
+}
+
 test "a saved board that can't be read isn't silently swapped for the example" {
   tab = open_tab("/")
   tab.store(:unsent, "workspace", "not a board")

@@ -28,19 +28,19 @@ pub data Card {
   rival: CardId? = none,
   // The card whose words were edited to make this one.
   reworded_from: CardId? = none,
-  // The day of the edit that made these words. Until then, only the old ones could have run.
-  edited_on: Date? = none,
+  // If an edit made these words, the first day that's theirs. Until then, old ones may have run.
+  edit_starts_on: Date? = none,
 }
 
-pub Card is Json
+pub Card is Json { edit_starts_on as "edited_on" }
 
 // Whether the card has a plan or counts, which belong to its present words.
 pub fn Card.has_history(self) -> Bool { @plan is not none or @counts.size > 0 }
 
 pub fn Card.had_words_on(self, date: Date) -> Bool {
-  claim result == not (@edited_on is some(edit_day) and date < edit_day)
+  claim result == not (@edit_starts_on is some(edit_day) and date < edit_day)
 
-  edit_day = @edited_on else return true
+  edit_day = @edit_starts_on else return true
   edit_day.day_number() <= date.day_number()
 }
 

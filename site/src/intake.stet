@@ -192,12 +192,12 @@ spec fn is_named(board: Board, id: CardId, written: Str) -> Bool {
   (some(card), some(name)) = (board.cards.get(id), tidy(written)) else return false
   if any _, other in board.cards { other.words == name } { return card.words == name }
   card.letter() == name.upper_ascii()
-    or (card.edited_on is none and unicode.equals_no_case(card.words, name))
+    or (card.edit_starts_on is none and unicode.equals_no_case(card.words, name))
 }
 
 spec fn is_exact_if_edited(board: Board, row: Row, id: CardId) -> Bool {
   card = board.cards.get(id) else return false
-  if card.edited_on is none or row.id == id { return true }
+  if card.edit_starts_on is none or row.id == id { return true }
   if row.with_quotes is some(quoted) and tidy(quoted) == card.words { return true }
   tidy(row.headline) is some(name) and (card.words == name or card.letter() == name.upper_ascii())
 }
@@ -267,7 +267,7 @@ fn read_entry(board: Board, row: Row, calendar: Calendar) -> Entry {
     fail Problem.before_first_day(plan.first_day)
   }
 
-  if card.edited_on is some(edit_day) and not card.had_words_on(date) {
+  if card.edit_starts_on is some(edit_day) and not card.had_words_on(date) {
     fail Problem.before_edit(edit_day)
   }
 
@@ -324,7 +324,7 @@ fn ids_named(board: Board, name: Str) -> List<CardId> {
   if loose.size > 1 { fail Problem.several_headlines }
 
   // The capitals may be just what was edited, and no card need have the old words any more.
-  if loose.first() is some(id) and board.cards[id].edited_on is not none {
+  if loose.first() is some(id) and board.cards[id].edit_starts_on is not none {
     fail Problem.not_quite_edited_words(id)
   }
 

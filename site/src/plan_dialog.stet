@@ -104,13 +104,13 @@ pub view PlanDialog(card: Card, spot: Spot) {
           <input
             type="date"
             required
-            min={card.edited_on.map(day => "{day}")}
+            min={card.edit_starts_on.map(day => "{day}")}
             max="{store.today}"
             value={edit @first_day}
           />
         </label>
       </div>
-      if card.edited_on is some(day)
+      if card.edit_starts_on is some(day)
           and @first_day is some(first)
           and not card.had_words_on(first) {
         <p class="danger too-early" role="status">

@@ -107,7 +107,7 @@ test "an edit of any kind of card is dated as it's saved, however long it took t
   turn_the_day()
   tab.press("enter")
   kept = json.decode<Workspace>(tab.stored(:unsent, "workspace") else "")
-  edit_days = kept.board.cards.values().filter_map(card => card.edited_on)
+  edit_days = kept.board.cards.values().filter_map(card => card.edit_starts_on)
   expect edit_days.map(day => "{day}") == ["2027-03-02"]
 }
 
