@@ -1,7 +1,14 @@
-import test_tabs { css, open_tab }
-import ./browsing { choose, edit_words, layout, on_card, paste_field, save_rows }
+import test_tabs { css, open_tab, wait }
+import ./browsing {
+  add_draft, choose, edit_words, layout, on_card, open_trial, paste_field, save_rows,
+}
 
 with test_tabs
+
+// Why a row is skipped if it's too early for edited words, which begin on this day of March.
+fn too_early(day: Int) -> Text {
+  "Its words were edited, so it takes counts from Mar {day}, 2027. If they were really running before that, add them as a new draft."
+}
 
 test "a winner with one word changed starts over, and its old rows can't be pasted back" {
   tab = open_tab("/")
@@ -96,4 +103,48 @@ test "a copy of edited words can't be backdated either" {
   tab.click("Add counts")
   tab.type(paste_field, "yesterday,A forgiving loaf,9,1")
   expect tab.texts(css("td .danger")) == ["Its words were only written on Mar 1, 2027."]
+}
+
+test "an edited challenger takes no row for the day of the edit, and begins the next" {
+  tab = open_trial()
+  edit_words(tab, "B", "Warm by six")
+  expect layout(tab) == " | C | A | B"
+  tab.paste("Add counts", "2027-03-01,{each("Warm by six", "C")},1000,50")
+  expect tab.texts(css("td .danger")) == [too_early(2)] and tab.is_disabled("Save 0 rows")
+  tab.click("Cancel")
+  expect on_card(tab, "C", ".begins") == "Its trial begins on Mar 2, 2027."
+
+  wait(24h)
+  expect on_card(tab, "C", ".begins") == ""
+  save_rows(tab, "2027-03-02,Warm by six,1000,50\n2027-03-02,A,1000,40")
+  expect on_card(tab, "C", ".rates") == "5.00% clicked, against 4.00% for A"
+}
+
+test "a favorite's new words go into Testing at once and begin tomorrow, edited again or copied" {
+  tab = open_trial()
+  save_rows(tab, "today,A,1000,40")
+  edit_words(tab, "A", "Fresher bread")
+  tab.click("Cancel")
+  edit_words(tab, "C", "Freshest bread")
+  choose(tab, "C", "Copy as a new draft")
+  for letter in ["C", "D"] {
+    choose(tab, letter, "Start a trial")
+    expect tab.value("First day") == "2027-03-02"
+    expect tab.attribute("First day", "min") == "2027-03-02"
+    tab.click("Start the trial")
+    expect on_card(tab, letter, ".begins") == "Its trial begins on Mar 2, 2027."
+  }
+
+  expect layout(tab) == " | DCB | A | "
+}
+
+test "a draft that never ran loses no day by being edited" {
+  tab = open_trial()
+  add_draft(tab, "Toast")
+  edit_words(tab, "C", "Hot toast")
+  choose(tab, "C", "Start a trial")
+  expect tab.value("First day") == "2027-03-01"
+  tab.click("Start the trial")
+  save_rows(tab, "today,Hot toast,1000,50\ntoday,A,1000,40")
+  expect on_card(tab, "C", ".rates") == "5.00% clicked, against 4.00% for A"
 }
