@@ -312,7 +312,17 @@ pub fn Board.reword(edit self, id: CardId, words: Words, today: Date) -> CardId 
   claim if succeeds and is_new {
     @cards[result].words == words
       and @cards[result].counts.size == 0
-      and @cards[result].edit_starts_on == today
+      and @cards[result].edit_starts_on is not none
+  }
+
+  // New words take no day on which the old ones may have run, nor any that those couldn't take.
+  // They lose no other day.
+  spec has_run = old @favorite_id == id or (old @cards.get(id) is some(was) and was.has_history())
+  claim if succeeds and is_new {
+    every date: Date {
+      is_in_time = if has_run { today < date } else { today <= date }
+      @cards[result].had_words_on(date) == (is_in_time and old @cards[id].had_words_on(date))
+    }
   }
 
   claim if succeeds and result != id {
@@ -321,7 +331,8 @@ pub fn Board.reword(edit self, id: CardId, words: Words, today: Date) -> CardId 
   }
 
   claim if succeeds and is_new and old @cards[id].stage == :testing {
-    @cards[result].stage == :testing and @cards[result].plan?.first_day == today
+    @cards[result].stage == :testing
+      and @cards[result].plan?.first_day == @cards[result].edit_starts_on
   }
 
   // A challenger's new trial asks for as much as its old one, and its old words stop running.
