@@ -21,9 +21,10 @@ The brief doesn't settle these, and each lets through something that it warns ag
    says how many there are. Adding, correcting or clearing counts for the last day or an earlier one
    works it all out again, and may move the last day. That goes for a stopped card too, and against a
    new favorite.
-2. **Should edited words begin the day after the edit?** Now they take counts for the day itself. If
-   a tool reports by slot and not by words, that row has the old words' morning in it. Waiting would
-   lose a day.
+2. **Words that are edited from ones that have run begin the next day,** since a tool that reports by
+   slot has the old words' morning in that day's row. That's when the edited card is the favorite, or
+   has a plan or counts. The new words can still go into Testing at once, and neither a copy nor a
+   further edit makes their day earlier. Any other card's edited words take the day of the edit.
 3. **Should a trial be allowed to begin in the past?** Now it can, for a test that's already under
    way. So someone can copy a card, plan a sample of its one lucky day, paste that day and be told "Keep".
 4. **Each shared day adds only the smaller of its two headlines' views to the sample.** The progress,
@@ -77,18 +78,19 @@ and its whole range is above zero. These are proved, taking the range as it's gi
 
 **Editing a headline's words starts a new trial with no inherited clicks.**
 - It's proved that edited words have no counts, and never get counts or a trial for a day before the
-  edit, whether they were a challenger's, the favorite's or a draft's. A copy keeps that day.
+  edit. If the edited card was the favorite, or had a plan or counts, nor do they for the day of the
+  edit. A copy keeps that first day, a further edit never makes it earlier, and no other day is lost.
 - It's proved that a challenger's old words retire, and that its new ones are in Testing with a plan
-  that begins that day, and asks for the same views and days.
+  that begins on their first day, and asks for the same views and days.
 - It's proved that no card has counts from before its trial's first day, that no operation puts new
   words over existing counts, and that none but recording changes a card's counts.
 - It's proved that a pasted row only goes to edited words if it gives them exactly, capitals and all,
   or gives their letter. Quotes round a whole cell may be CSV's, so they're allowed.
-- That the page passes today's date, makes its copies by that operation, and doesn't give edited words
-  what was typed for the old ones, is only tested.
-- Counts come by the day, so the day of the edit can't be split between two wordings. And the board
-  only knows of edits that it has dated. Words typed as a new draft have no such day, and nor do those
-  that were edited before it began to record one.
+- That the page passes today's date, makes its copies by that operation, gives the right first day in
+  its messages, and doesn't give edited words what was typed for the old ones, is only tested.
+- The board only knows of edits that it has dated. Words typed as a new draft have no such day, and nor
+  do those that were edited before it began to record one. An edit that an earlier version dated still
+  takes its own day, with any counts that it has for it.
 
 **Each pasted row is either saved or shown as skipped.**
 - It's proved that each line gives one row, unless it's blank, a header or a comment, and that each
@@ -101,7 +103,7 @@ and its whole range is above zero. These are proved, taking the range as it's gi
 
 **Testing has limited places.** It's proved that it never holds more cards than places, and that a
 fresh draft is accepted whenever there's a free place and a favorite to run against, unless its plan
-begins before its words were edited.
+begins too early for its edited words.
 
 The proofs cover the board's operations, in calls that return. They don't rule out a panic. Undo and
 opening a backup swap in a whole board instead. A backup or a saved board is **checked as it's read**,

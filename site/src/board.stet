@@ -42,7 +42,7 @@ pub type Board {
       every date, _ in card.counts { plan.first_day.day_number() <= date.day_number() }
     }
   }
-  // Edited words have neither counts nor a trial from before the edit.
+  // Edited words have neither counts nor a trial from before their edit starts.
   claim every _, card in @cards {
     if card.edit_starts_on is some(edit_day) {
       (every date, _ in card.counts { edit_day.day_number() <= date.day_number() })
@@ -302,8 +302,15 @@ pub fn Board.record(edit self, id: CardId, date: Date, count: Count?) {
   }
 }
 
+// The first day that new words could take, if this card were edited today. Counts come by the day,
+// so today's may hold the old words' clicks, unless those never ran.
+pub fn Board.start_of_edit(self, card: Card, today: Date) -> Date {
+  if @favorite_id != card.id and not card.has_history() { return card.soonest_day(today) }
+  card.soonest_day(today.plus_days(1) else panic("the calendar has ended"))
+}
+
 // Returns the card that has the new words. Words with a history keep it on their own card, so a
-// new one is made. A challenger's takes over its place with a trial from today, and any other's
+// new one is made. A challenger's takes over its place with a trial from tomorrow, and any other's
 // is a draft.
 pub fn Board.reword(edit self, id: CardId, words: Words, today: Date) -> CardId {
   spec is_new = old @cards.get(id) is some(was) and was.words != words
@@ -368,18 +375,19 @@ pub fn Board.reword(edit self, id: CardId, words: Words, today: Date) -> CardId 
 
   if not @cards.has(id) { fail Refusal.no_such_card }
   if @cards[id].words == words { return id }
+  first_day = @start_of_edit(@cards[id], today)
   if not @cards[id].has_history() {
     @cards[id].words = words
-    @cards[id].edit_starts_on = today
+    @cards[id].edit_starts_on = first_day
     return id
   }
 
   stage = @cards[id].stage
   if stage is :testing | :draft { @retire(id) }
-  var fresh = Card { id: @next_id, words, reworded_from: id, edit_starts_on: today }
+  var fresh = Card { id: @next_id, words, reworded_from: id, edit_starts_on: first_day }
   if stage == :testing and @cards[id].plan is some(plan) {
     fresh.stage = :testing
-    fresh.plan = Plan { ..plan, first_day: today }
+    fresh.plan = Plan { ..plan, first_day }
   }
 
   @next_id += 1

@@ -68,13 +68,13 @@ test "a reworded challenger starts over in the same place, even when testing is 
       id: 5,
       words: "Hot bread",
       stage: :testing,
-      plan: Plan { ..usual_plan, first_day: march(9) },
+      plan: Plan { ..usual_plan, first_day: march(10) },
       reworded_from: 2,
-      edit_starts_on: march(9),
+      edit_starts_on: march(10),
     },
   ]
   expect board.cards[2].stage == :retired and board.cards[2].words == "Warm bread"
-  expect board.record(5, march(1), count(500, 50)) fails :before_first_day
+  expect board.record(5, march(each(1, 9)), count(500, 50)) fails :before_first_day
   expect board.record(2, march(9), count(500, 50)) fails :not_running
 }
 
@@ -84,7 +84,7 @@ test "a reworded favorite stays the favorite, and the new words have to earn it"
   id = board.reword(1, "Fresher bread", march(9))
   expect board.favorite()?.words == "Fresh bread"
   expect board.cards[id]
-    == Card { id, words: "Fresher bread", reworded_from: 1, edit_starts_on: march(9) }
+    == Card { id, words: "Fresher bread", reworded_from: 1, edit_starts_on: march(10) }
 }
 
 test "a draft that never ran is simply changed, and the same words change nothing" {
@@ -116,40 +116,51 @@ test "a saved board isn't read if a card has counts from before its trial, or a 
   expect json.try_decode<Board>(saved.replace(part, forged)) is none
 }
 
-// Edits a card of each kind on the 9th, and returns the one that has the new words.
-fn edit_any_stopped_or_favorite(edit board: Board) -> CardId {
+// Edits a card of each kind on the 9th, and returns the one that has the new words, with the first
+// day that they should take. Only D has never run.
+fn edit_any_stopped_or_favorite(edit board: Board) -> (CardId, Int) {
   if each(false, true) { record(edit board, 1, [(1, 500, 50)]) }
   if each(false, true) { board.retire(2) } else { board.return_to_drafts(2) }
-  board.reword(each(1, 2, 4), "Rye", march(9))
+  (id, first_day) = each((1, 10), (2, 10), (4, 9))
+  (board.reword(CardId(id), "Rye", march(9)), first_day)
 }
 
 test "edited words can't be given a trial from before the edit" {
   var board = small_board()
-  id = edit_any_stopped_or_favorite(edit board)
+  (id, first) = edit_any_stopped_or_favorite(edit board)
   board.keep(3)
-  expect board.start(id, Plan { ..usual_plan, first_day: march(8) }) fails :before_edit
-  board.start(id, Plan { ..usual_plan, first_day: march(9) })
-  board.record(id, march(9), count(10, 1))
+  expect board.start(id, Plan { ..usual_plan, first_day: march(first - 1) }) fails :before_edit
+  board.start(id, Plan { ..usual_plan, first_day: march(first) })
+  board.record(id, march(first), count(10, 1))
 }
 
 test "edited words that become the favorite with no trial take no earlier counts either" {
   var board = small_board()
-  id = edit_any_stopped_or_favorite(edit board)
+  (id, first) = edit_any_stopped_or_favorite(edit board)
   board.keep(id)
-  expect board.record(id, march(8), count(10, 1)) fails :before_edit
-  board.record(id, march(9), count(10, 1))
+  expect board.record(id, march(first - 1), count(10, 1)) fails :before_edit
+  board.record(id, march(first), count(10, 1))
 }
 
 test "words that are edited again count from the second edit" {
   var board = small_board()
   _ = board.reword(1, "Rye", march(5))
   _ = board.reword(1, "Dark rye", march(9))
-  expect board.record(1, march(8), count(10, 1)) fails :before_edit
+  expect board.record(1, march(9), count(10, 1)) fails :before_edit
+}
+
+test "a further edit never brings the first day forward, even if the clock has gone back" {
+  var board = small_board()
+  board.retire(2)
+  id = board.reword(2, "Rye", march(9))
+  (today, first_day) = each((7, 10), (9, 10), (10, 10), (11, 11))
+  expect board.reword(id, "Dark rye", march(today)) == id
+  expect board.cards[id].edit_starts_on == march(first_day)
 }
 
 test "a saved board isn't read if edited words have a trial or counts from before the edit" {
   var board = small_board()
-  id = board.reword(each(1, 2), "Rye", march(9))
+  id = board.reword(each(1, 2), "Rye", march(8))
   if id == 1 { record(edit board, id, [(9, 10, 1)]) }
   saved = json.encode(board)
   expect json.try_decode<Board>(saved) == board

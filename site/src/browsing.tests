@@ -62,3 +62,8 @@ pub fn open_trial(views: Int = 2000, days: Int = 2) -> BrowserTab {
 pub fn save_day(tab: BrowserTab, day: Int, for_a: Str, for_b: Str) {
   save_rows(tab, "2027-02-{day},A,{for_a}\n2027-02-{day},B,{for_b}")
 }
+
+// Why a row is skipped if it's too early for edited words, which begin on this day of March.
+pub fn too_early(day: Int) -> Text {
+  "Its words were edited, so it takes counts from Mar {day}, 2027. If they were really running before that, add them as a new draft."
+}

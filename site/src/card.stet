@@ -44,6 +44,11 @@ pub fn Card.had_words_on(self, date: Date) -> Bool {
   edit_day.day_number() <= date.day_number()
 }
 
+// The first day, from this one on, that belongs to the card's words.
+pub fn Card.soonest_day(self, from: Date) -> Date {
+  if @edit_starts_on is some(edit_day) and from < edit_day { edit_day } else { from }
+}
+
 pub fn Card.accepts_day(self, date: Date) -> Bool {
   claim result == (@had_words_on(date) and not (@plan is some(plan) and date < plan.first_day))
 

@@ -1,5 +1,6 @@
 // A card as it looks on the board.
 import icons { Icon }
+import locale
 import ./card { Card }
 import ./card_menu { CardMenu }
 import ./counts { Total }
@@ -44,6 +45,9 @@ view ChallengerBody(card: Card) {
   comparison = comparison_for(store.board, card) else return
   rival = rival_of(store.board, card)?.letter() else return
 
+  if store.today < comparison.plan.first_day {
+    <p class="note begins">"Its trial begins on {locale.date(comparison.plan.first_day)}."</p>
+  }
   <LiftGauge comparison={comparison} rival={rival}/>
 
   running = pace.running_count(store.board)

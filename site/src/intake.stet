@@ -19,7 +19,7 @@ pub type Problem =
   | not_quite_edited_words(CardId)
   | not_running(CardId)
   | before_first_day(Date)
-  | before_edit(Date)
+  | before_edit(first_day_taken: Date)
   | not_a_count
   | more_clicks_than_views
   | disagrees
@@ -263,12 +263,12 @@ fn read_entry(board: Board, row: Row, calendar: Calendar) -> Entry {
   date = read_date(row.date, calendar) else fail Problem.not_a_date
   if date > calendar.today { fail Problem.in_the_future }
   card = running_card(board, row)
-  if card.plan is some(plan) and not card.accepts_day(date) {
-    fail Problem.before_first_day(plan.first_day)
+  if card.edit_starts_on is some(edit_day) and not card.had_words_on(date) {
+    fail Problem.before_edit(card.plan?.first_day else edit_day)
   }
 
-  if card.edit_starts_on is some(edit_day) and not card.had_words_on(date) {
-    fail Problem.before_edit(edit_day)
+  if card.plan is some(plan) and not card.accepts_day(date) {
+    fail Problem.before_first_day(plan.first_day)
   }
 
   views = read_whole(row.views) else fail Problem.not_a_count

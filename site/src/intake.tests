@@ -51,19 +51,27 @@ test "a repeated row counts once, and rows that disagree don't count at all" {
 
 test "an old wording's rows never reach the new one" {
   var board = small_board()
-  _ = board.reword(2, "Warm Bread", march(9))
+  _ = board.reword(2, "Warm Bread", march(8))
   expect effects(board, "today,Warm bread,100,3\ntoday,B,100,3\nyesterday,Warm Bread,100,3")
-    == [:skipped(:not_running(2)), :skipped(:not_running(2)), :skipped(:before_first_day(march(9)))]
+    == [:skipped(:not_running(2)), :skipped(:not_running(2)), :skipped(:before_edit(march(9)))]
   expect effects(board, "today,warm bread,100,3") == [:skipped(:several_headlines)]
 }
 
-test "nor do they once no card has the old words" {
+test "a row from before an edit gives the first day that its card takes" {
+  var board = small_board()
+  _ = board.reword(3, "Rye", march(4))
+  board.start(3, Plan { ..usual_plan, first_day: march(6) })
+  expect effects(board, "2026-03-03,Rye,9,1\n2026-03-04,Rye,9,1")
+    == [:skipped(:before_edit(march(6))), :skipped(:before_first_day(march(6)))]
+}
+
+test "an old wording's rows don't reach the new one once no card has the old words" {
   var board = small_board()
   id = each(1, 2)
   (old_words, new_words) = (copy board.cards[id].words, board.cards[id].words.upper_ascii())
 
   // A favorite with no counts yet is edited in place, and a challenger's old card can be deleted.
-  edited = board.reword(id, Words(new_words), march(9))
+  edited = board.reword(id, Words(new_words), march(8))
   if edited != id { board.delete(id) }
   expect effects(board, "today,{old_words},900,90\ntoday,{new_words},90,9")
     == [:skipped(:not_quite_edited_words(edited)), :adds(entry(edited, 9, 90, 9))]

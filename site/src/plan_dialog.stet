@@ -26,7 +26,7 @@ pub view PlanDialog(card: Card, spot: Spot) {
   var chosen_lift: Int? = usual_lift
   var own_sample: Sample? = none
   var days: Days? = 7
-  var first_day: Date? = store.today
+  var first_day: Date? = card.soonest_day(store.today)
 
   live sample = if @chosen_lift is some(lift) { sample_for(lift) } else { @own_sample }
 
@@ -105,7 +105,7 @@ pub view PlanDialog(card: Card, spot: Spot) {
             type="date"
             required
             min={card.edit_starts_on.map(day => "{day}")}
-            max="{store.today}"
+            max="{card.soonest_day(store.today)}"
             value={edit @first_day}
           />
         </label>
@@ -114,7 +114,7 @@ pub view PlanDialog(card: Card, spot: Spot) {
           and @first_day is some(first)
           and not card.had_words_on(first) {
         <p class="danger too-early" role="status">
-          "These words were written on {locale.date(day)}, so their trial can't begin before that."
+          "These words were edited, so their trial can't begin before {locale.date(day)}."
         </p>
       }
       <Slowdown newcomer="This challenger" daily_views={@daily_views}/>

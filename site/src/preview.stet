@@ -86,7 +86,7 @@ fn problem_text(problem: Problem) -> Text {
       "{letter_for(id)} was edited, so match its capitals or use its letter."
     :not_running(id) => "{letter_for(id)} isn't running."
     :before_first_day(first_day) => "Its trial only began on {locale.date(first_day)}."
-    :before_edit(edit_day) => "Its words were only written on {locale.date(edit_day)}."
+    :before_edit(first_day) => "Its words were edited, so it takes counts from {locale.date(first_day)}. If they were really running before that, add them as a new draft."
     :not_a_count => "Views and clicks are whole numbers, up to a billion."
     :more_clicks_than_views => "It has more clicks than views."
     :disagrees => "Another row gives this day different counts."

@@ -22,7 +22,8 @@ pub view Primer() {
       <h2>"New words, new trial"</h2>
       <p>
         "Clicks belong to the words that earned them. Change so much as a comma, and the new wording"
-        " starts from nothing."
+        " starts from nothing. If the old words have run, it starts the next day, since today's counts"
+        " may hold their clicks."
       </p>
     </section>
   </footer>

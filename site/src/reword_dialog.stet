@@ -1,4 +1,5 @@
 // Edits a headline's words, after saying what that does to its trial.
+import locale
 import widgets/dialog
 import ./card { Card, tidy }
 import ./moves
@@ -44,18 +45,19 @@ pub view RewordDialog(card: Card) {
 }
 
 fn consequence(card: Card) -> Text {
+  first_day = locale.date(store.board.start_of_edit(card, store.today))
   if not card.has_history() {
-    return "New words take no counts for the days before today. If they've already been running, add them as a new draft."
+    return "New words take no counts for the days before {first_day}. If they've already been running, add them as a new draft."
   }
 
   letter = card.letter()
   if store.board.favorite_id == card.id {
-    return "New words haven't won anything. {letter} stays the favorite, and they get a card and a trial of their own, with no clicks."
+    return "New words haven't won anything. {letter} stays the favorite, and they get a card of their own, with no clicks. Their trial can begin on {first_day}."
   }
 
   match card.stage {
-    :testing => "New words start a new trial today, with the same sample size and no clicks. {letter} retires with its counts."
-    :draft => "New words become a fresh draft, with no clicks. {letter} retires with its counts."
-    :kept | :retired => "New words become a fresh draft, with no clicks. {letter} stays as it is."
+    :testing => "New words start a new trial on {first_day}, with the same sample size and no clicks. {letter} retires with its counts."
+    :draft => "New words become a fresh draft, with no clicks, whose trial can begin on {first_day}. {letter} retires with its counts."
+    :kept | :retired => "New words become a fresh draft, with no clicks, whose trial can begin on {first_day}. {letter} stays as it is."
   }
 }

@@ -1,14 +1,9 @@
 import test_tabs { css, open_tab, wait }
 import ./browsing {
-  add_draft, choose, edit_words, layout, on_card, open_trial, paste_field, save_rows,
+  add_draft, choose, edit_words, layout, on_card, open_trial, paste_field, save_rows, too_early,
 }
 
 with test_tabs
-
-// Why a row is skipped if it's too early for edited words, which begin on this day of March.
-fn too_early(day: Int) -> Text {
-  "Its words were edited, so it takes counts from Mar {day}, 2027. If they were really running before that, add them as a new draft."
-}
 
 test "a winner with one word changed starts over, and its old rows can't be pasted back" {
   tab = open_tab("/")
@@ -20,8 +15,7 @@ test "a winner with one word changed starts over, and its old rows can't be past
 
   tab.click("Add counts")
   tab.type(paste_field, "today,Your first sourdough in three lazy steps,9,1\nyesterday,I,9,1")
-  expect tab.texts(css("td .danger"))
-    == ["D isn't running.", "Its trial only began on Mar 1, 2027."]
+  expect tab.texts(css("td .danger")) == ["D isn't running.", too_early(2)]
 }
 
 test "a reworded favorite has to challenge its old words" {
@@ -52,18 +46,22 @@ test "blank words, or the same ones with more spaces, don't end a trial" {
 test "a favorite's new words can't be backdated to take the old words' rows" {
   tab = open_tab("/")
   edit_words(tab, "B", "One Good Loaf, Every Weekend")
-  tab.type("First day", "2027-02-08")
+  tab.type("First day", each("2027-02-08", "2027-03-01"))
   expect tab.texts(css(".too-early"))
-    == ["These words were written on Mar 1, 2027, so their trial can't begin before that."]
+    == ["These words were edited, so their trial can't begin before Mar 2, 2027."]
   tab.click("Start the trial")
   expect layout(tab) == "IHGF | DE | BA | C"
-  tab.type("First day", "2027-03-01")
+  tab.type("First day", "2027-03-02")
   expect tab.count(css(".too-early")) == 0
   tab.click("Start the trial")
 
+  wait(24h)
   tab.click("Add counts")
-  tab.type(paste_field, "2027-02-20,One Good Loaf, Every Weekend,2110,82\ntoday,I,9,1")
-  expect tab.texts(css("td .danger")) == ["Its trial only began on Mar 1, 2027."]
+  tab.type(
+    paste_field,
+    "2027-02-20,One Good Loaf, Every Weekend,2110,82\nyesterday,I,9,1\ntoday,I,9,1",
+  )
+  expect tab.texts(css("td .danger")) == [too_early(2), too_early(2)]
   expect tab.is_visible("Save 1 row")
 }
 
@@ -74,9 +72,13 @@ test "nor can they take those rows by becoming the favorite without a trial" {
   choose(tab, "I", "Make it the favorite")
   tab.click("Keep it anyway")
   tab.reload()
+  wait(24h)
   tab.click("Add counts")
-  tab.type(paste_field, "2027-02-20,One Good Loaf, Every Weekend,2110,82\ntoday,I,9,1")
-  expect tab.texts(css("td .danger")) == ["Its words were only written on Mar 1, 2027."]
+  tab.type(
+    paste_field,
+    "2027-02-20,One Good Loaf, Every Weekend,2110,82\nyesterday,I,9,1\ntoday,I,9,1",
+  )
+  expect tab.texts(css("td .danger")) == [too_early(2), too_early(2)]
   expect tab.is_visible("Save 1 row")
 }
 
@@ -102,7 +104,7 @@ test "a copy of edited words can't be backdated either" {
   tab.click("Keep it anyway")
   tab.click("Add counts")
   tab.type(paste_field, "yesterday,A forgiving loaf,9,1")
-  expect tab.texts(css("td .danger")) == ["Its words were only written on Mar 1, 2027."]
+  expect tab.texts(css("td .danger")) == [too_early(1)]
 }
 
 test "an edited challenger takes no row for the day of the edit, and begins the next" {
@@ -147,4 +149,11 @@ test "a draft that never ran loses no day by being edited" {
   tab.click("Start the trial")
   save_rows(tab, "today,Hot toast,1000,50\ntoday,A,1000,40")
   expect on_card(tab, "C", ".rates") == "5.00% clicked, against 4.00% for A"
+}
+
+test "the dialog gives the first day that the new words would take" {
+  tab = open_tab("/")
+  (letter, day) = each(("B", 2), ("C", 2), ("D", 2), ("G", 1))
+  choose(tab, letter, "Edit the words")
+  expect tab.has_text(css(".consequence"), "Mar {day}, 2027")
 }

@@ -1,6 +1,6 @@
 import json
 import test_tabs { BrowserTab, css, open_tab, wait }
-import ./browsing { add_draft, choose, edit_words, layout, on_card }
+import ./browsing { add_draft, choose, edit_words, layout, on_card, too_early }
 
 with test_tabs
 
@@ -71,13 +71,13 @@ fn open_just_before_midnight() -> BrowserTab {
 // The day turns before the page's timer has run again, as it does when a laptop is woken.
 fn turn_the_day() { wait(15s) }
 
-test "words that are edited as the day turns take no counts from the day before" {
+test "words that are edited as the day turns take no counts from that day or the one before" {
   tab = open_just_before_midnight()
   turn_the_day()
   edit_words(tab, "D", "Your first sourdough in four lazy steps")
   wait(1m)
   tab.paste("Add counts", "2027-03-01,I,9,1\n2027-03-02,I,9,1")
-  expect tab.texts(css("td .danger")) == ["Its trial only began on Mar 2, 2027."]
+  expect tab.texts(css("td .danger")) == [too_early(3), too_early(3)]
 }
 
 test "every dialog that needs the date has the new one as soon as the day turns" {
@@ -102,13 +102,15 @@ test "every dialog that needs the date has the new one as soon as the day turns"
 
 test "an edit of any kind of card is dated as it's saved, however long it took to write" {
   tab = open_just_before_midnight()
-  choose(tab, each("B", "C", "D", "G"), "Edit the words")
+  (letter, first_day) =
+    each(("B", "2027-03-03"), ("C", "2027-03-03"), ("D", "2027-03-03"), ("G", "2027-03-02"))
+  choose(tab, letter, "Edit the words")
   tab.type(css("dialog textarea"), "Rye")
   turn_the_day()
   tab.press("enter")
   kept = json.decode<Workspace>(tab.stored(:unsent, "workspace") else "")
   edit_days = kept.board.cards.values().filter_map(card => card.edit_starts_on)
-  expect edit_days.map(day => "{day}") == ["2027-03-02"]
+  expect edit_days.map(day => "{day}") == [first_day]
 }
 
 test "the board's name is saved" {

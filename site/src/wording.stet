@@ -112,7 +112,7 @@ pub table refusal_text(refusal: Refusal) -> Str {
   :has_history              => "That card's trial has already been planned."
   :not_running              => "That card isn't running."
   :before_first_day         => "That day is before the trial began."
-  :before_edit              => "That day is before these words were written."
+  :before_edit              => "These words were edited, and that day is too early for them."
 }
 
 // Why someone should think again before making this card the favorite. It's none if they needn't.
