@@ -11,9 +11,7 @@ been tried only in Chromium.
     stet prove          # proves the claims
     stet release        # writes the site to site/dist
 
-## Questions for the owner
-
-The brief doesn't settle these, and each lets through something that it warns against.
+## The owner's decisions
 
 1. **A comparison ends with its sample,** on the earliest shared day, by date, on which that's complete.
    Later days are saved, but don't enter the lift, its range, the rates compared, the progress or any
@@ -21,20 +19,25 @@ The brief doesn't settle these, and each lets through something that it warns ag
    says how many there are. Adding, correcting or clearing counts for the last day or an earlier one
    works it all out again, and may move the last day. That goes for a stopped card too, and against a
    new favorite.
-2. **Words that are edited from ones that have run begin the next day,** since a tool that reports by
+2. **Each shared day adds only the smaller of its two headlines' views to the sample.** The progress,
+   the days to go and the slowdown all go by that sum. The limit is that one view still makes a day
+   count as run, so it's one of the planned shared days, and the lift still uses each day's full counts.
+3. **Words that are edited from ones that have run begin the next day,** since a tool that reports by
    slot has the old words' morning in that day's row. That's when the edited card is the favorite, or
    has a plan or counts. The new words can still go into Testing at once, and neither a copy nor a
    further edit makes their day earlier. Any other card's edited words take the day of the edit.
-3. **Should a trial be allowed to begin in the past?** Now it can, for a test that's already under
-   way. So someone can copy a card, plan a sample of its one lucky day, paste that day and be told "Keep".
-4. **Each shared day adds only the smaller of its two headlines' views to the sample.** The progress,
-   the days to go and the slowdown all go by that sum. The limit is that one view still makes a day
-   count as run, so it's one of the planned shared days, and the lift still uses each day's full counts.
-5. **Should words that were edited before edits had dates be given one?** Now they have none, and can
-   take earlier counts. So can any edit after a rollback to that build. Dating them on first sight
-   would refuse some good counts.
-6. **Should a saved board that can't be read be offered as a download?** Now the page says so and shows
-   the example. At the next change, the old text is set aside in the browser, out of the page's reach.
+   That includes a fresh copy of a running card, which has no plan or counts of its own.
+4. **A trial may begin in the past,** for a test that's already under way. So nothing stops someone
+   from copying a card, and planning a sample of its one lucky day.
+5. **Words that were edited before edits had dates have none,** and can take earlier counts.
+6. **A saved board that can't be read isn't offered back.** The page says so and shows the example. At
+   the next change, the old text is set aside in the browser, out of the page's reach.
+7. **Every edit counts,** even of a typo in a draft, since the board can't tell which words really ran.
+   A row that's too early for an edit is skipped. Its reason gives the first day that the card takes,
+   and says that words which were really running belong on a new draft.
+
+Older boards and backups open with all their cards, plans and counts. The first two rules apply to
+them too, so a verdict that they showed may change.
 
 ## Using it
 
@@ -112,7 +115,7 @@ that's its own rival, or counts from before a card's trial or edit. That can't t
 changed a plan or a number by hand. Everything else is only tested, including the sample-size formula,
 the size of a slowdown, saving in the browser, and all that the page draws.
 
-## What was decided
+## What else was decided
 
 The brief leaves these open.
 
@@ -135,8 +138,6 @@ The brief leaves these open.
 - **A paused or retired trial** resumes with its plan and counts. For a rematch, copy it as a new draft.
 - **Edited words** get a new card if the old ones have a plan or counts. A challenger's old words
   retire. A favorite stays the favorite, and its new words have to challenge it.
-- **Every edit counts,** even of a typo in a draft, since the board can't tell which words really ran.
-  To enter earlier counts for words that have been running all along, add them as a new draft.
 - **The slowdown** assumes that a typical day's views, the median of the last seven days with counts,
   are split evenly among the running headlines, and that none of them stops.
 - **Unsaved counts,** pasted or typed, are still there when the dialog is opened again, until a reload.
