@@ -78,10 +78,8 @@ pub proof fn shared_days_begin_alike(was: (Counts, Counts), now: (Counts, Counts
   claim at < after.size and every i in 0..=at { after[i] == before[i] }
 
   if at > 0 { shared_days_begin_alike(was, now, at - 1) }
-  prove after.any(day => day.date == before[at].date)
   prove at < after.size and after[at].date.day_number() <= before[at].date.day_number()
   prove before.any(day => day.date == after[at].date)
-  prove after[at].date == before[at].date
 }
 
 // Counts added up over several days.
