@@ -57,8 +57,8 @@ is saved in this browser, and the board's menu downloads or opens a backup.
 
 **Days when only one of two headlines ran never enter their comparison.**
 - It's proved that a comparison holds each day on which both headlines have counts, up to the one that
-  completes its sample, once, with their own numbers, and no other day, and that the totals add up
-  just those. It's proved that the days listed as compared are those too.
+  completes its sample, once, with their own numbers, and no other day, that the totals add up
+  just those, and that just those are marked as compared for Evidence.
 - It's proved that a challenger is compared with the current favorite, and a kept, retired or paused
   card with the one that was the favorite when it left Testing. If that's deleted, it has no comparison.
 - The lift and its range are worked out from those days alone. Their arithmetic is only tested,
@@ -66,7 +66,7 @@ is saved in this browser, and the board's menu downloads or opens a backup.
 
 **No winner is recommended before the sample size set at the start is reached.** A card has *won* once
 its shared days' smaller views add up to the planned views, over at least the planned number of days,
-and its whole range is above zero. These are proved, taking the range as it's given:
+and its whole range over that sample is above zero. These are proved, taking the range as it's given:
 - A challenger is told "Continue" until its sample is in. Then it's told "Keep" if it has won, and
   "Retire" if it hasn't.
 - The favorite is told "Retire" exactly if a challenger has won, and the heir that it's offered is a
@@ -139,7 +139,8 @@ The brief leaves these open.
 - **Edited words** get a new card if the old ones have a plan or counts. A challenger's old words
   retire. A favorite stays the favorite, and its new words have to challenge it.
 - **The slowdown** assumes that a typical day's views, the median of the last seven days with counts,
-  are split evenly among the running headlines, and that none of them stops.
+  are split evenly among the running headlines, and that none of them stops. The days to go assume
+  that too, and don't include the wait for a trial that begins tomorrow.
 - **Unsaved counts,** pasted or typed, are still there when the dialog is opened again, until a reload.
 
 ## The code
