@@ -1,6 +1,11 @@
 // Steps that the page tests share.
+import json
 import test_tabs { BrowserTab, css, open_tab }
+import time { Date }
+import ./board { Board }
 import ./card { Stage }
+import ./plan { Days, Plan, Sample }
+import ./workspace { Workspace }
 
 // The letters of the cards in each column, as in "DC | B | A | ".
 pub fn layout(tab: BrowserTab) -> Text {
@@ -44,17 +49,14 @@ pub fn save_rows(tab: BrowserTab, rows: Str) {
 }
 
 // Opens a new board. A is the favorite, and B has challenged it since Feb 20 with this plan.
-pub fn open_trial(views: Int = 2000, days: Int = 2) -> BrowserTab {
+pub fn open_trial(views: Sample = 2000, days: Days = 2) -> BrowserTab {
+  first_day = Date.of(2027, 2, 20) else panic("it's a date")
+  var board = Board()
+  board.keep(board.add_draft("Fresh bread"))
+  board.start(board.add_draft("Warm bread"), Plan { first_day, views, days })
   tab = open_tab("/")
-  tab.click("Start my own board")
-  for words in ["Fresh bread", "Warm bread"] { add_draft(tab, words) }
-  choose(tab, "A", "Make it the favorite")
-  choose(tab, "B", "Start a trial")
-  tab.click("Other")
-  tab.type("Views for each headline", "{views}")
-  tab.type("Shared days, at least", "{days}")
-  tab.type("First day", "2027-02-20")
-  tab.click("Start the trial")
+  tab.store(:unsent, "workspace", json.encode(Workspace { board }))
+  tab.reload()
   tab
 }
 

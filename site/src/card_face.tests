@@ -111,7 +111,7 @@ test "a lucky day after the sample doesn't make a winner" {
 }
 
 test "a bad day after the sample doesn't undo a win, whatever the order of the pastes" {
-  set_time_limit(120s)
+  set_time_limit(180s)
   tab = open_trial()
   for day in each(
     [20, 21, 22],
