@@ -15,10 +15,10 @@ been tried only in Chromium.
 
 1. **A comparison ends with its sample,** on the earliest shared day, by date, on which that's complete.
    Later days are saved, but don't enter the lift, its range, the rates compared, the progress or any
-   advice. Evidence lists them as after the sample, whether one headline ran or both, and the card
-   says how many there are. Adding, correcting or clearing counts for the last day or an earlier one
-   works it all out again, and may move the last day. That goes for a stopped card too, and against a
-   new favorite.
+   advice. Evidence lists them as after the sample, whether one headline ran or both, and any card but
+   the favorite says how many there are. Adding, correcting or clearing counts for the last day or an
+   earlier one works it all out again, and may move the last day. That goes for a stopped card too,
+   and against a new favorite.
 2. **Each shared day adds only the smaller of its two headlines' views to the sample.** The progress,
    the days to go and the slowdown all go by that sum. The limit is that one view still makes a day
    count as run, so it's one of the planned shared days, and the lift still uses each day's full counts.
@@ -52,6 +52,40 @@ A first visit shows an example with made-up numbers. Play with that, or press **
 
 Cards also move from their menus, or by the keys from their handles. Ctrl+Z undoes a change. The board
 is saved in this browser, and the board's menu downloads or opens a backup.
+
+## An ad tool's report
+
+Paste it as it comes, and explain it once in **Add counts**. Plain four-cell rows need none of this.
+
+**Columns.** Point to the header line, and choose four different columns for the date, headline, views
+and clicks, even if the board had recognized others. It remembers that for the header until you change
+it. A title or a line of totals is shown as skipped. A date may have a weekday or a time, and is taken
+as written, whatever its time zone.
+
+**Parts of a day.** Mark any other columns as splitting a day. Rows for one card and day that differ in
+those cells, or in their time, are parts. They're added up, and the preview shows the total and its
+number of parts.
+- Other rows for one card and day count once if their counts and unused cells agree. Otherwise they're
+  skipped.
+- If a row that's known to be for a card and day is skipped, so are all of that day's parts.
+- The total replaces what the board has for that day, and is never added to it. A part with zero views
+  adds nothing, and only a total of zero clears the day.
+- **The board can't tell a subtotal from a part, or know of a part that wasn't pasted.** A row for
+  "All devices" is added to the rest, and a day's Mobile row, pasted alone, replaces the whole day.
+
+**Your tool's names.** Say which running card a name means, and from which day, which starts as the
+earliest of its rows. If you later give it to another card, it means that one from the new day on, and
+earlier days keep their meaning.
+- A name is matched exactly. A card's exact words come first, then a name, then a letter. A card's
+  words can't be made a name.
+- Editing a challenger passes its names to its new card, from that card's first day. No other new card
+  or copy gets any.
+- Evidence lists a card's names with their days, and can remove one. Removing a name, or deleting its
+  card, leaves those days with no card.
+- No change to names moves saved counts, and a named row meets the same checks as any other.
+
+Column choices and names are saved with the rows, as one step for Undo, and Cancel saves none of them.
+They're in backups.
 
 ## Its rules
 
