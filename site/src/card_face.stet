@@ -79,7 +79,6 @@ view FavoriteBody(card: Card) {
 
   if card.plan is not none {
     <p class="note story">{wording.trial_outcome(store.board, card)}</p>
-    <DaysAfterSample card={card}/>
   }
   <p class="note record">
     if card.counts.is_empty() {

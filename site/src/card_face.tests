@@ -41,9 +41,15 @@ test "the favorite and the stopped cards say how they got there" {
   expect on_card(tab, "B", ".reason") == "D beat it over a full sample."
   expect on_card(tab, "B", ".record") == "4.01% clicked, over all 19 days that it has run."
   expect on_card(tab, "B", ".story") == "It beat A over its full sample."
-  expect on_card(tab, "B", ".after-sample") == "Its result doesn't count 11 days after the sample."
   expect on_card(tab, "C", ".story") == "It lost to A over its full sample."
   expect on_card(tab, "A", ".advice") == ""
+}
+
+test "the favorite's days after its sample are in Evidence, and not on its card" {
+  tab = open_tab("/")
+  expect on_card(tab, "B", ".after-sample") == "" and on_card(tab, "D", ".after-sample") != ""
+  tab.click("Evidence for B")
+  expect tab.count(css("dialog td span", text: "After the sample")) == 11
 }
 
 test "a challenger that only had more of a good day isn't kept, and the card says why" {
