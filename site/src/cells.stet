@@ -1,12 +1,14 @@
 // Reads dates and numbers as spreadsheets and analytics tools write them.
-import time { Date }
+import time { Date, TimeOfDay }
 import unicode
 
 // What a date such as "yesterday" or 3/4/2026 has to be read against.
 pub data Calendar { today: Date, is_month_first: Bool }
 
+// The date is taken as it's written, whatever weekday, time or time zone comes with it.
 pub fn read_date(cell: Str, calendar: Calendar) -> Date? {
-  text = unicode.lower(cell.trim())
+  lowered = unicode.lower(cell.trim())
+  text = without_weekday(cut_time(lowered).0)
   if text == "today" { return calendar.today }
   if text == "yesterday" { return calendar.today.plus_days(-1) }
 
@@ -33,6 +35,81 @@ fn date_of(year: Str, month: Str, day: Str) -> Date? {
 fn month_named(word: Str) -> Int? {
   if word.size < 3 { return none }
   (try time.month_names.find_where(name => name.lower_ascii().starts_with(word))) + 1
+}
+
+const weekdays = ["monday", "tuesday", "wednesday", "thursday", "friday", "saturday", "sunday"]
+const gaps = ascii_set(" ,.-()")
+
+fn is_weekday(word: Str) -> Bool {
+  word.size >= 3 and weekdays.any(name => name.starts_with(word))
+}
+
+fn without_weekday(text: Str) -> Str {
+  (first, after) = unicode.split_prefix_where(text, unicode.is_letter)
+  if is_weekday(first) { return after.trim_start_chars(gaps) }
+  (before, last) = unicode.split_suffix_where(text.trim_end_chars(gaps), unicode.is_letter)
+  if is_weekday(last) { before.trim_end_chars(gaps) } else { text }
+}
+
+// Splits a cell in lower case before the hour of a time such as 9:30 or 9 pm.
+fn cut_time(text: Str) -> (Str, Str) {
+  through_hour = if text.has(':') {
+    text.cut(':').0
+  } else {
+    unicode.trim(text.strip_suffix("am") else text.strip_suffix("pm") else return (text, ""))
+  }
+
+  date = unicode.split_suffix_where(through_hour, c => c.is_digit()).0
+  (unicode.trim(date.trim_suffix("t")).trim_suffix(" at").trim_suffix(","), text[date.size..])
+}
+
+// A time only tells a day's parts apart. It has its zone, since an hour repeats as clocks go back.
+pub data Time { second: Int = 0, fraction: Text = "", zone: Text = "" }
+
+// Reads the time in a date's cell. A date alone is at midnight, as spreadsheets have it.
+pub fn read_time(cell: Str) -> Time? {
+  lowered = unicode.lower(cell.trim())
+  written = cut_time(lowered).1
+  if written.is_empty() { return Time {} }
+
+  packed = unicode.words(written).join("").replace("a.m.", "am").replace("p.m.", "pm")
+  (clock, rest) = unicode.split_prefix_where(packed, c => c.is_digit() or c is ':' | '.')
+  (whole, fraction) = clock.cut('.')
+  (hour, minute, second) = match whole.split(':').list() {
+    [hours] => (hours, "0", "0")
+    [hours, minutes] => (hours, minutes, "0")
+    [hours, minutes, seconds] => (hours, minutes, seconds)
+    else => return none
+  }
+
+  var hours = try hour.parse_digits(10), zone = rest
+  if (rest.strip_prefix("am") else rest.strip_prefix("pm")) is some(after)
+      and hours <= 12
+      and not rest.starts_with("america") {
+    hours = hours % 12 + if rest.starts_with("pm") { 12 } else { 0 }
+    zone = after
+  }
+
+  of_day = try TimeOfDay.of(hours, try minute.parse_digits(10), try second.parse_digits(10))
+  Time {
+    second: of_day.ms_since_midnight() / 1000,
+    fraction: (fraction else "").trim_end_chars(zeros),
+    zone: try zone_named(zone),
+  }
+}
+
+const zeros = ascii_set("0")
+
+// Spells each zone in one way, and UTC as nothing. It's none for more than a zone, such as the
+// second date of a range.
+fn zone_named(written: Str) -> Text? {
+  (name, offset) = unicode.split_prefix_where(written.cut('(').0, c => c is 'a'..='z' | '/' | '_')
+  place = if name is "z" | "utc" | "gmt" { "" } else { name }
+  if offset.is_empty() { return place }
+  digits = (offset.strip_prefix("+") else try offset.strip_prefix("-")).replace(":", "")
+  if digits.size > 4 { return none }
+  amount = (try digits.parse_digits(10)) * if digits.size <= 2 { 100 } else { 1 }
+  if amount == 0 { place } else { "{place}{offset[..1]}{amount}" }
 }
 
 // Reads 1204, or 1,204 with any usual mark between its thousands. A fraction such as 4.5 is none.

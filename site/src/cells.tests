@@ -25,8 +25,46 @@ test "a date with slashes is read as the reader's language has it, and never swa
 }
 
 test "other things aren't dates" {
-  expect read_date(each("", "Total", "2026-02-30", "March 4", "1/2/345", "ma 4 2026"), american)
-    is none
+  expect read_date(
+    each("", "Total", "Mon", "9:00", "2026-02-30", "March 4", "1/2/345", "ma 4 2026"),
+    american,
+  ) is none
+}
+
+test "a date is taken as written, whatever its weekday, time or zone" {
+  written = each(
+    "Wed, Mar 4, 2026",
+    "Wednesday 4 March 2026",
+    "Wed. 3/4/2026",
+    "2026-03-04 (Wed)",
+    "20260304 Wednesday",
+    "2026-03-04T23:30:00-08:00",
+    "2026-03-04T00:30:00.250+14:00",
+    "3/4/2026 23:59:59.999",
+    "3/4/2026, 9:00\u{202f}PM",
+    "March 4, 2026 at 9 am",
+    "2026-03-04 Wed 09:00 America/Los_Angeles",
+    "Wed Mar 04 2026 09:00:00 GMT-0800 (Pacific Standard Time)",
+  )
+  expect read_date(written, american) == march(4) and read_time(written) is not none
+}
+
+fn time_in(written: Str) -> Time { read_time("2026-03-04 {written}") else panic("it's a time") }
+
+test "one time is the same however it's spelled" {
+  expect time_in(each("21:00:00", "21:00:00.000Z", "9 pm", "9:00 P.M.", "21:00 +00:00"))
+    == time_in("21:00")
+  expect time_in(each("09:00-0800", "9:00 GMT-8")) == time_in("09:00:00-08:00")
+  expect time_in(each("", "12:00 AM")) == time_in("00:00")
+}
+
+test "other times differ, even the hour that repeats as clocks go back" {
+  times = ["1:00", "1:00 PM", "12:00 PM", "", "1:01", "1:00:01", "1:00:00.5", "1:00-07", "1:00-08"]
+  expect Set.of(times.map(time_in)).size == times.size
+}
+
+test "a time that no clock shows, or a range of days, isn't a time" {
+  expect read_time("2026-03-04 {each("25:00", "9:60", "9:", "0:00 - 2026-03-05 0:00")}") is none
 }
 
 test "thousands may be grouped" {
@@ -44,5 +82,7 @@ test "three decimals aren't taken for thousands, if the thousands have another m
 
 test "no text makes a reader panic" (text: Text) {
   _ = read_date(text, american)
+  _ = read_time(text)
+  _ = read_time("today 9:{text}")
   _ = read_whole(text)
 }

@@ -3,7 +3,7 @@ import time { Date }
 import unicode
 import ./board { Board }
 import ./card { Card, CardId, tidy }
-import ./cells { Calendar, read_date, read_whole }
+import ./cells { Calendar, read_date, read_time, read_whole }
 import ./counts { Count, max_views }
 import ./sheet { Row }
 
@@ -261,6 +261,7 @@ fn read_entry(board: Board, row: Row, calendar: Calendar) -> Entry {
   }
 
   date = read_date(row.date, calendar) else fail Problem.not_a_date
+  if read_time(row.date) is none { fail Problem.not_a_date }
   if date > calendar.today { fail Problem.in_the_future }
   card = running_card(board, row)
   if card.edit_starts_on is some(edit_day) and not card.had_words_on(date) {
