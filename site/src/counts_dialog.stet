@@ -8,7 +8,7 @@ import ./card { Card, CardId, Words }
 import ./cells { Calendar }
 import ./day_fields { DayFields, Typed }
 import ./example
-import ./intake { Line, changes }
+import ./intake { Line, rows_to_save }
 import ./moves
 import ./overlay
 import ./preview { Preview }
@@ -140,7 +140,7 @@ view DayForm() {
 }
 
 view Buttons(lines: List<Line>) {
-  live saved = changes(lines).size
+  live saved = rows_to_save(lines)
   live skipped = lines.count(line => line.effect is :skipped(_))
 
   <footer>
@@ -163,14 +163,14 @@ fn review(rows: [Row]) -> List<Line> {
 
 // Saves every row that isn't skipped, as one step, and returns whether it did.
 fn save(lines: [Line]) -> Bool {
-  entries = changes(lines)
-  if entries.is_empty() { return false }
+  saved = rows_to_save(lines)
+  if saved == 0 { return false }
   store.change(it => intake.save(edit it.board, lines)) catch refusal {
     moves.explain(refusal)
     return false
   }
 
-  toasts.show("Saved {entries.size.with_noun("row", "rows")}.", kind: :success)
+  toasts.show("Saved {saved.with_noun("row", "rows")}.", kind: :success)
   overlay.close()
   true
 }

@@ -211,3 +211,14 @@ test "a typed day outlasts a stray click, Escape or saving a paste, until it's s
   tab.click("Add counts")
   expect (tab.value("Day"), tab.value("Views of E")) == ("2027-02-28", "")
 }
+
+test "the preview shows a day's parts as one total" {
+  tab = open_tab("/")
+  tab.paste("Add counts", "today 9:00,E,700,45\ntoday,B,900,36\ntoday 10:00,E,300,15")
+  expect tab.texts(css(".preview td span")).chunks(6).map(cells => cells.join("|")) == [
+    "1, 3|E · Why is my bread so dense?|Mar 1, 2027|1,000|60|New · total of 2 parts",
+    "2|B · One good loaf, every weekend|Mar 1, 2027|900|36|New",
+  ]
+  tab.click("Save 3 rows")
+  expect on_card(tab, "E", ".amounts") == "6,440 of 10,400 views each · 5 of 7 shared days"
+}

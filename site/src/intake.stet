@@ -5,9 +5,10 @@ import ./board { Board }
 import ./card { Card, CardId, tidy }
 import ./cells { Calendar, read_date, read_time, read_whole }
 import ./counts { Count, max_views }
+import ./parts { Clash, Part, Slot, Sum, add_up, are_consistent, each_once }
 import ./sheet { Row }
 
-// No count means that the headline had no views, and so didn't run that day.
+// A day's total. No count means that the headline had no views, and so didn't run that day.
 pub data Entry { id: CardId, date: Date, count: Count? }
 
 pub type Problem =
@@ -22,18 +23,26 @@ pub type Problem =
   | before_edit(first_day_taken: Date)
   | not_a_count
   | more_clicks_than_views
-  | disagrees
+  | disagrees(Clash)
+  | other_part_skipped
+  | total_too_large
 
 pub type Effect = adds(Entry) | replaces(Entry, Count) | unchanged(Entry) | skipped(Problem)
 
-pub data Line { row: Row, effect: Effect }
+// Each of a day's rows has the same entry, which adds up this many parts.
+pub data Line { row: Row, effect: Effect, parts: Size = 0 }
+
+type Day = (CardId, Date)
+
+// What a row says by itself. Even a bad one may be known to be for a card and day.
+type Reading = good(Day, Part) | bad(Day?, Problem)
 
 pub fn review(board: Board, rows: [Row], calendar: Calendar) -> List<Line> {
-  // Each row gets a line, which either says why it's skipped or has just what the row gave.
+  // Each row gets a line, which either says why it's skipped or is for the row's own card and day.
   claim result.size == rows.size and every at in 0..rows.size { result[at].row == rows[at] }
   claim every line in result {
     if line.effect.entry() is some(entry) {
-      is_reading_of(entry, line.row, calendar)
+      is_on_day(line.row, entry.date, calendar)
         and is_for(board, line.row, entry.id)
         and can_take(board, entry)
     }
@@ -44,60 +53,99 @@ pub fn review(board: Board, rows: [Row], calendar: Calendar) -> List<Line> {
     if line.effect.entry() is some(entry) { is_exact_if_edited(board, line.row, entry.id) }
   }
 
+  // A day's total is the sum of all its parts, each once, whatever the board had for it.
+  spec read = rows.map(row => reading_of(board, row, calendar))
+  claim every line in result {
+    if line.effect.entry() is some(entry) {
+      is_sum_of(entry, line.parts, parts_of(read, (entry.id, entry.date)))
+    }
+  }
+
+  // No day is saved without one of the rows that are known to be for it.
+  claim every line in result {
+    if line.effect.entry() is some(entry) {
+      every other in result {
+        day_of(board, other.row, calendar) != (entry.id, entry.date)
+          or other.effect.entry() == entry
+      }
+    }
+  }
+
   claim all_agree(result)
 
-  // A row is only called unchanged if the board has it, or an earlier row puts it there.
+  // A row is only called unchanged if the board has its day, or an earlier row puts it there.
   claim every at, line in result {
     if line.effect is :unchanged(entry) { is_settled(board, result[..at], entry) }
   }
 
-  var lines = rows.map(row => Line { row, effect: effect_of(board, row, calendar) })
-
-  // Rows that disagree about a day may be parts of it or corrections, so none of them is trusted.
-  var counts_given = Map<(CardId, Date), List<Count?>>()
-  for at, line in lines {
-    invariant every done in 0..at {
-      if lines[done].effect.entry() is some(entry) {
-        counts_given.get((entry.id, entry.date)) is some(given) and given.has(entry.count)
-      }
-    }
-
-    entry = line.effect.entry() else continue
-    edit given = counts_given.get_or_insert((entry.id, entry.date), [])
-    if not given.has(entry.count) { given.push(entry.count) }
+  // A day that the board already has is never called a change.
+  claim every line in result {
+    if line.effect.change() is some(entry) { not holds(board, entry) }
   }
 
-  spec read = lines
-  var seen = Set<(CardId, Date)>()
-  for at, edit line in lines {
-    invariant every done in 0..at {
-      if lines[done].effect.entry() is some(entry) {
-        read[done].effect.entry() == entry and counts_given.get((entry.id, entry.date))?.size == 1
-      }
-    }
-
-    invariant every day in seen {
-      counts_given.get(day) is some(given)
-        and (given.size != 1
-          or is_settled(board, lines[..at], Entry { id: day.0, date: day.1, count: given[0] }))
-    }
-
-    invariant every done in 0..at {
-      if lines[done].effect is :unchanged(entry) { is_settled(board, lines[..done], entry) }
-    }
-
-    entry = line.effect.entry() else continue
-    day = (entry.id, entry.date)
-    if counts_given[day].size > 1 {
-      line.effect = :skipped(:disagrees)
-    } else if seen.has(day) {
+  readings = rows.map(row => reading_of(board, row, calendar))
+  sums = sums_by_day(readings)
+  var lines = List<Line>(), seen = Set<Day>()
+  for at, row in rows {
+    var line = line_for(board, row, readings[at], sums)
+    if line.effect.entry() is some(entry) and not seen.add((entry.id, entry.date)) {
       line.effect = :unchanged(entry)
     }
 
-    seen.add(day)
+    lines.push(line)
   }
 
   lines
+}
+
+// A day that has a bad row has no sum, since it would be short of a part.
+fn sums_by_day(readings: [Reading]) -> Map<Day, Sum> {
+  claim every day, sum in result { sum == add_up(parts_of(readings, day)) }
+  claim every reading in readings {
+    if reading is :bad(some(day), _) { not result.has(day) }
+  }
+
+  var given = Map<Day, List<Part>>(), spoiled = Set<Day>()
+  for reading in readings {
+    match reading {
+      :good(day, part) => given.get_or_insert(day, []).push(part)
+      :bad(some(day), _) => spoiled.add(day)
+      :bad(none, _) => {}
+    }
+  }
+
+  var sums = Map<Day, Sum>()
+  for day, found in given {
+    if not spoiled.has(day) { sums[day] = add_up(found) }
+  }
+
+  sums
+}
+
+fn line_for(board: Board, row: Row, reading: Reading, sums: Map<Day, Sum>) -> Line {
+  match reading {
+    :bad(_, problem) => Line { row, effect: :skipped(problem) }
+    :good(day, part) => {
+      sum = sums.get(day) else return Line { row, effect: :skipped(:other_part_skipped) }
+      count = count_of(sum, part.slot) catch problem {
+        return Line { row, effect: :skipped(problem) }
+      }
+
+      Line {
+        row,
+        effect: effect_of(board, Entry { id: day.0, date: day.1, count }),
+        parts: sum.parts,
+      }
+    }
+  }
+}
+
+// Fails with the reason for skipping the day's row that's in this slot.
+fn count_of(sum: Sum, slot: Slot) -> Count? {
+  if sum.clashes.get(slot) is some(clash) { fail Problem.disagrees(clash) }
+  if not sum.clashes.is_empty() { fail Problem.other_part_skipped }
+  if sum.total.views > max_views { fail Problem.total_too_large }
+  Count.from_numbers(sum.total.views, sum.total.clicks)
 }
 
 pub fn Effect.entry(self) -> Entry? {
@@ -120,6 +168,11 @@ pub fn changes(lines: [Line]) -> List<Entry> {
   claim result.size == lines.count(line => line.effect is :adds(_) | :replaces(_, _))
 
   lines.filter_map(line => line.effect.change())
+}
+
+// A day that changes has a row for each of its parts. A repeated row isn't counted.
+pub fn rows_to_save(lines: [Line]) -> Int {
+  lines.sum(line => if line.effect.change() is none { 0 } else { Int(line.parts) })
 }
 
 // Puts every line that isn't skipped on the board.
@@ -165,12 +218,28 @@ pub fn save(edit board: Board, lines: [Line]) {
   }
 }
 
-// The entry has the row's own date and numbers, and that day has come.
-spec fn is_reading_of(entry: Entry, row: Row, calendar: Calendar) -> Bool {
-  read_date(row.date, calendar) == entry.date
-    and entry.date <= calendar.today
-    and read_whole(row.views) == (entry.count?.views else 0)
-    and read_whole(row.clicks) == (entry.count?.clicks else 0)
+// It's the row's own date, and that day has come.
+spec fn is_on_day(row: Row, date: Date, calendar: Calendar) -> Bool {
+  read_date(row.date, calendar) == date and date <= calendar.today
+}
+
+// The part has the row's own time, numbers and cells.
+spec fn is_reading_of(part: Part, row: Row) -> Bool {
+  read_time(row.date) == part.slot.time
+    and read_whole(row.views) == part.views
+    and read_whole(row.clicks) == part.clicks
+    and row.unused == part.unused
+}
+
+spec fn parts_of(readings: [Reading], day: Day) -> [Part] {
+  readings.flat_map(reading => if reading is :good(own, part) and own == day { [part] } else { [] })
+}
+
+spec fn is_sum_of(entry: Entry, size: Int, given: [Part]) -> Bool {
+  are_consistent(given)
+    and (entry.count?.views else 0) == each_once(given).sum(part => part.views)
+    and (entry.count?.clicks else 0) == each_once(given).sum(part => part.clicks)
+    and size == each_once(given).size
 }
 
 spec fn is_for(board: Board, row: Row, id: CardId) -> Bool {
@@ -233,15 +302,9 @@ spec fn all_agree(lines: [Line]) -> Bool {
   }
 }
 
-fn effect_of(board: Board, row: Row, calendar: Calendar) -> Effect {
-  claim if result.entry() is some(entry) {
-    is_reading_of(entry, row, calendar)
-      and is_for(board, row, entry.id)
-      and can_take(board, entry)
-      and (result is :unchanged(_)) == holds(board, entry)
-  }
+fn effect_of(board: Board, entry: Entry) -> Effect {
+  claim result.entry() == entry and (result is :unchanged(_)) == holds(board, entry)
 
-  entry = read_entry(board, row, calendar) catch problem { return :skipped(problem) }
   match board.cards[entry.id].counts.get(entry.date) {
     some(earlier) if entry.count != earlier => :replaces(entry, earlier)
     none if entry.count is not none => :adds(entry)
@@ -249,7 +312,32 @@ fn effect_of(board: Board, row: Row, calendar: Calendar) -> Effect {
   }
 }
 
-fn read_entry(board: Board, row: Row, calendar: Calendar) -> Entry {
+fn reading_of(board: Board, row: Row, calendar: Calendar) -> Reading {
+  claim match result {
+    :good(day, part) => day_of(board, row, calendar) == day
+      and is_on_day(row, day.1, calendar)
+      and is_for(board, row, day.0)
+      and can_take(board, Entry { id: day.0, date: day.1, count: none })
+      and is_reading_of(part, row)
+      and 0 <= part.clicks <= part.views
+    :bad(day, _) => day_of(board, row, calendar) == day
+  }
+
+  (day, part) = read_part(board, row, calendar) catch problem {
+    return :bad(day_of(board, row, calendar), problem)
+  }
+
+  :good(day, part)
+}
+
+// The running card and the day that a row is known to be for, whatever else is wrong with it.
+fn day_of(board: Board, row: Row, calendar: Calendar) -> Day? {
+  date = try read_date(row.date, calendar)
+  card = running_card(board, row) catch _ { return none }
+  (card.id, date)
+}
+
+fn read_part(board: Board, row: Row, calendar: Calendar) -> (Day, Part) {
   named = [
     ("date", row.date),
     ("headline", row.with_quotes else row.headline),
@@ -261,7 +349,7 @@ fn read_entry(board: Board, row: Row, calendar: Calendar) -> Entry {
   }
 
   date = read_date(row.date, calendar) else fail Problem.not_a_date
-  if read_time(row.date) is none { fail Problem.not_a_date }
+  time = read_time(row.date) else fail Problem.not_a_date
   if date > calendar.today { fail Problem.in_the_future }
   card = running_card(board, row)
   if card.edit_starts_on is some(edit_day) and not card.had_words_on(date) {
@@ -276,7 +364,7 @@ fn read_entry(board: Board, row: Row, calendar: Calendar) -> Entry {
   clicks = read_whole(row.clicks) else fail Problem.not_a_count
   if views > max_views { fail Problem.not_a_count }
   if clicks > views { fail Problem.more_clicks_than_views }
-  Entry { id: card.id, date, count: Count.from_numbers(views, clicks) }
+  ((card.id, date), Part { slot: Slot { time }, views, clicks, unused: row.unused })
 }
 
 fn running_card(board: Board, row: Row) -> read Card {

@@ -3,11 +3,11 @@ import fields
 import locale
 import extra/data_table { column }
 import ./card { letter_for }
-import ./intake { Effect, Line, Problem }
+import ./intake { Effect, Entry, Line, Problem }
 import ./store
 
 data PreviewRow {
-  line: Int,
+  lines: Text,
   day: Text,
   headline: Text,
   views: Text,
@@ -20,16 +20,16 @@ PreviewRow is fields.Fields
 
 pub view Preview(lines: List<Line>) {
   // Skipped rows come first, so that none is missed on a later page.
-  live rows = lines.map(line => row_for(line)).sorted_by(row => not row.is_skipped)
+  live rows = rows_for(lines).sorted_by(row => not row.is_skipped)
   live columns = [
-    column("line", "Line", sortable: false, cell_class: "wide-only"),
+    column("lines", "Line", sortable: false, cell_class: "wide-only wrap"),
     column("headline", "Headline", sortable: false, cell_class: "wrap"),
     column("day", "Day", sortable: false),
     column("views", "Views", sortable: false, numeric: true),
     column("clicks", "Clicks", sortable: false, numeric: true),
     column("result", "Result", sortable: false, cell_class: "wrap"),
   ]
-  live table = data_table.table(@rows, row => "{row.line}", @columns)
+  live table = data_table.table(@rows, row => row.lines, @columns)
 
   <data_table.Table table={@table} label="Rows to save" class="preview">
     view cell(row, field) {
@@ -41,10 +41,29 @@ pub view Preview(lines: List<Line>) {
   if @table.page_count > 1 { <data_table.Footer table={@table}/> }
 }
 
+// The rows of a day that has several parts are shown as one, with their total.
+fn rows_for(lines: [Line]) -> List<PreviewRow> {
+  var rows = List<PreviewRow>(), totals = Map<Entry, Int>()
+  for line in lines {
+    if line.parts > 1 and line.effect.entry() is some(entry) {
+      if totals.get(entry) is some(at) {
+        rows[at].lines.add(", {line.row.line}")
+        continue
+      }
+
+      totals[entry] = rows.size
+    }
+
+    rows.push(row_for(line))
+  }
+
+  rows
+}
+
 // A row that could be read is shown as it was understood, and any other as it was written.
 fn row_for(line: Line) -> PreviewRow {
   var shown = PreviewRow {
-    line: line.row.line,
+    lines: "{line.row.line}",
     day: line.row.date,
     headline: line.row.headline,
     views: line.row.views,
@@ -53,6 +72,7 @@ fn row_for(line: Line) -> PreviewRow {
     is_skipped: line.effect is :skipped(_),
   }
 
+  if line.parts > 1 { shown.result.add(" · total of {line.parts.with_commas()} parts") }
   if line.effect.entry() is some(entry) and store.board.cards.get(entry.id) is some(card) {
     shown.day = locale.date(entry.date)
     shown.headline = "{card.letter()} · {card.words}"
@@ -89,6 +109,9 @@ fn problem_text(problem: Problem) -> Text {
     :before_edit(first_day) => "Its words were edited, so it takes counts from {locale.date(first_day)}. If they were really running before that, add them as a new draft."
     :not_a_count => "Views and clicks are whole numbers, up to a billion."
     :more_clicks_than_views => "It has more clicks than views."
-    :disagrees => "Another row gives this day different counts."
+    :disagrees(:counts) => "Another row gives this day different counts."
+    :disagrees(:unused_cells) => "Another row for this day differs in an unused column. If they're parts of the day, mark that column as splitting it."
+    :other_part_skipped => "Another part of this day is skipped, so its total isn't known."
+    :total_too_large => "This day's parts add up to more than a billion views."
   }
 }

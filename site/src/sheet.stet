@@ -4,6 +4,8 @@ import unicode
 import ./card { CardId }
 import ./cells { read_whole }
 
+pub data Cell { column: Text, text: Text }
+
 // A row's cells, as they were written. A cell that's missing is empty. A row that was typed
 // beside a card has that card's id, which is then used in place of `headline`.
 pub data Row {
@@ -16,16 +18,20 @@ pub data Row {
   // The headline before its quotes were taken for CSV's. A spreadsheet copies a cell as it is, so
   // they may have been part of its words.
   with_quotes: Text? = none,
+  // Its other cells, but for the blank ones.
+  unused: List<Cell> = [],
 }
 
-// Which column has what, and how many columns there are.
+// Which column has what, under a header.
 data Layout {
+  header: List<Text> = ["Date", "Headline", "Views", "Clicks"],
   date: Size = 0,
   headline: Size = 1,
   views: Size = 2,
   clicks: Size = 3,
-  width: Size = 4,
 }
+
+fn Layout.uses(self, at: Int) -> Bool { [@date, @headline, @views, @clicks].any(it => it == at) }
 
 pub fn read_rows(text: Str) -> List<Row> {
   // Each line gives one row, unless it's blank, a comment or a header.
@@ -123,11 +129,11 @@ fn layout_named_by(cells: [Text]) -> Layout? {
 
   names = cells.map(cell => unicode.lower(cell.trim()))
   Layout {
+    header: cells.map(cell => "{cell.trim()}"),
     date: try names.find_where(it => it is "date" | "day"),
     headline: try names.find_where(it => it is "headline" | "title" | "variant" | "variation"),
     views: try names.find_where(it => it is "views" | "impressions" | "pageviews" | "page views"),
     clicks: try names.find_where(it => it is "clicks" | "link clicks"),
-    width: cells.size,
   }
 }
 
@@ -136,21 +142,30 @@ fn layout_named_by(cells: [Text]) -> Layout? {
 fn Layout.read(self, line: Int, take cells: List<Text>, separator: csv.Separator) -> Row {
   claim result.line == line and result.id is none
 
+  width = @header.size
+
   // An empty cell at the end is only padding if it can't be a last column that was left empty.
-  is_padded = separator == '\t' or [@date, @headline, @views, @clicks].any(at => at + 1 == @width)
-  while is_padded and cells.size > @width and cells[cells.size - 1].is_blank() { cells.pop() }
-  if cells.size > @width {
-    end = @headline + 1 + cells.size - @width
+  is_padded = separator == '\t' or @uses(width - 1)
+  while is_padded and cells.size > width and cells[cells.size - 1].is_blank() { cells.pop() }
+  if cells.size > width {
+    end = @headline + 1 + cells.size - width
     cells[@headline] = cells[@headline..end].join("{Char(separator)}")
     cells.remove_range(@headline + 1, end)
   }
 
-  cells.grow_by(@width - cells.size, "")
-  Row {
+  cells.grow_by(width - cells.size, "")
+  var row = Row {
     line,
     date: cells[@date].trim(),
     headline: cells[@headline].trim(),
     views: cells[@views].trim(),
     clicks: cells[@clicks].trim(),
   }
+
+  for at, column in @header {
+    if @uses(at) or cells[at].is_blank() { continue }
+    row.unused.push(Cell { column, text: cells[at].trim() })
+  }
+
+  row
 }

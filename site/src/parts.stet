@@ -1,0 +1,65 @@
+// Adds up the rows that a paste has for one card and day.
+import ./cells { Time }
+import ./counts { Total }
+import ./sheet { Cell }
+
+// Which part of its day a row is for.
+pub data Slot { time: Time }
+
+// What a row says about its day. Two rows that say the same are one part.
+pub data Part { slot: Slot, views: Int, clicks: Int, unused: List<Cell> }
+
+// What differs between rows that are for the same slot.
+pub type Clash = counts | unused_cells
+
+// The total only stands if there are no clashes.
+pub data Sum { total: Total, parts: Size, clashes: Map<Slot, Clash> }
+
+pub fn add_up(given: [Part]) -> Sum {
+  claim result.clashes.is_empty() == are_consistent(given)
+  claim if are_consistent(given) {
+    result.total.views == each_once(given).sum(part => part.views)
+      and result.total.clicks == each_once(given).sum(part => part.clicks)
+      and result.parts == each_once(given).size
+  }
+
+  var by_slot = Map<Slot, Part>(), clashes = Map<Slot, Clash>()
+  var total = Total { views: 0, clicks: 0 }, parts: Size = 0
+  for part in given {
+    match by_slot.get(part.slot) {
+      none => {
+        by_slot[part.slot] = part
+        total = Total { views: total.views + part.views, clicks: total.clicks + part.clicks }
+        parts += 1
+      }
+      some(first) if first.unused != part.unused => clashes[part.slot] = :unused_cells
+      some(first) => if first != part and not clashes.has(part.slot) { clashes[part.slot] = :counts }
+    }
+  }
+
+  Sum { total, parts, clashes }
+}
+
+// Rows for the same slot agree in their counts and their unused cells.
+pub spec fn are_consistent(given: [Part]) -> Bool {
+  every one in given {
+    every other in given { one.slot != other.slot or one == other }
+  }
+}
+
+pub spec fn each_once(given: [Part]) -> [Part] {
+  claim every part: Part { result.count_of(part) == if given.has(part) { 1 } else { 0 } }
+
+  last = given.last() else return []
+  earlier = given[..given.size - 1]
+  if earlier.has(last) { each_once(earlier) } else { each_once(earlier) + [last] }
+}
+
+// Neither the order of a day's rows nor repeating them changes what they add up to.
+pub proof fn any_order(one: [Part], other: [Part]) {
+  require every part: Part { one.has(part) == other.has(part) }
+
+  claim are_consistent(one) == are_consistent(other)
+  claim each_once(one).sum(part => part.views) == each_once(other).sum(part => part.views)
+  claim each_once(one).sum(part => part.clicks) == each_once(other).sum(part => part.clicks)
+}
