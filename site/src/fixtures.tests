@@ -3,6 +3,7 @@ import time { Date }
 import ./board { Board }
 import ./card { CardId }
 import ./counts { Count, Counts }
+import ./layout { Layout }
 import ./plan { Plan }
 
 pub fn march(day: Int) -> Date { Date.of(2026, 3, day) else panic("March has no such day") }
@@ -35,4 +36,15 @@ pub fn small_board() -> Board {
 
 pub fn record(edit board: Board, id: CardId, rows: [(Int, Int, Int)]) {
   for date, count in in_march(rows) { board.record(id, date, count) }
+}
+
+pub const report_header = "Reporting starts,Ad name,Device,Impr.,Clicks (all),CTR"
+
+pub const report_layout = Layout {
+  header: ["Reporting starts", "Ad name", "Device", "Impr.", "Clicks (all)", "CTR"],
+  date: 0,
+  headline: 1,
+  views: 3,
+  clicks: 4,
+  splits: [2],
 }

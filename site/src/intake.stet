@@ -228,6 +228,7 @@ spec fn is_reading_of(part: Part, row: Row) -> Bool {
   read_time(row.date) == part.slot.time
     and read_whole(row.views) == part.views
     and read_whole(row.clicks) == part.clicks
+    and row.splits == part.slot.splits
     and row.unused == part.unused
 }
 
@@ -364,7 +365,10 @@ fn read_part(board: Board, row: Row, calendar: Calendar) -> (Day, Part) {
   clicks = read_whole(row.clicks) else fail Problem.not_a_count
   if views > max_views { fail Problem.not_a_count }
   if clicks > views { fail Problem.more_clicks_than_views }
-  ((card.id, date), Part { slot: Slot { time }, views, clicks, unused: row.unused })
+  (
+    (card.id, date),
+    Part { slot: Slot { time, splits: row.splits }, views, clicks, unused: row.unused },
+  )
 }
 
 fn running_card(board: Board, row: Row) -> read Card {

@@ -1,10 +1,14 @@
+import random
 import ./card { Words }
-import ./fixtures { count, march, record, small_board, usual_plan }
+import ./fixtures { count, march, record, report_header, report_layout, small_board, usual_plan }
 import ./plan { Plan }
 import ./sheet { read_rows }
 
 fn lines_for(board: Board, text: Str) -> List<Line> {
-  review(board, read_rows(text), Calendar { today: march(9), is_month_first: true })
+  review(board, read_rows(text, [report_layout]), Calendar {
+    today: march(9),
+    is_month_first: true,
+  })
 }
 
 fn effects(board: Board, text: Str) -> List<Effect> { lines_for(board, text).map(it => it.effect) }
@@ -82,6 +86,11 @@ test "equal counts are only one row if the unused cells agree too" {
   expect changes(lines_for(small_board(), "{text} Mobile")) == [entry(2, 9, 500, 20)]
   expect effects(small_board(), "{text}{each("Desktop", "")}")[each(0, 1)]
     == :skipped(:disagrees(:unused_cells))
+}
+
+test "a day's parts aren't added to a plain row for it, which may be their total" {
+  text = "today,B,1000,40\n{report_header}\ntoday,B,Mobile,600,30,\ntoday,B,Desktop,400,10,"
+  expect effects(small_board(), text).all(effect => effect is :skipped(_))
 }
 
 test "parts may add up to a billion views, and no more" {
@@ -316,4 +325,74 @@ test "a row of thousands is saved with its own numbers, or not at all" (
   } else {
     expect found.size == 1 and found[0] is :skipped(_)
   }
+}
+
+type Device = mobile | desktop
+type Hour = Int where 0 <= it <= 1
+type Letter = a | b
+
+data Reported {
+  letter: Letter,
+  is_today: Bool,
+  hour: Hour,
+  device: Device,
+  views: FewViews,
+  clicks: Hour,
+  has_note: Bool,
+}
+
+fn Reported.day(self) -> (CardId, Int) {
+  (Int(@letter) + 1, if @is_today { 9 } else { 8 })
+}
+
+fn report_of(rows: [Reported]) -> Text {
+  lines = rows.map(it => {
+    time = if it.hour == 0 { "" } else { " {it.hour}:00" }
+    note = if it.has_note { "4%" } else { "" }
+    "{march(it.day().1)}{time},{it.letter.name},{it.device.name},{it.views},{it.clicks},{note}"
+  })
+
+  "{report_header}\n{lines.join("\n")}"
+}
+
+// The ticket's rule, done slowly. It gives a day's views and clicks, or none if it's skipped.
+fn total_of(rows: [Reported], day: (CardId, Int)) -> (Int, Int)? {
+  own = rows.filter(it => it.day() == day)
+  if own.any(it => it.clicks > it.views) { return none }
+  var views = 0, clicks = 0
+  for hour in 0..=1 {
+    for device in Device.all {
+      alike = own.filter(it => it.hour == hour and it.device == device)
+      first = alike.first() else continue
+      if alike.any(it => it != first) { return none }
+      (views, clicks) = (views + first.views, clicks + first.clicks)
+    }
+  }
+
+  (views, clicks)
+}
+
+test "a report's days are saved as the sums of their parts, in any order and however often" (
+  rows: List<Reported>,
+  seed: u8,
+) {
+  var board = awkward_board(), expected = awkward_board()
+  lines = lines_for(board, report_of(rows))
+  for at, it in rows {
+    total = total_of(rows, it.day())
+    expect (lines[at].effect is :skipped(_)) == (total is none)
+    if total is some((views, clicks)) {
+      expected.record(it.day().0, march(it.day().1), Count.from_numbers(views, clicks))
+    }
+  }
+
+  save(edit board, lines)
+  expect board == expected
+
+  var again = rows + rows[..rows.size / 2], rng = random.new(seed)
+  rng.shuffle(edit again)
+  expect changes(lines_for(board, report_of(again))).is_empty()
+  var fresh = awkward_board()
+  save(edit fresh, lines_for(awkward_board(), report_of(again)))
+  expect fresh == expected
 }

@@ -4,13 +4,16 @@ import ./counts { Total }
 import ./sheet { Cell }
 
 // Which part of its day a row is for.
-pub data Slot { time: Time }
+pub data Slot { time: Time, splits: List<Cell> }
+
+fn Slot.columns(self) -> List<Text> { @splits.map(cell => cell.column) }
 
 // What a row says about its day. Two rows that say the same are one part.
 pub data Part { slot: Slot, views: Int, clicks: Int, unused: List<Cell> }
 
-// What differs between rows that are for the same slot.
-pub type Clash = counts | unused_cells
+// Rows for the same slot may differ in their counts or unused cells. Rows from reports that split
+// the day by different columns may overlap, as a phone's views and a country's do.
+pub type Clash = counts | unused_cells | split_columns
 
 // The total only stands if there are no clashes.
 pub data Sum { total: Total, parts: Size, clashes: Map<Slot, Clash> }
@@ -26,6 +29,7 @@ pub fn add_up(given: [Part]) -> Sum {
   var by_slot = Map<Slot, Part>(), clashes = Map<Slot, Clash>()
   var total = Total { views: 0, clicks: 0 }, parts: Size = 0
   for part in given {
+    if part.slot.columns() != given[0].slot.columns() { clashes[part.slot] = :split_columns }
     match by_slot.get(part.slot) {
       none => {
         by_slot[part.slot] = part
@@ -40,10 +44,12 @@ pub fn add_up(given: [Part]) -> Sum {
   Sum { total, parts, clashes }
 }
 
-// Rows for the same slot agree in their counts and their unused cells.
+// The rows split the day by the same columns, and those for the same slot say the same.
 pub spec fn are_consistent(given: [Part]) -> Bool {
   every one in given {
-    every other in given { one.slot != other.slot or one == other }
+    every other in given {
+      one.slot.columns() == other.slot.columns() and (one.slot != other.slot or one == other)
+    }
   }
 }
 

@@ -111,6 +111,7 @@ fn problem_text(problem: Problem) -> Text {
     :more_clicks_than_views => "It has more clicks than views."
     :disagrees(:counts) => "Another row gives this day different counts."
     :disagrees(:unused_cells) => "Another row for this day differs in an unused column. If they're parts of the day, mark that column as splitting it."
+    :disagrees(:split_columns) => "Another report in this paste splits this day differently. Paste one of them."
     :other_part_skipped => "Another part of this day is skipped, so its total isn't known."
     :total_too_large => "This day's parts add up to more than a billion views."
   }

@@ -1,8 +1,8 @@
 // Splits pasted text into rows of a date, a headline, views and clicks.
 import csv
-import unicode
 import ./card { CardId }
 import ./cells { read_whole }
+import ./layout { Layout, layout_for, plain_layout }
 
 pub data Cell { column: Text, text: Text }
 
@@ -18,44 +18,35 @@ pub data Row {
   // The headline before its quotes were taken for CSV's. A spreadsheet copies a cell as it is, so
   // they may have been part of its words.
   with_quotes: Text? = none,
-  // Its other cells, but for the blank ones.
+  // Its cells in the columns that split a day, and all the rest but for the blank ones.
+  splits: List<Cell> = [],
   unused: List<Cell> = [],
 }
 
-// Which column has what, under a header.
-data Layout {
-  header: List<Text> = ["Date", "Headline", "Views", "Clicks"],
-  date: Size = 0,
-  headline: Size = 1,
-  views: Size = 2,
-  clicks: Size = 3,
-}
-
-fn Layout.uses(self, at: Int) -> Bool { [@date, @headline, @views, @clicks].any(it => it == at) }
-
-pub fn read_rows(text: Str) -> List<Row> {
+pub fn read_rows(text: Str, chosen: [Layout] = []) -> List<Row> {
   // Each line gives one row, unless it's blank, a comment or a header.
   claim every index, line in plain(text).lines() {
-    result.count(row => row.line == index + 1) == rows_owed(line, separator_in(plain(text)))
+    result.count(row => row.line == index + 1)
+      == rows_owed(line, separator_in(plain(text), chosen), chosen)
   }
 
   cleaned = plain(text)
-  separator = separator_in(cleaned)
+  separator = separator_in(cleaned, chosen)
   lines = cleaned.lines()
-  var layout = Layout {}, rows = List<Row>()
+  var layout = plain_layout, rows = List<Row>()
   for index, line in lines {
     invariant every at in 0..lines.size {
       rows.count(row => row.line == at + 1)
-        == if at < index { rows_owed(lines[at], separator) } else { 0 }
+        == if at < index { rows_owed(lines[at], separator, chosen) } else { 0 }
     }
 
     if line.is_blank() or is_comment(line) { continue }
     cells = split(line, separator)
-    if layout_named_by(cells) is some(header) {
+    if layout_for(cells, chosen) is some(header) {
       layout = header
     } else {
-      var row = layout.read(index + 1, cells, separator)
-      literal = layout.read(index + 1, split_plainly(line, separator), separator).headline
+      var row = read_row(layout, index + 1, cells, separator)
+      literal = read_row(layout, index + 1, split_plainly(line, separator), separator).headline
       if literal != row.headline { row.with_quotes = literal }
       rows.push(row)
     }
@@ -69,21 +60,21 @@ fn plain(text: Str) -> Text {
   text.replace("\u{feff}", "").replace("\r\n", "\n").replace("\r", "\n")
 }
 
-spec fn rows_owed(line: Str, separator: csv.Separator) -> Int {
-  is_header = layout_named_by(split(line, separator)) is not none
+spec fn rows_owed(line: Str, separator: csv.Separator, chosen: [Layout]) -> Int {
+  is_header = layout_for(split(line, separator), chosen) is not none
   if line.is_blank() or is_comment(line) or is_header { 0 } else { 1 }
 }
 
 const likely_separators: List<csv.Separator> = ['\t', ',', ';', '|']
 
 // Headlines are full of punctuation, so it's the one that gives a header, or else the most counts.
-fn separator_in(text: Str) -> csv.Separator {
+fn separator_in(text: Str, chosen: [Layout]) -> csv.Separator {
   lines = text.lines()
   var best = if text.has('\t') { '\t' } else { csv.guess_separator(text) }, most = 0
   for separator in likely_separators {
     table = lines.map(line => split(line, separator))
-    if table.any(cells => layout_named_by(cells) is not none) { return separator }
-    found = table.count(cells => has_counts(Layout {}.read(1, cells, separator)))
+    if table.any(cells => layout_for(cells, chosen) is not none) { return separator }
+    found = table.count(cells => has_counts(read_row(plain_layout, 1, cells, separator)))
     if found > most { (best, most) = (separator, found) }
   }
 
@@ -121,50 +112,38 @@ fn split_plainly(line: Str, separator: csv.Separator) -> List<Text> {
   line.split(separator).list().map(it => "{it}")
 }
 
-fn layout_named_by(cells: [Text]) -> Layout? {
-  // A row has a number for its clicks, and a header has that column's name.
-  claim if result is not none {
-    cells.any(cell => unicode.lower(cell.trim()) is "clicks" | "link clicks")
-  }
-
-  names = cells.map(cell => unicode.lower(cell.trim()))
-  Layout {
-    header: cells.map(cell => "{cell.trim()}"),
-    date: try names.find_where(it => it is "date" | "day"),
-    headline: try names.find_where(it => it is "headline" | "title" | "variant" | "variation"),
-    views: try names.find_where(it => it is "views" | "impressions" | "pageviews" | "page views"),
-    clicks: try names.find_where(it => it is "clicks" | "link clicks"),
-  }
-}
-
 // Cells beyond the layout's width are taken to be a headline that has the separator in it. If
 // they were really a number such as 12,004, the headline won't be found, and the row is refused.
-fn Layout.read(self, line: Int, take cells: List<Text>, separator: csv.Separator) -> Row {
+fn read_row(layout: Layout, line: Int, take cells: List<Text>, separator: csv.Separator) -> Row {
   claim result.line == line and result.id is none
 
-  width = @header.size
+  width = layout.header.size
 
   // An empty cell at the end is only padding if it can't be a last column that was left empty.
-  is_padded = separator == '\t' or @uses(width - 1)
+  is_padded = separator == '\t' or layout.main_columns().any(at => at + 1 == width)
   while is_padded and cells.size > width and cells[cells.size - 1].is_blank() { cells.pop() }
   if cells.size > width {
-    end = @headline + 1 + cells.size - width
-    cells[@headline] = cells[@headline..end].join("{Char(separator)}")
-    cells.remove_range(@headline + 1, end)
+    end = layout.headline + 1 + cells.size - width
+    cells[layout.headline] = cells[layout.headline..end].join("{Char(separator)}")
+    cells.remove_range(layout.headline + 1, end)
   }
 
   cells.grow_by(width - cells.size, "")
   var row = Row {
     line,
-    date: cells[@date].trim(),
-    headline: cells[@headline].trim(),
-    views: cells[@views].trim(),
-    clicks: cells[@clicks].trim(),
+    date: cells[layout.date].trim(),
+    headline: cells[layout.headline].trim(),
+    views: cells[layout.views].trim(),
+    clicks: cells[layout.clicks].trim(),
   }
 
-  for at, column in @header {
-    if @uses(at) or cells[at].is_blank() { continue }
-    row.unused.push(Cell { column, text: cells[at].trim() })
+  for at, column in layout.header {
+    text = cells[at].trim()
+    if layout.splits.has(at) {
+      row.splits.push(Cell { column, text })
+    } else if not layout.main_columns().has(at) and not text.is_empty() {
+      row.unused.push(Cell { column, text })
+    }
   }
 
   row

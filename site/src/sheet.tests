@@ -1,5 +1,8 @@
-fn cells_of(text: Str) -> List<Text> {
-  read_rows(text).map(row => "{row.line}: {row.date}|{row.headline}|{row.views}|{row.clicks}")
+import ./fixtures { report_header, report_layout }
+
+fn cells_of(text: Str, chosen: [Layout] = []) -> List<Text> {
+  read_rows(text, chosen)
+    .map(row => "{row.line}: {row.date}|{row.headline}|{row.views}|{row.clicks}")
 }
 
 test "cells may be separated by tabs, commas or semicolons" {
@@ -64,3 +67,20 @@ test "a headline's own bars and semicolons aren't taken for the separator" {
 }
 
 test "nor is a stray tab" { expect cells_of("today,B,100,3\t") == ["1: today|B|100|3"] }
+
+test "a chosen header is known with any separator, and its title and totals are rows" {
+  text = "Ads\n{report_header}\ntoday,Ad 1,Mobile,500,20,4%\nTotal,,,500,20,4%"
+  expect cells_of(text.replace(",", each(",", "\t", "; ")), [report_layout])
+    == ["1: Ads|||", "3: today|Ad 1|500|20", "4: Total||500|20"]
+  row = read_rows(text, [report_layout])[1]
+  expect row.splits == [Cell { column: "Device", text: "Mobile" }]
+  expect row.unused == [Cell { column: "CTR", text: "4%" }]
+}
+
+test "a choice comes before the columns that were recognized, for its own header alone" {
+  header: List<Text> = ["Date", "Headline", "Views", "Clicks", "Unique"]
+  chosen = Layout { header, date: 0, headline: 1, views: 2, clicks: 4 }
+  expect cells_of("{header.join(",")}\ntoday,B,100,9,7", [chosen]) == ["2: today|B|100|7"]
+  expect cells_of("{header.join(",")}s\ntoday,B,100,9,7", [chosen]) == ["2: today|B|100|9"]
+  expect cells_of("today,B,100,9", [chosen]) == ["1: today|B|100|9"]
+}

@@ -2,6 +2,7 @@
 import json { Json }
 import ./board { Board }
 import ./card { Card, CardId, Stage }
+import ./layout { Layout }
 
 pub data Workspace {
   name: Text = "",
@@ -9,6 +10,8 @@ pub data Workspace {
   // Cards that aren't listed here come first, newest on top.
   order: List<CardId> = [],
   is_example: Bool = false,
+  // The columns that the person has chosen, for each header that they've explained.
+  layouts: List<Layout> = [],
 }
 
 pub Workspace is Json
