@@ -4,6 +4,7 @@ import test_tabs { BrowserTab, css, open_tab }
 import time { Date }
 import ./board { Board }
 import ./card { Stage }
+import ./fixtures { report_header }
 import ./plan { Days, Plan, Sample }
 import ./workspace { Workspace }
 
@@ -68,4 +69,20 @@ pub fn save_day(tab: BrowserTab, day: Int, for_a: Str, for_b: Str) {
 // Why a row is skipped if it's too early for edited words, which begin on this day of March.
 pub fn too_early(day: Int) -> Text {
   "Its words were edited, so it takes counts from Mar {day}, 2027. If they were really running before that, add them as a new draft."
+}
+
+pub fn preview_rows(tab: BrowserTab) -> List<Text> {
+  tab.texts(css(".preview td span")).chunks(6).map(cells => cells.join("|"))
+}
+
+pub fn paste_report(tab: BrowserTab, rows: Str) {
+  tab.paste("Add counts", "Ad performance\n{report_header}\n{rows}")
+}
+
+pub fn choose_report_columns(tab: BrowserTab) {
+  tab.type("Header line", "Line 2: {report_header.replace(",", ", ")}")
+  tab.type("Date column", "Reporting starts")
+  tab.type("Headline column", "Ad name")
+  tab.type("Views column", "Impr.")
+  tab.type("Clicks column", "Clicks (all)")
 }

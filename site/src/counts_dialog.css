@@ -12,3 +12,7 @@ textarea {
 .example { place-self: start }
 .skipped { align-self: center; margin-inline-end: auto }
 .day { max-width: 12rem }
+
+details { margin: 0; padding: 0.5rem 0.75rem; border: 1px solid var(--rule); border-radius: 0.5rem }
+summary { padding: 0; font-weight: 600 }
+details[open] > summary { margin-bottom: 0.5rem }

@@ -6,9 +6,13 @@ import widgets/tabs
 import widgets/toasts
 import ./card { Card, CardId, Words }
 import ./cells { Calendar }
+import ./column_choice { ColumnChoice }
+import ./column_fields { ColumnFields }
 import ./day_fields { DayFields, Typed }
 import ./example
+import ./headings { Heading, headings_in }
 import ./intake { Line, rows_to_save }
+import ./layout { Layout, with_choice }
 import ./moves
 import ./overlay
 import ./preview { Preview }
@@ -24,6 +28,7 @@ var way = Way.paste
 
 // These outlive the dialog, so that closing it doesn't lose a paste or a day's typing.
 var pasted = ""
+var column_choice: ColumnChoice? = none
 var date: Date? = none
 
 // Another tab can edit a card meanwhile, and what's typed belongs to the words that it was for.
@@ -34,7 +39,15 @@ fn typed_for(card: Card) -> Typed { @typed.get((card.id, card.words)) else Typed
 pub fn open_with(text: Str) {
   @pasted = text
   @way = :paste
+  drop_choices()
   overlay.open(:counts)
+}
+
+fn drop_choices() { @column_choice = none }
+
+fn cancel() {
+  drop_choices()
+  overlay.close()
 }
 
 pub view CountsDialog() {
@@ -63,14 +76,39 @@ pub view CountsDialog() {
 }
 
 view PasteForm() {
-  live lines = review(read_rows(@pasted))
+  live headings = headings_in(@pasted, store.workspace.layouts, calendar())
+
+  // A choice is only shown, and so only saved, while the paste has what it's about.
+  live columns = if @headings.any(it => it.cells == @column_choice?.header) {
+    @column_choice
+  } else {
+    none
+  }
+
+  live layout = if @columns is some(choice) { choice.layout() } else { none }
+  live is_unfinished = @columns is not none and @layout is none
+  live layouts = if @layout is some(it) {
+    with_choice(store.workspace.layouts, it)
+  } else {
+    store.workspace.layouts
+  }
+
+  live rows = if @is_unfinished { [] } else { read_rows(@pasted, @layouts) }
+  live lines = review(@rows)
+  live has_choices = @layout is some(it) and not @headings.any(heading => heading.layout == it)
   live example_rows = if store.workspace.is_example {
     example.next_rows(store.board, store.today)
   } else {
     none
   }
 
-  <form on.submit={if save(@lines) { @pasted = "" }}>
+  fn submit() {
+    if not save(@lines, layout: if @has_choices { @layout } else { none }) { return }
+    @pasted = ""
+    drop_choices()
+  }
+
+  <form on.submit={submit()}>
     <label>
       "Rows from a spreadsheet or an export"
       <textarea
@@ -84,14 +122,25 @@ view PasteForm() {
     <p class="note">
       "Each row has a date, a headline's words or letter, its views and its clicks. With a header row, they can be in any order. Zero views clears a day."
     </p>
-    if @example_rows is some(rows) and @pasted.is_blank() {
-      <button type="button" class="example" on.click={@pasted = rows}>
+    if @example_rows is some(text) and @pasted.is_blank() {
+      <button type="button" class="example" on.click={@pasted = text}>
         "Fill in an example day"
       </button>
     }
+    if not @headings.is_empty() {
+      <details open={@columns is not none or needs_columns(@headings, @lines)}>
+        <summary>"Columns"</summary>
+        <ColumnFields headings={@headings} choice={@columns} on.choose={@column_choice = value}/>
+      </details>
+    }
     if not @lines.is_empty() { <Preview lines={@lines}/> }
-    <Buttons lines={@lines}/>
+    <Buttons lines={@lines} has_choices={@has_choices}/>
   </form>
+}
+
+fn needs_columns(headings: [Heading], lines: [Line]) -> Bool {
+  lines.any(line => line.effect == :skipped(:disagrees(:unused_cells)))
+    or (headings.all(it => it.layout is none) and lines.all(line => line.effect is :skipped(_)))
 }
 
 view DayForm() {
@@ -139,7 +188,7 @@ view DayForm() {
   </form>
 }
 
-view Buttons(lines: List<Line>) {
+view Buttons(lines: List<Line>, has_choices: Bool = false) {
   live saved = rows_to_save(lines)
   live skipped = lines.count(line => line.effect is :skipped(_))
 
@@ -147,8 +196,10 @@ view Buttons(lines: List<Line>) {
     <p class="danger skipped" role="status">
       if @skipped > 0 { "{@skipped.with_noun("row", "rows")} will be skipped." }
     </p>
-    <button type="button" on.click={overlay.close()}>"Cancel"</button>
-    <button class="primary" disabled={@saved == 0}>"Save {@saved.with_noun("row", "rows")}"</button>
+    <button type="button" on.click={cancel()}>"Cancel"</button>
+    <button class="primary" disabled={@saved == 0 and not has_choices}>
+      "Save {what_is_saved(@saved, has_choices)}"
+    </button>
   </footer>
 }
 
@@ -156,21 +207,30 @@ fn sample_row() -> Text {
   "{store.today}, {store.board.favorite()?.letter() else "A"}, 1400, 56"
 }
 
-fn review(rows: [Row]) -> List<Line> {
-  calendar = Calendar { today: store.today, is_month_first: locale.is_month_first() }
-  intake.review(store.board, rows, calendar)
+fn what_is_saved(rows: Int, has_choices: Bool) -> Text {
+  if rows == 0 and has_choices { "the choices" } else { rows.with_noun("row", "rows") }
 }
 
-// Saves every row that isn't skipped, as one step, and returns whether it did.
-fn save(lines: [Line]) -> Bool {
+fn calendar() -> Calendar {
+  Calendar { today: store.today, is_month_first: locale.is_month_first() }
+}
+
+fn review(rows: [Row]) -> List<Line> { intake.review(store.board, rows, calendar()) }
+
+// Saves the choices and every row that isn't skipped, as one step, and returns whether it did.
+fn save(lines: [Line], layout: Layout? = none) -> Bool {
   saved = rows_to_save(lines)
-  if saved == 0 { return false }
-  store.change(it => intake.save(edit it.board, lines)) catch refusal {
+  has_choices = layout is not none
+  if saved == 0 and not has_choices { return false }
+  store.change(it => {
+    if layout is some(chosen) { it.layouts = with_choice(it.layouts, chosen) }
+    intake.save(edit it.board, lines)
+  }) catch refusal {
     moves.explain(refusal)
     return false
   }
 
-  toasts.show("Saved {saved.with_noun("row", "rows")}.", kind: :success)
+  toasts.show("Saved {what_is_saved(saved, has_choices)}.", kind: :success)
   overlay.close()
   true
 }

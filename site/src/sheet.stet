@@ -56,7 +56,7 @@ pub fn read_rows(text: Str, chosen: [Layout] = []) -> List<Row> {
 }
 
 // Takes out byte order marks, and ends each line in a line feed.
-fn plain(text: Str) -> Text {
+pub fn plain(text: Str) -> Text {
   text.replace("\u{feff}", "").replace("\r\n", "\n").replace("\r", "\n")
 }
 
@@ -79,6 +79,20 @@ fn separator_in(text: Str, chosen: [Layout]) -> csv.Separator {
   }
 
   best
+}
+
+// The line's cells by each separator that gives it enough for a header. Tabs leave no doubt.
+pub fn ways_to_split(line: Str) -> List<List<Text>> {
+  var ways = List<List<Text>>()
+  for separator in likely_separators {
+    if not line.has(separator) or is_comment(line) { continue }
+    cells = split(line, separator)
+    if cells.size < plain_layout.header.size { continue }
+    ways.push(cells)
+    if separator == '\t' { break }
+  }
+
+  ways
 }
 
 fn has_counts(row: Row) -> Bool {

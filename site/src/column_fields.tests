@@ -1,0 +1,66 @@
+import test_tabs { BrowserTab, css }
+import ./browsing {
+  choose_report_columns, on_card, open_trial, paste_field, paste_report, preview_rows,
+}
+
+with test_tabs
+
+const by_device = "today,A,Mobile,500,20,4%\ntoday,A,Desktop,400,20,5%"
+
+fn results(tab: BrowserTab) -> List<Text> {
+  preview_rows(tab).map(row => "{row.cut_last('|').1 else ""}")
+}
+
+fn open_explained() -> BrowserTab {
+  tab = open_trial()
+  paste_report(tab, by_device)
+  choose_report_columns(tab)
+  tab.click("Device")
+  tab
+}
+
+test "chosen columns are remembered for their header, until they're changed" {
+  tab = open_explained()
+  tab.click("Save 2 rows")
+  expect on_card(tab, "A", ".record") == "4.44% clicked, over all 1 day that it has run."
+  tab.reload()
+  paste_report(tab, by_device)
+  expect results(tab).last() == "Already there · total of 2 parts"
+  expect tab.is_disabled("Save 0 rows") and not tab.is_visible("Device")
+  tab.click("Columns")
+  tab.click("Device")
+  tab.click("Save the choices")
+  paste_report(tab, by_device)
+  expect tab.is_visible("3 rows will be skipped.") and not tab.is_checked("Device")
+}
+
+test "Escape leaves the choices with the paste, and Cancel drops them, and neither saves them" {
+  tab = open_explained()
+  tab.press("escape")
+  tab.click("Add counts")
+  expect tab.is_visible("Save 2 rows")
+  tab.click("Cancel")
+  tab.click("Add counts")
+  expect tab.is_visible("4 rows will be skipped.")
+  tab.click("Cancel")
+  expect tab.is_disabled("Undo")
+}
+
+test "a choice isn't saved with another paste" {
+  tab = open_explained()
+  tab.type(paste_field, "today,B,100,3")
+  expect tab.count(css("dialog select")) == 0
+  tab.click("Save 1 row")
+  paste_report(tab, by_device)
+  expect tab.is_visible("4 rows will be skipped.")
+}
+
+test "recognized columns can be changed, and nothing is saved while two are the same" {
+  tab = open_trial()
+  tab.paste("Add counts", "Date,Headline,Views,Clicks,Unique clicks\ntoday,A,100,9,7")
+  tab.click("Columns")
+  tab.type("Clicks column", "Views")
+  expect tab.is_visible("Choose four different columns.") and tab.is_disabled("Save 0 rows")
+  tab.type("Clicks column", "Unique clicks")
+  expect preview_rows(tab) == ["2|A · Fresh bread|Mar 1, 2027|100|7|New"]
+}
