@@ -1,8 +1,9 @@
 // The board, and every way in which it can change.
 import json { Json }
 import time { Date }
-import ./card { Card, CardId, Stage, Words }
+import ./card { Card, CardId, Stage, Words, tidy }
 import ./counts { Count }
+import ./names { Meaning, Name, Naming, meaning, passed_on, passes_on }
 import ./plan { Plan }
 
 pub const max_places = 8
@@ -21,12 +22,14 @@ pub type Refusal =
   | not_running
   | before_first_day
   | before_edit
+  | name_is_words
 
 pub type Board {
   pub readonly cards: Map<CardId, Card> = Map(),
   pub readonly favorite_id: CardId? = none,
   pub readonly places: Places = 3,
   pub readonly next_id: CardId = 1,
+  pub readonly namings: List<Naming> = [],
 }
   claim every id, card in @cards { card.id == id and id < @next_id }
   // Testing never has more cards than places.
@@ -53,6 +56,11 @@ pub type Board {
   claim every id, card in @cards {
     if card.rival is some(rival) { rival != id and rival < @next_id }
   }
+  // No name is waiting for a card that has yet to be made.
+  claim every naming in @namings {
+    if naming.card is some(id) { id < @next_id }
+  }
+  claim every method except [give_name, remove_name, reword] { @namings == old @namings }
   claim every method { keeps_trials(old self, self) }
   claim every method except [reword] { keeps_words(old self, self) }
   claim every method except [record] { moves_no_counts(old self, self) }
@@ -302,6 +310,45 @@ pub fn Board.record(edit self, id: CardId, date: Date, count: Count?) {
   }
 }
 
+// Whether any card has these very words, even one that has stopped.
+pub fn Board.has_words(self, written: Str) -> Bool {
+  words = tidy(written) else return false
+  @cards.any((_, card) => card.words == words)
+}
+
+// The name means this card from that day on, and earlier days keep their meaning.
+pub fn Board.give_name(edit self, name: Name, id: CardId, first_day: Date) {
+  claim succeeds == (@cards.get(id) is some(card) and @is_running(card) and not @has_words(name))
+  claim identical(@cards, old @cards) and @favorite_id == old @favorite_id
+  claim every other: Text {
+    every date: Date {
+      is_given = succeeds and other == name and first_day <= date
+      meaning(@namings, other, date)
+        == if is_given { Meaning.card(id) } else { meaning(old @namings, other, date) }
+    }
+  }
+
+  if not @cards.has(id) { fail Refusal.no_such_card }
+  if not @is_running(@cards[id]) { fail Refusal.not_running }
+  if @has_words(name) { fail Refusal.name_is_words }
+  @namings.push(Naming { name, first_day, card: id })
+}
+
+// The days on which the name meant this card are left with no card.
+pub fn Board.remove_name(edit self, name: Str, id: CardId) {
+  claim every other: Text {
+    every date: Date {
+      was = meaning(old @namings, other, date)
+      meaning(@namings, other, date)
+        == if other == name and was == :card(id) { Meaning.no_card } else { was }
+    }
+  }
+
+  for edit naming in @namings {
+    if naming.name == name and naming.card == id { naming.card = none }
+  }
+}
+
 // The first day that new words could take, if this card were edited today. Counts come by the day,
 // so today's may hold the old words' clicks, unless those never ran.
 pub fn Board.start_of_edit(self, card: Card, today: Date) -> Date {
@@ -369,6 +416,14 @@ pub fn Board.reword(edit self, id: CardId, words: Words, today: Date) -> CardId 
     @cards[id].stage == if is_replaced { Stage.retired } else { old @cards[id].stage }
   }
 
+  // A challenger's names pass to its new card from that card's first day. No others change.
+  claim if succeeds and is_new and old @cards[id].stage == :testing {
+    @cards[result].edit_starts_on is some(first_day)
+      and passes_on(old @namings, @namings, id, result, first_day)
+  } else {
+    @namings == old @namings
+  }
+
   claim if succeeds { @cards[id].counts == old @cards[id].counts }
   claim @favorite_id == old @favorite_id
   claim every other, card in old @cards { other == id or @cards.get(other) == card }
@@ -388,6 +443,7 @@ pub fn Board.reword(edit self, id: CardId, words: Words, today: Date) -> CardId 
   if stage == :testing and @cards[id].plan is some(plan) {
     fresh.stage = :testing
     fresh.plan = Plan { ..plan, first_day }
+    @namings = passed_on(@namings, id, fresh.id, first_day)
   }
 
   @next_id += 1

@@ -381,8 +381,8 @@ fn running_card(board: Board, row: Row) -> read Card {
 
   named = if row.id is some(id) {
     ids_where(board, card => card.id == id)
-  } else if row.with_quotes is some(quoted) and has_words(board, quoted) {
-    if has_words(board, row.headline) { fail Problem.several_headlines }
+  } else if row.with_quotes is some(quoted) and board.has_words(quoted) {
+    if board.has_words(row.headline) { fail Problem.several_headlines }
     ids_named(board, quoted)
   } else {
     ids_named(board, row.headline)
@@ -394,11 +394,6 @@ fn running_card(board: Board, row: Row) -> read Card {
     [id] => board.cards[id]
     else => fail Problem.several_headlines
   }
-}
-
-fn has_words(board: Board, written: Str) -> Bool {
-  words = tidy(written) else return false
-  board.cards.any((_, card) => card.words == words)
 }
 
 // Stopped cards are searched too, and exact words come first. Otherwise the rows of an old wording

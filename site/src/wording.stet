@@ -113,6 +113,7 @@ pub table refusal_text(refusal: Refusal) -> Str {
   :not_running              => "That card isn't running."
   :before_first_day         => "That day is before the trial began."
   :before_edit              => "These words were edited, and that day is too early for them."
+  :name_is_words            => "A card's words can't be made a name."
 }
 
 // Why someone should think again before making this card the favorite. It's none if they needn't.
