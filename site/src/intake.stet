@@ -5,6 +5,7 @@ import ./board { Board }
 import ./card { Card, CardId, tidy }
 import ./cells { Calendar, read_date, read_time, read_whole }
 import ./counts { Count, max_views }
+import ./names { meaning }
 import ./parts { Clash, Part, Slot, Sum, add_up, are_consistent, each_once }
 import ./sheet { Row }
 
@@ -16,6 +17,7 @@ pub type Problem =
   | not_a_date
   | in_the_future
   | unknown_headline
+  | name_has_no_card
   | several_headlines
   | not_quite_edited_words(CardId)
   | not_running(CardId)
@@ -43,14 +45,24 @@ pub fn review(board: Board, rows: [Row], calendar: Calendar) -> List<Line> {
   claim every line in result {
     if line.effect.entry() is some(entry) {
       is_on_day(line.row, entry.date, calendar)
-        and is_for(board, line.row, entry.id)
+        and is_for(board, line.row, entry.id, entry.date)
         and can_take(board, entry)
     }
   }
 
   // Edited words take no row that's written for other words, however alike they are.
   claim every line in result {
-    if line.effect.entry() is some(entry) { is_exact_if_edited(board, line.row, entry.id) }
+    if line.effect.entry() is some(entry) {
+      is_exact_if_edited(board, line.row, entry.id, entry.date)
+    }
+  }
+
+  // A row under a name reaches only the card that the name meant on its date.
+  claim every line in result {
+    if line.effect.entry() is some(entry) and not gives_card(board, line.row) {
+      meant = meaning(board.namings, line.row.headline, entry.date)
+      meant == :not_a_name or meant == :card(entry.id)
+    }
   }
 
   // A day's total is the sum of all its parts, each once, whatever the board had for it.
@@ -243,12 +255,12 @@ spec fn is_sum_of(entry: Entry, size: Int, given: [Part]) -> Bool {
     and size == each_once(given).size
 }
 
-spec fn is_for(board: Board, row: Row, id: CardId) -> Bool {
+spec fn is_for(board: Board, row: Row, id: CardId, date: Date) -> Bool {
   if row.id is not none { return row.id == id }
   if row.with_quotes is some(quoted) and is_on_board(board, quoted) {
-    is_named(board, id, quoted) and not is_on_board(board, row.headline)
+    is_named(board, id, quoted, date) and not is_on_board(board, row.headline)
   } else {
-    is_named(board, id, row.headline)
+    is_named(board, id, row.headline, date)
   }
 }
 
@@ -256,19 +268,29 @@ spec fn is_on_board(board: Board, written: Str) -> Bool {
   tidy(written) is some(name) and any _, card in board.cards { card.words == name }
 }
 
+// The row was typed beside a card, or has a card's very words.
+spec fn gives_card(board: Board, row: Row) -> Bool {
+  row.id is not none
+    or is_on_board(board, row.headline)
+    or (row.with_quotes is some(quoted) and is_on_board(board, quoted))
+}
+
 // If any card has these very words, even one that has stopped, so does this one. So a row for old
-// words doesn't go to an edit of them.
-spec fn is_named(board: Board, id: CardId, written: Str) -> Bool {
+// words doesn't go to an edit of them. A tool's name comes next, and then a letter.
+spec fn is_named(board: Board, id: CardId, written: Str, date: Date) -> Bool {
   (some(card), some(name)) = (board.cards.get(id), tidy(written)) else return false
   if any _, other in board.cards { other.words == name } { return card.words == name }
+  meant = meaning(board.namings, written, date)
+  if meant != :not_a_name { return meant == :card(id) }
   card.letter() == name.upper_ascii()
     or (card.edit_starts_on is none and unicode.equals_no_case(card.words, name))
 }
 
-spec fn is_exact_if_edited(board: Board, row: Row, id: CardId) -> Bool {
+spec fn is_exact_if_edited(board: Board, row: Row, id: CardId, date: Date) -> Bool {
   card = board.cards.get(id) else return false
   if card.edit_starts_on is none or row.id == id { return true }
   if row.with_quotes is some(quoted) and tidy(quoted) == card.words { return true }
+  if meaning(board.namings, row.headline, date) == :card(id) { return true }
   tidy(row.headline) is some(name) and (card.words == name or card.letter() == name.upper_ascii())
 }
 
@@ -317,7 +339,7 @@ fn reading_of(board: Board, row: Row, calendar: Calendar) -> Reading {
   claim match result {
     :good(day, part) => day_of(board, row, calendar) == day
       and is_on_day(row, day.1, calendar)
-      and is_for(board, row, day.0)
+      and is_for(board, row, day.0, day.1)
       and can_take(board, Entry { id: day.0, date: day.1, count: none })
       and is_reading_of(part, row)
       and 0 <= part.clicks <= part.views
@@ -334,7 +356,7 @@ fn reading_of(board: Board, row: Row, calendar: Calendar) -> Reading {
 // The running card and the day that a row is known to be for, whatever else is wrong with it.
 fn day_of(board: Board, row: Row, calendar: Calendar) -> Day? {
   date = try read_date(row.date, calendar)
-  card = running_card(board, row) catch _ { return none }
+  card = running_card(board, row, date) catch _ { return none }
   (card.id, date)
 }
 
@@ -352,7 +374,7 @@ fn read_part(board: Board, row: Row, calendar: Calendar) -> (Day, Part) {
   date = read_date(row.date, calendar) else fail Problem.not_a_date
   time = read_time(row.date) else fail Problem.not_a_date
   if date > calendar.today { fail Problem.in_the_future }
-  card = running_card(board, row)
+  card = running_card(board, row, date)
   if card.edit_starts_on is some(edit_day) and not card.had_words_on(date) {
     fail Problem.before_edit(card.plan?.first_day else edit_day)
   }
@@ -371,8 +393,8 @@ fn read_part(board: Board, row: Row, calendar: Calendar) -> (Day, Part) {
   )
 }
 
-fn running_card(board: Board, row: Row) -> read Card {
-  claim if succeeds { is_for(board, row, result.id) }
+fn running_card(board: Board, row: Row, date: Date) -> read Card {
+  claim if succeeds { is_for(board, row, result.id, date) }
   claim if succeeds {
     board.cards.has(result.id) and identical(board.cards[result.id], result)
   }
@@ -383,9 +405,9 @@ fn running_card(board: Board, row: Row) -> read Card {
     ids_where(board, card => card.id == id)
   } else if row.with_quotes is some(quoted) and board.has_words(quoted) {
     if board.has_words(row.headline) { fail Problem.several_headlines }
-    ids_named(board, quoted)
+    ids_named(board, quoted, date)
   } else {
-    ids_named(board, row.headline)
+    ids_named(board, row.headline, date)
   }
 
   last = named.last() else fail Problem.unknown_headline
@@ -398,14 +420,20 @@ fn running_card(board: Board, row: Row) -> read Card {
 
 // Stopped cards are searched too, and exact words come first. Otherwise the rows of an old wording
 // could land on a new one that differs from it only in its capitals.
-fn ids_named(board: Board, name: Str) -> List<CardId> {
+fn ids_named(board: Board, name: Str, date: Date) -> List<CardId> {
   claim if succeeds {
-    every id in result { is_named(board, id, name) }
+    every id in result { is_named(board, id, name, date) }
   }
 
   words = tidy(name) else return []
   exact = ids_where(board, card => card.words == words)
   if not exact.is_empty() { return exact }
+  match meaning(board.namings, name, date) {
+    :card(id) if board.cards.has(id) => return [id]
+    :card(_) | :no_card => fail Problem.name_has_no_card
+    :not_a_name => {}
+  }
+
   lettered = ids_where(board, card => card.letter() == words.upper_ascii())
   if not lettered.is_empty() { return lettered }
   loose = ids_where(board, card => unicode.equals_no_case(card.words, words))

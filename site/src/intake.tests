@@ -1,6 +1,7 @@
 import random
 import ./card { Words }
 import ./fixtures { count, march, record, report_header, report_layout, small_board, usual_plan }
+import ./names { Name }
 import ./plan { Plan }
 import ./sheet { read_rows }
 
@@ -155,6 +156,51 @@ test "a typed row goes to its own card, even if another card's words are its let
   row = Row { line: 1, date: "today", headline: "B", views: "100", clicks: "3", id: 2 }
   lines = review(board, [row], Calendar { today: march(9), is_month_first: true })
   expect changes(lines) == [entry(2, 9, 100, 3)]
+}
+
+test "a name is matched exactly, from its first day" {
+  var board = small_board()
+  board.give_name("Ad 2", 2, march(9))
+  expect effects(board, "today, Ad 2 ,100,3") == [:adds(entry(2, 9, 100, 3))]
+  expect effects(board, "{each("today,ad 2", "today,Ad  2", "yesterday,Ad 2")},100,3")
+    == [:skipped(:unknown_headline)]
+}
+
+test "a card's words come before a name, and a name before a letter or other capitals" {
+  var board = small_board()
+  for name in ["A", "FRESH BREAD", "Rye"] { board.give_name(name, 2, march(9)) }
+  board.add_draft("Rye")
+  name = each("A", "FRESH BREAD")
+  expect effects(board, "today,{name},100,3\nyesterday,{name},90,3\ntoday,Rye,9,1")
+    == [:adds(entry(2, 9, 100, 3)), :adds(entry(1, 8, 90, 3)), :skipped(:not_running(5))]
+}
+
+test "the days of a removed name or a deleted card go to no earlier card, and to no letter" {
+  var board = small_board()
+  name = each("Ad", "A")
+  board.give_name(Name(name), 1, march(1))
+  board.give_name(Name(name), 2, march(9))
+  if each(false, true) { board.delete(2) } else { board.remove_name(name, 2) }
+  expect effects(board, "yesterday,{name},100,3\ntoday,{name},100,3")
+    == [:adds(entry(1, 8, 100, 3)), :skipped(:name_has_no_card)]
+}
+
+test "a named row can't get round a trial's first day or an edit" {
+  var board = small_board()
+  board.give_name("Ad 1", 1, march(1))
+  board.give_name("Ad 2", 2, Date.from_day_number(0))
+  _ = board.reword(1, "Rye", march(8))
+  expect effects(board, "yesterday,Ad 1,9,1\n2026-02-28,Ad 2,9,1")
+    == [:skipped(:before_edit(march(9))), :skipped(:before_first_day(march(1)))]
+  board.give_name("Ad 2", board.reword(2, "Spelt", march(8)), march(1))
+  expect effects(board, "yesterday,Ad 2,9,1") == [:skipped(:before_edit(march(9)))]
+}
+
+test "two names for one card don't make two parts" {
+  var board = small_board()
+  for name in ["Ad 1", "Ad 3"] { board.give_name(name, 1, march(1)) }
+  expect changes(lines_for(board, "today,Ad 1,9,1\ntoday,Ad 3,9,1")) == [entry(1, 9, 9, 1)]
+  expect changes(lines_for(board, "today,Ad 1,9,1\ntoday,Ad 3,8,1")).is_empty()
 }
 
 // These headlines could be taken for a comment, a header or several cells. The last is a draft.

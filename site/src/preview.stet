@@ -101,6 +101,7 @@ fn problem_text(problem: Problem) -> Text {
     :not_a_date => "That isn't a date. Try one like {store.today}."
     :in_the_future => "That day hasn't come yet."
     :unknown_headline => "No card has this letter or these words."
+    :name_has_no_card => "This name means no card on that day."
     :several_headlines => "Several cards have these words. Use a letter."
     :not_quite_edited_words(id) =>
       "{letter_for(id)} was edited, so match its capitals or use its letter."
