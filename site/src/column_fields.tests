@@ -49,7 +49,7 @@ test "Escape leaves the choices with the paste, and Cancel drops them, and neith
 test "a choice isn't saved with another paste" {
   tab = open_explained()
   tab.type(paste_field, "today,B,100,3")
-  expect tab.count(css("dialog select")) == 0
+  expect tab.count(css(".column-fields")) == 0
   tab.click("Save 1 row")
   paste_report(tab, by_device)
   expect tab.is_visible("4 rows will be skipped.")

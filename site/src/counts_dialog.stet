@@ -14,6 +14,9 @@ import ./headings { Heading, headings_in }
 import ./intake { Line, rows_to_save }
 import ./layout { Layout, with_choice }
 import ./moves
+import ./name_choice { NameChoice, PastedName, earliest_days, give_names, pasted_names }
+import ./name_fields { NameFields }
+import ./names { Name }
 import ./overlay
 import ./preview { Preview }
 import ./sheet { Row, read_rows }
@@ -24,11 +27,17 @@ table Way | label: Str {
   one_day | "Type one day"
 }
 
+// What's saved along with a paste's rows.
+data Choices { layout: Layout? = none, names: List<PastedName> = [] }
+
+fn Choices.is_empty(self) -> Bool { @layout is none and @names.is_empty() }
+
 var way = Way.paste
 
 // These outlive the dialog, so that closing it doesn't lose a paste or a day's typing.
 var pasted = ""
 var column_choice: ColumnChoice? = none
+var name_choices = Map<Name, NameChoice>()
 var date: Date? = none
 
 // Another tab can edit a card meanwhile, and what's typed belongs to the words that it was for.
@@ -43,7 +52,10 @@ pub fn open_with(text: Str) {
   overlay.open(:counts)
 }
 
-fn drop_choices() { @column_choice = none }
+fn drop_choices() {
+  @column_choice = none
+  @name_choices.clear()
+}
 
 fn cancel() {
   drop_choices()
@@ -94,8 +106,14 @@ view PasteForm() {
   }
 
   live rows = if @is_unfinished { [] } else { read_rows(@pasted, @layouts) }
-  live lines = review(@rows)
-  live has_choices = @layout is some(it) and not @headings.any(heading => heading.layout == it)
+  live earliest = earliest_days(store.board, @rows, calendar())
+  live names = pasted_names(store.board, @earliest, @name_choices)
+  live choices = Choices {
+    layout: if @headings.any(it => it.layout == @layout) { none } else { @layout },
+    names: @names.filter(it => it.card is not none),
+  }
+
+  live lines = review(@rows, names: @choices.names)
   live example_rows = if store.workspace.is_example {
     example.next_rows(store.board, store.today)
   } else {
@@ -103,7 +121,14 @@ view PasteForm() {
   }
 
   fn submit() {
-    if not save(@lines, layout: if @has_choices { @layout } else { none }) { return }
+    // Another tab may have given a name to another card, and this one not have heard yet.
+    shown = copy @lines
+    store.catch_up()
+    if @lines != shown {
+      return toasts.show("The board changed in another tab, so look again.", kind: :warning)
+    }
+
+    if not save(@lines, choices: @choices) { return }
     @pasted = ""
     drop_choices()
   }
@@ -133,14 +158,24 @@ view PasteForm() {
         <ColumnFields headings={@headings} choice={@columns} on.choose={@column_choice = value}/>
       </details>
     }
+    if not @names.is_empty() {
+      <details open={not @name_choices.is_empty() or needs_names(@lines)}>
+        <summary>"Your tool's names"</summary>
+        <NameFields names={@names} choices={edit @name_choices}/>
+      </details>
+    }
     if not @lines.is_empty() { <Preview lines={@lines}/> }
-    <Buttons lines={@lines} has_choices={@has_choices}/>
+    <Buttons lines={@lines} has_choices={not @choices.is_empty()}/>
   </form>
 }
 
 fn needs_columns(headings: [Heading], lines: [Line]) -> Bool {
   lines.any(line => line.effect == :skipped(:disagrees(:unused_cells)))
     or (headings.all(it => it.layout is none) and lines.all(line => line.effect is :skipped(_)))
+}
+
+fn needs_names(lines: [Line]) -> Bool {
+  lines.any(line => line.effect is :skipped(:unknown_headline | :name_has_no_card))
 }
 
 view DayForm() {
@@ -215,15 +250,21 @@ fn calendar() -> Calendar {
   Calendar { today: store.today, is_month_first: locale.is_month_first() }
 }
 
-fn review(rows: [Row]) -> List<Line> { intake.review(store.board, rows, calendar()) }
+fn review(rows: [Row], names: [PastedName] = []) -> List<Line> {
+  if names.is_empty() { return intake.review(store.board, rows, calendar()) }
+  var named = copy store.board
+  give_names(edit named, names) catch refusal { panic("a name was refused: {refusal.name}") }
+  intake.review(named, rows, calendar())
+}
 
 // Saves the choices and every row that isn't skipped, as one step, and returns whether it did.
-fn save(lines: [Line], layout: Layout? = none) -> Bool {
+fn save(lines: [Line], choices: Choices = Choices {}) -> Bool {
   saved = rows_to_save(lines)
-  has_choices = layout is not none
+  has_choices = not choices.is_empty()
   if saved == 0 and not has_choices { return false }
   store.change(it => {
-    if layout is some(chosen) { it.layouts = with_choice(it.layouts, chosen) }
+    if choices.layout is some(chosen) { it.layouts = with_choice(it.layouts, chosen) }
+    give_names(edit it.board, choices.names)
     intake.save(edit it.board, lines)
   }) catch refusal {
     moves.explain(refusal)

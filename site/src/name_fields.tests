@@ -1,0 +1,71 @@
+import test_tabs { css, open_tab }
+import ./browsing { edit_words, on_card, open_trial, paste_field, preview_rows }
+
+with test_tabs
+
+test "a name's day starts as the earliest of its rows, and its saved meaning is shown" {
+  tab = open_trial()
+  tab.paste("Add counts", "2027-02-23,Ad,100,3\n2027-02-22,Ad,90,2\nTotal,Ad,190,5")
+  expect tab.value("First day for Ad") == "2027-02-22"
+  tab.type("Card for Ad", "B · Warm bread")
+  tab.click("Save 2 rows")
+  tab.paste("Add counts", "2027-02-25,Ad,100,3")
+  expect not tab.is_visible("Card for Ad")
+  tab.click("Your tool's names")
+  expect tab.is_visible("B from Feb 22, 2027")
+  tab.type("Card for Ad", "A · Fresh bread")
+  tab.type("First day for Ad", "2027-02-26")
+  expect preview_rows(tab) == ["1|B · Warm bread|Feb 25, 2027|100|3|New"]
+  tab.click("Save 1 row")
+  tab.paste("Add counts", "2027-02-26,Ad,100,3")
+  tab.click("Your tool's names")
+  expect tab.is_visible("B from Feb 22, 2027 to Feb 25, 2027; A from Feb 26, 2027")
+}
+
+test "only the running cards are offered" {
+  tab = open_tab("/")
+  tab.paste("Add counts", "today,Ad,100,3")
+  expect tab.texts(css("option")).map(text => text.cut(' ').0) == ["No", "B", "D", "E"]
+}
+
+test "a name isn't saved by Cancel, or with a paste that doesn't have it" {
+  tab = open_trial()
+  tab.paste("Add counts", "today,Ad,100,3")
+  tab.type("Card for Ad", "B · Warm bread")
+  if each(false, true) {
+    tab.click("Cancel")
+  } else {
+    tab.type(paste_field, "today,A,100,3")
+    tab.click("Save 1 row")
+  }
+
+  tab.click("Add counts")
+  tab.type(paste_field, "today,Ad,100,3")
+  expect tab.is_visible("Not a name") and tab.is_disabled("Save 0 rows")
+}
+
+test "a choice lapses if another tab edits or stops its card" {
+  tab = open_trial()
+  other = open_tab("/")
+  (letter, words) = each(("A", "Fresh bread"), ("B", "Warm bread"))
+  tab.paste("Add counts", "today,Ad,100,3")
+  tab.type("Card for Ad", "{letter} · {words}")
+  expect tab.is_visible("Save 1 row")
+  edit_words(other, letter, "Rye")
+  expect tab.value("Card for Ad") == "" and tab.is_disabled("Save 0 rows")
+}
+
+test "a row isn't saved by a meaning that another tab has changed, even unheard" {
+  tab = open_trial()
+  other = open_tab("/", browser: "laptop")
+  other.store(:unsent, "workspace", tab.stored(:unsent, "workspace"))
+  tab.paste("Add counts", "today,A,100,3")
+  other.paste("Add counts", "yesterday,A,50,1")
+  other.click("Your tool's names")
+  other.type("Card for A", "B · Warm bread")
+  other.click("Save 1 row")
+  tab.store(:unsent, "workspace", other.stored(:unsent, "workspace"), is_heard: false)
+  tab.click("Save 1 row")
+  expect on_card(tab, "A", ".record") == "It has no counts yet."
+  expect preview_rows(tab) == ["1|B · Warm bread|Mar 1, 2027|100|3|New"]
+}
