@@ -7,6 +7,7 @@ import ./counts { Total }
 import ./gauges { AdviceBadge, LiftGauge, SampleGauge }
 import ./ledger { ledger }
 import ./moves
+import ./names { names_of }
 import ./overlay
 import ./pace
 import ./standing { advice_for, comparison_for, rival_of }
@@ -33,9 +34,11 @@ pub view CardFace(card: Card) {
       <FavoriteBody card={card}/>
     } else if card.stage == :testing {
       <ChallengerBody card={card}/>
-    } else if wording.story(store.board, card) is some(story) {
-      <p class="note story">{story}</p>
-      <DaysAfterSample card={card}/>
+    } else {
+      if wording.story(store.board, card) is some(story) {
+        <p class="note story">{story}</p>
+        <DaysAfterSample card={card}/>
+      }
       <EvidenceButton card={card}/>
     }
   </article>
@@ -105,7 +108,7 @@ view DaysAfterSample(card: Card) {
 }
 
 view EvidenceButton(card: Card) {
-  if card.counts.is_empty() { return }
+  if card.counts.is_empty() and names_of(store.board.namings, card.id).is_empty() { return }
   <button
     class="link evidence"
     aria-label="Evidence for {card.letter()}"

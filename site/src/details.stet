@@ -3,6 +3,7 @@ import icons { Icon }
 import widgets/dialog
 import ./card { Card }
 import ./card_face { Letter }
+import ./card_names { CardNames }
 import ./charts { HistoryChart, RatesChart }
 import ./comparison { Comparison }
 import ./day_table { DayTable }
@@ -54,6 +55,7 @@ pub view Details(card: Card) {
         </section>
       }
     }
+    <CardNames card={card}/>
     if @days.is_empty() {
       <p class="note">"It has no counts yet."</p>
     } else {

@@ -80,6 +80,11 @@ pub fn delete(id: CardId) {
   toasts.show("Deleted {letter_for(id)}. Undo brings it back.")
 }
 
+pub fn remove_name(name: Str, id: CardId) {
+  store.change(it => it.board.remove_name(name, id))
+  toasts.show("Removed {name} from {letter_for(id)}, which keeps its counts.")
+}
+
 pub fn explain(refusal: Refusal) { toasts.show(wording.refusal_text(refusal), kind: :warning) }
 
 fn send_to_drafts(id: CardId, spot: Spot) {
