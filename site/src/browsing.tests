@@ -3,7 +3,7 @@ import json
 import test_tabs { BrowserTab, css, open_tab }
 import time { Date }
 import ./board { Board }
-import ./card { Stage }
+import ./card { Stage, Words }
 import ./fixtures { report_header }
 import ./plan { Days, Plan, Sample }
 import ./workspace { Workspace }
@@ -50,11 +50,11 @@ pub fn save_rows(tab: BrowserTab, rows: Str) {
 }
 
 // Opens a new board. A is the favorite, and B has challenged it since Feb 20 with this plan.
-pub fn open_trial(views: Sample = 2000, days: Days = 2) -> BrowserTab {
+pub fn open_trial(views: Sample = 2000, days: Days = 2, favorite: Words = "Fresh bread", challenger: Words = "Warm bread") -> BrowserTab {
   first_day = Date.of(2027, 2, 20) else panic("it's a date")
   var board = Board()
-  board.keep(board.add_draft("Fresh bread"))
-  board.start(board.add_draft("Warm bread"), Plan { first_day, views, days })
+  board.keep(board.add_draft(favorite))
+  board.start(board.add_draft(challenger), Plan { first_day, views, days })
   tab = open_tab("/")
   tab.store(:unsent, "workspace", json.encode(Workspace { board }))
   tab.reload()

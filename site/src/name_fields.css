@@ -1,2 +1,2 @@
-select { width: 100%; min-width: 0; max-width: 16rem; text-overflow: ellipsis }
+select { width: 13rem; max-width: 100%; text-overflow: ellipsis }
 .note { margin: 0.4rem 0 0 }

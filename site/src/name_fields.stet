@@ -24,7 +24,7 @@ pub view NameFields(names: List<PastedName>, edit choices: Map<Name, NameChoice>
   live columns = [
     column("name", "Name", sortable: false, cell_class: "wrap"),
     column("saved", "So far", sortable: false, cell_class: "wrap"),
-    column("card", "Means", sortable: false),
+    column("means", "Means", sortable: false, has_data: false),
     column("first_day", "From", sortable: false),
   ]
   live table = data_table.table(@rows, row => row.name, @columns)
@@ -37,7 +37,7 @@ pub view NameFields(names: List<PastedName>, edit choices: Map<Name, NameChoice>
   <data_table.Table table={@table} label="Your tool's names" class="names">
     view cell(row, field) {
       match field {
-        "card" => <select
+        "means" => <select
           aria-label="Card for {row.name}"
           value={row.card}
           on.change={choose_card(row.name, value)}

@@ -1,1 +1,2 @@
 .preview { max-height: 17rem }
+.lines { display: block; max-width: 5rem; overflow: hidden; text-overflow: ellipsis }

@@ -22,7 +22,7 @@ pub view Preview(lines: List<Line>) {
   // Skipped rows come first, so that none is missed on a later page.
   live rows = rows_for(lines).sorted_by(row => not row.is_skipped)
   live columns = [
-    column("lines", "Line", sortable: false, cell_class: "wide-only wrap"),
+    column("lines", "Line", sortable: false, cell_class: "wide-only"),
     column("headline", "Headline", sortable: false, cell_class: "wrap"),
     column("day", "Day", sortable: false),
     column("views", "Views", sortable: false, numeric: true),
@@ -33,7 +33,7 @@ pub view Preview(lines: List<Line>) {
 
   <data_table.Table table={@table} label="Rows to save" class="preview">
     view cell(row, field) {
-      <span class.danger={field == "result" and row.is_skipped}>
+      <span class.lines={field == "lines"} class.danger={field == "result" and row.is_skipped}>
         {@table.cell_text(row, field)}
       </span>
     }
@@ -111,7 +111,7 @@ fn problem_text(problem: Problem) -> Text {
     :not_a_count => "Views and clicks are whole numbers, up to a billion."
     :more_clicks_than_views => "It has more clicks than views."
     :disagrees(:counts) => "Another row gives this day different counts."
-    :disagrees(:unused_cells) => "Another row for this day differs in an unused column. If they're parts of the day, mark that column as splitting it."
+    :disagrees(:unused_cells) => "This day's rows differ in an unused column. If it's one like Device, mark it as splitting a day."
     :disagrees(:split_columns) => "Another report in this paste splits this day differently. Paste one of them."
     :other_part_skipped => "Another part of this day is skipped, so its total isn't known."
     :total_too_large => "This day's parts add up to more than a billion views."
