@@ -50,7 +50,12 @@ pub fn save_rows(tab: BrowserTab, rows: Str) {
 }
 
 // Opens a new board. A is the favorite, and B has challenged it since Feb 20 with this plan.
-pub fn open_trial(views: Sample = 2000, days: Days = 2, favorite: Words = "Fresh bread", challenger: Words = "Warm bread") -> BrowserTab {
+pub fn open_trial(
+  views: Sample = 2000,
+  days: Days = 2,
+  favorite: Words = "Fresh bread",
+  challenger: Words = "Warm bread",
+) -> BrowserTab {
   first_day = Date.of(2027, 2, 20) else panic("it's a date")
   var board = Board()
   board.keep(board.add_draft(favorite))

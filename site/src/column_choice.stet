@@ -34,6 +34,9 @@ pub fn ColumnChoice.with_split(take self, at: Size, is_splitting: Bool) -> Colum
 // It's none until there are four different columns.
 pub fn ColumnChoice.layout(self) -> Layout? {
   [date, headline, views, clicks] = Role.all.filter_map(role => @columns.get(role)) else return none
-  if not are_different_columns([date, headline, views, clicks], @splits, @header.size) { return none }
+  if not are_different_columns([date, headline, views, clicks], @splits, @header.size) {
+    return none
+  }
+
   Layout { header: @header, date, headline, views, clicks, splits: @splits }
 }

@@ -6,7 +6,7 @@ import ./card { Card, CardId, tidy }
 import ./cells { Calendar, read_date, read_time, read_whole }
 import ./counts { Count, max_views }
 import ./names { meaning }
-import ./parts { Clash, Part, Slot, Sum, add_up, are_consistent, each_once }
+import ./parts { Clash, Part, Slot, Sum, add_up, adds_up, are_consistent, each_once }
 import ./sheet { Row }
 
 // A day's total. No count means that the headline had no views, and so didn't run that day.
@@ -97,28 +97,79 @@ pub fn review(board: Board, rows: [Row], calendar: Calendar) -> List<Line> {
 
   readings = rows.map(row => reading_of(board, row, calendar))
   sums = sums_by_day(readings)
-  var lines = List<Line>(), seen = Set<Day>()
+  var lines = List<Line>()
   for at, row in rows {
-    var line = line_for(board, row, readings[at], sums)
-    if line.effect.entry() is some(entry) and not seen.add((entry.id, entry.date)) {
-      line.effect = :unchanged(entry)
+    invariant lines.size == at and every done in 0..at {
+      lines[done] == line_for(board, rows[done], readings[done], sums)
     }
 
-    lines.push(line)
+    lines.push(line_for(board, row, readings[at], sums))
   }
 
+  spec unmarked = lines
+  mark_repeats(edit lines)
+  prove every at in 0..rows.size {
+    lines[at].row == rows[at]
+      and lines[at].parts == unmarked[at].parts
+      and lines[at].effect.entry()
+        == if readings[at] is :good(day, _) { total_for(day, sums) } else { none }
+  }
+
+  prove every at in 0..rows.size {
+    if day_of(board, rows[at], calendar) is some(day) {
+      lines[at].effect.entry() == total_for(day, sums)
+    }
+  }
+
+  prove every at in 0..rows.size {
+    if lines[at].effect.entry() is some(entry) {
+      day = (entry.id, entry.date)
+      total_for(day, sums) == entry
+        and sums.get(day) is some(sum)
+        and sum.parts == lines[at].parts
+        and adds_up(sum, parts_of(readings, day))
+    }
+  }
+
+  prove every at in 0..rows.size {
+    if lines[at].effect.entry() is some(entry) {
+      is_sum_of(entry, lines[at].parts, parts_of(readings, (entry.id, entry.date)))
+    }
+  }
+
+  prove identical(read, readings)
   lines
+}
+
+// Only the first of a day's rows is the change.
+fn mark_repeats(edit lines: List<Line>) {
+  claim lines.size == old lines.size
+    and every at in 0..lines.size { is_marked((old lines)[at], lines[at], lines[..at]) }
+
+  var seen = Set<Entry>()
+  for at, edit line in lines {
+    invariant every entry in seen { lines[..at].any(it => it.effect.change() == entry) }
+    invariant every done in 0..at { is_marked((old lines)[done], lines[done], lines[..done]) }
+
+    entry = line.effect.change() else continue
+    if not seen.add(entry) { line.effect = :unchanged(entry) }
+  }
 }
 
 // A day that has a bad row has no sum, since it would be short of a part.
 fn sums_by_day(readings: [Reading]) -> Map<Day, Sum> {
-  claim every day, sum in result { sum == add_up(parts_of(readings, day)) }
+  claim every day, sum in result { adds_up(sum, parts_of(readings, day)) }
   claim every reading in readings {
     if reading is :bad(some(day), _) { not result.has(day) }
   }
 
   var given = Map<Day, List<Part>>(), spoiled = Set<Day>()
-  for reading in readings {
+  for at, reading in readings {
+    invariant every day: Day { (given.get(day) else []) == parts_of(readings[..at], day) }
+    invariant every done in 0..at {
+      if readings[done] is :bad(some(day), _) { spoiled.has(day) }
+    }
+
     match reading {
       :good(day, part) => given.get_or_insert(day, []).push(part)
       :bad(some(day), _) => spoiled.add(day)
@@ -128,6 +179,10 @@ fn sums_by_day(readings: [Reading]) -> Map<Day, Sum> {
 
   var sums = Map<Day, Sum>()
   for day, found in given {
+    invariant every done, sum in sums {
+      not spoiled.has(done) and adds_up(sum, parts_of(readings, done))
+    }
+
     if not spoiled.has(day) { sums[day] = add_up(found) }
   }
 
@@ -135,6 +190,13 @@ fn sums_by_day(readings: [Reading]) -> Map<Day, Sum> {
 }
 
 fn line_for(board: Board, row: Row, reading: Reading, sums: Map<Day, Sum>) -> Line {
+  claim result.row == row
+  claim result.effect.entry() == if reading is :good(day, _) { total_for(day, sums) } else { none }
+  claim if result.effect.entry() is some(entry) {
+    sums.get((entry.id, entry.date))?.parts == result.parts
+      and (result.effect is :unchanged(_)) == holds(board, entry)
+  }
+
   match reading {
     :bad(_, problem) => Line { row, effect: :skipped(problem) }
     :good(day, part) => {
@@ -248,6 +310,12 @@ spec fn parts_of(readings: [Reading], day: Day) -> [Part] {
   readings.flat_map(reading => if reading is :good(own, part) and own == day { [part] } else { [] })
 }
 
+spec fn total_for(day: Day, sums: Map<Day, Sum>) -> Entry? {
+  sum = try sums.get(day)
+  if not sum.clashes.is_empty() or sum.total.views > max_views { return none }
+  Entry { id: day.0, date: day.1, count: Count.from_numbers(sum.total.views, sum.total.clicks) }
+}
+
 spec fn is_sum_of(entry: Entry, size: Int, given: [Part]) -> Bool {
   are_consistent(given)
     and (entry.count?.views else 0) == each_once(given).sum(part => part.views)
@@ -308,6 +376,13 @@ spec fn is_settled(board: Board, earlier: [Line], entry: Entry) -> Bool {
   holds(board, entry) or earlier.any(line => line.effect.change() == entry)
 }
 
+spec fn is_marked(was: Line, now: Line, earlier: [Line]) -> Bool {
+  now == was
+    or (was.effect.change() is some(entry)
+      and now == Line { ..was, effect: :unchanged(entry) }
+      and earlier.any(line => line.effect.change() == entry))
+}
+
 spec fn is_given(lines: [Line], id: CardId, date: Date) -> Bool {
   any line in lines {
     line.effect.entry() is some(entry) and entry.id == id and entry.date == date
@@ -342,7 +417,6 @@ fn reading_of(board: Board, row: Row, calendar: Calendar) -> Reading {
       and is_for(board, row, day.0, day.1)
       and can_take(board, Entry { id: day.0, date: day.1, count: none })
       and is_reading_of(part, row)
-      and 0 <= part.clicks <= part.views
     :bad(day, _) => day_of(board, row, calendar) == day
   }
 

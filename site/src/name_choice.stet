@@ -27,7 +27,11 @@ pub fn earliest_days(board: Board, rows: [Row], calendar: Calendar) -> Map<Name,
 }
 
 // A choice lapses while its name isn't in the paste, or its words aren't running.
-pub fn pasted_names(board: Board, earliest: Map<Name, Date>, choices: Map<Name, NameChoice>) -> List<PastedName> {
+pub fn pasted_names(
+  board: Board,
+  earliest: Map<Name, Date>,
+  choices: Map<Name, NameChoice>,
+) -> List<PastedName> {
   earliest.map((name, date) => {
     choice = choices.get(name) else NameChoice {}
     PastedName { name, card: running_choice(board, choice), first_day: choice.first_day else date }

@@ -9,7 +9,7 @@ pub data Slot { time: Time, splits: List<Cell> }
 fn Slot.columns(self) -> List<Text> { @splits.map(cell => cell.column) }
 
 // What a row says about its day. Two rows that say the same are one part.
-pub data Part { slot: Slot, views: Int, clicks: Int, unused: List<Cell> }
+pub data Part { slot: Slot, views: Int, clicks: Int, unused: List<Cell> } where 0 <= clicks <= views
 
 // Rows for the same slot may differ in their counts or unused cells. Rows from reports that split
 // the day by different columns may overlap, as a phone's views and a country's do.
@@ -17,18 +17,19 @@ pub type Clash = counts | unused_cells | split_columns
 
 // The total only stands if there are no clashes.
 pub data Sum { total: Total, parts: Size, clashes: Map<Slot, Clash> }
+  where 0 <= total.clicks <= total.views
 
 pub fn add_up(given: [Part]) -> Sum {
-  claim result.clashes.is_empty() == are_consistent(given)
-  claim if are_consistent(given) {
-    result.total.views == each_once(given).sum(part => part.views)
-      and result.total.clicks == each_once(given).sum(part => part.clicks)
-      and result.parts == each_once(given).size
-  }
+  claim adds_up(result, given)
 
   var by_slot = Map<Slot, Part>(), clashes = Map<Slot, Clash>()
   var total = Total { views: 0, clicks: 0 }, parts: Size = 0
-  for part in given {
+  for at, part in given {
+    invariant every earlier in given[..at] { by_slot.has(earlier.slot) }
+    invariant every slot, first in by_slot { first.slot == slot and given[..at].has(first) }
+    invariant 0 <= total.clicks <= total.views
+    invariant adds_up(Sum { total, parts, clashes }, given[..at])
+
     if part.slot.columns() != given[0].slot.columns() { clashes[part.slot] = :split_columns }
     match by_slot.get(part.slot) {
       none => {
@@ -37,11 +38,22 @@ pub fn add_up(given: [Part]) -> Sum {
         parts += 1
       }
       some(first) if first.unused != part.unused => clashes[part.slot] = :unused_cells
-      some(first) => if first != part and not clashes.has(part.slot) { clashes[part.slot] = :counts }
+      some(first) => if first != part and not clashes.has(part.slot) {
+        clashes[part.slot] = :counts
+      }
     }
   }
 
   Sum { total, parts, clashes }
+}
+
+pub spec fn adds_up(sum: Sum, given: [Part]) -> Bool {
+  sum.clashes.is_empty() == are_consistent(given)
+    and if are_consistent(given) {
+      sum.total.views == each_once(given).sum(part => part.views)
+        and sum.total.clicks == each_once(given).sum(part => part.clicks)
+        and sum.parts == each_once(given).size
+    }
 }
 
 // The rows split the day by the same columns, and those for the same slot say the same.
@@ -54,7 +66,9 @@ pub spec fn are_consistent(given: [Part]) -> Bool {
 }
 
 pub spec fn each_once(given: [Part]) -> [Part] {
-  claim every part: Part { result.count_of(part) == if given.has(part) { 1 } else { 0 } }
+  claim every part: Part {
+    result.count_of(part) == if given.has(part) { 1 } else { 0 }
+  }
 
   last = given.last() else return []
   earlier = given[..given.size - 1]
@@ -68,4 +82,6 @@ pub proof fn any_order(one: [Part], other: [Part]) {
   claim are_consistent(one) == are_consistent(other)
   claim each_once(one).sum(part => part.views) == each_once(other).sum(part => part.views)
   claim each_once(one).sum(part => part.clicks) == each_once(other).sum(part => part.clicks)
+
+  prove is_permutation(each_once(one), each_once(other))
 }

@@ -72,7 +72,10 @@ fn row_for(line: Line) -> PreviewRow {
     is_skipped: line.effect is :skipped(_),
   }
 
-  if line.parts > 1 { shown.result.add(" · total of {line.parts.with_commas()} parts") }
+  if line.parts > 1 {
+    shown.result.add(" · total of {line.parts.with_commas()} parts")
+  }
+
   if line.effect.entry() is some(entry) and store.board.cards.get(entry.id) is some(card) {
     shown.day = locale.date(entry.date)
     shown.headline = "{card.letter()} · {card.words}"
@@ -112,7 +115,8 @@ fn problem_text(problem: Problem) -> Text {
     :more_clicks_than_views => "It has more clicks than views."
     :disagrees(:counts) => "Another row gives this day different counts."
     :disagrees(:unused_cells) => "This day's rows differ in an unused column. If it's one like Device, mark it as splitting a day."
-    :disagrees(:split_columns) => "Another report in this paste splits this day differently. Paste one of them."
+    :disagrees(:split_columns) =>
+      "Another report in this paste splits this day differently. Paste one of them."
     :other_part_skipped => "Another part of this day is skipped, so its total isn't known."
     :total_too_large => "This day's parts add up to more than a billion views."
   }
