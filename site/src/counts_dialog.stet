@@ -145,7 +145,7 @@ view PasteForm() {
       ></textarea>
     </label>
     <p class="note">
-      "Each row has a date, a headline's words or letter, its views and its clicks. With a header row, they can be in any order. Zero views clears a day."
+      "Each row has a date, a headline's words or letter, its views and its clicks. Or paste your ad tool's whole report, and explain it once. A total of zero views clears a day."
     </p>
     if @example_rows is some(text) and @pasted.is_blank() {
       <button type="button" class="example" on.click={@pasted = text}>

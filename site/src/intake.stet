@@ -3,7 +3,7 @@ import time { Date }
 import unicode
 import ./board { Board }
 import ./card { Card, CardId, tidy }
-import ./cells { Calendar, read_date, read_time, read_whole }
+import ./cells { Calendar, Time, read_date, read_time, read_whole }
 import ./counts { Count, max_views }
 import ./names { meaning }
 import ./parts { Clash, Part, Slot, Sum, add_up, adds_up, are_consistent, each_once }
@@ -430,7 +430,19 @@ fn reading_of(board: Board, row: Row, calendar: Calendar) -> Reading {
 // The running card and the day that a row is known to be for, whatever else is wrong with it.
 fn day_of(board: Board, row: Row, calendar: Calendar) -> Day? {
   date = try read_date(row.date, calendar)
-  card = running_card(board, row, date) catch _ { return none }
+  card = running_card(board, row, date) catch problem {
+    return if problem == :unknown_headline { day_if_unjoined(board, row, date) } else { none }
+  }
+
+  (card.id, date)
+}
+
+// A stray separator, as in 1,400, joins a headline to the next cell. If the row may be one part of
+// a day, that day's total would be short without it.
+fn day_if_unjoined(board: Board, row: Row, date: Date) -> Day? {
+  if row.splits.is_empty() and read_time(row.date) == Time {} { return none }
+  cut_short = Row { ..row, headline: try row.unjoined, with_quotes: none }
+  card = running_card(board, cut_short, date) catch _ { return none }
   (card.id, date)
 }
 

@@ -77,7 +77,24 @@ test "a bad row takes its day's other parts with it, and no other day's" {
   expect found[2..] == [:adds(entry(1, 9, 9, 1)), :adds(entry(2, 8, 9, 1))]
 }
 
-test "so do two rows that disagree about one part" {
+test "so does a part with a stray separator, which would leave the total short" {
+  text = each(
+    "today 9:00,B,600,30\ntoday 10:00,B,1,400,20",
+    "{report_header}\ntoday,B,Mobile,600,30,5%\ntoday,B,Desktop,1,400,20,1%",
+    "{report_header}\ntoday,B,Mobile,600,30,5%\ntoday,B,Tablet, large,400,20,5%",
+  )
+  expect effects(small_board(), text)
+    == [:skipped(:other_part_skipped), :skipped(:unknown_headline)]
+}
+
+test "but other words that only begin like a card's take nothing with them" {
+  other = each("today,Bread, or toast,9,1", "today 9:00,Bread, at last,9,1")
+  var board = small_board()
+  board.start(board.add_draft("Bread"), usual_plan)
+  expect changes(lines_for(board, "today,Bread,100,3\n{other}")) == [entry(5, 9, 100, 3)]
+}
+
+test "two rows that disagree about one part skip their whole day" {
   expect effects(small_board(), "today 9:00,B,600,30\ntoday 9:00,B,610,30\ntoday 10:00,B,400,20")
     == [:skipped(:disagrees(:counts)), :skipped(:disagrees(:counts)), :skipped(:other_part_skipped)]
 }

@@ -18,6 +18,8 @@ pub data Row {
   // The headline before its quotes were taken for CSV's. A spreadsheet copies a cell as it is, so
   // they may have been part of its words.
   with_quotes: Text? = none,
+  // If the row had too many cells, the one that stood in the headline's column.
+  unjoined: Text? = none,
   // Its cells in the columns that split a day, and all the rest but for the blank ones.
   splits: List<Cell> = [],
   unused: List<Cell> = [],
@@ -136,7 +138,9 @@ fn read_row(layout: Layout, line: Int, take cells: List<Text>, separator: csv.Se
   // An empty cell at the end is only padding if it can't be a last column that was left empty.
   is_padded = separator == '\t' or layout.main_columns().any(at => at + 1 == width)
   while is_padded and cells.size > width and cells[cells.size - 1].is_blank() { cells.pop() }
+  var unjoined: Text? = none
   if cells.size > width {
+    unjoined = cells[layout.headline].trim()
     end = layout.headline + 1 + cells.size - width
     cells[layout.headline] = cells[layout.headline..end].join("{Char(separator)}")
     cells.remove_range(layout.headline + 1, end)
@@ -149,6 +153,7 @@ fn read_row(layout: Layout, line: Int, take cells: List<Text>, separator: csv.Se
     headline: cells[layout.headline].trim(),
     views: cells[layout.views].trim(),
     clicks: cells[layout.clicks].trim(),
+    unjoined,
   }
 
   for at, column in layout.header {
