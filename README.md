@@ -11,6 +11,15 @@ been tried only in Chromium.
     stet prove          # proves the claims
     stet release        # writes the site to site/dist
 
+## Questions for the owner
+
+1. **What does a name that's also a letter mean outside its days?** If "A" means B from Feb 22, a row
+   for "A" on Feb 21 still goes to card A, since earlier days keep their meaning. Once the name is
+   removed, its days have no card, and don't go back to the letter. To get the letter back, say that
+   "A" means A.
+2. **Is a part with zero views and some clicks bad, or just nothing?** It's skipped, as any row with more
+   clicks than views is, and so the rest of its day is too.
+
 ## The owner's decisions
 
 1. **A comparison ends with its sample,** on the earliest shared day, by date, on which that's complete.
@@ -46,7 +55,7 @@ A first visit shows an example with made-up numbers. Play with that, or press **
 1. Write the headline that you run now, and drag it to **Kept**. It's the *favorite*.
 2. Drag a draft to **Testing**, and choose its sample. The page shows how much it would slow the rest.
 3. Paste counts onto the board, or type them under **Add counts**. A row is a date, a headline's
-   words or letter, views and clicks. You see what each row will do before it's saved.
+   words, letter or name, views and clicks. You see what each row will do before it's saved.
 4. The favorite and each challenger say **Keep**, **Retire** or **Continue**. **Evidence** has the
    charts and the days behind that. A challenger that you keep becomes the favorite.
 
@@ -122,7 +131,8 @@ and its whole range over that sample is above zero. These are proved, taking the
 - It's proved that no card has counts from before its trial's first day, that no operation puts new
   words over existing counts, and that none but recording changes a card's counts.
 - It's proved that a pasted row only goes to edited words if it gives them exactly, capitals and all,
-  or gives their letter. Quotes round a whole cell may be CSV's, so they're allowed.
+  or gives their letter, or a name that means them on that day. Quotes round a whole cell may be CSV's,
+  so they're allowed.
 - That the page passes today's date, makes its copies by that operation, gives the right first day in
   its messages, and doesn't give edited words what was typed for the old ones, is only tested.
 - The board only knows of edits that it has dated. Words typed as a new draft have no such day, and nor
@@ -131,12 +141,31 @@ and its whole range over that sample is above zero. These are proved, taking the
 
 **Each pasted row is either saved or shown as skipped.**
 - It's proved that each line gives one row, unless it's blank, a header or a comment, and that each
-  row is either marked as skipped or is on the board after saving. No other day changes.
-- It's proved that a row only goes to a running card whose words or letter it gives. While a card has
-  the row's very words, even one that has stopped, the row can't go to a card with other words. If
-  there are cards for its words both with and without their quotes, it's skipped.
-- Splitting the text into lines and cells, recognizing a header, reading dates and numbers, that a
-  good row isn't skipped, and drawing the preview are only tested.
+  row is either marked as skipped, or its day's total is on the board after saving. No other day changes.
+- It's proved that a row only goes to a running card whose words, name or letter it gives, for a day
+  that the card takes. While a card has the row's very words, even one that has stopped, the row can't
+  go to a card with other words. If there are cards for its words both with and without their quotes,
+  it's skipped.
+- Splitting the text into lines and cells, recognizing a header, applying the chosen columns, reading
+  dates, times and numbers, that a good row isn't skipped, and drawing the preview are only tested.
+
+**A saved day is the sum of all its parts in the paste, each once, whatever their order.**
+- It's proved that a day's views, clicks and number of parts are those of its different rows, each
+  once, whatever the board had, and that no order or repeat of those rows gives another sum.
+- It's proved that no day is saved if two of its rows disagree about one part, or if a row that's known
+  to be for it is skipped. Which card and day a bad row is known to be for is only tested.
+- It's proved that a total that the board already has is never called a change. That pasting a whole
+  report again, in any order, changes nothing is tested against a slow model.
+
+**A row under a tool's name reaches only the card that the name meant on that row's date.**
+- That's proved for any row that hasn't a card's very words, from the name's first day on. If the name
+  has been removed, or its card deleted, the row reaches no card.
+- It's proved that giving a name changes only its own meaning, from the new day on, that removing one
+  leaves just those days with no card, and that a card's words are refused as a name.
+- It's proved that editing a challenger passes on just the days that were its own, from the new card's
+  first day, that no other operation changes a name, and that no change to names moves any counts.
+- The days that Evidence lists, the day that a name starts with, and that the choices are saved with
+  the rows as one step are only tested.
 
 **Testing has limited places.** It's proved that it never holds more cards than places, and that a
 fresh draft is accepted whenever there's a free place and a favorite to run against, unless its plan
@@ -145,17 +174,31 @@ begins too early for its edited words.
 The proofs cover the board's operations, in calls that return. They don't rule out a panic. Undo and
 opening a backup swap in a whole board instead. A backup or a saved board is **checked as it's read**,
 and refused if it has more challengers than places, a challenger with no plan or no favorite, a card
-that's its own rival, or counts from before a card's trial or edit. That can't tell whether someone has
+that's its own rival, counts from before a card's trial or edit, a name for a card that was never made,
+or a choice of columns that aren't different ones of its header. That can't tell whether someone has
 changed a plan or a number by hand. Everything else is only tested, including the sample-size formula,
 the size of a slowdown, saving in the browser, and all that the page draws.
 
 ## What else was decided
 
-The brief leaves these open.
+The brief and the tickets leave these open.
 
 - **A day** counts as run if the headline had at least one view. Counts for a day replace earlier
-  ones, and zero views clears it. Rows are skipped if they're for the future, for a card that isn't
-  running, or disagree with another row.
+  ones. Rows are skipped if they're for the future, for a card that isn't running, or add up to more
+  than a billion views.
+- **A header** is known again by its exact cells, with any separator. A line with both a date and a
+  number isn't offered as one. One header is explained at each save, and lines above a header are read
+  as plain rows.
+- **A time** is the same however it's spelled, so 21:00 and 9 pm are one part. A date alone is at
+  midnight. The same time in another zone is another part, since an hour repeats as clocks go back. A
+  weekday isn't checked against its date.
+- **A row is known to be for a card and day** if its date can be read and its headline is a running
+  card's, even with a bad time or bad counts. So is a part whose headline was joined to the next cell
+  by a stray separator, as in an unquoted 1,400.
+- **Reports that split a day by different columns** may overlap, so if one paste has both for a day, or
+  has a plain row for a split day, that day is skipped. Two names for one card don't make two parts.
+- **Giving a name** takes every later day too, even those that an edit had passed on. A favorite with no
+  counts is edited in place, so it keeps its names, for the days that its new words take.
 - **A number** may have one kind of mark between its thousands, so 1.204 is read as 1,204.
 - **A comment** in pasted text is a line with just one cell, which is `#` or begins with `#` and a
   space. Any other line that begins with `#` is a row, since a headline can.
@@ -176,6 +219,8 @@ The brief leaves these open.
   are split evenly among the running headlines, and that none of them stops. The days to go assume
   that too, and don't include the wait for a trial that begins tomorrow.
 - **Unsaved counts,** pasted or typed, are still there when the dialog is opened again, until a reload.
+  So are unsaved column choices and names, unless you pressed Cancel or pasted onto the board. They're
+  only saved if the paste still has their header or name, and can be saved with no new rows.
 
 ## The code
 
@@ -183,12 +228,14 @@ It's all in site/src, with each file's tests and styles beside it.
 
 | Part | Files |
 |-|-|
-| The rules and their claims | counts, lift, plan, comparison, card, board, standing, pace |
-| Reading counts | sheet, cells, intake |
+| The rules and their claims | counts, lift, plan, comparison, card, names, board, standing, pace |
+| Reading counts | sheet, layout, cells, parts, intake |
+| Explaining a report | headings, column_choice, name_choice |
 | Other plain functions | workspace, ledger, scale, wording, example |
 | State | store, overlay, question, moves |
 | Views | app, and the rest |
 
 It uses Stet's look, sortable, data_table, undo, uploads, icons, dialog, menus, tabs, toasts, tooltips
 and shortcuts. It leaves out data_table's grid for typing a day, since that's a short form that has to
-work on a phone. The charts and the timeline are drawn by hand, since this Stet has no part for them.
+work on a phone, and combobox for picking a column or a card, since those are short, fixed lists that
+suit a phone's own picker. The charts and the timeline are drawn by hand, since this Stet has no part for them.
