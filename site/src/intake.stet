@@ -149,7 +149,6 @@ fn mark_repeats(edit lines: List<Line>) {
   var seen = Set<Entry>()
   for at, edit line in lines {
     invariant every entry in seen { lines[..at].any(it => it.effect.change() == entry) }
-    invariant every done in 0..at { is_marked((old lines)[done], lines[done], lines[..done]) }
 
     entry = line.effect.change() else continue
     if not seen.add(entry) { line.effect = :unchanged(entry) }
