@@ -13,12 +13,9 @@ been tried only in Chromium.
 
 ## Questions for the owner
 
-1. **What does a name that's also a letter mean outside its days?** If "A" means B from Feb 22, a row
-   for "A" on Feb 21 still goes to card A, since earlier days keep their meaning. Once the name is
-   removed, its days have no card, and don't go back to the letter. To get the letter back, say that
-   "A" means A.
-2. **Is a part with zero views and some clicks bad, or just nothing?** It's skipped, as any row with more
-   clicks than views is, and so the rest of its day is too.
+1. **Should replacing a phrase restart a running trial?** It does, since every edit counts. A checked
+   challenger retires and starts over on a new card, and a favorite that has a plan or counts keeps its
+   old words, while the new ones wait in Drafts. The preview says so beside each such card.
 
 ## The owner's decisions
 
@@ -44,6 +41,9 @@ been tried only in Chromium.
 7. **Every edit counts,** even of a typo in a draft, since the board can't tell which words really ran.
    A row that's too early for an edit is skipped. Its reason gives the first day that the card takes,
    and says that words which were really running belong on a new draft.
+8. **A name that's also a letter** means the letter before its first day, and no card once it's removed.
+   To get the letter back, say that "A" means A.
+9. **A part with clicks but no views is skipped,** with the rest of its day.
 
 Older boards and backups open with all their cards, plans and counts. The first two rules apply to
 them too, so a verdict that they showed may change.
@@ -61,6 +61,19 @@ A first visit shows an example with made-up numbers. Play with that, or press **
 
 Cards also move from their menus, or by the keys from their handles. Ctrl+Z undoes a change. The board
 is saved in this browser, and the board's menu downloads or opens a backup.
+
+## Replacing a phrase
+
+Choose **Replace a phrase** in the board's menu, and type the old phrase and the new one. Each card that
+would change is listed by letter, with its words before and after. It starts checked, unless it's in
+Retired. Saving gives the new words to all the checked cards or to none, as one step for Undo.
+- The old phrase is matched exactly as typed, even inside a longer word. Every match is replaced, from
+  left to right. Matches don't overlap, and the new text isn't searched again.
+- The new phrase may be empty. Spaces in the result are tidied, and a card that would be left with no
+  words can't be checked.
+- There's nothing to save if the old phrase is blank, no card would change, or none is checked.
+- **Each change is an edit like any other.** A card with a plan or counts keeps them with its old words,
+  and the new words get a card of their own, with no clicks.
 
 ## An ad tool's report
 
@@ -84,7 +97,7 @@ number of parts.
 
 **Your tool's names.** Say which running card a name means, and from which day, which starts as the
 earliest of its rows. If you later give it to another card, it means that one from the new day on, and
-earlier days keep their meaning.
+earlier days keep their meaning. The list stays closed while Columns asks for a header, unless you open it.
 - A name is matched exactly. A card's exact words come first, then a name, then a letter. A card's
   words can't be made a name.
 - Editing a challenger passes its names to its new card, from that card's first day. No other new card
