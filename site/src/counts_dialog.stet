@@ -114,6 +114,14 @@ view PasteForm() {
   }
 
   live lines = review(@rows, names: @choices.names)
+
+  // Until a report's header is known, what seem to be its names are several cells run together.
+  live are_names_open = if @columns is none and needs_header(@headings, @lines) {
+    @names.any(it => @name_choices.has(it.name))
+  } else {
+    not @name_choices.is_empty() or needs_names(@lines)
+  }
+
   live example_rows = if store.workspace.is_example {
     example.next_rows(store.board, store.today)
   } else {
@@ -159,7 +167,7 @@ view PasteForm() {
       </details>
     }
     if not @names.is_empty() {
-      <details open={not @name_choices.is_empty() or needs_names(@lines)}>
+      <details open={@are_names_open}>
         <summary>"Your tool's names"</summary>
         <NameFields names={@names} choices={edit @name_choices}/>
       </details>
@@ -171,7 +179,13 @@ view PasteForm() {
 
 fn needs_columns(headings: [Heading], lines: [Line]) -> Bool {
   lines.any(line => line.effect == :skipped(:disagrees(:unused_cells)))
-    or (headings.all(it => it.layout is none) and lines.all(line => line.effect is :skipped(_)))
+    or needs_header(headings, lines)
+}
+
+fn needs_header(headings: [Heading], lines: [Line]) -> Bool {
+  not headings.is_empty()
+    and headings.all(it => it.layout is none)
+    and lines.all(line => line.effect is :skipped(_))
 }
 
 fn needs_names(lines: [Line]) -> Bool {

@@ -1,11 +1,16 @@
-import test_tabs { css, open_tab }
+import test_tabs { BrowserTab, css, open_tab }
 import ./browsing { edit_words, on_card, open_trial, paste_field, preview_rows }
+import ./fixtures { report_header }
 
 with test_tabs
 
 test "a name's day starts as the earliest of its rows, and its saved meaning is shown" {
   tab = open_trial()
   tab.paste("Add counts", "2027-02-23,Ad,100,3\n2027-02-22,Ad,90,2\nTotal,Ad,190,5")
+
+  // The line of totals could be a header, so Columns asks first.
+  expect open_sections(tab) == ["Columns"]
+  tab.click("Your tool's names")
   expect tab.value("First day for Ad") == "2027-02-22"
   tab.type("Card for Ad", "B · Warm bread")
   tab.click("Save 2 rows")
@@ -68,4 +73,46 @@ test "a row isn't saved by a meaning that another tab has changed, even unheard"
   tab.click("Save 1 row")
   expect on_card(tab, "A", ".record") == "It has no counts yet."
   expect preview_rows(tab) == ["1|B · Warm bread|Mar 1, 2027|100|3|New"]
+}
+
+const new_report = "{report_header}\n2027-02-20,Ad 1,Mobile,500,20,4%"
+
+fn open_sections(tab: BrowserTab) -> List<Text> { tab.texts(css("dialog details[open] > summary")) }
+
+test "the names stay closed while Columns asks for a header, and open once it's chosen" {
+  tab = open_trial()
+  tab.paste("Add counts", new_report)
+  expect open_sections(tab) == ["Columns"]
+  tab.type("Header line", "Line 1: {report_header.replace(",", ", ")}")
+  tab.type("Date column", "Reporting starts")
+  tab.type("Headline column", "Ad name")
+  tab.type("Views column", "Impr.")
+  expect open_sections(tab) == ["Columns"]
+  tab.type("Clicks column", "Clicks (all)")
+  expect open_sections(tab) == ["Columns", "Your tool's names"]
+  expect tab.count(css(".names select")) == 1 and tab.is_visible("Card for Ad 1")
+}
+
+test "they open at once for a plain row" {
+  tab = open_trial()
+  tab.paste("Add counts", "2027-02-20,Ad 1,500,20")
+  expect open_sections(tab) == ["Your tool's names"]
+}
+
+test "a choice that's left from another paste doesn't open them for a new report" {
+  tab = open_trial()
+  tab.paste("Add counts", "2027-02-20,Ad 1,500,20")
+  tab.type("Card for Ad 1", "B · Warm bread")
+  tab.type(paste_field, new_report)
+  expect open_sections(tab) == ["Columns"]
+}
+
+test "they can be opened while Columns asks for a header, and don't close as they're used" {
+  tab = open_trial()
+  tab.paste("Add counts", "When,What,Seen,Taken\ntoday,Ad,100,3")
+  expect open_sections(tab) == ["Columns"]
+  tab.click("Your tool's names")
+  tab.type("Card for Ad", "B · Warm bread")
+  tab.type("Card for Ad", "No change")
+  expect open_sections(tab) == ["Columns", "Your tool's names"]
 }
