@@ -49,17 +49,7 @@ pub fn start(card: Card, plan: Plan, spot: Spot) {
 pub fn reword(card: Card, words: Words) {
   store.check_the_date()
   today = store.today
-  id = store.change(it => {
-    reworded = it.board.reword(card.id, words, today)
-    if reworded == card.id { return reworded }
-
-    // If the old card has just retired, the new one takes its spot.
-    has_retired = card.stage is :draft | :testing
-    it.place(reworded, if has_retired { :above(card.id) } else { :top })
-    if has_retired { it.place(card.id, :top) }
-
-    reworded
-  }) catch refusal {
+  id = store.change(it => it.reword(card.id, words, today)) catch refusal {
     return explain(refusal)
   }
 

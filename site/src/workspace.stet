@@ -1,7 +1,8 @@
 // All that's saved: the board, and how the person has named and arranged it.
 import json { Json }
-import ./board { Board }
-import ./card { Card, CardId, Stage }
+import time { Date }
+import ./board { Board, Refusal }
+import ./card { Card, CardId, Stage, Words }
 import ./layout { Layout }
 
 pub data Workspace {
@@ -44,4 +45,49 @@ pub fn Workspace.place(edit self, id: CardId, spot: Spot) {
 
   order.insert(index, id)
   @order = order
+}
+
+// Returns the card that has the new words.
+pub fn Workspace.reword(edit self, id: CardId, words: Words, today: Date) -> CardId {
+  would_retire = @board.cards.get(id)?.stage is some(:draft | :testing)
+  reworded = @board.reword(id, words, today)
+  if reworded == id { return id }
+
+  // If the old card has just retired, the new one takes its spot.
+  @place(reworded, if would_retire { :above(id) } else { :top })
+  if would_retire { @place(id, :top) }
+
+  reworded
+}
+
+// Edits several cards, each just as if it were edited alone.
+pub fn Workspace.reword_all(edit self, new_words: Map<CardId, Words>, today: Date) {
+  // All of them get their words, or none does.
+  claim succeeds == (every id, _ in new_words { old @board.cards.has(id) })
+  claim if fails { identical(self, old self) }
+  claim if succeeds {
+    every id, words in new_words { is_reworded(old @board, @board, id, words) }
+  }
+
+  // Every other card is left as it was, and no card gets words that weren't meant for it.
+  claim every id, card in old @board.cards { new_words.has(id) or @board.cards.get(id) == card }
+  claim every _, card in @board.cards { has_own_words(old @board, card, new_words) }
+  claim @board.favorite_id == old @board.favorite_id
+
+  if new_words.any((id, _) => not @board.cards.has(id)) { fail Refusal.no_such_card }
+  for id, words in new_words { _ = @reword(id, words, today) }
+}
+
+// The words are on the card itself, or on a new one that was made from it.
+spec fn is_reworded(was: Board, now: Board, id: CardId, words: Words) -> Bool {
+  any at, card in now.cards {
+    card.words == words and (at == id or (not was.cards.has(at) and card.reworded_from == id))
+  }
+}
+
+// The card has the words that it had, or else those that were meant for it, with no counts.
+spec fn has_own_words(was: Board, card: Card, new_words: Map<CardId, Words>) -> Bool {
+  source = if was.cards.has(card.id) { some(card.id) } else { card.reworded_from }
+  was.cards.get(card.id)?.words == card.words
+    or (source is some(id) and new_words.get(id) == card.words and card.counts.size == 0)
 }
