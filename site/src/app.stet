@@ -9,6 +9,7 @@ import ./counts_dialog { CountsDialog }
 import ./details { Details }
 import ./masthead { Masthead }
 import ./overlay
+import ./phrase_dialog { PhraseDialog }
 import ./plan_dialog { PlanDialog }
 import ./primer { Primer }
 import ./reword_dialog { RewordDialog }
@@ -56,12 +57,14 @@ view OpenDialog() {
 
   if overlay.current == :backups { <BackupDialog/> }
 
+  if overlay.current == :replacing { <PhraseDialog/> }
+
   card = overlay.card else return
 
   match overlay.current {
     some(:planning(_, spot)) => <PlanDialog key={card.id} card={card} spot={spot}/>
     some(:rewording(_)) => <RewordDialog key={card.id} card={card}/>
     some(:details(_)) => <Details card={card}/>
-    some(:counts | :backups) | none => {}
+    some(:counts | :backups | :replacing) | none => {}
   }
 }

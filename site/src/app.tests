@@ -44,6 +44,7 @@ test "a stray click loses nothing that has been typed in any dialog" {
     (["Actions for G", "Start a trial"], "Shared days, at least"),
     (["Add counts", "Paste rows"], css("dialog textarea")),
     (["Add counts", "Type one day"], "Views of E"),
+    (["Board menu", "Replace a phrase"], "Old phrase"),
   )
   for opener in openers { tab.click(opener) }
   tab.type(field, "123")

@@ -16,6 +16,7 @@ import ./workspace { Workspace }
 pub view BoardMenu() {
   <Menu aria-label="Board menu" class="ghost icon">
     view label() { <Icon name={icons.ellipsis_vertical}/> }
+    <MenuItem on.click={overlay.open(:replacing)}>"Replace a phrase"</MenuItem>
     <MenuItem on.click={overlay.open(:backups)}>"Back up or restore"</MenuItem>
     <MenuItem on.click={replace_with(Workspace { board: Board() })}>
       "Start an empty board"

@@ -61,6 +61,13 @@ pub fn reword(card: Card, words: Words) {
   }
 }
 
+pub fn reword_all(new_words: Map<CardId, Words>) {
+  store.check_the_date()
+  today = store.today
+  store.change(it => it.reword_all(new_words, today)) catch refusal { return explain(refusal) }
+  toasts.show("Saved {new_words.size.with_noun("headline", "headlines")}.", kind: :success)
+}
+
 pub fn copy_to_drafts(id: CardId) {
   _ = store.change(it => it.board.copy_as_draft(id)) catch refusal { explain(refusal) }
 }

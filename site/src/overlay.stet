@@ -3,7 +3,7 @@ import ./card { Card, CardId }
 import ./store
 import ./workspace { Spot }
 
-pub type Overlay = planning(CardId, Spot) | rewording(CardId) | details(CardId) | counts | backups
+pub type Overlay = planning(CardId, Spot) | rewording(CardId) | details(CardId) | counts | backups | replacing
 
 pub var current: Overlay? = none
 
@@ -17,7 +17,7 @@ pub fn close() { @current = none }
 // The card that the open dialog is about.
 pub live card: Card? = match @current {
   some(:planning(id, _) | :rewording(id) | :details(id)) => store.board.cards.get(id)
-  some(:counts | :backups) | none => none
+  some(:counts | :backups | :replacing) | none => none
 }
 
 // Another tab can delete that card.

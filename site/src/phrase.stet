@@ -1,9 +1,11 @@
 // What replacing a phrase would do to each card, before that's saved.
+import fields
 import ./board { Board }
 import ./card { Card, CardId, Words, tidy }
 
 // `after` is none if the card would be left with no words.
 pub data Replacement { id: CardId, before: Words, after: Words?, is_checked: Bool }
+pub Replacement is fields.Fields
 
 // `choices` has the checkboxes that the person has set.
 pub fn replacements(

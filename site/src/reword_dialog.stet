@@ -44,7 +44,7 @@ pub view RewordDialog(card: Card) {
   </dialog.AlertDialog>
 }
 
-fn consequence(card: Card) -> Text {
+pub fn consequence(card: Card) -> Text {
   first_day = locale.date(store.board.start_of_edit(card, store.today))
   if not card.has_history() {
     return "New words take no counts for the days before {first_day}. If they've already been running, add them as a new draft."

@@ -1,0 +1,173 @@
+import json
+import test_tabs { BrowserTab, css, open_tab }
+import ./board { Board }
+import ./browsing { layout, on_card }
+import ./card { Words }
+import ./workspace { Workspace }
+
+with test_tabs
+
+const headlines: List<Text> = [
+  "Bread at six",
+  "Try Crumb Club",
+  "Crumb Club: join Crumb Club today",
+  "Sooo fresh, the crumb club",
+  "Crumb Clubs near you",
+  "Crumb Club",
+  "Crumb Club is back",
+]
+
+// The owner's cases start here. A is the favorite, G is retired, and the rest are drafts.
+fn open_bakery() -> BrowserTab {
+  var board = Board()
+  for words in headlines { board.add_draft(Words(words)) }
+  board.keep(1)
+  board.retire(7)
+  tab = open_tab("/")
+  tab.store(:unsent, "workspace", json.encode(Workspace { board }))
+  tab.reload()
+  tab
+}
+
+fn set_up(tab: BrowserTab, old_phrase: Str = "Crumb Club", new_phrase: Str = "Loaf Plan") {
+  tab.click("Board menu")
+  tab.click("Replace a phrase")
+  tab.type("Old phrase", old_phrase)
+  tab.type("New phrase", new_phrase)
+}
+
+// The listed cards, with a minus before each that's unchecked.
+fn listed(tab: BrowserTab) -> Text {
+  letters = tab.texts(css(".changes .letter"))
+  letters.map(it => if tab.is_checked("Change {it}") { it } else { "-{it}" }).join(" ")
+}
+
+fn words_of(tab: BrowserTab, letters: Str = "A B C D E F G") -> List<Text> {
+  letters.split(' ').list().map(letter => on_card(tab, letter, "h3"))
+}
+
+test "a phrase is replaced in every checked card, as one step that's saved" {
+  tab = open_bakery()
+  set_up(tab)
+  renamed: List<Text> = [
+    "Try Loaf Plan",
+    "Loaf Plan: join Loaf Plan today",
+    "Loaf Plans near you",
+    "Loaf Plan",
+  ]
+  expect listed(tab) == "B C E F -G"
+  expect tab.texts(css(".before")) == [1, 2, 4, 5, 6].map(at => headlines[at])
+  expect tab.texts(css(".after")) == renamed + ["Loaf Plan is back"]
+  tab.click("Save 4 headlines")
+  expect words_of(tab, letters: "B C E F") == renamed
+  expect words_of(tab, letters: "A D G") == [0, 3, 6].map(at => headlines[at])
+  tab.click("Undo")
+  expect words_of(tab) == headlines and tab.is_disabled("Undo")
+  tab.click("Redo")
+  expect words_of(tab, letters: "B C E F") == renamed
+  tab.reload()
+  expect words_of(tab, letters: "B C E F") == renamed and layout(tab) == "FEDCB |  | A | G"
+}
+
+test "an unchecked card keeps its words, and a retired one can be checked" {
+  tab = open_bakery()
+  set_up(tab)
+  tab.click("Change C")
+  tab.click("Change G")
+  tab.click("Save 4 headlines")
+  expect words_of(tab, letters: "C G") == ["Crumb Club: join Crumb Club today", "Loaf Plan is back"]
+  expect layout(tab) == "FEDCB |  | A | G"
+}
+
+test "new text isn't searched again, and matches don't overlap" {
+  tab = open_bakery()
+  set_up(tab, old_phrase: "Club", new_phrase: "Club Card")
+  tab.click("Save 4 headlines")
+  expect words_of(tab, letters: "C E")
+    == ["Crumb Club Card: join Crumb Club Card today", "Crumb Club Cards near you"]
+  set_up(tab, old_phrase: "oo", new_phrase: "o")
+  expect listed(tab) == "D"
+  tab.click("Save 1 headline")
+  expect words_of(tab, letters: "D") == ["Soo fresh, the crumb club"]
+}
+
+test "the new phrase may be empty, but no card is left with no words" {
+  tab = open_bakery()
+  set_up(tab, new_phrase: "")
+  expect listed(tab) == "B C E -F -G" and tab.is_disabled("Change F")
+  expect tab.texts(css(".changes .danger")) == ["It would have no words, so it can't be changed."]
+  tab.click("Save 3 headlines")
+  expect words_of(tab, letters: "B C E F") == ["Try", ": join today", "s near you", "Crumb Club"]
+}
+
+test "the dialog says why there's nothing to save" {
+  tab = open_bakery()
+  (old_phrase, reason) = each(
+    ("Rye", "No card would change."),
+    ("  ", "The old phrase is blank. Type it just as it's written, capitals and all."),
+    ("Crumb Club", "No card would change."),
+    ("Club", "No card is checked, so there's nothing to save."),
+  )
+  set_up(tab, old_phrase: old_phrase, new_phrase: "Crumb Club")
+  if old_phrase == "Club" {
+    for letter in ["B", "C", "E", "F"] { tab.click("Change {letter}") }
+  }
+
+  tab.press_in("New phrase", "enter")
+  expect tab.is_visible(reason) and tab.is_disabled("Save 0 headlines")
+}
+
+test "Cancel changes nothing, and the dialog starts afresh" {
+  tab = open_bakery()
+  set_up(tab)
+  tab.click("Change G")
+  if each(false, true) { tab.click("Cancel") } else { tab.press("escape") }
+  expect words_of(tab) == headlines and tab.is_disabled("Undo")
+  set_up(tab)
+  expect listed(tab) == "B C E F -G"
+}
+
+test "a checkbox stays as it was set while the phrases are retyped" {
+  tab = open_bakery()
+  set_up(tab, new_phrase: "")
+  tab.click("Change C")
+  tab.click("Change G")
+  tab.type("Old phrase", "Rye")
+  tab.type("Old phrase", "Crumb Club")
+  tab.type("New phrase", "Loaf Plan")
+  expect listed(tab) == "B -C E F G"
+}
+
+test "Enter goes from the old phrase to the new one, and saves from there" {
+  tab = open_bakery()
+  set_up(tab)
+  tab.press_in("Old phrase", "enter")
+  expect tab.is_focused("New phrase")
+  tab.press("enter")
+  expect words_of(tab, letters: "B") == ["Try Loaf Plan"]
+}
+
+test "it fits a phone, even with a very long word" {
+  tab = open_bakery()
+  tab.resize(390, 800)
+  set_up(tab, new_phrase: each("Loaf Plan", "Sourdough".repeat(12)))
+  for box in ["html", "dialog", ".changes"] { expect not tab.overflows_horizontally(css(box)) }
+  for control in [
+    "Old phrase", "New phrase", "Change B", "Change G", "Cancel", "Save 4 headlines",
+  ] {
+    box = tab.bounding_box(control)
+    expect box.x >= 0.0 and box.x + box.width <= 390.0
+  }
+
+  for row in 1..=5 {
+    for side in ["before", "after"] {
+      words = css(".changes tbody tr:nth-child({row}) .{side}")
+      box = tab.bounding_box(words)
+      expect box.x >= 0.0 and box.x + box.width <= 390.0 and not tab.overflows_horizontally(words)
+    }
+  }
+
+  tab.click("Change G")
+  tab.click("Save 5 headlines")
+  expect not on_card(tab, "G", "h3").contains("Crumb")
+}
