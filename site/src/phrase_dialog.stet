@@ -82,7 +82,10 @@ view Changes(shown: List<Replacement>, edit choices: Map<CardId, Bool>) {
     column("before", "Before", sortable: false, cell_class: "wrap"),
     column("after", "After", sortable: false, cell_class: "wrap"),
   ]
-  live table = data_table.table(shown, row => "{row.id}", @columns)
+
+  // They're all on one page, so that no checked card is hidden on a later one.
+  live query = data_table.Query { page_size: shown.size }
+  live table = data_table.table(shown, row => "{row.id}", @columns, @query)
 
   <data_table.Table table={@table} label="Cards that would change" class="changes">
     view cell(row, field) {
@@ -115,5 +118,4 @@ view Changes(shown: List<Replacement>, edit choices: Map<CardId, Bool>) {
       }
     }
   </data_table.Table>
-  if @table.page_count > 1 { <data_table.Footer table={@table}/> }
 }

@@ -23,6 +23,10 @@ fn open_bakery() -> BrowserTab {
   for words in headlines { board.add_draft(Words(words)) }
   board.keep(1)
   board.retire(7)
+  open_board(board)
+}
+
+fn open_board(board: Board) -> BrowserTab {
   tab = open_tab("/")
   tab.store(:unsent, "workspace", json.encode(Workspace { board }))
   tab.reload()
@@ -170,4 +174,13 @@ test "it fits a phone, even with a very long word" {
   tab.click("Change G")
   tab.click("Save 5 headlines")
   expect not on_card(tab, "G", "h3").contains("Crumb")
+}
+
+test "a long list shows every card that will be saved" {
+  var board = Board()
+  for number in 1..=31 { board.add_draft(Words("Crumb Club {number}")) }
+  tab = open_board(board)
+  set_up(tab)
+  expect tab.texts(css(".after")) == List.filled_by(31, at => "Loaf Plan {at + 1}")
+  expect tab.is_visible("Save 31 headlines")
 }
