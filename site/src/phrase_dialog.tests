@@ -1,7 +1,9 @@
 import json
-import test_tabs { BrowserTab, css, open_tab }
+import test_tabs { BrowserTab, css, open_tab, wait }
 import ./board { Board }
-import ./browsing { layout, on_card }
+import ./browsing {
+  add_draft, choose, edit_words, layout, on_card, open_trial, preview_rows, too_early,
+}
 import ./card { Words }
 import ./workspace { Workspace }
 
@@ -183,4 +185,80 @@ test "a long list shows every card that will be saved" {
   set_up(tab)
   expect tab.texts(css(".after")) == List.filled_by(31, at => "Loaf Plan {at + 1}")
   expect tab.is_visible("Save 31 headlines")
+}
+
+fn saved(tab: BrowserTab) -> Text? { tab.stored(:unsent, "workspace") }
+
+test "cards that have run end up just as if each had been edited by hand" {
+  (tab, by_hand) = (open_tab("/"), open_tab("/", browser: "laptop"))
+  choose(tab, "E", "Pause its trial")
+  choose(by_hand, "E", "Pause its trial")
+  for letter in ["A", "B", "C", "D", "E", "F", "G", "H"] {
+    edit_words(by_hand, letter, on_card(by_hand, letter, "h3").replace("e", "E"))
+    if letter == "B" { by_hand.click("Cancel") }
+  }
+
+  set_up(tab, old_phrase: "e", new_phrase: "E")
+  tab.click("Change C")
+  expect tab.texts(css(".outcome")) == [
+    "New words become a fresh draft, with no clicks, whose trial can begin on Mar 2, 2027. A stays as it is.",
+    "New words haven't won anything. B stays the favorite, and they get a card of their own, with no clicks. Their trial can begin on Mar 2, 2027.",
+    "New words become a fresh draft, with no clicks, whose trial can begin on Mar 2, 2027. C stays as it is.",
+    "New words start a new trial on Mar 2, 2027, with the same sample size and no clicks. D retires with its counts.",
+    "New words become a fresh draft, with no clicks, whose trial can begin on Mar 2, 2027. E retires with its counts.",
+  ]
+  tab.click("Save 8 headlines")
+  expect layout(tab) == "KJIMHGF | L | BA | EDC" and tab.count(css("dialog")) == 0
+  expect saved(tab) == saved(by_hand)
+  tab.click("Undo")
+  expect layout(tab) == "EHGF | D | BA | C"
+}
+
+test "new words take no earlier clicks, even by a name, or if the dialog was open overnight" {
+  tab = open_trial()
+  tab.paste("Add counts", "today,Ad,100,3")
+  tab.type("Card for Ad", "B · Warm bread")
+  tab.click("Save 1 row")
+  set_up(tab, old_phrase: "bread", new_phrase: "rye")
+  wait(24h)
+  tab.click("Save 2 headlines")
+  expect layout(tab) == " | C | A | B"
+  wait(24h)
+  tab.paste("Add counts", "yesterday,A,9,1\nyesterday,Ad,9,1\ntoday,Ad,9,1")
+  expect tab.texts(css("td .danger")) == [too_early(3), "B isn't running."]
+  expect preview_rows(tab).last() == "3|C · Warm rye|Mar 3, 2027|9|1|New"
+}
+
+test "the preview follows another tab's changes, and an unchecked card stays unchecked" {
+  tab = open_bakery()
+  other = open_tab("/")
+  set_up(tab)
+  tab.click("Change C")
+  edit_words(other, "B", "Love Crumb Club")
+  edit_words(other, "C", "Join Crumb Club")
+  choose(other, "E", "Delete")
+  choose(other, "F", "Move to Retired")
+  expect listed(tab) == "B -C -F -G" and tab.texts(css(".after"))[0] == "Love Loaf Plan"
+  tab.click("Save 1 headline")
+  expect words_of(other, letters: "B C F") == ["Love Loaf Plan", "Join Crumb Club", "Crumb Club"]
+}
+
+test "nothing is saved if the preview had yet to hear of another tab's change" {
+  tab = open_bakery()
+  other = open_tab("/", browser: "laptop")
+  other.store(:unsent, "workspace", saved(tab))
+  set_up(tab)
+  change = each(0..4)
+  match change {
+    0 => edit_words(other, "E", "Love Crumb Club")
+    1 => choose(other, "E", "Delete")
+    2 => choose(other, "E", "Move to Retired")
+    else => add_draft(other, "Love Crumb Club")
+  }
+
+  tab.store(:unsent, "workspace", saved(other), is_heard: false)
+  tab.click("Save 4 headlines")
+  expect saved(tab) == saved(other)
+  expect tab.is_visible("The board changed in another tab, so look again.")
+  expect listed(tab) == ["B C E F -G", "B C F -G", "B C -E F -G", "B C E F -G H"][change]
 }
