@@ -3,7 +3,13 @@ import ./card { Card, CardId }
 import ./store
 import ./workspace { Spot }
 
-pub type Overlay = planning(CardId, Spot) | rewording(CardId) | details(CardId) | counts | backups | replacing
+pub type Overlay =
+  | planning(CardId, Spot)
+  | rewording(CardId)
+  | details(CardId)
+  | counts
+  | backups
+  | replacing
 
 pub var current: Overlay? = none
 

@@ -31,23 +31,19 @@ pub fn replacements(
   }
 
   if old_phrase.is_blank() { return [] }
-  var found = List<Replacement>()
-  for id, card in board.cards {
-    // A backup's words may be untidy, and tidying alone mustn't change them.
-    if not card.words.contains(old_phrase) { continue }
-    after = tidy(card.words.replace(old_phrase, new_phrase))
-    if after == card.words { continue }
-    is_wanted = choices.get(id) else (card.stage != :retired)
-    found.push(Replacement {
-      id,
-      before: card.words,
-      after,
-      is_checked: is_wanted and after is not none,
-    })
-  }
-
+  var found = board.cards.values()
+    .filter_map(card => replacement(card, old_phrase, new_phrase, choices.get(card.id)))
   found.sort_by(it => it.id)
   found
+}
+
+fn replacement(card: Card, old_phrase: Str, new_phrase: Str, choice: Bool?) -> Replacement? {
+  // A backup's words may be untidy, and tidying alone mustn't change them.
+  if not card.words.contains(old_phrase) { return none }
+  after = tidy(card.words.replace(old_phrase, new_phrase))
+  if after == card.words { return none }
+  is_checked = after is not none and (choice else (card.stage != :retired))
+  Replacement { id: card.id, before: card.words, after, is_checked }
 }
 
 pub fn checked_words(shown: [Replacement]) -> Map<CardId, Words> {

@@ -49,6 +49,18 @@ pub fn Workspace.place(edit self, id: CardId, spot: Spot) {
 
 // Returns the card that has the new words.
 pub fn Workspace.reword(edit self, id: CardId, words: Words, today: Date) -> CardId {
+  claim succeeds == old @board.cards.has(id)
+  claim @board.favorite_id == old @board.favorite_id
+  claim every other, card in old @board.cards { other == id or @board.cards.get(other) == card }
+  claim if succeeds {
+    @board.cards.has(id) and is_reworded(old @board, @board, id, words)
+  }
+
+  claim every at, card in @board.cards {
+    old @board.cards.get(at)?.words == card.words
+      or (comes_from(old @board, card, id) and card.words == words and card.counts.size == 0)
+  }
+
   would_retire = @board.cards.get(id)?.stage is some(:draft | :testing)
   reworded = @board.reword(id, words, today)
   if reworded == id { return id }
@@ -75,19 +87,35 @@ pub fn Workspace.reword_all(edit self, new_words: Map<CardId, Words>, today: Dat
   claim @board.favorite_id == old @board.favorite_id
 
   if new_words.any((id, _) => not @board.cards.has(id)) { fail Refusal.no_such_card }
-  for id, words in new_words { _ = @reword(id, words, today) }
+  for id, words in new_words {
+    invariant @board.favorite_id == old @board.favorite_id
+    invariant every at, card in old @board.cards {
+      @board.cards.has(at)
+        and ((new_words.has(at) and not _rest.has(at)) or @board.cards[at] == card)
+    }
+
+    invariant every at, given in new_words {
+      _rest.has(at) or is_reworded(old @board, @board, at, given)
+    }
+
+    invariant every _, card in @board.cards { has_own_words(old @board, card, new_words) }
+
+    _ = @reword(id, words, today)
+  }
 }
 
 // The words are on the card itself, or on a new one that was made from it.
 spec fn is_reworded(was: Board, now: Board, id: CardId, words: Words) -> Bool {
-  any at, card in now.cards {
-    card.words == words and (at == id or (not was.cards.has(at) and card.reworded_from == id))
-  }
+  any _, card in now.cards { card.words == words and comes_from(was, card, id) }
+}
+
+spec fn comes_from(was: Board, card: Card, id: CardId) -> Bool {
+  if was.cards.has(card.id) { card.id == id } else { card.reworded_from == id }
 }
 
 // The card has the words that it had, or else those that were meant for it, with no counts.
 spec fn has_own_words(was: Board, card: Card, new_words: Map<CardId, Words>) -> Bool {
-  source = if was.cards.has(card.id) { some(card.id) } else { card.reworded_from }
   was.cards.get(card.id)?.words == card.words
-    or (source is some(id) and new_words.get(id) == card.words and card.counts.size == 0)
+    or (card.counts.size == 0
+      and any id, words in new_words { comes_from(was, card, id) and card.words == words })
 }
