@@ -97,7 +97,8 @@ number of parts.
 
 **Your tool's names.** Say which running card a name means, and from which day, which starts as the
 earliest of its rows. If you later give it to another card, it means that one from the new day on, and
-earlier days keep their meaning. The list stays closed while Columns asks for a header, unless you open it.
+earlier days keep their meaning. The list stays closed while Columns asks for a header, unless you open
+it. Columns asks if no header is known, a line could be one, and every row is skipped.
 - A name is matched exactly. A card's exact words come first, then a name, then a letter. A card's
   words can't be made a name.
 - Editing a challenger passes its names to its new card, from that card's first day. No other new card
@@ -151,6 +152,18 @@ and its whole range over that sample is above zero. These are proved, taking the
 - The board only knows of edits that it has dated. Words typed as a new draft have no such day, and nor
   do those that were edited before it began to record one. An edit that an earlier version dated still
   takes its own day, with any counts that it has for it.
+
+**Replacing a phrase saves just the words that the preview showed, for all the checked cards or none.**
+- It's proved that the preview's list has just the cards that would change, with their words before and
+  after. Each is checked as you set it, or else unless it's retired, and never if it would have no words.
+  What's picked for saving is just the checked cards' new words. Tidying spaces is only tested.
+- It's proved that each picked card's new words go on it, or on a new card that's made from it, with no
+  counts, that no card gets any other new words, and that nothing changes if a picked card has gone.
+- It's proved that a card that's unchecked, or hasn't the phrase, is left as it was, and that the same
+  card is still the favorite.
+- That the dialog draws that list and saves from it, that it saves nothing if another tab has changed
+  the board unseen, that each card gets the first day, trial and names of a single edit, and that it's
+  one step for Undo are only tested.
 
 **Each pasted row is either saved or shown as skipped.**
 - It's proved that each line gives one row, unless it's blank, a header or a comment, and that each
@@ -228,6 +241,9 @@ The brief and the tickets leave these open.
 - **A paused or retired trial** resumes with its plan and counts. For a rematch, copy it as a new draft.
 - **Edited words** get a new card if the old ones have a plan or counts. A challenger's old words
   retire. A favorite stays the favorite, and its new words have to challenge it.
+- **Replacing a phrase** doesn't go on to plan a trial for the favorite's new words, as a single edit
+  does. A checkbox stays as you set it while you retype the phrases, and closing the dialog forgets it
+  all. Enter in the old phrase goes on to the new one, and doesn't save.
 - **The slowdown** assumes that a typical day's views, the median of the last seven days with counts,
   are split evenly among the running headlines, and that none of them stops. The days to go assume
   that too, and don't include the wait for a trial that begins tomorrow.
@@ -241,14 +257,16 @@ It's all in site/src, with each file's tests and styles beside it.
 
 | Part | Files |
 |-|-|
-| The rules and their claims | counts, lift, plan, comparison, card, names, board, standing, pace |
+| The rules and their claims | counts, lift, plan, comparison, card, names, board, standing, pace, phrase, workspace |
 | Reading counts | sheet, layout, cells, parts, intake |
 | Explaining a report | headings, column_choice, name_choice |
-| Other plain functions | workspace, ledger, scale, wording, example |
+| Other plain functions | ledger, scale, wording, example |
 | State | store, overlay, question, moves |
 | Views | app, and the rest |
 
 It uses Stet's look, sortable, data_table, undo, uploads, icons, dialog, menus, tabs, toasts, tooltips
 and shortcuts. It leaves out data_table's grid for typing a day, since that's a short form that has to
 work on a phone, and combobox for picking a column or a card, since those are short, fixed lists that
-suit a phone's own picker. The charts and the timeline are drawn by hand, since this Stet has no part for them.
+suit a phone's own picker. A phrase's preview has its own checkboxes, since data_table's can't be disabled
+for one row. It leaves out diff_view, which is for documents and files, so that each new headline reads
+just as it will be saved. The charts and the timeline are drawn by hand, since this Stet has no part for them.
