@@ -88,12 +88,12 @@ pub fn Workspace.reword_all(edit self, new_words: Map<CardId, Words>, today: Dat
 
   if new_words.any((id, _) => not @board.cards.has(id)) { fail Refusal.no_such_card }
   for id, words in new_words {
-    invariant @board.favorite_id == old @board.favorite_id
     invariant every at, card in old @board.cards {
       @board.cards.has(at)
         and ((new_words.has(at) and not _rest.has(at)) or @board.cards[at] == card)
     }
 
+    // A later edit never undoes an earlier one.
     invariant every at, given in new_words {
       _rest.has(at) or is_reworded(old @board, @board, at, given)
     }
