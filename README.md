@@ -112,98 +112,104 @@ They're in backups.
 
 ## Its rules
 
+**Reading a paste is only tested:** splitting it into lines and cells, finding its header and columns,
+and reading its dates, times and numbers. So a misread row can give a wrong verdict while every proof
+below holds, and REVIEWS.md has cases that do. What the page draws, and saving in the browser, are only
+tested too.
+
 **Days when only one of two headlines ran never enter their comparison.**
-- It's proved that a comparison holds each day on which both headlines have counts, up to the one that
-  completes its sample, once, with their own numbers, and no other day, that the totals add up
-  just those, and that just those are marked as compared for Evidence.
-- It's proved that a challenger is compared with the current favorite, and a kept, retired or paused
-  card with the one that was the favorite when it left Testing. If that's deleted, it has no comparison.
+- It's proved that a comparison has each day on which both headlines have counts, once, until its sample
+  is complete, and no other day. Its totals, and the days marked as compared in Evidence, are just those.
+- It's proved that a challenger is compared with the current favorite. A kept, retired or paused card is
+  compared with the one that was the favorite when it left Testing, or with none if that's deleted.
 - The lift and its range are worked out from those days alone. Their arithmetic is only tested,
   against the textbook's formula and simulated traffic.
 
-**No winner is recommended before the sample size set at the start is reached.** A card has *won* once
-its shared days' smaller views add up to the planned views, over at least the planned number of days,
-and its whole range over that sample is above zero. These are proved, taking the range as it's given:
+**No winner is recommended before the sample size set at the start is reached.** Each shared day adds the
+smaller of the two headlines' views to the sample. A card has *won* once that has the planned views and
+days, and the lift's whole range is above zero. These are proved, though the range itself isn't:
 - A challenger is told "Continue" until its sample is in. Then it's told "Keep" if it has won, and
   "Retire" if it hasn't.
-- The favorite is told "Retire" exactly if a challenger has won, and the heir that it's offered is a
-  winner with the largest lift. It's told "Keep" exactly if it has challengers, and they've all
-  finished without winning.
-- A stopped card's outcome reads "It beat…" exactly if it has won, and then names the card that it met.
+- The favorite is told "Retire" exactly if a challenger has won, and the winner with the largest lift is
+  offered in its place. It's told "Keep" exactly if it has challengers, and they've all finished without
+  winning.
+- The outcome of a trial that has stopped reads "It beat…" exactly if the card won against one that's
+  still on the board, and it names that one.
 - Once a sample is complete, no counts for a later day, added, corrected or cleared, change its
-  comparison, and so its lift, range or verdict. No comparison goes on past that day.
+  comparison, and so its lift, range or verdict.
 - There's a warning for any card but a winner that would take the favorite's place. That the page
-  shows it, and drops a yes if another tab has changed the board meanwhile, is only tested.
-- No operation on the board changes a card's plan once it's set, and none but keeping crowns a card.
+  shows it, and ignores your yes if another tab has changed the board meanwhile, is only tested.
+- A card's plan never changes once it's set, and a card only becomes the favorite by being kept.
 
 **Editing a headline's words starts a new trial with no inherited clicks.**
-- It's proved that edited words have no counts, and never get counts or a trial for a day before the
-  edit. If the edited card was the favorite, or had a plan or counts, nor do they for the day of the
-  edit. A copy keeps that first day, a further edit never makes it earlier, and no other day is lost.
+- It's proved that edited words start with no counts. Their first day is the day of the edit, or the next
+  day if the card was the favorite, or had a plan or counts. They get no counts or trial before that day,
+  and lose no day from then on. A copy keeps that first day, and a further edit never makes it earlier.
 - It's proved that a challenger's old words retire, and that its new ones are in Testing with a plan
   that begins on their first day, and asks for the same views and days.
-- It's proved that no card has counts from before its trial's first day, that no operation puts new
-  words over existing counts, and that none but recording changes a card's counts.
+- It's proved that no card has counts from before its trial's first day, that new words are never put
+  over existing counts, and that a card's counts only change when counts are saved for it.
 - It's proved that a pasted row only goes to edited words if it gives them exactly, capitals and all,
-  or gives their letter, or a name that means them on that day. Quotes round a whole cell may be CSV's,
-  so they're allowed.
-- That the page passes today's date, makes its copies by that operation, gives the right first day in
-  its messages, and doesn't give edited words what was typed for the old ones, is only tested.
-- The board only knows of edits that it has dated. Words typed as a new draft have no such day, and nor
-  do those that were edited before it began to record one. An edit that an earlier version dated still
-  takes its own day, with any counts that it has for it.
+  or gives their letter, or a name that means them on that day. The cell may be in CSV's quotes.
+- It's only tested that the page dates an edit as today, copies a card with its first day, gives that day
+  in its messages, and doesn't give edited words the counts that were typed for the old ones.
+- **Words typed as a new draft aren't an edit,** so they can be given earlier counts, even another card's
+  under a tool's name. So can words that were edited before edits had dates. An edit that an earlier
+  version dated still takes counts for its own day.
 
 **Replacing a phrase saves just the words that the preview showed, for all the checked cards or none.**
-- It's proved that the preview's list has just the cards that would change, with their words before and
-  after. Each is checked as you set it, or else unless it's retired, and never if it would have no words.
-  What's picked for saving is just the checked cards' new words. Tidying spaces is only tested.
-- It's proved that each picked card's new words go on it, or on a new card that's made from it, with no
-  counts, that no card gets any other new words, and that nothing changes if a picked card has gone.
+- It's proved that the preview lists just the cards that would change, with their words before and
+  after. Each is checked as you set it, or else unless it's retired. One that would have no words is
+  never checked. Tidying spaces is only tested.
+- It's proved that each checked card's new words go on it, or on a new card that's made from it, with no
+  counts. No card gets any other new words, and nothing changes if a checked card has been deleted.
 - It's proved that a card that's unchecked, or hasn't the phrase, is left as it was, and that the same
   card is still the favorite.
-- That the dialog draws that list and saves from it, that it saves nothing if another tab has changed
-  the board unseen, that each card gets the first day, trial and names of a single edit, and that it's
-  one step for Undo are only tested.
+- It's only tested that the dialog shows and saves that same list, saves nothing if another tab has
+  changed the board unseen, dates each card and passes on its trial and names as a single edit would, and
+  is one step for Undo.
 
 **Each pasted row is either saved or shown as skipped.**
-- It's proved that each line gives one row, unless it's blank, a header or a comment, and that each
-  row is either marked as skipped, or its day's total is on the board after saving. No other day changes.
-- It's proved that a row only goes to a running card whose words, name or letter it gives, for a day
-  that the card takes. While a card has the row's very words, even one that has stopped, the row can't
-  go to a card with other words. If there are cards for its words both with and without their quotes,
-  it's skipped.
-- Splitting the text into lines and cells, recognizing a header, applying the chosen columns, reading
-  dates, times and numbers, that a good row isn't skipped, and drawing the preview are only tested.
+- It's proved that each line gives one row, unless it's blank, a header or a comment. Each row is either
+  marked as skipped, or its day's total is on the board after saving. No other day changes. That a good
+  row isn't skipped is only tested.
+- It's proved that a row only goes to a running card whose words, name or letter it gives, and never for
+  a day before that card's trial or edit.
+- It's proved that while any card has a row's exact words, even one that has stopped, the row can't go to
+  a card with other words. If cards have its words both with and without quotes, it's skipped.
 
 **A saved day is the sum of all its parts in the paste, each once, whatever their order.**
-- It's proved that a day's views, clicks and number of parts are those of its different rows, each
-  once, whatever the board had, and that no order or repeat of those rows gives another sum.
-- It's proved that no day is saved if two of its rows disagree about one part, or if a row that's known
-  to be for it is skipped. Which card and day a bad row is known to be for is only tested.
-- It's proved that a total that the board already has is never called a change. That pasting a whole
-  report again, in any order, changes nothing is tested against a slow model.
+- It's proved that a day's views and clicks are the sums of the rows that were read as its parts, in
+  place of what the board had. A repeated row counts once, and their order doesn't matter.
+- **It isn't proved that those parts make up the day.** Rows that overlap, such as a day's total and its
+  hours, can be added together. If the board can't tell which card and day a skipped row was for, the
+  rest of that day is saved without it.
+- It's proved that a day isn't saved if two of its rows disagree about one part, or if the board can tell
+  that a skipped row was for it. How it tells is only tested.
+- It's proved that a total that the board already has is never shown as a change. That pasting a whole
+  report again, in any order, changes nothing is only tested.
 
 **A row under a tool's name reaches only the card that the name meant on that row's date.**
-- That's proved for any row that hasn't a card's very words, from the name's first day on. If the name
-  has been removed, or its card deleted, the row reaches no card.
-- It's proved that giving a name changes only its own meaning, from the new day on, that removing one
-  leaves just those days with no card, and that a card's words are refused as a name.
-- It's proved that editing a challenger passes on just the days that were its own, from the new card's
-  first day, that no other operation changes a name, and that no change to names moves any counts.
-- The days that Evidence lists, the day that a name starts with, and that the choices are saved with
-  the rows as one step are only tested.
+- That's proved from the name's first day on, unless the row has a card's exact words. If the name has
+  been removed, or its card deleted, the row reaches no card.
+- It's proved that giving a name changes only that name's meaning, from the new day on. Removing it from
+  a card leaves just that card's days with no card. A card's words are refused as a name.
+- It's proved that editing a challenger passes its names to its new card, from that card's first day, for
+  just the days on which they meant the old one. Nothing else changes a name, and no change to names moves
+  any counts.
+- It's only tested which days Evidence lists for a name, which day a new name starts from, and that
+  names are saved with the rows as one step.
 
 **Testing has limited places.** It's proved that it never holds more cards than places, and that a
 fresh draft is accepted whenever there's a free place and a favorite to run against, unless its plan
 begins too early for its edited words.
 
-The proofs cover the board's operations, in calls that return. They don't rule out a panic. Undo and
-opening a backup swap in a whole board instead. A backup or a saved board is **checked as it's read**,
-and refused if it has more challengers than places, a challenger with no plan or no favorite, a card
-that's its own rival, counts from before a card's trial or edit, a name for a card that was never made,
-or a choice of columns that aren't different ones of its header. That can't tell whether someone has
-changed a plan or a number by hand. Everything else is only tested, including the sample-size formula,
-the size of a slowdown, saving in the browser, and all that the page draws.
+The proofs don't rule out an error that stops a change. They don't cover Undo or opening a backup, which
+swap in a whole board. A backup or a saved board is **checked as it's read**, and refused if it has more
+challengers than places, a challenger with no plan or no favorite, a card that's compared with itself,
+counts from before a card's trial or edit, a name for a card that was never made, or chosen columns that
+repeat or aren't in their header. That can't tell whether someone has changed a plan or a number by hand.
+Everything else is only tested, including the sample-size formula and the size of a slowdown.
 
 ## What else was decided
 
