@@ -84,3 +84,57 @@ I saw each of these, and each looks deliberate. The preview shows what the first
    clicked, against 0.03%". README.md doesn't say that such a lift is pulled toward zero.
 8. **Replacing the same phrase twice makes a second, identical draft of the favorite's new words,** if
    the favorite has counts. It keeps its old words, so it's listed and checked again.
+
+## 2027-01-09, a second review, at fc4507b
+
+I looked where the review above didn't, all in Chromium: browsers in other languages, the plan's
+fields, dates typed key by key, years such as 0000, control characters through a reload, double clicks on
+Keep and Retire, a tab that was frozen or gone back to, replacing a board and getting it back, resuming
+old trials, and correcting days after a card has stopped. A backup with 300 cards and 1,000 days opened in
+about 2 s, and a paste of 18,000 rows onto it was previewed in about 2 s. No proved rule failed. I found
+one bug. The code hasn't changed since the review above, so its four are still open.
+
+### Bug
+
+**1. A French, Spanish or Brazilian browser reads dates month first, which can overwrite another day and
+name a false winner.** Set the browser's language to fr-FR, es-ES or pt-BR. A is the favorite, and B has
+challenged it since Nov 1, 2026, with a plan of 1,000 views and 1 day. Each has 1,000 views and 40 clicks
+for Nov 12, so B is told Retire, at 0%. Paste these rows for December 11 and 13, and save.
+
+    11/12/2026,A,1000,40
+    11/12/2026,B,1000,80
+    13/12/2026,A,1000,40
+
+- Right: all three are "New", for Dec 11 and 13. Those days are after the sample, so B is still told
+  Retire. That's what happens in en-GB, and each of these browsers itself writes Dec 11 as 11/12/2026.
+  cells.tests gives the rule, that such a date "is read as the reader's language has it".
+- Seen: the first two are taken for Nov 12, and B's "Replaces 1,000 views and 40 clicks". The third is
+  skipped, with "That isn't a date." B shows +100%, Keep, and "It beat A over its full sample."
+- it-IT, de-DE and nl-NL do the same, and the page has no setting for the order. So the fifth item above,
+  that a date with slashes follows the browser's language, only held for the kinds of English that I tried.
+
+### For the owner to decide
+
+I saw each of these on Mar 1, 2027, with A as the favorite, and B challenging it since Feb 20. Each could
+be deliberate. "1,000/40" is 1,000 views and 40 clicks.
+
+1. **A corrected report can turn a stopped card's tie into a win,** since only its rival takes the
+   correction. B's plan is 1,000 views and 1 day, and both have 1,000/80 for Feb 24. Retire B, and paste
+   the tool's corrected report, in which both have 1,000/40. A's row is saved, and B's is skipped as not
+   running. B then says "It beat A over its full sample." The preview doesn't say that its result changes.
+2. **A replaced board can be gone before you leave the page.** The question says that it "will be gone
+   once you leave this page". But after Start an empty board, one new draft in a second tab ends Undo in
+   the first, and neither tab can get the board back. README.md doesn't mention that limit on Undo.
+3. **Resuming an old trial writes over its result.** In the example, C "lost to A over its full sample".
+   Keep D, resume C, and retire it again with no new counts. It now says "Its trial against D was stopped
+   before the sample was complete." Nothing warns of that, though Undo takes it back.
+4. **The days to go can be far too few if the traffic is uneven.** B's plan is 10,000 views. For seven
+   days A gets 9,500 views and B gets 500. The card says "about 2 days to go", where that pace needs 13.
+   README.md says that an even split is assumed, but the board has the real one.
+5. **With two days of counts, a spike sets the pace.** After days of 1,000 and 50,000 views, the slowdown
+   goes by "50,000 views a day". README.md says the median, which is usually taken to be 25,500.
+6. **An unquoted 12,004 is saved as 12 views and 4 clicks if the row leaves out a last column,** as
+   `2027-02-24,A,12,004,310` does under `Date,Headline,Views,Clicks,Notes`. The preview shows 12 and 4.
+7. **Of Views and Impressions, the first is taken without asking.** Under
+   `Day,Headline,Views,Impressions,Clicks`, where Views may be a video's plays, Columns stays closed, and
+   a row with 300 Views and 1,000 Impressions is previewed as 300.
