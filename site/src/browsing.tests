@@ -1,9 +1,9 @@
 // Steps that the page tests share.
 import json
-import test_tabs { BrowserTab, css, open_tab }
+import test_tabs { BrowserTab, css, open_blank_tab }
 import time { Date }
 import ./board { Board }
-import ./card { Stage, Words }
+import ./card { CardId, Stage, Words }
 import ./fixtures { report_header }
 import ./plan { Days, Plan, Sample }
 import ./workspace { Workspace }
@@ -49,21 +49,35 @@ pub fn save_rows(tab: BrowserTab, rows: Str) {
   tab.click(css("dialog form:has(textarea) .primary"))
 }
 
-// Opens a new board. A is the favorite, and B has challenged it since Feb 20 with this plan.
+// Opens a new board. A is the favorite, and B has challenged it with this plan.
 pub fn open_trial(
   views: Sample = 2000,
   days: Days = 2,
   favorite: Words = "Fresh bread",
   challenger: Words = "Warm bread",
+  since: Str = "2027-02-20",
+  language: Str = "en-US",
 ) -> BrowserTab {
-  first_day = Date.of(2027, 2, 20) else panic("it's a date")
+  first_day = Date.parse(since) else panic("it's a date")
   var board = Board()
   board.keep(board.add_draft(favorite))
   board.start(board.add_draft(challenger), Plan { first_day, views, days })
-  tab = open_tab("/")
+  tab = open_blank_tab()
+  tab.set_language(language)
+  tab.visit("/")
   tab.store(:unsent, "workspace", json.encode(Workspace { board }))
   tab.reload()
   tab
+}
+
+pub fn saved(tab: BrowserTab) -> Workspace {
+  json.decode<Workspace>(tab.stored(:unsent, "workspace") else "")
+}
+
+// A card's saved days, as in "02-20 1000/40".
+pub fn counts_of(tab: BrowserTab, id: CardId) -> Text {
+  days = saved(tab).board.cards[id].counts.map((day, it) => "{"{day}"[5..]} {it.views}/{it.clicks}")
+  days.sorted().join(", ")
 }
 
 // Saves A's and B's counts for a day of February. Each is views and clicks, as in "1000,40".

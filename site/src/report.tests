@@ -1,12 +1,9 @@
 // The owner's cases for an ad tool's report, from paste to verdict. Today is Mar 1, 2027.
-import json
 import test_tabs { BrowserTab, css, open_tab, wait }
 import ./browsing {
-  add_draft, choose, choose_report_columns, edit_words, on_card, open_trial, paste_report,
-  preview_rows,
+  add_draft, choose, choose_report_columns, counts_of, edit_words, on_card, open_trial,
+  paste_report, preview_rows, saved,
 }
-import ./card { CardId }
-import ./workspace { Workspace }
 
 with test_tabs
 
@@ -22,16 +19,6 @@ const report = """
   """
 
 const totals = "Total,,,4000,200,5%"
-
-fn saved(tab: BrowserTab) -> Workspace {
-  json.decode<Workspace>(tab.stored(:unsent, "workspace") else "")
-}
-
-// A card's saved days, as in "02-20 1000/40".
-fn counts_of(tab: BrowserTab, id: CardId) -> Text {
-  days = saved(tab).board.cards[id].counts.map((day, it) => "{"{day}"[5..]} {it.views}/{it.clicks}")
-  days.sorted().join(", ")
-}
 
 // Each skipped row's line and reason, but for the title's.
 fn skipped(tab: BrowserTab) -> List<Text> {

@@ -1,0 +1,61 @@
+// The owner's cases for pastes that are easy to misread. Today is Mar 1, 2027.
+import test_tabs { BrowserTab, css }
+import ./browsing { counts_of, on_card, open_trial, preview_rows, save_rows }
+
+with test_tabs
+
+// Pastes the rows onto the board, and gives the preview's result for each, the skipped ones first.
+fn results(tab: BrowserTab, rows: Str) -> List<Text> {
+  if tab.count(css("dialog")) > 0 { tab.click("Cancel") }
+  tab.paste("Add counts", rows)
+  preview_rows(tab).map(row => "{row.cut_last('|').1 else row}")
+}
+
+fn save(tab: BrowserTab) { tab.click(css("dialog form:has(textarea) .primary")) }
+
+fn verdict(tab: BrowserTab) -> Text {
+  "{on_card(tab, "B", ".advice")} at {on_card(tab, "B", ".estimate")}"
+}
+
+fn open_november_tie(language: Str) -> BrowserTab {
+  tab = open_trial(views: 1000, days: 1, since: "2026-11-01", language: language)
+  save_rows(tab, "2026-11-12,A,1000,40\n2026-11-12,B,1000,40")
+  tab
+}
+
+const eleven_twelve = "11/12/2026,A,1000,40\n11/12/2026,B,1000,80"
+
+fn other_order(date: Str) -> Text {
+  "{date} is only a date if its day and month are swapped, so their order in this paste isn't known. Write dates like 2027-03-01."
+}
+
+test "a browser whose language puts the day first reads 11/12/2026 as December 11" {
+  tab = open_november_tie(each("fr-FR", "es-ES", "pt-BR", "de-DE", "en-GB"))
+  expect results(tab, "{eleven_twelve}\n13/12/2026,A,1000,40") == ["New", "New", "New"]
+  save(tab)
+  expect counts_of(tab, 1) == "11-12 1000/40, 12-11 1000/40, 12-13 1000/40"
+  expect counts_of(tab, 2) == "11-12 1000/40, 12-11 1000/80"
+  expect verdict(tab) == "Retire at 0%"
+}
+
+test "an American browser reads it as November 12, unless 13/12/2026 is beside it" {
+  tab = open_november_tie("en-US")
+  expect results(tab, "{eleven_twelve}\n13/12/2026,A,1000,40")
+    == List.filled(3, other_order("13/12/2026"))
+  expect tab.is_disabled("Save 0 rows") and tab.count(css("details")) == 0
+  expect results(tab, eleven_twelve) == ["Already there", "Replaces 1,000 views and 40 clicks"]
+  save(tab)
+  expect counts_of(tab, 2) == "11-12 1000/80"
+}
+
+test "a date in the other order skips those like it, and one in neither skips only itself" {
+  tab = open_trial(days: 1, language: "fr-FR")
+  rest = "03/02/2027,A,600,24\n2027-02-23,A,700,28"
+  expect results(tab, "02/24/2027,A,500,20\n{rest}")
+    == [other_order("02/24/2027"), other_order("02/24/2027"), "New"]
+  expect results(tab, "31/31/2027,A,500,20\n{rest}")
+    == ["That isn't a date. Try one like 2027-03-01.", "New", "New"]
+  expect results(tab, "03/02/2027,A,600,24") == ["New"]
+  save(tab)
+  expect counts_of(tab, 1) == "02-03 600/24"
+}
