@@ -50,6 +50,16 @@ pub fn review(board: Board, rows: [Row], calendar: Calendar) -> List<Line> {
     }
   }
 
+  // Once any date shows that the paste may have the other order, no saved day depends on the order.
+  spec swapped = Calendar { ..calendar, is_month_first: not calendar.is_month_first }
+  claim if (any row in rows {
+    read_date(row.date, calendar) is none and read_date(row.date, swapped) is not none
+  }) {
+    every line in result {
+      if line.effect.entry() is some(entry) { read_date(line.row.date, swapped) == entry.date }
+    }
+  }
+
   // Edited words take no row that's written for other words, however alike they are.
   claim every line in result {
     if line.effect.entry() is some(entry) {

@@ -38,6 +38,24 @@ test "a browser whose language puts the day first reads 11/12/2026 as December 1
   expect verdict(tab) == "Retire at 0%"
 }
 
+test "the order is the browser's own in any language, even one that puts the year first" {
+  (language, day) = each(
+    ("it-IT", "02-01"),
+    ("nl", "02-01"),
+    ("es-MX", "02-01"),
+    ("ar-EG", "02-01"),
+    ("fr-CA", "02-01"),
+    ("sv-SE", "02-01"),
+    ("en-ZA", "02-01"),
+    ("en-CA", "01-02"),
+    ("es-PA", "01-02"),
+    ("ja", "01-02"),
+  )
+  tab = open_trial(language: language)
+  save_rows(tab, "01-02-2027,A,500,20")
+  expect counts_of(tab, 1) == "{day} 500/20"
+}
+
 test "an American browser reads it as November 12, unless 13/12/2026 is beside it" {
   tab = open_november_tie("en-US")
   expect results(tab, "{eleven_twelve}\n13/12/2026,A,1000,40")
