@@ -75,6 +75,17 @@ Retired. Saving gives the new words to all the checked cards or to none, as one 
 - **Each change is an edit like any other.** A card with a plan or counts keeps them with its old words,
   and the new words get a card of their own, with no clicks.
 
+## Reading a paste
+
+Where the text can't settle what was meant, the board follows these rules, and makes no cleverer guess.
+
+**Day and month.** A date such as 11/12/2026, with slashes, dashes or spaces, is read in the order of the
+browser's own language. If one such date is real only in the other order, all of that paste's rows with
+such dates are skipped, and the reason names it. One that's real in neither order skips only its own row.
+Dates with dots, which have the day first, or with a month's name or the year first, aren't touched.
+- The limit is that a paste in the other order is misread if none of its days is past the 12th. And a
+  row that's skipped for its order has no day, so other rows for that day are saved without it.
+
 ## An ad tool's report
 
 Paste it as it comes, and explain it once in **Add counts**. Plain four-cell rows need none of this.
@@ -231,6 +242,8 @@ The brief and the tickets leave these open.
   has a plain row for a split day, that day is skipped. Two names for one card don't make two parts.
 - **Giving a name** takes every later day too, even those that an edit had passed on. A favorite with no
   counts is edited in place, so it keeps its names, for the days that its new words take.
+- **A language that writes the year first** has the order that it uses with a month's name. So 01-02-2027
+  is February 1 in Swedish, and January 2 in Japanese. Only a four-digit year is read as coming first.
 - **A number** may have one kind of mark between its thousands, so 1.204 is read as 1,204.
 - **A comment** in pasted text is a line with just one cell, which is `#` or begins with `#` and a
   space. Any other line that begins with `#` is a row, since a headline can.
@@ -264,7 +277,7 @@ It's all in site/src, with each file's tests and styles beside it.
 | Part | Files |
 |-|-|
 | The rules and their claims | counts, lift, plan, comparison, card, names, board, standing, pace, phrase, workspace |
-| Reading counts | sheet, layout, cells, parts, intake |
+| Reading counts | sheet, layout, cells, date_order, parts, intake |
 | Explaining a report | headings, column_choice, name_choice |
 | Other plain functions | ledger, scale, wording, example |
 | State | store, overlay, question, moves |

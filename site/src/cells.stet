@@ -3,26 +3,63 @@ import time { Date, TimeOfDay }
 import unicode
 
 // What a date such as "yesterday" or 3/4/2026 has to be read against.
-pub data Calendar { today: Date, is_month_first: Bool }
+pub data Calendar {
+  today: Date,
+  is_month_first: Bool,
+  // A date in the same paste that's only real in the other order, so neither order is trusted.
+  misfit: Text? = none,
+}
+
+// A date such as 3/4/2026 doesn't say which of its numbers is the month.
+type Written = certain(Date) | either_way(month_first: Date?, day_first: Date?)
 
 // The date is taken as it's written, whatever weekday, time or time zone comes with it.
 pub fn read_date(cell: Str, calendar: Calendar) -> Date? {
+  match try written_date(cell, calendar.today) {
+    :certain(date) => date
+    :either_way(_, _) if calendar.misfit is not none => none
+    :either_way(month_first, day_first) => if calendar.is_month_first {
+      month_first
+    } else {
+      day_first
+    }
+  }
+}
+
+// Whether it's a real date in either order.
+pub fn could_be_date(cell: Str, today: Date) -> Bool {
+  written_date(cell, today) is some(written) and written != :either_way(none, none)
+}
+
+pub fn fits_only_other_order(cell: Str, calendar: Calendar) -> Bool {
+  match written_date(cell, calendar.today) {
+    some(:either_way(none, some(_))) => calendar.is_month_first
+    some(:either_way(some(_), none)) => not calendar.is_month_first
+    else => false
+  }
+}
+
+fn written_date(cell: Str, today: Date) -> Written? {
   lowered = unicode.lower(cell.trim())
   text = without_weekday(cut_time(lowered).0)
-  if text == "today" { return calendar.today }
-  if text == "yesterday" { return calendar.today.plus_days(-1) }
+  if text == "today" { return :certain(today) }
+  if text == "yesterday" { return :certain(try today.plus_days(-1)) }
 
   // Google Analytics writes 20260304.
   if text.size == 8 and text.parse_digits(10) is some(digits) {
-    return Date.of(digits / 10_000, digits / 100 % 100, digits % 100)
+    return :certain(try Date.of(digits / 10_000, digits / 100 % 100, digits % 100))
   }
 
   parts = unicode.split_where(text, c => c is ' ' | '-' | '/' | '.' | ',').filter(it => it.size > 0)
   [first, second, third] = parts else return none
-  if first.size == 4 and first.parse_digits(10) is not none { return date_of(first, second, third) }
-  is_month_first = month_named(first) is not none
-    or (month_named(second) is none and calendar.is_month_first and not text.has('.'))
-  if is_month_first { date_of(third, first, second) } else { date_of(third, second, first) }
+  if first.size == 4 and first.parse_digits(10) is not none {
+    return :certain(try date_of(first, second, third))
+  }
+
+  (month_first, day_first) = (date_of(third, first, second), date_of(third, second, first))
+  if month_named(first) is not none { return :certain(try month_first) }
+  if month_named(second) is not none or text.has('.') { return :certain(try day_first) }
+  :either_way(month_first, day_first)
 }
 
 fn date_of(year: Str, month: Str, day: Str) -> Date? {

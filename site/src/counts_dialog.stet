@@ -1,5 +1,4 @@
 // Takes in daily views and clicks.
-import locale
 import time { Date }
 import widgets/dialog
 import widgets/tabs
@@ -8,6 +7,7 @@ import ./card { Card, CardId, Words }
 import ./cells { Calendar }
 import ./column_choice { ColumnChoice }
 import ./column_fields { ColumnFields }
+import ./date_order
 import ./day_fields { DayFields, Typed }
 import ./example
 import ./headings { Heading, headings_in }
@@ -32,6 +32,7 @@ data Choices { layout: Layout? = none, names: List<PastedName> = [] }
 
 fn Choices.is_empty(self) -> Bool { @layout is none and @names.is_empty() }
 
+var is_month_first = date_order.is_month_first()
 var way = Way.paste
 
 // These outlive the dialog, so that closing it doesn't lose a paste or a day's typing.
@@ -261,7 +262,7 @@ fn what_is_saved(rows: Int, has_choices: Bool) -> Text {
 }
 
 fn calendar() -> Calendar {
-  Calendar { today: store.today, is_month_first: locale.is_month_first() }
+  Calendar { today: store.today, is_month_first: @is_month_first }
 }
 
 fn review(rows: [Row], names: [PastedName] = []) -> List<Line> {

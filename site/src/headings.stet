@@ -1,5 +1,5 @@
 // Finds the pasted lines that the person could point to as a header.
-import ./cells { Calendar, read_date, read_whole }
+import ./cells { Calendar, could_be_date, read_whole }
 import ./layout { Layout, layout_for, trimmed }
 import ./sheet { ways_to_split }
 
@@ -22,6 +22,6 @@ pub fn headings_in(text: Str, chosen: [Layout], calendar: Calendar) -> List<Head
 }
 
 fn has_date_and_number(cells: [Text], calendar: Calendar) -> Bool {
-  cells.any(cell => read_date(cell, calendar) is not none)
+  cells.any(cell => could_be_date(cell, calendar.today))
     and cells.any(cell => read_whole(cell) is not none)
 }

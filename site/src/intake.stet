@@ -3,7 +3,9 @@ import time { Date }
 import unicode
 import ./board { Board }
 import ./card { Card, CardId, tidy }
-import ./cells { Calendar, Time, read_date, read_time, read_whole }
+import ./cells {
+  Calendar, Time, could_be_date, fits_only_other_order, read_date, read_time, read_whole,
+}
 import ./counts { Count, max_views }
 import ./names { meaning }
 import ./parts { Clash, Part, Slot, Sum, add_up, adds_up, are_consistent, each_once }
@@ -15,6 +17,7 @@ pub data Entry { id: CardId, date: Date, count: Count? }
 pub type Problem =
   | missing(cell: Text)
   | not_a_date
+  | order_in_doubt(misfit: Text)
   | in_the_future
   | unknown_headline
   | name_has_no_card
@@ -39,7 +42,17 @@ type Day = (CardId, Date)
 // What a row says by itself. Even a bad one may be known to be for a card and day.
 type Reading = good(Day, Part) | bad(Day?, Problem)
 
-pub fn review(board: Board, rows: [Row], calendar: Calendar) -> List<Line> {
+// One date that's only real in the other order puts all of a paste's dates like it in doubt.
+pub fn calendar_for(rows: [Row], reader: Calendar) -> Calendar {
+  Calendar {
+    ..reader,
+    misfit: rows.first_where(row => fits_only_other_order(row.date, reader))?.date,
+  }
+}
+
+pub fn review(board: Board, rows: [Row], reader: Calendar) -> List<Line> {
+  spec calendar = calendar_for(rows, reader)
+
   // Each row gets a line, which either says why it's skipped or is for the row's own card and day.
   claim result.size == rows.size and every at in 0..rows.size { result[at].row == rows[at] }
   claim every line in result {
@@ -51,9 +64,10 @@ pub fn review(board: Board, rows: [Row], calendar: Calendar) -> List<Line> {
   }
 
   // Once any date shows that the paste may have the other order, no saved day depends on the order.
-  spec swapped = Calendar { ..calendar, is_month_first: not calendar.is_month_first }
+  spec usual = Calendar { today: reader.today, is_month_first: reader.is_month_first }
+  spec swapped = Calendar { today: reader.today, is_month_first: not reader.is_month_first }
   claim if (any row in rows {
-    read_date(row.date, calendar) is none and read_date(row.date, swapped) is not none
+    read_date(row.date, usual) is none and read_date(row.date, swapped) is not none
   }) {
     every line in result {
       if line.effect.entry() is some(entry) { read_date(line.row.date, swapped) == entry.date }
@@ -105,7 +119,8 @@ pub fn review(board: Board, rows: [Row], calendar: Calendar) -> List<Line> {
     if line.effect.change() is some(entry) { not holds(board, entry) }
   }
 
-  readings = rows.map(row => reading_of(board, row, calendar))
+  for_paste = calendar_for(rows, reader)
+  readings = rows.map(row => reading_of(board, row, for_paste))
   sums = sums_by_day(readings)
   var lines = List<Line>()
   for at, row in rows {
@@ -466,7 +481,7 @@ fn read_part(board: Board, row: Row, calendar: Calendar) -> (Day, Part) {
     if cell.is_blank() { fail Problem.missing(name) }
   }
 
-  date = read_date(row.date, calendar) else fail Problem.not_a_date
+  date = read_date(row.date, calendar) else fail date_problem(row.date, calendar)
   time = read_time(row.date) else fail Problem.not_a_date
   if date > calendar.today { fail Problem.in_the_future }
   card = running_card(board, row, date)
@@ -486,6 +501,11 @@ fn read_part(board: Board, row: Row, calendar: Calendar) -> (Day, Part) {
     (card.id, date),
     Part { slot: Slot { time, splits: row.splits }, views, clicks, unused: row.unused },
   )
+}
+
+fn date_problem(cell: Str, calendar: Calendar) -> Problem {
+  misfit = calendar.misfit else return :not_a_date
+  if could_be_date(cell, calendar.today) { :order_in_doubt(misfit) } else { :not_a_date }
 }
 
 fn running_card(board: Board, row: Row, date: Date) -> read Card {

@@ -3,6 +3,7 @@ import time { Date }
 import ./board { Board }
 import ./card { CardId, Words }
 import ./cells { Calendar, read_date }
+import ./intake { calendar_for }
 import ./names { Name }
 import ./sheet { Row }
 
@@ -13,7 +14,8 @@ pub data NameChoice { card: (CardId, Words)? = none, first_day: Date? = none }
 pub data PastedName { name: Name, card: CardId?, first_day: Date }
 
 // Each headline cell that could be made a name, with the earliest of its rows' dates.
-pub fn earliest_days(board: Board, rows: [Row], calendar: Calendar) -> Map<Name, Date> {
+pub fn earliest_days(board: Board, rows: [Row], reader: Calendar) -> Map<Name, Date> {
+  calendar = calendar_for(rows, reader)
   var earliest = Map<Name, Date>()
   for row in rows {
     if row.with_quotes is some(quoted) and board.has_words(quoted) { continue }

@@ -66,6 +66,12 @@ test "an American browser reads it as November 12, unless 13/12/2026 is beside i
   expect counts_of(tab, 2) == "11-12 1000/80"
 }
 
+test "a name doesn't start from a date whose order is in doubt" {
+  tab = open_trial()
+  tab.paste("Add counts", "01/02/2027,Ad 1,9,1\n13/02/2027,Ad 2,9,1\n2027-02-24,Ad 1,9,1")
+  expect tab.value("First day for Ad 1") == "2027-02-24"
+}
+
 test "a date in the other order skips those like it, and one in neither skips only itself" {
   tab = open_trial(days: 1, language: "fr-FR")
   rest = "03/02/2027,A,600,24\n2027-02-23,A,700,28"

@@ -102,6 +102,7 @@ fn problem_text(problem: Problem) -> Text {
   match problem {
     :missing(cell) => "There's nothing for its {cell}."
     :not_a_date => "That isn't a date. Try one like {store.today}."
+    :order_in_doubt(misfit) => "{misfit} is only a date if its day and month are swapped, so their order in this paste isn't known. Write dates like {store.today}."
     :in_the_future => "That day hasn't come yet."
     :unknown_headline => "No card has this letter or these words."
     :name_has_no_card => "This name means no card on that day."
