@@ -83,3 +83,43 @@ test "a date in the other order skips those like it, and one in neither skips on
   save(tab)
   expect counts_of(tab, 1) == "02-03 600/24"
 }
+
+test "a line break in a quoted cell leaves its row's counts in their own columns" {
+  tab = open_trial(views: 500, days: 1)
+  report = """
+    Day|Headline|Campaign|Reach|Impressions|Clicks (all)|Link clicks|Body|Link
+    2027-02-24|A|"Spring, UK"|800|1000|90|40|Baked at six.|/a
+    2027-02-24|B|"Spring, UK"|800|1000|90|40|"Baked at six.
+    Order now."|/b
+    """
+  expect results(tab, report.replace("|", each(",", "\t", ";", "|", ", "))) == ["New", "New"]
+  save(tab)
+  expect counts_of(tab, each(1, 2)) == "02-24 1000/40" and verdict(tab) == "Retire at 0%"
+}
+
+test "a quoted cell's lines aren't rows, however much they look like them" {
+  tab = open_trial(days: 1)
+  report = """
+    Day,Headline,Body,Impressions,Link clicks
+    2027-02-24,A,"Baked at six.
+
+    2027-02-23,B,x,900,90",1000,40
+    2027-02-24,B,Warm.,1000,50
+    """
+  expect results(tab, report) == ["New", "New"]
+  expect preview_rows(tab).map(row => "{row.cut('|').0}") == ["2", "5"]
+  save(tab)
+  expect (counts_of(tab, 1), counts_of(tab, 2)) == ("02-24 1000/40", "02-24 1000/50")
+}
+
+test "a quote that isn't properly closed spoils only its own line" {
+  tab = open_trial(days: 1)
+  rows = """
+    2027-02-24,"Fresh bread,1000,40
+    2027-02-24,"Warm bread",1000,50
+    2027-02-25,A,900,30
+    """
+  expect results(tab, rows) == ["No card has this letter or these words.", "New", "New"]
+  save(tab)
+  expect (counts_of(tab, 1), counts_of(tab, 2)) == ("02-25 900/30", "02-24 1000/50")
+}
