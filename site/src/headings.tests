@@ -19,3 +19,10 @@ test "a plain row isn't offered, however many other separators its headline has"
 test "commas in a spreadsheet's header don't split it" {
   expect offered("Day\tAd\tSeen, in all, by anyone, ever\tClicks, all")[0].cells.size == 4
 }
+
+test "a quoted cell's lines aren't offered, and a header with a line break is offered whole" {
+  text =
+    "Day,Ad,Seen,\"Link\nclicks\",Body\ntoday,A,9,1,\"Fresh\nFlour, water, salt, time\"\nW,X,Y,Z"
+  expect offered(text.replace(",", each(",", "\t"))).map(it => "{it.line}: {it.cells.join("|")}")
+    == ["1: Day|Ad|Seen|Link\nclicks|Body", "5: W|X|Y|Z"]
+}

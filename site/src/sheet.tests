@@ -84,3 +84,51 @@ test "a choice comes before the columns that were recognized, for its own header
   expect cells_of("{header.join(",")}s\ntoday,B,100,9,7", [chosen]) == ["2: today|B|100|9"]
   expect cells_of("today,B,100,9", [chosen]) == ["1: today|B|100|9"]
 }
+
+// What an ad's text may hold, including things that would be a row, a header or a comment outside
+// it.
+table Piece | text: Str {
+  word      | "Baked"
+  space     | " "
+  quote     | `"`
+  comma     | ","
+  semicolon | ";"
+  bar       | "|"
+  tab       | "\t"
+  new_line  | "\n"
+  comment   | "\n# Order now\n"
+  row       | "\ntoday,A,900,90\n"
+  tab_row   | "\ntoday\tA\t900\t90\n"
+  header    | "\nDay,Title,Clicks,Views\n"
+  tab_names | "\tDay\tTitle\tClicks\tViews\t"
+}
+
+fn text_of(pieces: [Piece]) -> Text { pieces.map(piece => piece.text).join("") }
+
+fn in_quotes(pieces: [Piece]) -> Text { "\"{text_of(pieces).replace(`"`, `""`)}\"" }
+
+// A spreadsheet leaves a quote in the middle of a cell as it is, even beside a cell that it quotes.
+data Ad { campaign: List<Piece>, headline: List<Piece>, body: List<Piece>, has_inches: Bool }
+
+test "a row's counts come from their own columns, whatever its quoted cells hold" (
+  ads: List<Ad>,
+  has_header: Bool,
+) {
+  separator = each("\t", ",", ";", "|", ", ")
+  header = ["Campaign", "Day", "Headline", "Body", "Views", "Clicks", "Size"]
+  var text = if has_header { "{header.join(separator)}\n" } else { "" }, expected = List<Text>()
+  for at, ad in ads {
+    (views, headline) = ("{1000 + at}", in_quotes(ad.headline))
+    size = if ad.has_inches { `12" loaf` } else { "" }
+    cells: List<Text> = if has_header {
+      [in_quotes(ad.campaign), "today", headline, in_quotes(ad.body), views, "40", size]
+    } else {
+      ["today", headline, views, "40"]
+    }
+
+    expected.push("{text.lines().size + 1}: today|{text_of(ad.headline).trim()}|{views}|40")
+    text.add("{cells.join(separator)}\n")
+  }
+
+  expect cells_of(text) == expected
+}
