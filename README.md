@@ -86,6 +86,14 @@ Dates with dots, which have the day first, or with a month's name or the year fi
 - The limit is that a paste in the other order is misread if none of its days is past the 12th. And a
   row that's skipped for its order has no day, so other rows for that day are saved without it.
 
+**Quoted cells.** A properly quoted cell is read whole, with any separator, even if it has line breaks.
+Its row is one row, which the preview lists under its first line. Such a cell has a quote at each end,
+with nothing but spaces outside them, and its own quotes are doubled. Any other quote is just a
+character, so one that isn't properly closed can spoil only its own line.
+- The limit is that a stray quote which opens one cell, and another which ends a later one, look like a
+  properly quoted cell. The rows from one to the other are then read as one, which has the first one's
+  cells before the quote, and the last one's after it.
+
 ## An ad tool's report
 
 Paste it as it comes, and explain it once in **Add counts**. Plain four-cell rows need none of this.
@@ -277,7 +285,7 @@ It's all in site/src, with each file's tests and styles beside it.
 | Part | Files |
 |-|-|
 | The rules and their claims | counts, lift, plan, comparison, card, names, board, standing, pace, phrase, workspace |
-| Reading counts | sheet, layout, cells, date_order, parts, intake |
+| Reading counts | quoting, sheet, layout, cells, date_order, parts, intake |
 | Explaining a report | headings, column_choice, name_choice |
 | Other plain functions | ledger, scale, wording, example |
 | State | store, overlay, question, moves |

@@ -8,7 +8,12 @@ pub fn is_month_first() -> Bool {
   in_numbers = field_order("numeric") else return locale.is_month_first()
 
   // A language that begins with the year, as Swedish does, shows its order when it names the month.
-  order = if in_numbers.first() == "year" { field_order("long") else in_numbers } else { in_numbers }
+  order = if in_numbers.first() == "year" {
+    field_order("long") else in_numbers
+  } else {
+    in_numbers
+  }
+
   order.first_where(field => field != "year") == "month"
 }
 

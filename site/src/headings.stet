@@ -1,7 +1,8 @@
 // Finds the pasted lines that the person could point to as a header.
 import ./cells { Calendar, could_be_date, read_whole }
 import ./layout { Layout, layout_for, trimmed }
-import ./sheet { ways_to_split }
+import ./quoting { records_in }
+import ./sheet { likely_separators, ways_to_split }
 
 // It has a layout if it's already taken for a header.
 pub data Heading { key line: Int, cells: List<Text>, layout: Layout? }
@@ -9,13 +10,13 @@ pub data Heading { key line: Int, cells: List<Text>, layout: Layout? }
 // A row of counts is never offered, since a header is neither saved nor shown as skipped.
 pub fn headings_in(text: Str, chosen: [Layout], calendar: Calendar) -> List<Heading> {
   var found = List<Heading>(), seen = Set<List<Text>>()
-  for index, line in sheet.plain(text).lines() {
-    ways = ways_to_split(line)
+  for record in records_in(sheet.plain(text), likely_separators) {
+    ways = ways_to_split(record.text)
     layouts = ways.filter_map(cells => layout_for(cells, chosen))
     layout: read Layout? = layouts.first()
     if layout is none and ways.any(cells => has_date_and_number(cells, calendar)) { continue }
     cells = layout?.header else trimmed(ways.max_by(it => it.size) else continue)
-    if seen.add(cells) { found.push(Heading { line: index + 1, cells, layout }) }
+    if seen.add(cells) { found.push(Heading { line: record.line, cells, layout }) }
   }
 
   found

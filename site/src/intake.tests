@@ -1,3 +1,4 @@
+import csv
 import random
 import time
 import ./card { Words }
@@ -356,6 +357,14 @@ test "any headline's row reaches its own card, unless only quotes tell it from a
   (some(first), some(second)) = (drawn.0.words(), drawn.1.words()) else return
   text = style.text_of([["today", first, "900", "90"], ["yesterday", second, "800", "80"]])
   found = effects(board_of(first, second), text)
+
+  // A quote that opens one headline and another that ends the next make a properly quoted cell.
+  together = csv.rows("{style.cell(first)}\n{style.cell(second)}", '\t') catch _ { [] }
+  if together.size == 1 {
+    expect found == [:skipped(:unknown_headline)]
+    return
+  }
+
   expect found.size == 2
   are_alike = tidy(first.replace(`"`, "")) == tidy(second.replace(`"`, ""))
   for at, own in [entry(1, 9, 900, 90), entry(2, 8, 800, 80)] {

@@ -3,6 +3,7 @@ import csv
 import ./card { CardId }
 import ./cells { read_whole }
 import ./layout { Layout, layout_for, plain_layout }
+import ./quoting { Record, cut_outside_quotes, records_in, unquoted }
 
 pub data Cell { column: Text, text: Text }
 
@@ -26,31 +27,27 @@ pub data Row {
 }
 
 pub fn read_rows(text: Str, chosen: [Layout] = []) -> List<Row> {
-  // Each line gives one row, unless it's blank, a comment or a header.
-  claim every index, line in plain(text).lines() {
-    result.count(row => row.line == index + 1)
-      == rows_owed(line, separator_in(plain(text), chosen), chosen)
-  }
-
   cleaned = plain(text)
   separator = separator_in(cleaned, chosen)
-  lines = cleaned.lines()
-  var layout = plain_layout, rows = List<Row>()
-  for index, line in lines {
-    invariant every at in 0..lines.size {
-      rows.count(row => row.line == at + 1)
-        == if at < index { rows_owed(lines[at], separator, chosen) } else { 0 }
-    }
+  rows_from(records_in(cleaned, [separator]), separator, chosen)
+}
 
-    if line.is_blank() or is_comment(line) { continue }
-    cells = split(line, separator)
-    if layout_for(cells, chosen) is some(header) {
+fn rows_from(records: [Record], separator: csv.Separator, chosen: [Layout]) -> List<Row> {
+  // Each record gives one row, unless it's blank, a comment or a header.
+  claim result.map(row => row.line)
+    == records.filter(it => is_row(it.text, separator, chosen)).map(it => it.line)
+
+  var layout = plain_layout, rows = List<Row>()
+  for at, record in records {
+    invariant rows.map(row => row.line)
+      == records[..at].filter(it => is_row(it.text, separator, chosen)).map(it => it.line)
+
+    if record.text.is_blank() or is_comment(record.text) { continue }
+    written = cut_outside_quotes(record.text, separator, [separator])
+    if header_in(written, chosen) is some(header) {
       layout = header
     } else {
-      var row = read_row(layout, index + 1, cells, separator)
-      literal = read_row(layout, index + 1, split_plainly(line, separator), separator).headline
-      if literal != row.headline { row.with_quotes = literal }
-      rows.push(row)
+      rows.push(read_row(layout, record.line, written, separator))
     }
   }
 
@@ -62,20 +59,26 @@ pub fn plain(text: Str) -> Text {
   text.replace("\u{feff}", "").replace("\r\n", "\n").replace("\r", "\n")
 }
 
-spec fn rows_owed(line: Str, separator: csv.Separator, chosen: [Layout]) -> Int {
-  is_header = layout_for(split(line, separator), chosen) is not none
-  if line.is_blank() or is_comment(line) or is_header { 0 } else { 1 }
+fn is_row(record: Str, separator: csv.Separator, chosen: [Layout]) -> Bool {
+  is_header = header_in(cut_outside_quotes(record, separator, [separator]), chosen) is not none
+  not (record.is_blank() or is_comment(record) or is_header)
 }
 
-const likely_separators: List<csv.Separator> = ['\t', ',', ';', '|']
+fn header_in(written: [Str], chosen: [Layout]) -> Layout? {
+  layout_for(written.map(unquoted), chosen)
+}
+
+pub const likely_separators: List<csv.Separator> = ['\t', ',', ';', '|']
 
 // Headlines are full of punctuation, so it's the one that gives a header, or else the most counts.
+// A cell that's quoted between any of them has no say, since it may hold the others.
 fn separator_in(text: Str, chosen: [Layout]) -> csv.Separator {
-  lines = text.lines()
-  var best = if text.has('\t') { '\t' } else { csv.guess_separator(text) }, most = 0
+  records = records_in(text, likely_separators)
+  has_tabs = cut_outside_quotes(text, '\t', likely_separators).size > 1
+  var best = if has_tabs { '\t' } else { csv.guess_separator(text) }, most = 0
   for separator in likely_separators {
-    table = lines.map(line => split(line, separator))
-    if table.any(cells => layout_for(cells, chosen) is not none) { return separator }
+    table = records.map(it => cut_outside_quotes(it.text, separator, likely_separators))
+    if table.any(cells => header_in(cells, chosen) is not none) { return separator }
     found = table.count(cells => has_counts(read_row(plain_layout, 1, cells, separator)))
     if found > most { (best, most) = (separator, found) }
   }
@@ -83,14 +86,14 @@ fn separator_in(text: Str, chosen: [Layout]) -> csv.Separator {
   best
 }
 
-// The line's cells by each separator that gives it enough for a header. Tabs leave no doubt.
-pub fn ways_to_split(line: Str) -> List<List<Text>> {
+// The record's cells by each separator that gives it enough for a header. Tabs leave no doubt.
+pub fn ways_to_split(record: Str) -> List<List<Text>> {
   var ways = List<List<Text>>()
   for separator in likely_separators {
-    if not line.has(separator) or is_comment(line) { continue }
-    cells = split(line, separator)
+    if not record.has(separator) or is_comment(record) { continue }
+    cells = cut_outside_quotes(record, separator, likely_separators)
     if cells.size < plain_layout.header.size { continue }
-    ways.push(cells)
+    ways.push(cells.map(unquoted))
     if separator == '\t' { break }
   }
 
@@ -118,35 +121,30 @@ fn is_comment(line: Str) -> Bool {
   (line[..end] == "#" or line.starts_with("# ")) and line.bytes.skip(end, padding) == line.size
 }
 
-// Each line is split by itself, so that a stray quote in one headline can't swallow the next rows.
-fn split(line: Str, separator: csv.Separator) -> List<Text> {
-  rows = csv.rows(line, separator) catch _ { return split_plainly(line, separator) }
-  rows.first() else []
-}
-
-fn split_plainly(line: Str, separator: csv.Separator) -> List<Text> {
-  line.split(separator).list().map(it => "{it}")
-}
-
 // Cells beyond the layout's width are taken to be a headline that has the separator in it. If
 // they were really a number such as 12,004, the headline won't be found, and the row is refused.
-fn read_row(layout: Layout, line: Int, take cells: List<Text>, separator: csv.Separator) -> Row {
+fn read_row(layout: Layout, line: Int, cut: [Str], separator: csv.Separator) -> Row {
   claim result.line == line and result.id is none
 
   width = layout.header.size
+  var written = cut.map(it => "{it}")
 
   // An empty cell at the end is only padding if it can't be a last column that was left empty.
   is_padded = separator == '\t' or layout.main_columns().any(at => at + 1 == width)
-  while is_padded and cells.size > width and cells[cells.size - 1].is_blank() { cells.pop() }
-  var unjoined: Text? = none
-  if cells.size > width {
-    unjoined = cells[layout.headline].trim()
-    end = layout.headline + 1 + cells.size - width
-    cells[layout.headline] = cells[layout.headline..end].join("{Char(separator)}")
-    cells.remove_range(layout.headline + 1, end)
+  while is_padded and written.size > width and unquoted(written[written.size - 1]).is_blank() {
+    written.pop()
   }
 
-  cells.grow_by(width - cells.size, "")
+  var unjoined: Text? = none
+  if written.size > width {
+    unjoined = unquoted(written[layout.headline]).trim()
+    end = layout.headline + 1 + written.size - width
+    written[layout.headline] = written[layout.headline..end].join("{Char(separator)}")
+    written.remove_range(layout.headline + 1, end)
+  }
+
+  written.grow_by(width - written.size, "")
+  cells = written.map(it => unquoted(it))
   var row = Row {
     line,
     date: cells[layout.date].trim(),
@@ -156,6 +154,8 @@ fn read_row(layout: Layout, line: Int, take cells: List<Text>, separator: csv.Se
     unjoined,
   }
 
+  literal = written[layout.headline].trim()
+  if literal != row.headline { row.with_quotes = literal }
   for at, column in layout.header {
     text = cells[at].trim()
     if layout.splits.has(at) {

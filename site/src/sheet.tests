@@ -132,3 +132,19 @@ test "a row's counts come from their own columns, whatever its quoted cells hold
 
   expect cells_of(text) == expected
 }
+
+test "a headline's line break is part of it, and so are quotes after its comma" {
+  expect cells_of("today,\"Warm\r\nbread\",9,1\r\ntoday,She said, \"yes\",8,1")
+    == ["1: today|Warm\nbread|9|1", `3: today|She said, "yes"|8|1`]
+}
+
+test "a quote that's never closed, or has text after it, takes no later line" {
+  stray = each(`"Baked`, `"Baked""`, `"Baked" at six`, `Baked "at`)
+  text = "Day,Headline,Views,Clicks,Body\ntoday,A,9,1,{stray}\ntoday,B,8,1,\"Warm\"\ntoday,C,7,1,"
+  expect cells_of(text) == ["2: today|A|9|1", "3: today|B|8|1", "4: today|C|7|1"]
+}
+
+test "a quoted cell's tabs don't make rows of its lines while its header is unknown" {
+  text = "Day,Ad,Body,Seen,Hit,Cost\ntoday,A,\"x\ntoday\tB\t900\t90\ny\",9,1,$2"
+  expect read_rows(text).map(row => row.line) == [1, 2]
+}
