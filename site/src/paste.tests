@@ -123,3 +123,32 @@ test "a quote that isn't properly closed spoils only its own line" {
   save(tab)
   expect (counts_of(tab, 1), counts_of(tab, 2)) == ("02-25 900/30", "02-24 1000/50")
 }
+
+const daily = "2027-02-24,A,1000,40\n2027-02-24,B,1000,56"
+
+const hourly = """
+  2027-02-24 09:00,A,600,24
+  2027-02-24 15:00,A,400,16
+  2027-02-24 09:00,B,600,34
+  2027-02-24 15:00,B,400,22
+  """
+
+test "a day's total and its own hours are skipped together" {
+  tab = open_trial(days: 1)
+  reason = "This day has a row with no time, which may be the total of its rows with times. Paste one kind or the other."
+  expect results(tab, "{daily}\n{hourly}") == List.filled(6, "{reason}")
+  expect tab.is_disabled("Save 0 rows")
+}
+
+test "either is saved without the other" {
+  tab = open_trial(days: 1)
+  save_rows(tab, each(daily, hourly))
+  expect (counts_of(tab, 1), counts_of(tab, 2)) == ("02-24 1000/40", "02-24 1000/56")
+  expect on_card(tab, "B", ".advice") == "Continue"
+}
+
+test "a row that says 00:00 is an hour like any other" {
+  tab = open_trial(days: 1)
+  save_rows(tab, "2027-02-24 00:00,A,600,24\n2027-02-24 09:00,A,400,16")
+  expect counts_of(tab, 1) == "02-24 1000/40"
+}
