@@ -103,6 +103,11 @@ fn cut_time(text: Str) -> (Str, Str) {
 // A time only tells a day's parts apart. It has its zone, since an hour repeats as clocks go back.
 pub data Time { second: Int = 0, fraction: Text = "", zone: Text = "" }
 
+pub fn has_time(cell: Str) -> Bool {
+  lowered = unicode.lower(cell.trim())
+  not cut_time(lowered).1.is_empty()
+}
+
 // Reads the time in a date's cell. A date alone is at midnight, as spreadsheets have it.
 pub fn read_time(cell: Str) -> Time? {
   lowered = unicode.lower(cell.trim())

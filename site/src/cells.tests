@@ -15,7 +15,7 @@ test "the usual ways of writing a date are read anywhere" {
     "4.3.2026",
     " Yesterday",
   )
-  expect read_date(written, calendar) == march(4)
+  expect read_date(written, calendar) == march(4) and not has_time(written)
 }
 
 test "a date with slashes is read as the reader's language has it, and never swapped to fit" {
@@ -56,6 +56,11 @@ test "one time is the same however it's spelled" {
     == time_in("21:00")
   expect time_in(each("09:00-0800", "9:00 GMT-8")) == time_in("09:00:00-08:00")
   expect time_in(each("", "12:00 AM")) == time_in("00:00")
+}
+
+test "midnight is a time if it's written" {
+  expect has_time("2026-03-04{each(" 00:00", " 12 AM", "T00:00:00Z")}")
+  expect not has_time(each("2026-03-04 (Sat)", "Sat, Mar 4, 2026"))
 }
 
 test "other times differ, even the hour that repeats as clocks go back" {

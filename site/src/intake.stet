@@ -4,7 +4,7 @@ import unicode
 import ./board { Board }
 import ./card { Card, CardId, tidy }
 import ./cells {
-  Calendar, Time, could_be_date, fits_only_other_order, read_date, read_time, read_whole,
+  Calendar, Time, could_be_date, fits_only_other_order, has_time, read_date, read_time, read_whole,
 }
 import ./counts { Count, max_views }
 import ./names { meaning }
@@ -103,6 +103,15 @@ pub fn review(board: Board, rows: [Row], reader: Calendar) -> List<Line> {
       every other in result {
         day_of(board, other.row, calendar) != (entry.id, entry.date)
           or other.effect.entry() == entry
+      }
+    }
+  }
+
+  // A row with no time is never added to a row for a later hour of its day.
+  claim every line in result {
+    if line.effect.entry() is some(entry) and not has_time(line.row.date) {
+      every other in result {
+        other.effect.entry() != entry or read_time(other.row.date) == Time {}
       }
     }
   }

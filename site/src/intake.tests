@@ -401,16 +401,22 @@ test "a row of thousands is saved with its own numbers, or not at all" (
 }
 
 type Device = mobile | desktop
-type Hour = Int where 0 <= it <= 1
+type FewClicks = Int where 0 <= it <= 1
 type Letter = a | b
+
+table Stamp | text: Str | hour: Int {
+  no_time   | ""        | 0
+  midnight  | " 00:00"  | 0
+  later     | " 1:00"   | 1
+}
 
 data Reported {
   letter: Letter,
   is_today: Bool,
-  hour: Hour,
+  stamp: Stamp,
   device: Device,
   views: FewViews,
-  clicks: Hour,
+  clicks: FewClicks,
   has_note: Bool,
 }
 
@@ -420,7 +426,7 @@ fn Reported.day(self) -> (CardId, Int) {
 
 fn report_of(rows: [Reported]) -> Text {
   lines = rows.map(it => {
-    time = if it.hour == 0 { "" } else { " {it.hour}:00" }
+    time = it.stamp.text
     note = if it.has_note { "4%" } else { "" }
     "{march(it.day().1)}{time},{it.letter.name},{it.device.name},{it.views},{it.clicks},{note}"
   })
@@ -432,12 +438,13 @@ fn report_of(rows: [Reported]) -> Text {
 fn total_of(rows: [Reported], day: (CardId, Int)) -> (Int, Int)? {
   own = rows.filter(it => it.day() == day)
   if own.any(it => it.clicks > it.views) { return none }
+  if own.any(it => it.stamp == :no_time) and own.any(it => it.stamp == :later) { return none }
   var views = 0, clicks = 0
   for hour in 0..=1 {
     for device in Device.all {
-      alike = own.filter(it => it.hour == hour and it.device == device)
+      alike = own.filter(it => it.stamp.hour == hour and it.device == device)
       first = alike.first() else continue
-      if alike.any(it => it != first) { return none }
+      if alike.any(it => Reported { ..it, stamp: first.stamp } != first) { return none }
       (views, clicks) = (views + first.views, clicks + first.clicks)
     }
   }
