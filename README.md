@@ -94,6 +94,10 @@ character, so one that isn't properly closed can spoil only its own line.
   properly quoted cell. The rows from one to the other are then read as one, which has the first one's
   cells before the quote, and the last one's after it.
 
+**A day's total and its hours.** If a card's day has a row with no time and a row with a time other than
+midnight, all of that day's rows are skipped. A row that says 00:00 is an hour like any other.
+- The limit is that a total which says 00:00 is added to the later hours.
+
 ## An ad tool's report
 
 Paste it as it comes, and explain it once in **Add counts**. Plain four-cell rows need none of this.
@@ -200,9 +204,10 @@ days, and the lift's whole range is above zero. These are proved, though the ran
 **A saved day is the sum of all its parts in the paste, each once, whatever their order.**
 - It's proved that a day's views and clicks are the sums of the rows that were read as its parts, in
   place of what the board had. A repeated row counts once, and their order doesn't matter.
-- **It isn't proved that those parts make up the day.** Rows that overlap, such as a day's total and its
-  hours, can be added together. If the board can't tell which card and day a skipped row was for, the
-  rest of that day is saved without it.
+- It's proved that a row that's read as having no time is never added to a later hour of its day.
+- **It isn't proved that those parts make up the day.** Other rows that overlap, such as a subtotal and
+  its devices, can be added together. If the board can't tell which card and day a skipped row was for,
+  the rest of that day is saved without it.
 - It's proved that a day isn't saved if two of its rows disagree about one part, or if the board can tell
   that a skipped row was for it. How it tells is only tested.
 - It's proved that a total that the board already has is never shown as a change. That pasting a whole
@@ -240,9 +245,10 @@ The brief and the tickets leave these open.
 - **A header** is known again by its exact cells, with any separator. A line with both a date and a
   number isn't offered as one. One header is explained at each save, and lines above a header are read
   as plain rows.
-- **A time** is the same however it's spelled, so 21:00 and 9 pm are one part. A date alone is at
-  midnight. The same time in another zone is another part, since an hour repeats as clocks go back. A
-  weekday isn't checked against its date.
+- **A time** is the same however it's spelled, so 21:00 and 9 pm are one part. A date alone and 00:00
+  are one part too. The same time in another zone is another part, since an hour repeats as clocks go
+  back. So 00:00 in any zone but UTC is skipped beside a row with no time, as a later hour is. A weekday
+  isn't checked against its date.
 - **A row is known to be for a card and day** if its date can be read and its headline is a running
   card's, even with a bad time or bad counts. So is a part whose headline was joined to the next cell
   by a stray separator, as in an unquoted 1,400.

@@ -29,6 +29,7 @@ pub type Problem =
   | not_a_count
   | more_clicks_than_views
   | disagrees(Clash)
+  | total_beside_hours
   | other_part_skipped
   | total_too_large
 
@@ -130,14 +131,15 @@ pub fn review(board: Board, rows: [Row], reader: Calendar) -> List<Line> {
 
   for_paste = calendar_for(rows, reader)
   readings = rows.map(row => reading_of(board, row, for_paste))
-  sums = sums_by_day(readings)
+  mixed = days_with_total_and_hours(rows, readings)
+  sums = sums_by_day(readings, mixed)
   var lines = List<Line>()
   for at, row in rows {
     invariant lines.size == at and every done in 0..at {
-      lines[done] == line_for(board, rows[done], readings[done], sums)
+      lines[done] == line_for(board, rows[done], readings[done], sums, mixed)
     }
 
-    lines.push(line_for(board, row, readings[at], sums))
+    lines.push(line_for(board, row, readings[at], sums, mixed))
   }
 
   spec unmarked = lines
@@ -171,6 +173,15 @@ pub fn review(board: Board, rows: [Row], reader: Calendar) -> List<Line> {
     }
   }
 
+  prove every at in 0..rows.size {
+    if lines[at].effect.entry() is some(entry) {
+      readings[at] is :good(day, part)
+        and day == (entry.id, entry.date)
+        and not mixed.has(day)
+        and read_time(rows[at].date) == part.slot.time
+    }
+  }
+
   prove identical(read, readings)
   lines
 }
@@ -189,8 +200,45 @@ fn mark_repeats(edit lines: List<Line>) {
   }
 }
 
-// A day that has a bad row has no sum, since it would be short of a part.
-fn sums_by_day(readings: [Reading]) -> Map<Day, Sum> {
+// A row with no time may be the total of the day's rows for later hours.
+fn days_with_total_and_hours(rows: [Row], readings: [Reading]) -> Set<Day> {
+  require rows.size == readings.size
+
+  claim every at, one in readings {
+    every other in readings {
+      if one is :good(day, _) and other is :good(same, part) and same == day {
+        has_time(rows[at].date) or part.slot.time == Time {} or result.has(day)
+      }
+    }
+  }
+
+  var with_hours = Set<Day>(), mixed = Set<Day>()
+  for at, reading in readings {
+    invariant every done in readings[..at] {
+      if done is :good(day, part) { part.slot.time == Time {} or with_hours.has(day) }
+    }
+
+    if reading is :good(day, part) and part.slot.time != Time {} { with_hours.add(day) }
+  }
+
+  for at, reading in readings {
+    invariant every done in 0..at {
+      if readings[done] is :good(day, _) and with_hours.has(day) {
+        has_time(rows[done].date) or mixed.has(day)
+      }
+    }
+
+    if reading is :good(day, _) and with_hours.has(day) and not has_time(rows[at].date) {
+      mixed.add(day)
+    }
+  }
+
+  mixed
+}
+
+// A day that has a bad row has no sum, since it would be short of a part. Nor has a mixed one.
+fn sums_by_day(readings: [Reading], mixed: Set<Day>) -> Map<Day, Sum> {
+  claim every day in mixed { not result.has(day) }
   claim every day, sum in result { adds_up(sum, parts_of(readings, day)) }
   claim every reading in readings {
     if reading is :bad(some(day), _) { not result.has(day) }
@@ -213,16 +261,22 @@ fn sums_by_day(readings: [Reading]) -> Map<Day, Sum> {
   var sums = Map<Day, Sum>()
   for day, found in given {
     invariant every done, sum in sums {
-      not spoiled.has(done) and adds_up(sum, parts_of(readings, done))
+      not spoiled.has(done) and not mixed.has(done) and adds_up(sum, parts_of(readings, done))
     }
 
-    if not spoiled.has(day) { sums[day] = add_up(found) }
+    if not spoiled.has(day) and not mixed.has(day) { sums[day] = add_up(found) }
   }
 
   sums
 }
 
-fn line_for(board: Board, row: Row, reading: Reading, sums: Map<Day, Sum>) -> Line {
+fn line_for(
+  board: Board,
+  row: Row,
+  reading: Reading,
+  sums: Map<Day, Sum>,
+  mixed: Set<Day>,
+) -> Line {
   claim result.row == row
   claim result.effect.entry() == if reading is :good(day, _) { total_for(day, sums) } else { none }
   claim if result.effect.entry() is some(entry) {
@@ -233,7 +287,11 @@ fn line_for(board: Board, row: Row, reading: Reading, sums: Map<Day, Sum>) -> Li
   match reading {
     :bad(_, problem) => Line { row, effect: :skipped(problem) }
     :good(day, part) => {
-      sum = sums.get(day) else return Line { row, effect: :skipped(:other_part_skipped) }
+      sum = sums.get(day) else {
+        problem: Problem = if mixed.has(day) { :total_beside_hours } else { :other_part_skipped }
+        return Line { row, effect: :skipped(problem) }
+      }
+
       count = count_of(sum, part.slot) catch problem {
         return Line { row, effect: :skipped(problem) }
       }

@@ -113,6 +113,16 @@ test "a day's parts aren't added to a plain row for it, which may be their total
   expect effects(small_board(), text).all(effect => effect is :skipped(_))
 }
 
+test "a row with no time skips only its own card's day, and only beside another time than 00:00" {
+  time = each("9:00", "12:00:01 AM", "0:00-08:00")
+  text =
+    "today,B,9,1\ntoday {time},B,9,1\ntoday {time},A,8,1\nyesterday,B,7,1\nyesterday 0:00,B,7,1"
+  found = effects(small_board(), text)
+  expect found[each(0, 1)] == :skipped(:total_beside_hours)
+  expect found[2..]
+    == [:adds(entry(1, 9, 8, 1)), :adds(entry(2, 8, 7, 1)), :unchanged(entry(2, 8, 7, 1))]
+}
+
 test "parts may add up to a billion views, and no more" {
   text = "today 9:00,B,999999999,1\ntoday 10:00,B,"
   expect changes(lines_for(small_board(), "{text}1,1")) == [entry(2, 9, 1_000_000_000, 2)]

@@ -118,6 +118,7 @@ fn problem_text(problem: Problem) -> Text {
     :disagrees(:unused_cells) => "This day's rows differ in an unused column. If it's one like Device, mark it as splitting a day."
     :disagrees(:split_columns) =>
       "Another report in this paste splits this day differently. Paste one of them."
+    :total_beside_hours => "This day has a row with no time, which may be the total of its rows with times. Paste one kind or the other."
     :other_part_skipped => "Another part of this day is skipped, so its total isn't known."
     :total_too_large => "This day's parts add up to more than a billion views."
   }
