@@ -152,3 +152,38 @@ test "a row that says 00:00 is an hour like any other" {
   save_rows(tab, "2027-02-24 00:00,A,600,24\n2027-02-24 09:00,A,400,16")
   expect counts_of(tab, 1) == "02-24 1000/40"
 }
+
+test "a week isn't a day, and a two-digit year needs the same mark between all three parts" {
+  tab = open_trial(days: 1)
+  weeks = ["Feb 14-20", "Feb 21-27", "2/21-27"]
+  days = ["24-Feb-27", "2/23/27", "22 Feb 27", `"Feb 21, 2027"`]
+  expect results(tab, weeks.map(it => "{it},A,7000,280").join("\n"))
+    == List.filled(3, "That isn't a date. Try one like 2027-03-01.")
+  expect results(tab, days.map(it => "{it},A,1000,40").join("\n")) == List.filled(4, "New")
+  expect preview_rows(tab).map(row => "{row.split('|').list()[2]}")
+    == [24, 23, 22, 21].map(day => "Feb {day}, 2027")
+}
+
+const too_old = "The board takes no counts from before 2000."
+
+test "counts from before 2000 are refused, whether they're pasted or typed" {
+  tab = open_trial(days: 1)
+  expect results(tab, "0027-02-24,A,9,1\n12/31/1999,A,9,1\n2000-01-01,A,9,1")
+    == [too_old, too_old, "New"]
+  tab.click("Type one day")
+  tab.type("Day", each("0027-02-24", "1999-12-31"))
+  tab.type("Views of A", "9")
+  tab.type("Clicks on A", "1")
+  expect tab.texts(css(".effect.danger")) == [too_old]
+  expect tab.is_disabled(css("dialog form:has(.day) .primary"))
+}
+
+test "a board that already has such counts still opens, and takes others" {
+  tab = open_trial(days: 1)
+  save_rows(tab, "2027-02-24,A,1000,40")
+  earlier = (tab.stored(:unsent, "workspace") else "").replace("2027-02-24", "0027-02-24")
+  tab.store(:unsent, "workspace", earlier)
+  tab.reload()
+  save_rows(tab, "2027-02-25,A,1000,60")
+  expect on_card(tab, "A", ".record") == "5.00% clicked, over all 2 days that it has run."
+}
