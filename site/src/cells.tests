@@ -24,6 +24,19 @@ test "a date with slashes is read as the reader's language has it, and never swa
   expect read_date("13/3/2026", american) is none
 }
 
+test "a two-digit year is read just where one mark joins all three parts, and a full one anywhere" {
+  marks = ["/", "-", " ", ".", ", ", " - "]
+  (first, second) = each(("Mar", "3"), ("3", "Mar"), ("3", "3"))
+  calendar = each(american, british)
+  for one in marks {
+    for other in marks {
+      start = "{first}{one}{second}{other}"
+      expect read_date("{start}2026", calendar) == march(3)
+      expect read_date("{start}26", calendar) == if one == other { march(3) } else { none }
+    }
+  }
+}
+
 test "other things aren't dates" {
   expect read_date(
     each("", "Total", "Mon", "9:00", "2026-02-30", "March 4", "1/2/345", "ma 4 2026"),

@@ -64,6 +64,11 @@ pub fn review(board: Board, rows: [Row], reader: Calendar) -> List<Line> {
     }
   }
 
+  // No counts are saved for a day before 2000, whichever card they're for.
+  claim every line in result {
+    if line.effect.entry() is some(entry) { entry.date.year >= 2000 }
+  }
+
   // Once any date shows that the paste may have the other order, no saved day depends on the order.
   spec usual = Calendar { today: reader.today, is_month_first: reader.is_month_first }
   spec swapped = Calendar { today: reader.today, is_month_first: not reader.is_month_first }
