@@ -98,6 +98,11 @@ character, so one that isn't properly closed can spoil only its own line.
 midnight, all of that day's rows are skipped. A row that says 00:00 is an hour like any other.
 - The limit is that a total which says 00:00 is added to the later hours.
 
+**Years.** A two-digit year is read only where the same mark joins all three parts, as in 2/23/27,
+24-Feb-27 or 22 Feb 27. So a week such as "Feb 14-20" is skipped, and so is "Feb 21, 27". Pasted or typed
+counts from before 2000 are refused, though a board that already has some still opens.
+- The limit is that a week written as Feb-14-20, or by its first day alone, is still read as one day.
+
 ## An ad tool's report
 
 Paste it as it comes, and explain it once in **Add counts**. Plain four-cell rows need none of this.
@@ -197,7 +202,9 @@ days, and the lift's whole range is above zero. These are proved, though the ran
   marked as skipped, or its day's total is on the board after saving. No other day changes. That a good
   row isn't skipped is only tested.
 - It's proved that a row only goes to a running card whose words, name or letter it gives, and never for
-  a day before that card's trial or edit.
+  a day before that card's trial or edit, or before 2000.
+- It's proved that if a row's date can be read only with its day and month swapped, no row is saved for a
+  day that the other order would change. Finding the browser's order is only tested.
 - It's proved that while any card has a row's exact words, even one that has stopped, the row can't go to
   a card with other words. If cards have its words both with and without quotes, it's skipped.
 

@@ -50,16 +50,31 @@ fn written_date(cell: Str, today: Date) -> Written? {
     return :certain(try Date.of(digits / 10_000, digits / 100 % 100, digits % 100))
   }
 
-  parts = unicode.split_where(text, c => c is ' ' | '-' | '/' | '.' | ',').filter(it => it.size > 0)
+  parts = unicode.split_where(text, is_date_mark).filter(it => it.size > 0)
   [first, second, third] = parts else return none
   if first.size == 4 and first.parse_digits(10) is not none {
     return :certain(try date_of(first, second, third))
   }
 
+  // Feb 14-20 is a week, so a short year needs the same mark between all three parts.
+  marks = marks_between_parts(text)
+  if third.size == 2 and marks.any(mark => mark != marks[0]) { return none }
+
   (month_first, day_first) = (date_of(third, first, second), date_of(third, second, first))
   if month_named(first) is not none { return :certain(try month_first) }
-  if month_named(second) is not none or text.has('.') { return :certain(try day_first) }
+  if month_named(second) is not none or marks.any(mark => mark.has('.')) {
+    return :certain(try day_first)
+  }
+
   :either_way(month_first, day_first)
+}
+
+fn is_date_mark(c: Char) -> Bool { c is ' ' | '-' | '/' | '.' | ',' }
+
+// Several spaces are the same mark as one.
+fn marks_between_parts(text: Str) -> List<Str> {
+  runs = unicode.split_where(text, c => not is_date_mark(c))
+  runs[1..runs.size - 1].filter(it => it.size > 0).map(it => if it.is_blank() { " " } else { it })
 }
 
 fn date_of(year: Str, month: Str, day: Str) -> Date? {

@@ -37,6 +37,10 @@ test "a two-digit year is read just where one mark joins all three parts, and a 
   }
 }
 
+test "extra spaces, or a full stop at the end, don't change how a date is read" {
+  expect read_date(each("Mar  4 26", "3/4/26.", "3/4/2026."), american) == march(4)
+}
+
 test "other things aren't dates" {
   expect read_date(
     each("", "Total", "Mon", "9:00", "2026-02-30", "March 4", "1/2/345", "ma 4 2026"),

@@ -11,6 +11,8 @@ import ./names { meaning }
 import ./parts { Clash, Part, Slot, Sum, add_up, adds_up, are_consistent, each_once }
 import ./sheet { Row }
 
+pub const first_year = 2000
+
 // A day's total. No count means that the headline had no views, and so didn't run that day.
 pub data Entry { id: CardId, date: Date, count: Count? }
 
@@ -19,6 +21,7 @@ pub type Problem =
   | not_a_date
   | order_in_doubt(misfit: Text)
   | in_the_future
+  | too_long_ago
   | unknown_headline
   | name_has_no_card
   | several_headlines
@@ -510,6 +513,7 @@ fn reading_of(board: Board, row: Row, calendar: Calendar) -> Reading {
   claim match result {
     :good(day, part) => day_of(board, row, calendar) == day
       and is_on_day(row, day.1, calendar)
+      and day.1.year >= first_year
       and is_for(board, row, day.0, day.1)
       and can_take(board, Entry { id: day.0, date: day.1, count: none })
       and is_reading_of(part, row)
@@ -556,6 +560,7 @@ fn read_part(board: Board, row: Row, calendar: Calendar) -> (Day, Part) {
   date = read_date(row.date, calendar) else fail date_problem(row.date, calendar)
   time = read_time(row.date) else fail Problem.not_a_date
   if date > calendar.today { fail Problem.in_the_future }
+  if date.year < first_year { fail Problem.too_long_ago }
   card = running_card(board, row, date)
   if card.edit_starts_on is some(edit_day) and not card.had_words_on(date) {
     fail Problem.before_edit(card.plan?.first_day else edit_day)

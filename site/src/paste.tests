@@ -171,10 +171,13 @@ test "counts from before 2000 are refused, whether they're pasted or typed" {
   expect results(tab, "0027-02-24,A,9,1\n12/31/1999,A,9,1\n2000-01-01,A,9,1")
     == [too_old, too_old, "New"]
   tab.click("Type one day")
-  tab.type("Day", each("0027-02-24", "1999-12-31"))
+
+  // The field itself gives no date for a year under 1000.
+  (day, reason) = each(("1999-12-31", too_old), ("0027-02-24", "There's nothing for its date."))
+  tab.type("Day", day)
   tab.type("Views of A", "9")
   tab.type("Clicks on A", "1")
-  expect tab.texts(css(".effect.danger")) == [too_old]
+  expect tab.texts(css(".effect.danger")) == [reason]
   expect tab.is_disabled(css("dialog form:has(.day) .primary"))
 }
 

@@ -3,7 +3,7 @@ import fields
 import locale
 import extra/data_table { column }
 import ./card { letter_for }
-import ./intake { Effect, Entry, Line, Problem }
+import ./intake { Effect, Entry, Line, Problem, first_year }
 import ./store
 
 data PreviewRow {
@@ -104,6 +104,7 @@ fn problem_text(problem: Problem) -> Text {
     :not_a_date => "That isn't a date. Try one like {store.today}."
     :order_in_doubt(misfit) => "{misfit} is only a date if its day and month are swapped, so their order in this paste isn't known. Write dates like {store.today}."
     :in_the_future => "That day hasn't come yet."
+    :too_long_ago => "The board takes no counts from before {first_year}."
     :unknown_headline => "No card has this letter or these words."
     :name_has_no_card => "This name means no card on that day."
     :several_headlines => "Several cards have these words. Use a letter."
