@@ -190,3 +190,38 @@ test "a board that already has such counts still opens, and takes others" {
   save_rows(tab, "2027-02-25,A,1000,60")
   expect on_card(tab, "A", ".record") == "5.00% clicked, over all 2 days that it has run."
 }
+
+const unknown = "No card has this letter or these words."
+const other_part = "Another part of this day is skipped, so its total isn't known."
+
+fn open_with_comma() -> BrowserTab {
+  tab = open_trial(days: 1, challenger: "Warm bread, at last")
+  save_rows(tab, "2027-02-24,B,1700,68")
+  tab
+}
+
+test "an hour with an unquoted 1,400 skips its day, though its headline has a comma" {
+  tab = open_with_comma()
+  rows = """
+    2027-02-24 {each("09:00", "00:00")},Warm bread, at last,1,400,56
+    2027-02-24 15:00,Warm bread, at last,300,12
+    """
+  expect results(tab, rows) == [unknown, other_part] and tab.is_disabled("Save 0 rows")
+  expect results(tab, rows.replace("1,400", "1400")) == ["Already there · total of 2 parts"]
+}
+
+test "so does a device's row" {
+  tab = open_with_comma()
+  rows = """
+    Date,Headline,Device,Views,Clicks
+    2027-02-24,Warm bread, at last,Mobile,1,400,56
+    2027-02-24,Warm bread, at last,Desktop,300,12
+    """
+  tab.paste("Add counts", rows)
+  tab.click("Columns")
+  tab.click("Device")
+  expect tab.texts(css(".preview td .danger")) == [unknown, other_part]
+  save(tab)
+  expect counts_of(tab, 2) == "02-24 1700/68"
+  expect results(tab, rows.replace("1,400", "1400")) == ["Already there · total of 2 parts"]
+}
