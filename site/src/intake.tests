@@ -96,6 +96,13 @@ test "but other words that only begin like a card's take nothing with them" {
   expect changes(lines_for(board, "today,Bread,100,3\n{other}")) == [entry(5, 9, 100, 3)]
 }
 
+test "a stray separator's row is for the longest headline that it begins with" {
+  board = board_of("Warm bread", "Warm bread, at last")
+  (stray, other) = each(("Warm bread", 2), ("warm bread, at last", 1))
+  text = "today 9:00,{stray},1,400,56\ntoday 15:00,A,300,12\ntoday 15:00,B,300,12"
+  expect changes(lines_for(board, text)) == [entry(other, 9, 300, 12)]
+}
+
 test "two rows that disagree about one part skip their whole day" {
   expect effects(small_board(), "today 9:00,B,600,30\ntoday 9:00,B,610,30\ntoday 10:00,B,400,20")
     == [:skipped(:disagrees(:counts)), :skipped(:disagrees(:counts)), :skipped(:other_part_skipped)]
@@ -380,6 +387,21 @@ test "any headline's row reaches its own card, unless only quotes tell it from a
   for at, own in [entry(1, 9, 900, 90), entry(2, 8, 800, 80)] {
     expect found[at] == :adds(own) or (are_alike and found[at] == :skipped(:several_headlines))
   }
+}
+
+test "a part with a stray separator leaves no day short, whatever its headline, name or hour" (
+  drawn: Drawn,
+  style: Style,
+  is_name: Bool,
+) {
+  words = drawn.words() else return
+  var board = board_of("Fresh bread", if is_name { "Warm bread" } else { words })
+  if is_name { board.give_name(words, 2, march(1)) }
+  hour = each("0:00", "9:00")
+  text =
+    style.text_of([["today {hour}", words, "VIEWS", "56"], ["today 15:00", words, "300", "12"]])
+  found = effects(board, text.replace(style.cell("VIEWS"), "1{style.separator.text}400"))
+  expect not found.is_empty() and found.all(effect => effect is :skipped(_))
 }
 
 table Notation | thousands: Str | point: Str {
