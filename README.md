@@ -103,6 +103,13 @@ midnight, all of that day's rows are skipped. A row that says 00:00 is an hour l
 counts from before 2000 are refused, though a board that already has some still opens.
 - The limit is that a week written as Feb-14-20, or by its first day alone, is still read as one day.
 
+**A stray separator.** A row with too many cells is taken to have the rest in its headline, so an unquoted
+1,400 leaves it with no card, and it's skipped. If it has a time or a column that splits its day, it's
+still known to be for the longest words, name or letter that those cells begin with, such as "Warm bread,
+at last". All of that card's rows for the day are skipped with it.
+- The limit is that a stray separator in a column before the headline hides the row's card, so the day's
+  other parts are saved without it.
+
 ## An ad tool's report
 
 Paste it as it comes, and explain it once in **Add counts**. Plain four-cell rows need none of this.
@@ -257,8 +264,7 @@ The brief and the tickets leave these open.
   back. So 00:00 in any zone but UTC is skipped beside a row with no time, as a later hour is. A weekday
   isn't checked against its date.
 - **A row is known to be for a card and day** if its date can be read and its headline is a running
-  card's, even with a bad time or bad counts. So is a part whose headline was joined to the next cell
-  by a stray separator, as in an unquoted 1,400.
+  card's, even with a bad time or bad counts. So is a part with a stray separator after its headline.
 - **Reports that split a day by different columns** may overlap, so if one paste has both for a day, or
   has a plain row for a split day, that day is skipped. Two names for one card don't make two parts.
 - **Giving a name** takes every later day too, even those that an edit had passed on. A favorite with no

@@ -538,12 +538,35 @@ fn day_of(board: Board, row: Row, calendar: Calendar) -> Day? {
 }
 
 // A stray separator, as in 1,400, joins a headline to the next cell. If the row may be one part of
-// a day, that day's total would be short without it.
+// a day, that day's total would be short without it. It's for the longest headline that it begins
+// with.
 fn day_if_unjoined(board: Board, row: Row, date: Date) -> Day? {
-  if row.splits.is_empty() and read_time(row.date) == Time {} { return none }
-  cut_short = Row { ..row, headline: try row.unjoined, with_quotes: none }
-  card = running_card(board, cut_short, date) catch _ { return none }
-  (card.id, date)
+  separator = try row.joined_by
+  if row.splits.is_empty() and not has_time(row.date) { return none }
+  for _, shorter in reverse row.cut_short(most_cells(board, separator)) {
+    card = running_card(board, shorter, date) catch problem {
+      if problem == :unknown_headline { continue }
+      return none
+    }
+
+    return (card.id, date)
+  }
+
+  none
+}
+
+// No card's words or name has more cells than this, so a wide row needn't be tried at every one.
+fn most_cells(board: Board, separator: u8) -> Int {
+  var most = 0
+  for _, card in board.cards {
+    most = max(most, card.words.bytes.count(c => c == separator))
+  }
+
+  for naming in board.namings {
+    most = max(most, naming.name.bytes.count(c => c == separator))
+  }
+
+  most + 1
 }
 
 fn read_part(board: Board, row: Row, calendar: Calendar) -> (Day, Part) {

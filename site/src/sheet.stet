@@ -19,11 +19,27 @@ pub data Row {
   // The headline before its quotes were taken for CSV's. A spreadsheet copies a cell as it is, so
   // they may have been part of its words.
   with_quotes: Text? = none,
-  // If the row had too many cells, the one that stood in the headline's column.
-  unjoined: Text? = none,
+  // If the row had too many cells, the separator that was kept between those in its headline.
+  joined_by: csv.Separator? = none,
   // Its cells in the columns that split a day, and all the rest but for the blank ones.
   splits: List<Cell> = [],
   unused: List<Cell> = [],
+}
+
+fn Row.with_headline(take self, written: Str) -> Row {
+  literal = written.trim()
+  @headline = unquoted(literal).trim()
+  @with_quotes = if literal == @headline { none } else { literal }
+  self
+}
+
+// The row with just the first few of its headline's joined cells, for each number up to `most`.
+pub fn Row.cut_short(self, most: Int) -> List<Row> {
+  separator = @joined_by else return []
+  cells = cut_outside_quotes(@with_quotes else @headline, separator, [separator])
+  List.filled_by(min(most, cells.size - 1), last => {
+    @with_headline(cells[..=last].join("{Char(separator)}"))
+  })
 }
 
 pub fn read_rows(text: Str, chosen: [Layout] = []) -> List<Row> {
@@ -135,9 +151,9 @@ fn read_row(layout: Layout, line: Int, cut: [Str], separator: csv.Separator) -> 
     written.pop()
   }
 
-  var unjoined: Text? = none
+  var joined_by: csv.Separator? = none
   if written.size > width {
-    unjoined = unquoted(written[layout.headline]).trim()
+    joined_by = separator
     end = layout.headline + 1 + written.size - width
     written[layout.headline] = written[layout.headline..end].join("{Char(separator)}")
     written.remove_range(layout.headline + 1, end)
@@ -148,14 +164,12 @@ fn read_row(layout: Layout, line: Int, cut: [Str], separator: csv.Separator) -> 
   var row = Row {
     line,
     date: cells[layout.date].trim(),
-    headline: cells[layout.headline].trim(),
+    headline: "",
     views: cells[layout.views].trim(),
     clicks: cells[layout.clicks].trim(),
-    unjoined,
-  }
+    joined_by,
+  }.with_headline(written[layout.headline])
 
-  literal = written[layout.headline].trim()
-  if literal != row.headline { row.with_quotes = literal }
   for at, column in layout.header {
     text = cells[at].trim()
     if layout.splits.has(at) {
