@@ -22,7 +22,7 @@ fn open_explained() -> BrowserTab {
 test "chosen columns are remembered for their header, until they're changed" {
   tab = open_explained()
   tab.click("Save 2 rows")
-  expect on_card(tab, "A", ".record") == "4.44% clicked, over all 1 day that it has run."
+  expect on_card(tab, "A", ".record") == "4.44% clicked, on the one day that it has run."
   tab.reload()
   paste_report(tab, by_device)
   expect results(tab).last() == "Already there · total of 2 parts"

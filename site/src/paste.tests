@@ -225,3 +225,11 @@ test "so does a device's row" {
   expect counts_of(tab, 2) == "02-24 1700/68"
   expect results(tab, rows.replace("1,400", "1400")) == ["Already there · total of 2 parts"]
 }
+
+test "a huge lift has commas, and a favorite's one day is called that" {
+  tab = open_trial(days: 1)
+  save_rows(tab, "2027-02-24,A,1000,0\n2027-02-24,B,1000,1000")
+  expect on_card(tab, "B", ".estimate") == "+100,000%"
+  expect on_card(tab, "B", ".range") == "95% range: +14,000% to +710,517%"
+  expect on_card(tab, "A", ".record") == "0.00% clicked, on the one day that it has run."
+}
