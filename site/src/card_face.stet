@@ -86,6 +86,8 @@ view FavoriteBody(card: Card) {
   <p class="note record">
     if card.counts.is_empty() {
       "It has no counts yet."
+    } else if card.counts.size == 1 {
+      "{wording.rate_text(@total)} clicked, on the one day that it has run."
     } else {
       "{wording.rate_text(@total)} clicked, over all {wording.days_text(card.counts.size)} that it has run."
     }

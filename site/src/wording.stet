@@ -24,10 +24,12 @@ pub fn rate_text(total: Total) -> Text { total.rate().map(rate => percent(rate))
 pub fn signed(lift: F64) -> Text {
   if lift == 0.0 { return "0%" }
   size = lift.abs() * 100.0
-  "{if lift < 0.0 { "−" } else { "+" }}{size.to_fixed(if size < 0.95 { 1 } else { 0 })}%"
+  digits = size.to_fixed(if size < 0.95 { 1 } else { 0 }).with_commas()
+  "{if lift < 0.0 { "−" } else { "+" }}{digits}%"
 }
 
 expect [0.256, -0.1, 0.003, 0.0].map(lift => signed(lift)) == ["+26%", "−10%", "+0.3%", "0%"]
+expect [9.99, 9.996, 12345.67].map(lift => signed(lift)) == ["+999%", "+1,000%", "+1,234,567%"]
 
 pub fn range_text(lift: Lift) -> Text { "{signed(lift.low)} to {signed(lift.high)}" }
 
