@@ -118,6 +118,7 @@ fn cut_time(text: Str) -> (Str, Str) {
 // A time only tells a day's parts apart. It has its zone, since an hour repeats as clocks go back.
 pub data Time { second: Int = 0, fraction: Text = "", zone: Text = "" }
 
+// Whether a time is written at all, even 00:00.
 pub fn has_time(cell: Str) -> Bool {
   lowered = unicode.lower(cell.trim())
   not cut_time(lowered).1.is_empty()

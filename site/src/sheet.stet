@@ -33,7 +33,8 @@ fn Row.with_headline(take self, written: Str) -> Row {
   self
 }
 
-// The row with just the first few of its headline's joined cells, for each number up to `most`.
+// The rows that it would be with just the first one, two or more of its headline's joined cells, up
+// to `most` of them.
 pub fn Row.cut_short(self, most: Int) -> List<Row> {
   separator = @joined_by else return []
   cells = cut_outside_quotes(@with_quotes else @headline, separator, [separator])
@@ -90,9 +91,10 @@ pub const likely_separators: List<csv.Separator> = ['\t', ',', ';', '|']
 // A cell that's quoted between any of them has no say, since it may hold the others.
 fn separator_in(text: Str, chosen: [Layout]) -> csv.Separator {
   records = records_in(text, likely_separators)
-  has_tabs = cut_outside_quotes(text, '\t', likely_separators).size > 1
+  has_tabs = text.has('\t') and cut_outside_quotes(text, '\t', likely_separators).size > 1
   var best = if has_tabs { '\t' } else { csv.guess_separator(text) }, most = 0
   for separator in likely_separators {
+    if not text.has(separator) { continue }
     table = records.map(it => cut_outside_quotes(it.text, separator, likely_separators))
     if table.any(cells => header_in(cells, chosen) is not none) { return separator }
     found = table.count(cells => has_counts(read_row(plain_layout, 1, cells, separator)))
