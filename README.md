@@ -13,9 +13,10 @@ been tried only in Chromium.
 
 ## Questions for the owner
 
-1. **Should replacing a phrase restart a running trial?** It does, since every edit counts. A checked
-   challenger retires and starts over on a new card, and a favorite that has a plan or counts keeps its
-   old words, while the new ones wait in Drafts. The preview says so beside each such card.
+1. **Should a day from before 2000 that's already saved be clearable?** It isn't, since any row for such
+   a day is refused, even one of zero views. So it stays in its card's counts and overall rate.
+2. **Should 00:00 with a time zone be skipped beside a row with no time?** It is, unless the zone is UTC.
+   It's midnight as written, but it's a part of its own, so the two would otherwise be added up.
 
 ## The owner's decisions
 
@@ -44,6 +45,9 @@ been tried only in Chromium.
 8. **A name that's also a letter** means the letter before its first day, and no card once it's removed.
    To get the letter back, say that "A" means A.
 9. **A part with clicks but no views is skipped,** with the rest of its day.
+10. **Replacing a phrase restarts a running trial,** since every edit counts. A checked challenger retires
+    and starts over on a new card, and a favorite that has a plan or counts keeps its old words, while
+    the new ones wait in Drafts. The preview says so beside each such card.
 
 Older boards and backups open with all their cards, plans and counts. The first two rules apply to
 them too, so a verdict that they showed may change.
@@ -147,10 +151,11 @@ They're in backups.
 
 ## Its rules
 
-**Reading a paste is only tested:** splitting it into lines and cells, finding its header and columns,
-and reading its dates, times and numbers. So a misread row can give a wrong verdict while every proof
-below holds, and REVIEWS.md has cases that do. What the page draws, and saving in the browser, are only
-tested too.
+**Reading a paste is only tested:** finding where its quoted cells end, finding its header and columns,
+and reading its dates, times and numbers. That includes the rule that a row's views and clicks come from
+their own columns, whatever its properly quoted cells hold. So a misread row can give a wrong verdict
+while every proof below holds, as it can at the limits that "Reading a paste" gives. What the page draws,
+and saving in the browser, are only tested too.
 
 **Days when only one of two headlines ran never enter their comparison.**
 - It's proved that a comparison has each day on which both headlines have counts, once, until its sample
@@ -205,7 +210,8 @@ days, and the lift's whole range is above zero. These are proved, though the ran
   is one step for Undo.
 
 **Each pasted row is either saved or shown as skipped.**
-- It's proved that each line gives one row, unless it's blank, a header or a comment. Each row is either
+- It's proved that cutting a paste into records loses no text, and that a record is one line unless it
+  has a quote. Each record gives one row, unless it's blank, a header or a comment. Each row is either
   marked as skipped, or its day's total is on the board after saving. No other day changes. That a good
   row isn't skipped is only tested.
 - It's proved that a row only goes to a running card whose words, name or letter it gives, and never for
@@ -256,8 +262,8 @@ The brief and the tickets leave these open.
 - **A day** counts as run if the headline had at least one view. Counts for a day replace earlier
   ones. Rows are skipped if they're for the future, for a card that isn't running, or add up to more
   than a billion views.
-- **A header** is known again by its exact cells, with any separator. A line with both a date and a
-  number isn't offered as one. One header is explained at each save, and lines above a header are read
+- **A header** is known again by its exact cells, with any separator. A line with both a date, in
+  either order, and a number isn't offered as one. One header is explained at each save, and lines above a header are read
   as plain rows.
 - **A time** is the same however it's spelled, so 21:00 and 9 pm are one part. A date alone and 00:00
   are one part too. The same time in another zone is another part, since an hour repeats as clocks go

@@ -1,5 +1,7 @@
 # Reviews
 
+The five bugs below have since been fixed, and site/src/paste.tests has their cases.
+
 ## 2027-01-09, at 9f5ecf7
 
 I read the code and its claims, and tried the page in Chromium and the simulated browser: odd dates,
