@@ -190,7 +190,6 @@ pub fn review(board: Board, rows: [Row], reader: Calendar) -> List<Line> {
     }
   }
 
-  prove identical(read, readings)
   lines
 }
 

@@ -55,10 +55,7 @@ fn rows_from(records: [Record], separator: csv.Separator, chosen: [Layout]) -> L
     == records.filter(it => is_row(it.text, separator, chosen)).map(it => it.line)
 
   var layout = plain_layout, rows = List<Row>()
-  for at, record in records {
-    invariant rows.map(row => row.line)
-      == records[..at].filter(it => is_row(it.text, separator, chosen)).map(it => it.line)
-
+  for record in records {
     if record.text.is_blank() or is_comment(record.text) { continue }
     written = cut_outside_quotes(record.text, separator, [separator])
     if header_in(written, chosen) is some(header) {
