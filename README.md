@@ -111,8 +111,8 @@ counts from before 2000 are refused, though a board that already has some still 
 1,400 leaves it with no card, and it's skipped. If it has a time or a column that splits its day, it's
 still known to be for the longest words, name or letter that those cells begin with, such as "Warm bread,
 at last". All of that card's rows for the day are skipped with it.
-- The limit is that a stray separator in a column before the headline hides the row's card, so the day's
-  other parts are saved without it.
+- The limit is that the date's column has to come before the headline's, and the stray separator after
+  the headline. Otherwise the row can't be placed, and the day's other parts are saved without it.
 
 ## An ad tool's report
 
@@ -262,15 +262,16 @@ The brief and the tickets leave these open.
 - **A day** counts as run if the headline had at least one view. Counts for a day replace earlier
   ones. Rows are skipped if they're for the future, for a card that isn't running, or add up to more
   than a billion views.
-- **A header** is known again by its exact cells, with any separator. A line with both a date, in
-  either order, and a number isn't offered as one. One header is explained at each save, and lines above a header are read
-  as plain rows.
+- **A header** is known again by its exact cells, with any separator. A line with both a date, in either
+  order, and a number isn't offered as one. One header is explained at each save, and lines above a
+  header are read as plain rows.
 - **A time** is the same however it's spelled, so 21:00 and 9 pm are one part. A date alone and 00:00
   are one part too. The same time in another zone is another part, since an hour repeats as clocks go
   back. So 00:00 in any zone but UTC is skipped beside a row with no time, as a later hour is. A weekday
   isn't checked against its date.
 - **A row is known to be for a card and day** if its date can be read and its headline is a running
-  card's, even with a bad time or bad counts. So is a part with a stray separator after its headline.
+  card's, even with a bad time or bad counts. So is a part with a stray separator, within the limit
+  above.
 - **Reports that split a day by different columns** may overlap, so if one paste has both for a day, or
   has a plain row for a split day, that day is skipped. Two names for one card don't make two parts.
 - **Giving a name** takes every later day too, even those that an edit had passed on. A favorite with no
