@@ -11,13 +11,6 @@ been tried only in Chromium.
     stet prove          # proves the claims
     stet release        # writes the site to site/dist
 
-## Questions for the owner
-
-1. **Should a day from before 2000 that's already saved be clearable?** It isn't, since any row for such
-   a day is refused, even one of zero views. So it stays in its card's counts and overall rate.
-2. **Should 00:00 with a time zone be skipped beside a row with no time?** It is, unless the zone is UTC.
-   It's midnight as written, but it's a part of its own, so the two would otherwise be added up.
-
 ## The owner's decisions
 
 1. **A comparison ends with its sample,** on the earliest shared day, by date, on which that's complete.
@@ -104,7 +97,8 @@ midnight, all of that day's rows are skipped. A row that says 00:00 is an hour l
 
 **Years.** A two-digit year is read only where the same mark joins all three parts, as in 2/23/27,
 24-Feb-27 or 22 Feb 27. So a week such as "Feb 14-20" is skipped, and so is "Feb 21, 27". Pasted or typed
-counts from before 2000 are refused, though a board that already has some still opens.
+counts from before 2000 are refused, though a board that already has some still opens. Such a day
+can't be cleared, since a row of zero views for it is refused too.
 - The limit is that a week written as Feb-14-20, or by its first day alone, is still read as one day.
 
 **A stray separator.** A row with too many cells is taken to have the rest in its headline, so an unquoted
@@ -303,6 +297,21 @@ The brief and the tickets leave these open.
 - **Unsaved counts,** pasted or typed, are still there when the dialog is opened again, until a reload.
   So are unsaved column choices and names, unless you pressed Cancel or pasted onto the board. They're
   only saved if the paste still has their header or name, and can be saved with no new rows.
+
+## Other limits
+
+- A corrected report reaches the favorite but not a stopped card, and can change that card's result.
+  Resume the card first.
+- With uneven traffic, the days to go can be far too few. Of an even number of days, the median is the
+  upper middle one.
+- If one side has next to no clicks, each is lent one, which pulls the lift toward zero.
+- A name starts from its earliest row, so it can bring a new favorite another card's days.
+- Rows under an unknown header are read by the header above it. Of two columns such as Views and
+  Impressions, the first is taken.
+- An unquoted 12,004 is read as 12 and 4 if its row leaves out a last column.
+- Another tab's change ends Undo, even of a replaced board.
+- Resuming an old trial against a new favorite replaces its result.
+- Replacing the same phrase twice makes a second draft from a favorite that has counts.
 
 ## The code
 
