@@ -1,9 +1,11 @@
 import test_tabs { css, open_tab }
-import ./browsing { add_draft, choose, click_outside_dialog, layout }
+import ./browsing { add_draft, choose, click_outside_dialog, letters_by_column }
 
 with test_tabs
 
-test "a first visit shows the example" { expect layout(open_tab("/")) == "HGF | DE | BA | C" }
+test "a first visit shows the example" {
+  expect letters_by_column(open_tab("/")) == "HGF | DE | BA | C"
+}
 
 test "a new draft goes on top, and is still there after a reload" {
   tab = open_tab("/")
@@ -12,7 +14,7 @@ test "a new draft goes on top, and is still there after a reload" {
   add_draft(tab, "  Rise   and shine ")
   expect tab.value("New headline") == ""
   tab.reload()
-  expect layout(tab) == "IHGF | DE | BA | C"
+  expect letters_by_column(tab) == "IHGF | DE | BA | C"
   expect tab.texts(css("[data-card=I] h3")) == ["Rise and shine"]
 }
 
@@ -34,7 +36,7 @@ test "a card can be moved with the keys alone" {
   tab.focus("Move Stop buying $9 bread")
   for key in ["space", "right", "space"] { tab.press(key) }
   tab.press("enter")
-  expect layout(tab) == "GF | HDE | BA | C"
+  expect letters_by_column(tab) == "GF | HDE | BA | C"
 }
 
 test "a stray click loses nothing that has been typed in any dialog" {

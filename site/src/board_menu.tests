@@ -1,17 +1,14 @@
 import test_tabs { BrowserTab, css, open_tab }
-import ./browsing { add_draft, choose, layout, on_card, save_rows }
+import ./browsing {
+  add_draft, choose, from_board_menu, letters_by_column, on_card, save_rows, skip_reasons,
+}
 
 with test_tabs
-
-fn from_menu(tab: BrowserTab, item: Str) {
-  tab.click("Board menu")
-  tab.click(item)
-}
 
 test "a newcomer goes from an empty board to a kept headline" {
   tab = open_tab("/")
   tab.click("Start my own board")
-  expect layout(tab) == " |  |  | " and tab.count(css(".hint")) == 4
+  expect letters_by_column(tab) == " |  |  | " and tab.count(css(".hint")) == 4
   add_draft(tab, "Old faithful")
   add_draft(tab, "Young hopeful")
   choose(tab, "B", "Start a trial")
@@ -29,7 +26,7 @@ test "a newcomer goes from an empty board to a kept headline" {
   expect on_card(tab, "B", ".advice") == "Continue"
   save_rows(tab, "yesterday,A,100,3\nyesterday,B,100,5")
   tab.click("Keep B")
-  expect layout(tab) == " |  | BA | "
+  expect letters_by_column(tab) == " |  | BA | "
 }
 
 test "a board with someone's work on it is only replaced if they agree" {
@@ -37,21 +34,21 @@ test "a board with someone's work on it is only replaced if they agree" {
   add_draft(tab, "Mine")
   tab.click("Start my own board")
   tab.click("Cancel")
-  expect layout(tab) == "IHGF | DE | BA | C"
-  from_menu(tab, "Start an empty board")
+  expect letters_by_column(tab) == "IHGF | DE | BA | C"
+  from_board_menu(tab, "Start an empty board")
   tab.click("Replace it")
-  expect layout(tab) == " |  |  | "
+  expect letters_by_column(tab) == " |  |  | "
   tab.click("Add counts")
   expect tab.has_text(css("dialog"), "Nothing is running yet.")
   tab.click("Close")
-  from_menu(tab, "Show the example")
-  expect layout(tab) == "HGF | DE | BA | C"
+  from_board_menu(tab, "Show the example")
+  expect letters_by_column(tab) == "HGF | DE | BA | C"
 }
 
 test "a backup opens in another browser, unless it breaks a rule" {
   tab = open_tab("/")
   tab.click("Keep D")
-  from_menu(tab, "Back up or restore")
+  from_board_menu(tab, "Back up or restore")
   tab.click("Download a backup")
   backup = tab.downloads()[0].text()
 
@@ -60,11 +57,11 @@ test "a backup opens in another browser, unless it breaks a rule" {
   (part, forged) =
     each((`"clicks":44`, `"clicks":4400`), (`"first_day":"2027-02-21"`, `"first_day":"2027-02-22"`))
   other.add_file("bad.json", "application/json", backup.replace(part, forged).bytes)
-  from_menu(other, "Back up or restore")
+  from_board_menu(other, "Back up or restore")
   other.type(css("input[type=file]"), "bad.json")
   expect other.is_visible("That file isn't a backup of a board, or it's damaged.")
   other.type(css("input[type=file]"), "good.json")
-  expect layout(other) == "HGF | E | DBA | C"
+  expect letters_by_column(other) == "HGF | E | DBA | C"
   expect on_card(other, "E", ".rates") == on_card(tab, "E", ".rates")
 }
 
@@ -87,18 +84,18 @@ test "an older backup or saved board opens with its plan and its counts for the 
     tab.reload()
   } else {
     tab.add_file("old.json", "application/json", old_backup.bytes)
-    from_menu(tab, "Back up or restore")
+    from_board_menu(tab, "Back up or restore")
     tab.type(css("input[type=file]"), "old.json")
   }
 
-  expect layout(tab) == " | C | A | B"
+  expect letters_by_column(tab) == " | C | A | B"
   save_rows(tab, "today,A,1000,40")
   expect on_card(tab, "C", ".amounts") == "1,000 of 2,000 views each · 1 of 2 shared days"
   expect on_card(tab, "C", ".rates") == "5.00% clicked, against 4.00% for A"
 
   // It still knows that C's words were edited.
   tab.paste("Add counts", "today,WARM BY SIX,9,1")
-  expect tab.texts(css("td .danger")) == ["C was edited, so match its capitals or use its letter."]
+  expect skip_reasons(tab) == ["C was edited, so match its capitals or use its letter."]
 }
 
 test "a saved board that can't be read isn't silently swapped for the example" {

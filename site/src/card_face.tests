@@ -1,6 +1,6 @@
 // The figures here were worked out apart from the page. The example's come from example.stet.
 import test_tabs { BrowserTab, css, open_tab }
-import ./browsing { choose, layout, on_card, open_trial, save_day, save_rows }
+import ./browsing { choose, letters_by_column, on_card, open_trial, save_day, save_rows, verdict }
 
 with test_tabs
 
@@ -91,10 +91,6 @@ test "the favorite is told to continue until it has seen off every challenger" {
   expect on_card(tab, "B", advice) == "Continue | Nothing is challenging it."
 }
 
-fn verdict(tab: BrowserTab, letter: Str) -> Text {
-  [".advice", ".estimate", ".range"].map(part => on_card(tab, letter, part)).join(" | ")
-}
-
 // B's sample is complete on Feb 21, and Feb 22 is its lucky day.
 fn open_trial_with_late_luck() -> BrowserTab {
   tab = open_trial()
@@ -133,7 +129,7 @@ test "a bad day after the sample doesn't undo a win, whatever the order of the p
 
   expect verdict(tab, "B") == "Keep | +50% | 95% range: +14% to +98%"
   tab.click("Keep B")
-  expect tab.count(css("dialog")) == 0 and layout(tab) == " |  | BA | "
+  expect tab.count(css("dialog")) == 0 and letters_by_column(tab) == " |  | BA | "
 }
 
 test "correcting a day of the sample works it out again, and clearing one moves its end" {

@@ -1,17 +1,14 @@
 import test_tabs { BrowserTab, css }
 import ./browsing {
-  choose_report_columns, on_card, open_trial, paste_field, paste_report, preview_rows,
+  choose_report_columns, on_card, open_trial, paste_field, paste_report, preview_results,
+  preview_rows,
 }
 
 with test_tabs
 
 const by_device = "today,A,Mobile,500,20,4%\ntoday,A,Desktop,400,20,5%"
 
-fn results(tab: BrowserTab) -> List<Text> {
-  preview_rows(tab).map(row => "{row.cut_last('|').1 else ""}")
-}
-
-fn open_explained() -> BrowserTab {
+fn open_with_columns_chosen() -> BrowserTab {
   tab = open_trial()
   paste_report(tab, by_device)
   choose_report_columns(tab)
@@ -20,12 +17,12 @@ fn open_explained() -> BrowserTab {
 }
 
 test "chosen columns are remembered for their header, until they're changed" {
-  tab = open_explained()
+  tab = open_with_columns_chosen()
   tab.click("Save 2 rows")
   expect on_card(tab, "A", ".record") == "4.44% clicked, on the one day that it has run."
   tab.reload()
   paste_report(tab, by_device)
-  expect results(tab).last() == "Already there · total of 2 parts"
+  expect preview_results(tab).last() == "Already there · total of 2 parts"
   expect tab.is_disabled("Save 0 rows") and not tab.is_visible("Device")
   tab.click("Columns")
   tab.click("Device")
@@ -35,7 +32,7 @@ test "chosen columns are remembered for their header, until they're changed" {
 }
 
 test "Escape leaves the choices with the paste, and Cancel drops them, and neither saves them" {
-  tab = open_explained()
+  tab = open_with_columns_chosen()
   tab.press("escape")
   tab.click("Add counts")
   expect tab.is_visible("Save 2 rows")
@@ -47,7 +44,7 @@ test "Escape leaves the choices with the paste, and Cancel drops them, and neith
 }
 
 test "a choice isn't saved with another paste" {
-  tab = open_explained()
+  tab = open_with_columns_chosen()
   tab.type(paste_field, "today,B,100,3")
   expect tab.count(css(".column-fields")) == 0
   tab.click("Save 1 row")

@@ -93,7 +93,7 @@ pub fn Comparison.is_complete(self) -> Bool {
   @views_to_go() == 0 and @days_to_go() == 0
 }
 
-// The brief's rule, kept apart from the code above so that one slip can't change both.
+// When a sample is complete. It's kept apart from the code above, so one slip can't change both.
 pub spec fn has_reached_sample(plan: Plan, days: [SharedDay]) -> Bool {
   days.size >= plan.days and views_side_by_side(days) >= plan.views
 }

@@ -52,10 +52,10 @@ test "a day that only one headline ran changes nothing" (
   expect compare(two_days, ours, more_of_theirs) == compare(two_days, ours, theirs)
 }
 
-type FewViews = Int where 1 <= it <= 1500
+type DailyViews = Int where 1 <= it <= 1500
 
 test "views that the other headline didn't match that day bring a verdict no closer" (
-  days: List<(FewViews, FewViews, Bool)>,
+  days: List<(DailyViews, DailyViews, Bool)>,
 ) {
   var even = List<(Int, Int, Int)>(), ours = copy even, theirs = copy even
   for index, (views, extra, is_ours) in days[..min(31, days.size)] {

@@ -1,6 +1,7 @@
 import test_tabs { BrowserTab, css, open_blank_tab, open_tab }
 import ./browsing {
-  add_draft, choose, click_outside_dialog, edit_words, on_card, paste_field, save_rows,
+  add_draft, choose, click_outside_dialog, edit_words, on_card, paste_field, preview_rows,
+  save_rows, skip_reasons,
 }
 
 with test_tabs
@@ -34,7 +35,7 @@ test "the preview says what each row will do, with the skipped ones first" {
     paste_field,
     "2/26/2027\te\t1,500\t60\n2027-02-25\tE\t1430\t58\n2027-02-24\tE\t9\t1\ntoday\tC\t9\t1",
   )
-  expect tab.texts(css("tbody td span")).chunks(6).map(cells => cells.join("|")) == [
+  expect preview_rows(tab) == [
     "4|C|today|9|1|C isn't running.",
     "1|E · Why is my bread so dense?|Feb 26, 2027|1,500|60|New",
     "2|E · Why is my bread so dense?|Feb 25, 2027|1,430|58|Already there",
@@ -127,7 +128,7 @@ test "a headline that begins with # has its row saved, or shown as skipped" {
   add_draft(tab, "#1 bread in town")
   rows = "Headline\tDate\tViews\tClicks\n#1 bread in town\ttoday\t100\t3\nB\ttoday\t90\t4"
   tab.paste("Add counts", rows)
-  expect tab.texts(css("td .danger")) == ["I isn't running."]
+  expect skip_reasons(tab) == ["I isn't running."]
   tab.click("Cancel")
   choose(tab, "I", "Start a trial")
   tab.click("Start the trial")
@@ -215,7 +216,7 @@ test "a typed day outlasts a stray click, Escape or saving a paste, until it's s
 test "the preview shows a day's parts as one total" {
   tab = open_tab("/")
   tab.paste("Add counts", "today 9:00,E,700,45\ntoday,B,900,36\ntoday 10:00,E,300,15")
-  expect tab.texts(css(".preview td span")).chunks(6).map(cells => cells.join("|")) == [
+  expect preview_rows(tab) == [
     "1, 3|E · Why is my bread so dense?|Mar 1, 2027|1,000|60|New · total of 2 parts",
     "2|B · One good loaf, every weekend|Mar 1, 2027|900|36|New",
   ]

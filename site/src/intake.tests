@@ -250,8 +250,8 @@ table Headline | words: Str {
 }
 
 type FewViews = Int where 0 <= it <= 2
-type FewDays = Int where 7 <= it <= 10
-data Given { headline: Headline, day: FewDays, views: FewViews, clicks: FewViews }
+type DayNearToday = Int where 7 <= it <= 10
+data Given { headline: Headline, day: DayNearToday, views: FewViews, clicks: FewViews }
 
 fn Given.id(self) -> CardId { Int(@headline) + 1 }
 
@@ -306,17 +306,17 @@ test "each pasted row is saved or skipped, and only a bad or disputed one is ski
   expect changes(lines).is_empty() == (board == awkward_board())
 }
 
-table Piece | text: Str {
-  word      | "rye"
-  number    | "12"
-  space     | " "
-  quote     | `"`
-  comma     | ","
-  semicolon | ";"
-  bar       | "|"
+table HeadlinePiece | text: Str {
+  word              | "rye"
+  number            | "12"
+  space             | " "
+  quote             | `"`
+  comma             | ","
+  semicolon         | ";"
+  bar               | "|"
 }
 
-data Drawn { pieces: List<Piece>, is_in_quotes: Bool }
+data Drawn { pieces: List<HeadlinePiece>, is_in_quotes: Bool }
 
 fn Drawn.words(self) -> Words? {
   inner = try tidy(@pieces.map(piece => piece.text).join(""))
@@ -466,7 +466,7 @@ fn report_of(rows: [Reported]) -> Text {
   "{report_header}\n{lines.join("\n")}"
 }
 
-// The ticket's rule, done slowly. It gives a day's views and clicks, or none if it's skipped.
+// A slow model of adding up a day's parts. It gives its views and clicks, or none if it's skipped.
 fn total_of(rows: [Reported], day: (CardId, Int)) -> (Int, Int)? {
   own = rows.filter(it => it.day() == day)
   if own.any(it => it.clicks > it.views) { return none }

@@ -1,12 +1,12 @@
 import test_tabs { css, open_tab }
-import ./browsing { choose, edit_words, layout, on_card }
+import ./browsing { choose, edit_words, letters_by_column, on_card }
 
 with test_tabs
 
 test "keeping a winner makes it the favorite, and the others are compared with it" {
   tab = open_tab("/")
   tab.click("Keep D")
-  expect layout(tab) == "HGF | E | DBA | C"
+  expect letters_by_column(tab) == "HGF | E | DBA | C"
   expect tab.texts(css("article.favorite h3")) == ["Your first sourdough in three lazy steps"]
 
   // D ran on the day that B missed, so E now has five shared days.
@@ -19,7 +19,7 @@ test "keeping a card early takes a second thought, and the card remembers it" {
   choose(tab, "E", "Make it the favorite")
   expect tab.is_visible("Its sample isn't complete, so any lead may be luck.")
   tab.press("escape")
-  expect layout(tab) == "HGF | DE | BA | C"
+  expect letters_by_column(tab) == "HGF | DE | BA | C"
   choose(tab, "E", "Make it the favorite")
   tab.click("Keep it anyway")
   expect on_card(tab, "E", ".story")
@@ -30,10 +30,10 @@ test "a beaten favorite hands over, and an unbeaten one can't leave its challeng
   tab = open_tab("/")
   choose(tab, "B", "Move to Retired")
   tab.click("Hand over")
-  expect layout(tab) == "HGF | E | DA | BC"
+  expect letters_by_column(tab) == "HGF | E | DA | BC"
   choose(tab, "D", each("Move to Retired", "Delete"))
   expect tab.is_visible("The challengers need a favorite. Keep one of them, or stop them first.")
-  expect layout(tab) == "HGF | E | DA | BC"
+  expect letters_by_column(tab) == "HGF | E | DA | BC"
 }
 
 test "a paused trial goes on from where it was" {
@@ -50,7 +50,7 @@ test "a former favorite can come back, and a card can be copied or deleted" {
   tab.click("Keep it anyway")
   choose(tab, "C", "Copy as a new draft")
   choose(tab, "G", "Delete")
-  expect layout(tab) == "IHF | DE | AB | C"
+  expect letters_by_column(tab) == "IHF | DE | AB | C"
   expect on_card(tab, "D", ".reason") == "It hasn't shared a day with A yet."
 }
 
@@ -62,9 +62,9 @@ test "a card is dragged to another column, unless Escape interrupts" {
   tab.point_at(css("[data-card=C] .letter"), 5.0, 5.0)
   tab.press("escape")
   tab.pointer_up()
-  expect layout(tab) == "HGF | DE | BA | C"
+  expect letters_by_column(tab) == "HGF | DE | BA | C"
   tab.drag(css("[data-card=G] h3"), css("[data-stage=retired] ul"))
-  expect layout(tab) == "HF | DE | BA | CG"
+  expect letters_by_column(tab) == "HF | DE | BA | CG"
 }
 
 test "a favorite isn't handed over to words that another tab has since retired" {
@@ -72,5 +72,5 @@ test "a favorite isn't handed over to words that another tab has since retired" 
   choose(tab, "B", "Move to Retired")
   edit_words(other, "D", "Your first sourdough in four lazy steps")
   tab.click("Hand over")
-  expect layout(tab) == "HGF | IE | BA | DC"
+  expect letters_by_column(tab) == "HGF | IE | BA | DC"
 }

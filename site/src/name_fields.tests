@@ -1,5 +1,7 @@
 import test_tabs { BrowserTab, css, open_tab }
-import ./browsing { edit_words, on_card, open_trial, paste_field, preview_rows }
+import ./browsing {
+  change_unheard, edit_words, on_card, open_trial, paste_field, preview_rows, saved_text,
+}
 import ./fixtures { report_header }
 
 with test_tabs
@@ -63,13 +65,13 @@ test "a choice lapses if another tab edits or stops its card" {
 test "a row isn't saved by a meaning that another tab has changed, even unheard" {
   tab = open_trial()
   other = open_tab("/", browser: "laptop")
-  other.store(:unsent, "workspace", tab.stored(:unsent, "workspace"))
+  other.store(:unsent, "workspace", saved_text(tab))
   tab.paste("Add counts", "today,A,100,3")
   other.paste("Add counts", "yesterday,A,50,1")
   other.click("Your tool's names")
   other.type("Card for A", "B · Warm bread")
   other.click("Save 1 row")
-  tab.store(:unsent, "workspace", other.stored(:unsent, "workspace"), is_heard: false)
+  change_unheard(tab, other)
   tab.click("Save 1 row")
   expect on_card(tab, "A", ".record") == "It has no counts yet."
   expect preview_rows(tab) == ["1|B · Warm bread|Mar 1, 2027|100|3|New"]

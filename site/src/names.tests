@@ -67,11 +67,11 @@ test "a saved board isn't read if a name is for a card that has yet to be made" 
   expect json.try_decode<Board>(saved.replace(`"card":2`, `"card":5`)) is none
 }
 
-type FewDays = Int where 1 <= it <= 6
+type EarlyDay = Int where 1 <= it <= 6
 type FewCards = Int where 1 <= it <= 3
 
 test "a name's periods hold each of its days once, and a card lists it if any are its own" (
-  given: List<(Bool, FewDays, FewCards?)>,
+  given: List<(Bool, EarlyDay, FewCards?)>,
 ) {
   namings = given.map(((is_ad, day, card)) => Naming {
     name: if is_ad { "Ad" } else { "Other" },

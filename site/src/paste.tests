@@ -1,21 +1,21 @@
-// The owner's cases for pastes that are easy to misread. Today is Mar 1, 2027.
+// Pastes that are easy to misread. Today is Mar 1, 2027.
 import test_tabs { BrowserTab, css }
-import ./browsing { counts_of, on_card, open_trial, preview_rows, save_rows }
+import ./browsing {
+  counts_of, on_card, open_trial, preview_results, preview_rows, save_paste, save_rows, saved_text,
+  skip_reasons, verdict,
+}
 
 with test_tabs
 
-// Pastes the rows onto the board, and gives the preview's result for each, the skipped ones first.
-fn results(tab: BrowserTab, rows: Str) -> List<Text> {
+// Pastes the rows onto the board, in place of any earlier paste, and gives the preview's results.
+fn try_pasting(tab: BrowserTab, rows: Str) -> List<Text> {
   if tab.count(css("dialog")) > 0 { tab.click("Cancel") }
   tab.paste("Add counts", rows)
-  preview_rows(tab).map(row => "{row.cut_last('|').1 else row}")
+  preview_results(tab)
 }
 
-fn save(tab: BrowserTab) { tab.click(css("dialog form:has(textarea) .primary")) }
-
-fn verdict(tab: BrowserTab) -> Text {
-  "{on_card(tab, "B", ".advice")} at {on_card(tab, "B", ".estimate")}"
-}
+// The verdict on 1,000 views and 40 clicks each.
+const tied = "Retire | 0% | 95% range: −35% to +54%"
 
 fn open_november_tie(language: Str) -> BrowserTab {
   tab = open_trial(views: 1000, days: 1, since: "2026-11-01", language: language)
@@ -31,11 +31,11 @@ fn other_order(date: Str) -> Text {
 
 test "a browser whose language puts the day first reads 11/12/2026 as December 11" {
   tab = open_november_tie(each("fr-FR", "es-ES", "pt-BR", "de-DE", "en-GB"))
-  expect results(tab, "{eleven_twelve}\n13/12/2026,A,1000,40") == ["New", "New", "New"]
-  save(tab)
+  expect try_pasting(tab, "{eleven_twelve}\n13/12/2026,A,1000,40") == ["New", "New", "New"]
+  save_paste(tab)
   expect counts_of(tab, 1) == "11-12 1000/40, 12-11 1000/40, 12-13 1000/40"
   expect counts_of(tab, 2) == "11-12 1000/40, 12-11 1000/80"
-  expect verdict(tab) == "Retire at 0%"
+  expect verdict(tab, "B") == tied
 }
 
 test "the order is the browser's own in any language, even one that puts the year first" {
@@ -58,11 +58,11 @@ test "the order is the browser's own in any language, even one that puts the yea
 
 test "an American browser reads it as November 12, unless 13/12/2026 is beside it" {
   tab = open_november_tie("en-US")
-  expect results(tab, "{eleven_twelve}\n13/12/2026,A,1000,40")
+  expect try_pasting(tab, "{eleven_twelve}\n13/12/2026,A,1000,40")
     == List.filled(3, other_order("13/12/2026"))
   expect tab.is_disabled("Save 0 rows") and tab.count(css("details")) == 0
-  expect results(tab, eleven_twelve) == ["Already there", "Replaces 1,000 views and 40 clicks"]
-  save(tab)
+  expect try_pasting(tab, eleven_twelve) == ["Already there", "Replaces 1,000 views and 40 clicks"]
+  save_paste(tab)
   expect counts_of(tab, 2) == "11-12 1000/80"
 }
 
@@ -75,12 +75,12 @@ test "a name doesn't start from a date whose order is in doubt" {
 test "a date in the other order skips those like it, and one in neither skips only itself" {
   tab = open_trial(days: 1, language: "fr-FR")
   rest = "03/02/2027,A,600,24\n2027-02-23,A,700,28"
-  expect results(tab, "02/24/2027,A,500,20\n{rest}")
+  expect try_pasting(tab, "02/24/2027,A,500,20\n{rest}")
     == [other_order("02/24/2027"), other_order("02/24/2027"), "New"]
-  expect results(tab, "31/31/2027,A,500,20\n{rest}")
+  expect try_pasting(tab, "31/31/2027,A,500,20\n{rest}")
     == ["That isn't a date. Try one like 2027-03-01.", "New", "New"]
-  expect results(tab, "03/02/2027,A,600,24") == ["New"]
-  save(tab)
+  expect try_pasting(tab, "03/02/2027,A,600,24") == ["New"]
+  save_paste(tab)
   expect counts_of(tab, 1) == "02-03 600/24"
 }
 
@@ -92,9 +92,9 @@ test "a line break in a quoted cell leaves its row's counts in their own columns
     2027-02-24|B|"Spring, UK"|800|1000|90|40|"Baked at six.
     Order now."|/b
     """
-  expect results(tab, report.replace("|", each(",", "\t", ";", "|", ", "))) == ["New", "New"]
-  save(tab)
-  expect counts_of(tab, each(1, 2)) == "02-24 1000/40" and verdict(tab) == "Retire at 0%"
+  expect try_pasting(tab, report.replace("|", each(",", "\t", ";", "|", ", "))) == ["New", "New"]
+  save_paste(tab)
+  expect counts_of(tab, each(1, 2)) == "02-24 1000/40" and verdict(tab, "B") == tied
 }
 
 test "a quoted cell's lines aren't rows, however much they look like them" {
@@ -106,9 +106,9 @@ test "a quoted cell's lines aren't rows, however much they look like them" {
     2027-02-23,B,x,900,90",1000,40
     2027-02-24,B,Warm.,1000,50
     """
-  expect results(tab, report) == ["New", "New"]
+  expect try_pasting(tab, report) == ["New", "New"]
   expect preview_rows(tab).map(row => "{row.cut('|').0}") == ["2", "5"]
-  save(tab)
+  save_paste(tab)
   expect (counts_of(tab, 1), counts_of(tab, 2)) == ("02-24 1000/40", "02-24 1000/50")
 }
 
@@ -119,8 +119,8 @@ test "a quote that isn't properly closed spoils only its own line" {
     2027-02-24,"Warm bread",1000,50
     2027-02-25,A,900,30
     """
-  expect results(tab, rows) == ["No card has this letter or these words.", "New", "New"]
-  save(tab)
+  expect try_pasting(tab, rows) == ["No card has this letter or these words.", "New", "New"]
+  save_paste(tab)
   expect (counts_of(tab, 1), counts_of(tab, 2)) == ("02-25 900/30", "02-24 1000/50")
 }
 
@@ -136,7 +136,7 @@ const hourly = """
 test "a day's total and its own hours are skipped together" {
   tab = open_trial(days: 1)
   reason = "This day has a row with no time, which may be the total of its rows with times. Paste one kind or the other."
-  expect results(tab, "{daily}\n{hourly}") == List.filled(6, "{reason}")
+  expect try_pasting(tab, "{daily}\n{hourly}") == List.filled(6, "{reason}")
   expect tab.is_disabled("Save 0 rows")
 }
 
@@ -157,9 +157,9 @@ test "a week isn't a day, and a two-digit year needs the same mark between all t
   tab = open_trial(days: 1)
   weeks = ["Feb 14-20", "Feb 21-27", "2/21-27"]
   days = ["24-Feb-27", "2/23/27", "22 Feb 27", `"Feb 21, 2027"`]
-  expect results(tab, weeks.map(it => "{it},A,7000,280").join("\n"))
+  expect try_pasting(tab, weeks.map(it => "{it},A,7000,280").join("\n"))
     == List.filled(3, "That isn't a date. Try one like 2027-03-01.")
-  expect results(tab, days.map(it => "{it},A,1000,40").join("\n")) == List.filled(4, "New")
+  expect try_pasting(tab, days.map(it => "{it},A,1000,40").join("\n")) == List.filled(4, "New")
   expect preview_rows(tab).map(row => "{row.split('|').list()[2]}")
     == [24, 23, 22, 21].map(day => "Feb {day}, 2027")
 }
@@ -168,7 +168,7 @@ const too_old = "The board takes no counts from before 2000."
 
 test "counts from before 2000 are refused, whether they're pasted or typed" {
   tab = open_trial(days: 1)
-  expect results(tab, "0027-02-24,A,9,1\n12/31/1999,A,9,1\n2000-01-01,A,9,1")
+  expect try_pasting(tab, "0027-02-24,A,9,1\n12/31/1999,A,9,1\n2000-01-01,A,9,1")
     == [too_old, too_old, "New"]
   tab.click("Type one day")
 
@@ -184,7 +184,7 @@ test "counts from before 2000 are refused, whether they're pasted or typed" {
 test "a board that already has such counts still opens, and takes others" {
   tab = open_trial(days: 1)
   save_rows(tab, "2027-02-24,A,1000,40")
-  earlier = (tab.stored(:unsent, "workspace") else "").replace("2027-02-24", "0027-02-24")
+  earlier = (saved_text(tab) else "").replace("2027-02-24", "0027-02-24")
   tab.store(:unsent, "workspace", earlier)
   tab.reload()
   save_rows(tab, "2027-02-25,A,1000,60")
@@ -206,8 +206,8 @@ test "an hour with an unquoted 1,400 skips its day, though its headline has a co
     2027-02-24 {each("09:00", "00:00")},Warm bread, at last,1,400,56
     2027-02-24 15:00,Warm bread, at last,300,12
     """
-  expect results(tab, rows) == [unknown, other_part] and tab.is_disabled("Save 0 rows")
-  expect results(tab, rows.replace("1,400", "1400")) == ["Already there · total of 2 parts"]
+  expect try_pasting(tab, rows) == [unknown, other_part] and tab.is_disabled("Save 0 rows")
+  expect try_pasting(tab, rows.replace("1,400", "1400")) == ["Already there · total of 2 parts"]
 }
 
 test "so does a device's row" {
@@ -220,10 +220,10 @@ test "so does a device's row" {
   tab.paste("Add counts", rows)
   tab.click("Columns")
   tab.click("Device")
-  expect tab.texts(css(".preview td .danger")) == [unknown, other_part]
-  save(tab)
+  expect skip_reasons(tab) == [unknown, other_part]
+  save_paste(tab)
   expect counts_of(tab, 2) == "02-24 1700/68"
-  expect results(tab, rows.replace("1,400", "1400")) == ["Already there · total of 2 parts"]
+  expect try_pasting(tab, rows.replace("1,400", "1400")) == ["Already there · total of 2 parts"]
 }
 
 test "a huge lift has commas, and a favorite's one day is called that" {

@@ -1,11 +1,10 @@
-import json
 import test_tabs { BrowserTab, css, open_tab, wait }
 import ./board { Board }
 import ./browsing {
-  add_draft, choose, edit_words, layout, on_card, open_trial, preview_rows, too_early,
+  add_draft, change_unheard, choose, edit_words, from_board_menu, letters_by_column, on_card,
+  open_board, open_trial, preview_rows, saved_text, skip_reasons, too_early,
 }
 import ./card { Words }
-import ./workspace { Workspace }
 
 with test_tabs
 
@@ -19,8 +18,8 @@ const headlines: List<Text> = [
   "Crumb Club is back",
 ]
 
-// The owner's cases start here. A is the favorite, G is retired, and the rest are drafts.
-fn open_bakery() -> BrowserTab {
+// A is the favorite, G is retired, and the rest are drafts.
+fn open_crumb_club() -> BrowserTab {
   var board = Board()
   for words in headlines { board.add_draft(Words(words)) }
   board.keep(1)
@@ -28,16 +27,8 @@ fn open_bakery() -> BrowserTab {
   open_board(board)
 }
 
-fn open_board(board: Board) -> BrowserTab {
-  tab = open_tab("/")
-  tab.store(:unsent, "workspace", json.encode(Workspace { board }))
-  tab.reload()
-  tab
-}
-
 fn set_up(tab: BrowserTab, old_phrase: Str = "Crumb Club", new_phrase: Str = "Loaf Plan") {
-  tab.click("Board menu")
-  tab.click("Replace a phrase")
+  from_board_menu(tab, "Replace a phrase")
   tab.type("Old phrase", old_phrase)
   tab.type("New phrase", new_phrase)
 }
@@ -53,7 +44,7 @@ fn words_of(tab: BrowserTab, letters: Str = "A B C D E F G") -> List<Text> {
 }
 
 test "a phrase is replaced in every checked card, as one step that's saved" {
-  tab = open_bakery()
+  tab = open_crumb_club()
   set_up(tab)
   renamed: List<Text> = [
     "Try Loaf Plan",
@@ -72,21 +63,22 @@ test "a phrase is replaced in every checked card, as one step that's saved" {
   tab.click("Redo")
   expect words_of(tab, letters: "B C E F") == renamed
   tab.reload()
-  expect words_of(tab, letters: "B C E F") == renamed and layout(tab) == "FEDCB |  | A | G"
+  expect words_of(tab, letters: "B C E F") == renamed
+    and letters_by_column(tab) == "FEDCB |  | A | G"
 }
 
 test "an unchecked card keeps its words, and a retired one can be checked" {
-  tab = open_bakery()
+  tab = open_crumb_club()
   set_up(tab)
   tab.click("Change C")
   tab.click("Change G")
   tab.click("Save 4 headlines")
   expect words_of(tab, letters: "C G") == ["Crumb Club: join Crumb Club today", "Loaf Plan is back"]
-  expect layout(tab) == "FEDCB |  | A | G"
+  expect letters_by_column(tab) == "FEDCB |  | A | G"
 }
 
 test "new text isn't searched again, and matches don't overlap" {
-  tab = open_bakery()
+  tab = open_crumb_club()
   set_up(tab, old_phrase: "Club", new_phrase: "Club Card")
   tab.click("Save 4 headlines")
   expect words_of(tab, letters: "C E")
@@ -98,7 +90,7 @@ test "new text isn't searched again, and matches don't overlap" {
 }
 
 test "the new phrase may be empty, but no card is left with no words" {
-  tab = open_bakery()
+  tab = open_crumb_club()
   set_up(tab, new_phrase: "")
   expect listed(tab) == "B C E -F -G" and tab.is_disabled("Change F")
   expect tab.texts(css(".changes .danger")) == ["It would have no words, so it can't be changed."]
@@ -107,7 +99,7 @@ test "the new phrase may be empty, but no card is left with no words" {
 }
 
 test "the dialog says why there's nothing to save" {
-  tab = open_bakery()
+  tab = open_crumb_club()
   (old_phrase, reason) = each(
     ("Rye", "No card would change."),
     ("  ", "The old phrase is blank. Type it just as it's written, capitals and all."),
@@ -124,7 +116,7 @@ test "the dialog says why there's nothing to save" {
 }
 
 test "Cancel changes nothing, and the dialog starts afresh" {
-  tab = open_bakery()
+  tab = open_crumb_club()
   set_up(tab)
   tab.click("Change G")
   if each(false, true) { tab.click("Cancel") } else { tab.press("escape") }
@@ -134,7 +126,7 @@ test "Cancel changes nothing, and the dialog starts afresh" {
 }
 
 test "a checkbox stays as it was set while the phrases are retyped" {
-  tab = open_bakery()
+  tab = open_crumb_club()
   set_up(tab, new_phrase: "")
   tab.click("Change C")
   tab.click("Change G")
@@ -145,7 +137,7 @@ test "a checkbox stays as it was set while the phrases are retyped" {
 }
 
 test "Enter goes from the old phrase to the new one, and saves from there" {
-  tab = open_bakery()
+  tab = open_crumb_club()
   set_up(tab)
   tab.press_in("Old phrase", "enter")
   expect tab.is_focused("New phrase")
@@ -154,7 +146,7 @@ test "Enter goes from the old phrase to the new one, and saves from there" {
 }
 
 test "it fits a phone, even with a very long word" {
-  tab = open_bakery()
+  tab = open_crumb_club()
   tab.resize(390, 800)
   set_up(tab, new_phrase: each("Loaf Plan", "Sourdough".repeat(12)))
   for box in ["html", "dialog", ".changes"] { expect not tab.overflows_horizontally(css(box)) }
@@ -187,8 +179,6 @@ test "a long list shows every card that will be saved" {
   expect tab.is_visible("Save 31 headlines")
 }
 
-fn saved(tab: BrowserTab) -> Text? { tab.stored(:unsent, "workspace") }
-
 test "cards that have run end up just as if each had been edited by hand" {
   (tab, by_hand) = (open_tab("/"), open_tab("/", browser: "laptop"))
   choose(tab, "E", "Pause its trial")
@@ -208,10 +198,10 @@ test "cards that have run end up just as if each had been edited by hand" {
     "New words become a fresh draft, with no clicks, whose trial can begin on Mar 2, 2027. E retires with its counts.",
   ]
   tab.click("Save 8 headlines")
-  expect layout(tab) == "KJIMHGF | L | BA | EDC" and tab.count(css("dialog")) == 0
-  expect saved(tab) == saved(by_hand)
+  expect letters_by_column(tab) == "KJIMHGF | L | BA | EDC" and tab.count(css("dialog")) == 0
+  expect saved_text(tab) == saved_text(by_hand)
   tab.click("Undo")
-  expect layout(tab) == "EHGF | D | BA | C"
+  expect letters_by_column(tab) == "EHGF | D | BA | C"
 }
 
 test "new words take no earlier clicks, even by a name, or if the dialog was open overnight" {
@@ -222,15 +212,15 @@ test "new words take no earlier clicks, even by a name, or if the dialog was ope
   set_up(tab, old_phrase: "bread", new_phrase: "rye")
   wait(24h)
   tab.click("Save 2 headlines")
-  expect layout(tab) == " | C | A | B"
+  expect letters_by_column(tab) == " | C | A | B"
   wait(24h)
   tab.paste("Add counts", "yesterday,A,9,1\nyesterday,Ad,9,1\ntoday,Ad,9,1")
-  expect tab.texts(css("td .danger")) == [too_early(3), "B isn't running."]
+  expect skip_reasons(tab) == [too_early(3), "B isn't running."]
   expect preview_rows(tab).last() == "3|C · Warm rye|Mar 3, 2027|9|1|New"
 }
 
 test "the preview follows another tab's changes, and an unchecked card stays unchecked" {
-  tab = open_bakery()
+  tab = open_crumb_club()
   other = open_tab("/")
   set_up(tab)
   tab.click("Change C")
@@ -244,9 +234,9 @@ test "the preview follows another tab's changes, and an unchecked card stays unc
 }
 
 test "nothing is saved if the preview had yet to hear of another tab's change" {
-  tab = open_bakery()
+  tab = open_crumb_club()
   other = open_tab("/", browser: "laptop")
-  other.store(:unsent, "workspace", saved(tab))
+  other.store(:unsent, "workspace", saved_text(tab))
   set_up(tab)
   change = each(0..4)
   match change {
@@ -256,9 +246,9 @@ test "nothing is saved if the preview had yet to hear of another tab's change" {
     else => add_draft(other, "Love Crumb Club")
   }
 
-  tab.store(:unsent, "workspace", saved(other), is_heard: false)
+  change_unheard(tab, other)
   tab.click("Save 4 headlines")
-  expect saved(tab) == saved(other)
+  expect saved_text(tab) == saved_text(other)
   expect tab.is_visible("The board changed in another tab, so look again.")
   expect listed(tab) == ["B C E F -G", "B C F -G", "B C -E F -G", "B C E F -G H"][change]
 }

@@ -1,5 +1,5 @@
 import test_tabs { css, open_tab }
-import ./browsing { choose, layout, on_card, save_rows }
+import ./browsing { choose, letters_by_column, on_card, save_rows }
 
 with test_tabs
 
@@ -38,8 +38,8 @@ test "places can't go below the cards in them, and a full column takes no more" 
   expect tab.is_visible("2 of 2 places") and tab.is_disabled("Remove a place")
   choose(tab, "C", "Resume its trial")
   expect tab.is_visible("Every place in Testing is taken. Finish a trial, or add a place.")
-  expect layout(tab) == "HGF | DE | BA | C"
+  expect letters_by_column(tab) == "HGF | DE | BA | C"
   tab.click("Add a place")
   choose(tab, "C", "Resume its trial")
-  expect tab.is_visible("3 of 3 places") and layout(tab) == "HGF | CDE | BA | "
+  expect tab.is_visible("3 of 3 places") and letters_by_column(tab) == "HGF | CDE | BA | "
 }

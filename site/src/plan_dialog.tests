@@ -1,5 +1,5 @@
 import test_tabs { css, open_tab }
-import ./browsing { choose, layout, on_card }
+import ./browsing { choose, letters_by_column, on_card }
 
 with test_tabs
 
@@ -13,7 +13,7 @@ test "a draft that's dropped on the free place is planned, and then starts from 
   tab.pointer_up()
   expect tab.value("Usual click rate, in %") == "4.01"
   tab.click("Start the trial")
-  expect layout(tab) == "HF | DEG | BA | C"
+  expect letters_by_column(tab) == "HF | DEG | BA | C"
   expect on_card(tab, "G", ".amounts") == "0 of 10,300 views each · 0 of 7 shared days"
   expect on_card(tab, "G", ".advice") == "Continue"
 }
@@ -45,7 +45,7 @@ test "a half-filled plan can't start, and canceling leaves the draft" {
   tab.type(field, text)
   tab.press_in(field, "enter")
   tab.click("Cancel")
-  expect layout(tab) == "HGF | DE | BA | C"
+  expect letters_by_column(tab) == "HGF | DE | BA | C"
 }
 
 test "someone can set the sample themselves" {
@@ -63,6 +63,6 @@ test "the original headline is retested on a new card, so its old days aren't it
   tab = open_tab("/")
   choose(tab, "A", "Start a trial")
   tab.click("Start the trial")
-  expect layout(tab) == "HGF | IDE | BA | C"
+  expect letters_by_column(tab) == "HGF | IDE | BA | C"
   expect on_card(tab, "I", ".reason") == "It hasn't shared a day with B yet."
 }

@@ -1,5 +1,5 @@
 import test_tabs { BrowserTab, open_tab }
-import ./browsing { add_draft, choose, edit_words, layout, save_rows }
+import ./browsing { add_draft, change_unheard, choose, edit_words, letters_by_column, save_rows }
 
 with test_tabs
 
@@ -26,9 +26,9 @@ test "a yes does nothing if another tab changed the board while it was asked" {
     else => save_rows(other, "today,B,9000,900\ntoday,D,9000,90")
   }
 
-  before = layout(other)
+  before = letters_by_column(other)
   tab.click(yes)
-  expect layout(tab) == before and layout(other) == before
+  expect letters_by_column(tab) == before and letters_by_column(other) == before
   expect tab.is_visible("The board changed in another tab, so nothing was done. Look again.")
 }
 
@@ -37,7 +37,7 @@ test "nor does it if this tab has yet to hear of that change" {
   add_draft(tab, "Mine")
   yes = ask_any(tab)
   choose(other, "D", "Pause its trial")
-  tab.store(:unsent, "workspace", other.stored(:unsent, "workspace"), is_heard: false)
+  change_unheard(tab, other)
   tab.click(yes)
-  expect layout(tab) == layout(other)
+  expect letters_by_column(tab) == letters_by_column(other)
 }

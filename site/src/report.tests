@@ -1,8 +1,8 @@
-// The owner's cases for an ad tool's report, from paste to verdict. Today is Mar 1, 2027.
+// An ad tool's report, from paste to verdict. Today is Mar 1, 2027.
 import test_tabs { BrowserTab, css, open_tab, wait }
 import ./browsing {
-  add_draft, choose, choose_report_columns, counts_of, edit_words, on_card, open_trial,
-  paste_report, preview_rows, saved,
+  add_draft, choose, choose_report_columns, counts_of, edit_words, from_board_menu, on_card,
+  open_trial, paste_report, preview_rows, save_paste, saved_workspace, skip_reasons, verdict,
 }
 
 with test_tabs
@@ -21,15 +21,13 @@ const report = """
 const totals = "Total,,,4000,200,5%"
 
 // Each skipped row's line and reason, but for the title's.
-fn skipped(tab: BrowserTab) -> List<Text> {
-  reasons = tab.texts(css(".preview td .danger"))
+fn skipped_lines(tab: BrowserTab) -> List<Text> {
+  reasons = skip_reasons(tab)
   lines = preview_rows(tab).map(row => "{row.cut('|').0}")
   List.filled_by(reasons.size, at => "{lines[at]}: {reasons[at]}")[1..].list()
 }
 
-fn save(tab: BrowserTab) { tab.click(css("dialog form:has(textarea) .primary")) }
-
-fn open_bakery() -> BrowserTab {
+fn open_before_report() -> BrowserTab {
   open_trial(favorite: "Bread at six", challenger: "Warm by seven")
 }
 
@@ -40,21 +38,21 @@ fn explain_all_but_the_split(tab: BrowserTab) {
   tab.type("Card for Ad 2", "B · Warm by seven")
 }
 
-fn open_explained() -> BrowserTab {
-  tab = open_bakery()
+fn open_with_report_saved() -> BrowserTab {
+  tab = open_before_report()
   explain_all_but_the_split(tab)
   tab.click("Device")
-  save(tab)
+  save_paste(tab)
   tab
 }
 
 test "a report is explained once, and saved as one step" {
-  tab = open_bakery()
-  before = saved(tab)
+  tab = open_before_report()
+  before = saved_workspace(tab)
   explain_all_but_the_split(tab)
   expect ["Ad 1", "Ad 2"].all(name => tab.value("First day for {name}") == "2027-02-20")
   expect tab.is_visible("10 rows will be skipped.")
-  expect skipped(tab).count(reason => reason.contains("splitting")) == 8
+  expect skipped_lines(tab).count(reason => reason.contains("splitting")) == 8
   tab.click("Device")
   expect preview_rows(tab) == [
     "1||Ad performance|||There's nothing for its headline.",
@@ -64,14 +62,13 @@ test "a report is explained once, and saved as one step" {
     "7, 8|A · Bread at six|Feb 21, 2027|1,000|40|New · total of 2 parts",
     "9, 10|B · Warm by seven|Feb 21, 2027|1,000|60|New · total of 2 parts",
   ]
-  expect saved(tab) == before
+  expect saved_workspace(tab) == before
   tab.click("Save 8 rows")
   expect counts_of(tab, 1) == "02-20 1000/40, 02-21 1000/40"
   expect counts_of(tab, 2) == "02-20 1000/60, 02-21 1000/60"
-  expect [".advice", ".estimate", ".range"].map(part => on_card(tab, "B", part))
-    == ["Keep", "+50%", "95% range: +14% to +98%"]
+  expect verdict(tab, "B") == "Keep | +50% | 95% range: +14% to +98%"
   tab.click("Undo")
-  expect saved(tab) == before and tab.is_disabled("Undo")
+  expect saved_workspace(tab) == before and tab.is_disabled("Undo")
 }
 
 fn reloaded_or_restored(tab: BrowserTab) -> BrowserTab {
@@ -81,11 +78,7 @@ fn reloaded_or_restored(tab: BrowserTab) -> BrowserTab {
   }
 
   other = open_tab("/", browser: "laptop")
-  for it in [tab, other] {
-    it.click("Board menu")
-    it.click("Back up or restore")
-  }
-
+  for it in [tab, other] { from_board_menu(it, "Back up or restore") }
   tab.click("Download a backup")
   other.add_file("backup.json", "application/json", tab.downloads()[0].text().bytes)
   other.type(css("input[type=file]"), "backup.json")
@@ -93,7 +86,7 @@ fn reloaded_or_restored(tab: BrowserTab) -> BrowserTab {
 }
 
 test "the report then needs no choices and changes nothing, and one part replaces its day" {
-  tab = reloaded_or_restored(open_explained())
+  tab = reloaded_or_restored(open_with_report_saved())
   paste_report(tab, "{report.split('\n').list().map(it => "{it}").reversed().join("\n")}\n{totals}")
   expect tab.count(css("details[open]")) == 0
   expect tab.is_visible("2 rows will be skipped.") and tab.is_disabled("Save 0 rows")
@@ -101,13 +94,13 @@ test "the report then needs no choices and changes nothing, and one part replace
   paste_report(tab, "2027-02-20,Ad 2,Mobile,700,45,6.4%")
   expect preview_rows(tab)[1..]
     == ["3|B · Warm by seven|Feb 20, 2027|700|45|Replaces 1,000 views and 60 clicks"]
-  save(tab)
+  save_paste(tab)
   expect on_card(tab, "B", ".amounts") == "1,700 of 2,000 views each · 2 of 2 shared days"
   expect on_card(tab, "B", ".advice") == "Continue"
 }
 
 test "a repeated part counts once, and a bad or disputed one skips its day" {
-  tab = open_explained()
+  tab = open_with_report_saved()
   paste_report(tab, """
     2027-02-22,Ad 1,Mobile,600,24,4%
     2027-02-22,Ad 1,Mobile,600,24,4%
@@ -118,25 +111,25 @@ test "a repeated part counts once, and a bad or disputed one skips its day" {
     2027-02-23,Ad 2,Mobile,610,30,5%
     2027-02-23,Ad 2,Desktop,400,20,5%
     """)
-  expect skipped(tab) == [
+  expect skipped_lines(tab) == [
     "6: Another part of this day is skipped, so its total isn't known.",
     "7: Views and clicks are whole numbers, up to a billion.",
     "8: Another row gives this day different counts.",
     "9: Another row gives this day different counts.",
     "10: Another part of this day is skipped, so its total isn't known.",
   ]
-  save(tab)
+  save_paste(tab)
   expect counts_of(tab, 1) == "02-20 1000/40, 02-21 1000/40, 02-22 1000/40"
   expect counts_of(tab, 2) == "02-20 1000/60, 02-21 1000/60"
 }
 
 test "an edited challenger's name passes to its new card from its first day, and not to a copy" {
-  tab = open_explained()
+  tab = open_with_report_saved()
   edit_words(tab, "B", "Warm by six")
   wait(24h)
   paste_report(tab, "2027-03-01,Ad 2,Mobile,1000,50,5%\n2027-03-02,Ad 2,Mobile,800,44,5.5%")
-  expect skipped(tab) == ["3: B isn't running."]
-  save(tab)
+  expect skipped_lines(tab) == ["3: B isn't running."]
+  save_paste(tab)
   expect counts_of(tab, 3) == "03-02 800/44"
   choose(tab, "C", "Copy as a new draft")
   expect on_card(tab, "D", "h3") == "Warm by six" and not tab.is_visible("Evidence for D")
@@ -145,7 +138,7 @@ test "an edited challenger's name passes to its new card from its first day, and
 }
 
 test "names are given to other cards from a later day, and a deleted card's days go to none" {
-  tab = open_explained()
+  tab = open_with_report_saved()
   tab.click("Keep B")
   add_draft(tab, "Crust first")
   choose(tab, "C", "Start a trial")
@@ -161,7 +154,7 @@ test "names are given to other cards from a later day, and a deleted card's days
     tab.type("Card for {name}", card)
   }
 
-  expect skipped(tab) == [3, 4, 7, 8].map(line => "{line}: A isn't running.")
+  expect skipped_lines(tab) == [3, 4, 7, 8].map(line => "{line}: A isn't running.")
   expect preview_rows(tab).count(row => row.contains("|B · ") and row.contains("Already")) == 2
   tab.click("Save 2 rows")
   expect counts_of(tab, 1) == "02-20 1000/40, 02-21 1000/40"
@@ -169,17 +162,17 @@ test "names are given to other cards from a later day, and a deleted card's days
   expect counts_of(tab, 3) == "02-24 900/45"
   choose(tab, "C", "Delete")
   paste_report(tab, "2027-02-25,Ad 2,Mobile,900,45,5%")
-  expect skipped(tab) == ["3: This name means no card on that day."]
+  expect skipped_lines(tab) == ["3: This name means no card on that day."]
 }
 
 test "a letter can be made a name, but not a card's words, and typed counts go by neither" {
-  tab = open_explained()
+  tab = open_with_report_saved()
   paste_report(tab, "2027-02-22,A,Mobile,1000,60,6%\n2027-02-23,Bread at six,Mobile,10,1,10%")
   expect preview_rows(tab)[1] == "3|A · Bread at six|Feb 22, 2027|1,000|60|New"
   tab.click("Your tool's names")
   expect tab.count(css(".names select")) == 1
   tab.type("Card for A", "B · Warm by seven")
-  save(tab)
+  save_paste(tab)
   tab.click("Add counts")
   tab.click("Type one day")
   tab.type("Views of A", "70")
@@ -190,17 +183,18 @@ test "a letter can be made a name, but not a card's words, and typed counts go b
 }
 
 test "removing a name leaves its counts, and its rows are then skipped" {
-  tab = open_explained()
+  tab = open_with_report_saved()
   tab.click("Evidence for B")
   tab.click("Remove Ad 2")
   tab.click("Close")
   expect counts_of(tab, 2) == "02-20 1000/60, 02-21 1000/60"
   paste_report(tab, report)
-  expect skipped(tab) == [5, 6, 9, 10].map(line => "{line}: This name means no card on that day.")
+  expect skipped_lines(tab)
+    == [5, 6, 9, 10].map(line => "{line}: This name means no card on that day.")
 }
 
 test "plain rows may have weekdays and times, and need no questions" {
-  tab = open_bakery()
+  tab = open_before_report()
   tab.paste(
     "Add counts",
     """
@@ -213,13 +207,13 @@ test "plain rows may have weekdays and times, and need no questions" {
       """,
   )
   expect tab.count(css("details[open]")) == 0
-  save(tab)
+  save_paste(tab)
   expect counts_of(tab, 1) == "02-22 1000/40, 02-23 900/36, 02-24 600/24, 02-25 500/20"
 }
 
 test "it all fits a phone, even with a very long name" {
   set_time_limit(120s)
-  tab = open_bakery()
+  tab = open_before_report()
   tab.resize(360, 740)
   name = "Sourdough".repeat(12)
   paste_report(tab, "{report}\ntoday,{name},Mobile,9,1,11%")

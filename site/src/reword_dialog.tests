@@ -1,6 +1,7 @@
 import test_tabs { css, open_tab, wait }
 import ./browsing {
-  add_draft, choose, edit_words, layout, on_card, open_trial, paste_field, save_rows, too_early,
+  add_draft, choose, edit_words, letters_by_column, on_card, open_trial, paste_field, save_rows,
+  skip_reasons, too_early,
 }
 
 with test_tabs
@@ -8,14 +9,14 @@ with test_tabs
 test "a winner with one word changed starts over, and its old rows can't be pasted back" {
   tab = open_tab("/")
   edit_words(tab, "D", "Your first sourdough in four lazy steps")
-  expect layout(tab) == "HGF | IE | BA | DC"
+  expect letters_by_column(tab) == "HGF | IE | BA | DC"
   expect on_card(tab, "I", ".advice") == "Continue" and on_card(tab, "B", ".advice") == "Continue"
   expect on_card(tab, "I", ".amounts") == "0 of 10,400 views each · 0 of 7 shared days"
   expect on_card(tab, "D", "h3") == "Your first sourdough in three lazy steps"
 
   tab.click("Add counts")
   tab.type(paste_field, "today,Your first sourdough in three lazy steps,9,1\nyesterday,I,9,1")
-  expect tab.texts(css("td .danger")) == ["D isn't running.", too_early(2)]
+  expect skip_reasons(tab) == ["D isn't running.", too_early(2)]
 }
 
 test "a reworded favorite has to challenge its old words" {
@@ -25,14 +26,15 @@ test "a reworded favorite has to challenge its old words" {
   expect on_card(tab, "I", ".story") == "Reworded from B, with none of its clicks."
   edit_words(tab, "B", "One fine loaf, every weekend")
   tab.click("Start the trial")
-  expect layout(tab) == "IHGF | JDE | BA | C"
+  expect letters_by_column(tab) == "IHGF | JDE | BA | C"
   expect on_card(tab, "J", ".reason") == "It hasn't shared a day with B yet."
 }
 
 test "a draft's words just change" {
   tab = open_tab("/")
   edit_words(tab, "G", "A forgiving loaf")
-  expect layout(tab) == "HGF | DE | BA | C" and on_card(tab, "G", "h3") == "A forgiving loaf"
+  expect letters_by_column(tab) == "HGF | DE | BA | C"
+    and on_card(tab, "G", "h3") == "A forgiving loaf"
 }
 
 test "blank words, or the same ones with more spaces, don't end a trial" {
@@ -40,7 +42,7 @@ test "blank words, or the same ones with more spaces, don't end a trial" {
   edit_words(tab, "E", each(" ", " Why is my  bread so dense? "))
   expect tab.is_disabled("Start over with these words")
   tab.press("escape")
-  expect layout(tab) == "HGF | DE | BA | C" and tab.is_disabled("Undo")
+  expect letters_by_column(tab) == "HGF | DE | BA | C" and tab.is_disabled("Undo")
 }
 
 test "a favorite's new words can't be backdated to take the old words' rows" {
@@ -50,7 +52,7 @@ test "a favorite's new words can't be backdated to take the old words' rows" {
   expect tab.texts(css(".too-early"))
     == ["These words were edited, so their trial can't begin before Mar 2, 2027."]
   tab.click("Start the trial")
-  expect layout(tab) == "IHGF | DE | BA | C"
+  expect letters_by_column(tab) == "IHGF | DE | BA | C"
   tab.type("First day", "2027-03-02")
   expect tab.count(css(".too-early")) == 0
   tab.click("Start the trial")
@@ -61,7 +63,7 @@ test "a favorite's new words can't be backdated to take the old words' rows" {
     paste_field,
     "2027-02-20,One Good Loaf, Every Weekend,2110,82\nyesterday,I,9,1\ntoday,I,9,1",
   )
-  expect tab.texts(css("td .danger")) == [too_early(2), too_early(2)]
+  expect skip_reasons(tab) == [too_early(2), too_early(2)]
   expect tab.is_visible("Save 1 row")
 }
 
@@ -78,7 +80,7 @@ test "nor can they take those rows by becoming the favorite without a trial" {
     paste_field,
     "2027-02-20,One Good Loaf, Every Weekend,2110,82\nyesterday,I,9,1\ntoday,I,9,1",
   )
-  expect tab.texts(css("td .danger")) == [too_early(2), too_early(2)]
+  expect skip_reasons(tab) == [too_early(2), too_early(2)]
   expect tab.is_visible("Save 1 row")
 }
 
@@ -100,19 +102,19 @@ test "a copy of edited words can't be backdated either" {
     choose(tab, "I", "Delete")
   }
 
-  choose(tab, layout(tab).first_bytes(1), "Make it the favorite")
+  choose(tab, letters_by_column(tab).first_bytes(1), "Make it the favorite")
   tab.click("Keep it anyway")
   tab.click("Add counts")
   tab.type(paste_field, "yesterday,A forgiving loaf,9,1")
-  expect tab.texts(css("td .danger")) == [too_early(1)]
+  expect skip_reasons(tab) == [too_early(1)]
 }
 
 test "an edited challenger takes no row for the day of the edit, and begins the next" {
   tab = open_trial()
   edit_words(tab, "B", "Warm by six")
-  expect layout(tab) == " | C | A | B"
+  expect letters_by_column(tab) == " | C | A | B"
   tab.paste("Add counts", "2027-03-01,{each("Warm by six", "C")},1000,50")
-  expect tab.texts(css("td .danger")) == [too_early(2)] and tab.is_disabled("Save 0 rows")
+  expect skip_reasons(tab) == [too_early(2)] and tab.is_disabled("Save 0 rows")
   tab.click("Cancel")
   expect on_card(tab, "C", ".begins") == "Its trial begins on Mar 2, 2027."
 
@@ -137,7 +139,7 @@ test "a favorite's new words go into Testing at once and begin tomorrow, edited 
     expect on_card(tab, letter, ".begins") == "Its trial begins on Mar 2, 2027."
   }
 
-  expect layout(tab) == " | DCB | A | "
+  expect letters_by_column(tab) == " | DCB | A | "
 }
 
 test "a draft that never ran loses no day by being edited" {

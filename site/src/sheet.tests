@@ -87,28 +87,28 @@ test "a choice comes before the columns that were recognized, for its own header
 
 // What an ad's text may hold, including things that would be a row, a header or a comment outside
 // it.
-table Piece | text: Str {
-  word      | "Baked"
-  space     | " "
-  quote     | `"`
-  comma     | ","
-  semicolon | ";"
-  bar       | "|"
-  tab       | "\t"
-  new_line  | "\n"
-  comment   | "\n# Order now\n"
-  row       | "\ntoday,A,900,90\n"
-  tab_row   | "\ntoday\tA\t900\t90\n"
-  header    | "\nDay,Title,Clicks,Views\n"
-  tab_names | "\tDay\tTitle\tClicks\tViews\t"
+table AdPiece | text: Str {
+  word        | "Baked"
+  space       | " "
+  quote       | `"`
+  comma       | ","
+  semicolon   | ";"
+  bar         | "|"
+  tab         | "\t"
+  new_line    | "\n"
+  comment     | "\n# Order now\n"
+  row         | "\ntoday,A,900,90\n"
+  tab_row     | "\ntoday\tA\t900\t90\n"
+  header      | "\nDay,Title,Clicks,Views\n"
+  tab_names   | "\tDay\tTitle\tClicks\tViews\t"
 }
 
-fn text_of(pieces: [Piece]) -> Text { pieces.map(piece => piece.text).join("") }
+fn text_of(pieces: [AdPiece]) -> Text { pieces.map(piece => piece.text).join("") }
 
-fn in_quotes(pieces: [Piece]) -> Text { "\"{text_of(pieces).replace(`"`, `""`)}\"" }
+fn in_quotes(pieces: [AdPiece]) -> Text { "\"{text_of(pieces).replace(`"`, `""`)}\"" }
 
 // A spreadsheet leaves a quote in the middle of a cell as it is, even beside a cell that it quotes.
-data Ad { campaign: List<Piece>, headline: List<Piece>, body: List<Piece>, has_inches: Bool }
+data Ad { campaign: List<AdPiece>, headline: List<AdPiece>, body: List<AdPiece>, has_inches: Bool }
 
 test "a row's counts come from their own columns, whatever its quoted cells hold" (
   ads: List<Ad>,

@@ -85,12 +85,12 @@ test "a lead is only kept once its whole range clears zero" {
   expect [1, 2].map(id => advice_for(board, id)) == advice.map(it => some(it))
 }
 
-type FewViews = Int where 0 <= it <= 4
+type Hundreds = Int where 0 <= it <= 4
 type FewDays = Int where 1 <= it <= 3
 type Share = Int where 0 <= it <= 10
 
 // A headline's day, in hundreds of views and the percentage that clicked. It may not have run.
-data Day { hundreds: FewViews, percent: Share }
+data Day { hundreds: Hundreds, percent: Share }
 
 fn Day.count(self) -> Count? { Count.from_numbers(@hundreds * 100, @hundreds * @percent) }
 

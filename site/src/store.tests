@@ -1,6 +1,8 @@
-import json
 import test_tabs { BrowserTab, css, open_tab, wait }
-import ./browsing { add_draft, choose, edit_words, layout, on_card, too_early }
+import ./browsing {
+  add_draft, choose, edit_words, letters_by_column, on_card, saved_workspace, skip_reasons,
+  too_early,
+}
 
 with test_tabs
 
@@ -11,10 +13,10 @@ test "a deleted card comes back with its counts, by the button or the keys" {
   tab.click("Undo")
   expect on_card(tab, "E", ".estimate") == "+12%"
   tab.press("ctrl+shift+z")
-  expect layout(tab) == "HGF | D | BA | C"
+  expect letters_by_column(tab) == "HGF | D | BA | C"
   tab.press("ctrl+z")
   tab.reload()
-  expect layout(tab) == "HGF | DE | BA | C"
+  expect letters_by_column(tab) == "HGF | DE | BA | C"
 }
 
 test "a refused move isn't a step" {
@@ -27,7 +29,8 @@ test "two tabs share a board, and neither can undo the other's work" {
   (first, second) = (open_tab("/"), open_tab("/"))
   add_draft(first, "From the first tab")
   add_draft(second, "From the second tab")
-  expect layout(first) == "JIHGF | DE | BA | C" and layout(second) == layout(first)
+  expect letters_by_column(first) == "JIHGF | DE | BA | C"
+    and letters_by_column(second) == letters_by_column(first)
   expect first.is_disabled("Undo") and not second.is_disabled("Undo")
 }
 
@@ -38,7 +41,7 @@ test "two tabs can't both take the last place" {
   first.click("Start the trial")
   second.click("Start the trial")
   expect second.is_visible("Every place in Testing is taken. Finish a trial, or add a place.")
-  expect layout(second) == "HG | FDE | BA | C"
+  expect letters_by_column(second) == "HG | FDE | BA | C"
 }
 
 test "a draft that two tabs plan at once gets one trial, by the first plan" {
@@ -50,7 +53,7 @@ test "a draft that two tabs plan at once gets one trial, by the first plan" {
   first.click("Start the trial")
   second.click("Start the trial")
   expect second.is_visible("That card's trial has already been planned.")
-  expect layout(second) == "HG | FDE | BA | C"
+  expect letters_by_column(second) == "HG | FDE | BA | C"
   expect on_card(second, "F", ".amounts") == "0 of 10,300 views each · 0 of 7 shared days"
 }
 
@@ -77,7 +80,7 @@ test "words that are edited as the day turns take no counts from that day or the
   edit_words(tab, "D", "Your first sourdough in four lazy steps")
   wait(1m)
   tab.paste("Add counts", "2027-03-01,I,9,1\n2027-03-02,I,9,1")
-  expect tab.texts(css("td .danger")) == [too_early(3), too_early(3)]
+  expect skip_reasons(tab) == [too_early(3), too_early(3)]
 }
 
 test "every dialog that needs the date has the new one as soon as the day turns" {
@@ -108,8 +111,7 @@ test "an edit of any kind of card is dated as it's saved, however long it took t
   tab.type(css("dialog textarea"), "Rye")
   turn_the_day()
   tab.press("enter")
-  kept = json.decode<Workspace>(tab.stored(:unsent, "workspace") else "")
-  edit_days = kept.board.cards.values().filter_map(card => card.edit_starts_on)
+  edit_days = saved_workspace(tab).board.cards.values().filter_map(card => card.edit_starts_on)
   expect edit_days.map(day => "{day}") == [first_day]
 }
 
