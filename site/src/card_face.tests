@@ -1,6 +1,9 @@
 // The figures here were worked out apart from the page. The example's come from example.stet.
 import test_tabs { BrowserTab, css, open_tab }
-import ./browsing { choose, letters_by_column, on_card, open_trial, save_day, save_rows, verdict }
+import ./browsing {
+  choose, letters_by_column, on_card, open_trial, save_day, save_paste, save_rows, skip_reasons,
+  verdict,
+}
 
 with test_tabs
 
@@ -167,4 +170,18 @@ test "each day adds its smaller views to the sample, and its full counts to the 
   save_day(tab, 22, "900,36", "900,54")
   expect on_card(tab, "B", ".amounts") == "2,000 of 2,000 views each · 3 of 2 shared days"
   expect verdict(tab, "B") == "Keep | +50% | 95% range: +17% to +92%"
+}
+
+test "a corrected report changes a stopped card's result, until the card is resumed to take it" {
+  tab = open_trial(views: 1000, days: 1)
+  save_day(tab, 24, "1000,80", "1000,80")
+  tab.click("Retire B")
+  corrected = "2027-02-24,A,1000,40\n2027-02-24,B,1000,40"
+  tab.paste("Add counts", corrected)
+  expect skip_reasons(tab) == ["B isn't running."]
+  save_paste(tab)
+  expect on_card(tab, "B", ".story") == "It beat A over its full sample."
+  choose(tab, "B", "Resume its trial")
+  save_rows(tab, corrected)
+  expect verdict(tab, "B") == "Retire | 0% | 95% range: −35% to +54%"
 }

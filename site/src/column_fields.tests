@@ -61,3 +61,22 @@ test "recognized columns can be changed, and nothing is saved while two are the 
   tab.type("Clicks column", "Unique clicks")
   expect preview_rows(tab) == ["2|A · Fresh bread|Mar 1, 2027|100|7|New"]
 }
+
+test "of two columns that fit, the first is taken, and a blank or repeated name gets its number" {
+  tab = open_trial(days: 1)
+  tab.paste(
+    "Add counts",
+    """
+      Day,Headline,Views,Impressions,Clicks,,Clicks
+      2027-02-24,A,300,1000,90,x,40
+      """,
+  )
+  expect tab.count(css("details[open]")) == 0
+  expect preview_rows(tab) == ["2|A · Fresh bread|Feb 24, 2027|300|90|New"]
+  tab.click("Columns")
+  expect tab.texts(css(".roles label:last-child option"))[4..]
+    == ["Clicks (column 5)", "Column 6", "Clicks (column 7)"]
+  tab.type("Views column", "Impressions")
+  tab.type("Clicks column", "Clicks (column 7)")
+  expect preview_rows(tab) == ["2|A · Fresh bread|Feb 24, 2027|1,000|40|New"]
+}

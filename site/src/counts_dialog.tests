@@ -1,7 +1,7 @@
 import test_tabs { BrowserTab, css, open_blank_tab, open_tab }
 import ./browsing {
-  add_draft, choose, click_outside_dialog, edit_words, on_card, paste_field, preview_rows,
-  save_rows, skip_reasons,
+  add_draft, change_unheard, choose, click_outside_dialog, counts_of, edit_words, letters_by_column,
+  on_card, open_trial, paste_field, preview_rows, save_rows, saved_text, skip_reasons,
 }
 
 with test_tabs
@@ -114,6 +114,20 @@ test "typing over a saved day says what it replaces" {
   expect on_card(tab, "E", ".amounts") == "4,150 of 10,400 views each · 3 of 7 shared days"
 }
 
+test "a typed day with no views for one card, and too early for the other, has nothing to save" {
+  tab = open_trial(days: 1)
+  tab.click("Add counts")
+  tab.click("Type one day")
+  tab.type("Day", "2027-02-19")
+  for (letter, views, clicks) in [("A", "0", "0"), ("B", "100", "4")] {
+    tab.type("Views of {letter}", views)
+    tab.type("Clicks on {letter}", clicks)
+  }
+
+  expect tab.texts(css(".effect")) == ["Didn't run", "Its trial only began on Feb 20, 2027."]
+  expect tab.is_visible("1 row will be skipped.") and tab.is_disabled("Save 0 rows")
+}
+
 test "a British reader's dates have the day first" {
   tab = open_blank_tab()
   tab.set_language("en-GB")
@@ -222,4 +236,16 @@ test "the preview shows a day's parts as one total" {
   ]
   tab.click("Save 3 rows")
   expect on_card(tab, "E", ".amounts") == "6,440 of 10,400 views each · 5 of 7 shared days"
+}
+
+test "a paste is saved at once if another tab's unheard change doesn't touch its preview" {
+  (tab, other) = (open_trial(days: 1), open_tab("/", browser: "laptop"))
+  other.store(:unsent, "workspace", saved_text(tab))
+  tab.paste("Add counts", "2027-02-24,A,1000,40")
+  add_draft(other, "Toast")
+  change_unheard(tab, other)
+  expect letters_by_column(tab) == " | B | A | "
+  tab.click("Save 1 row")
+  expect tab.count(css("dialog")) == 0 and counts_of(tab, 1) == "02-24 1000/40"
+  expect letters_by_column(tab) == "C | B | A | " and on_card(tab, "C", "h3") == "Toast"
 }

@@ -84,6 +84,42 @@ test "a date in the other order skips those like it, and one in neither skips on
   expect counts_of(tab, 1) == "02-03 600/24"
 }
 
+test "a row that's skipped for its date's order has no day, so that day is saved without it" {
+  tab = open_trial(days: 1)
+  tab.paste(
+    "Add counts",
+    """
+      24/02/2027 09:00,A,600,24
+      2027-02-24 15:00,A,400,16
+      25.02.2027,A,900,36
+      02/26/2027,A,800,32
+      """,
+  )
+  expect preview_rows(tab) == [
+    "1|A|24/02/2027 09:00|600|24|{other_order("24/02/2027 09:00")}",
+    "4|A|02/26/2027|800|32|{other_order("24/02/2027 09:00")}",
+    "2|A · Fresh bread|Feb 24, 2027|400|16|New",
+    "3|A · Fresh bread|Feb 25, 2027|900|36|New",
+  ]
+}
+
+test "a padded comment, bars, a quoted line break and two kinds of thousands are read together" {
+  tab = open_trial(days: 1)
+  tab.paste(
+    "Add counts",
+    """
+      # Export|||
+      2027-02-24|"Warm
+      bread"|1,000|50
+      2027-02-24|a|1.000|40
+      """,
+  )
+  expect preview_rows(tab)
+    == ["2|B · Warm bread|Feb 24, 2027|1,000|50|New", "4|A · Fresh bread|Feb 24, 2027|1,000|40|New"]
+  save_paste(tab)
+  expect verdict(tab, "B") == "Continue | +25% | 95% range: −17% to +88%"
+}
+
 test "a line break in a quoted cell leaves its row's counts in their own columns" {
   tab = open_trial(views: 500, days: 1)
   report = """
@@ -133,10 +169,11 @@ const hourly = """
   2027-02-24 15:00,B,400,22
   """
 
+const total_beside_hours = "This day has a row with no time, which may be the total of its rows with times. Paste one kind or the other."
+
 test "a day's total and its own hours are skipped together" {
   tab = open_trial(days: 1)
-  reason = "This day has a row with no time, which may be the total of its rows with times. Paste one kind or the other."
-  expect try_pasting(tab, "{daily}\n{hourly}") == List.filled(6, "{reason}")
+  expect try_pasting(tab, "{daily}\n{hourly}") == List.filled(6, "{total_beside_hours}")
   expect tab.is_disabled("Save 0 rows")
 }
 
@@ -193,6 +230,30 @@ test "a board that already has such counts still opens, and takes others" {
 
 const unknown = "No card has this letter or these words."
 const other_part = "Another part of this day is skipped, so its total isn't known."
+
+test "a day that's skipped for several reasons gives each row the one that comes first" {
+  tab = open_trial(days: 1)
+  rows = """
+    2027-02-24,A,1000,40
+    2027-02-24 09:00,A,600,24
+    2027-02-24 15:00,A,400,n/a
+    2027-02-24 09:00,B,600,30
+    2027-02-24 09:00,B,610,30
+    2027-02-24 15:00,B,400,n/a
+    2027-02-25,B,900,36
+    """
+  not_a_count = "Views and clicks are whole numbers, up to a billion."
+  expect try_pasting(tab, rows) == [
+    total_beside_hours,
+    total_beside_hours,
+    not_a_count,
+    other_part,
+    other_part,
+    not_a_count,
+    "New",
+  ]
+  expect preview_rows(tab).map(row => "{row.cut('|').0}").join(" ") == "1 2 3 4 5 6 7"
+}
 
 fn open_with_comma() -> BrowserTab {
   tab = open_trial(days: 1, challenger: "Warm bread, at last")

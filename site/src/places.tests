@@ -1,5 +1,5 @@
 import test_tabs { css, open_tab }
-import ./browsing { choose, letters_by_column, on_card, save_rows }
+import ./browsing { choose, letters_by_column, on_card, open_trial, save_day, save_rows }
 
 with test_tabs
 
@@ -15,6 +15,17 @@ test "the cost of another challenger is given in days" {
     "That's 4,230 views a day, split evenly 4 ways instead of 3.",
   ]
   expect on_card(tab, "D", ".days-left") == ""
+}
+
+test "of two days, the busier one sets the pace" {
+  tab = open_trial(views: 100_000, days: 1)
+  save_day(tab, 24, "500,20", "500,20")
+  save_day(tab, 25, "25000,1000", "25000,1000")
+  expect on_card(tab, "B", ".days-left") == "about 3 days to go"
+  expect tab.texts(css(".slowdown li, .slowdown .basis")) == [
+    "B would need 5 days, instead of 3.",
+    "That's 50,000 views a day, split evenly 3 ways instead of 2.",
+  ]
 }
 
 test "a finished trial isn't slowed" {
