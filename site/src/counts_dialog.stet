@@ -11,7 +11,7 @@ import ./date_order
 import ./day_fields { DayFields, Typed }
 import ./example
 import ./headings { Heading, headings_in }
-import ./intake { Line, rows_to_save }
+import ./intake { Line }
 import ./layout { Layout, with_choice }
 import ./moves
 import ./name_choice { NameChoice, PastedName, earliest_days, give_names, pasted_names }
@@ -19,6 +19,7 @@ import ./name_fields { NameFields }
 import ./names { Name }
 import ./overlay
 import ./preview { Preview }
+import ./saving { rows_to_save }
 import ./sheet { Row, read_rows }
 import ./store
 
@@ -280,7 +281,7 @@ fn save(lines: [Line], choices: Choices = Choices {}) -> Bool {
   store.change(it => {
     if choices.layout is some(chosen) { it.layouts = with_choice(it.layouts, chosen) }
     give_names(edit it.board, choices.names)
-    intake.save(edit it.board, lines)
+    saving.save(edit it.board, lines)
   }) catch refusal {
     moves.explain(refusal)
     return false

@@ -1,10 +1,12 @@
 import csv
 import random
-import time
-import ./card { Words }
+import time { Date }
+import ./card { CardId, Words, tidy }
 import ./fixtures { count, march, record, report_header, report_layout, small_board, usual_plan }
 import ./names { Name }
 import ./plan { Plan }
+import ./reviewing { changes }
+import ./saving { rows_to_save, save }
 import ./sheet { read_rows }
 
 fn lines_for(board: Board, text: Str) -> List<Line> {

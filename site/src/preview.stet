@@ -3,7 +3,9 @@ import fields
 import locale
 import extra/data_table { column }
 import ./card { letter_for }
-import ./intake { Effect, Entry, Line, Problem, first_year }
+import ./entry { Entry }
+import ./intake { Effect, Line }
+import ./problem { Problem, first_year }
 import ./store
 
 data PreviewRow {
