@@ -1,104 +1,103 @@
 // Works out each card's total for each day that a paste has rows for.
-import ./cells { Time, has_time }
-import ./counts { Count, max_views }
-import ./entry { Entry }
+import ./cells { Time }
 import ./matching { Day }
-import ./parts { Part, Slot, Sum, add_up, adds_up, are_consistent, each_once }
+import ./parts { DayTotal, Gap, Part, Slot, add_up, is_sum_of }
 import ./problem { Problem }
 import ./reading { Reading }
-import ./sheet { Row }
 
-// A row with no time may be the total of the day's rows for later hours.
-pub fn days_with_total_and_hours(rows: [Row], readings: [Reading]) -> Set<Day> {
-  require rows.size == readings.size
-
-  claim every at, one in readings {
-    every other in readings {
-      if one is :good(day, _) and other is :good(same, part) and same == day {
-        has_time(rows[at].date) or part.slot.time == Time {} or result.has(day)
-      }
-    }
-  }
-
-  var with_hours = Set<Day>(), mixed = Set<Day>()
-  for at, reading in readings {
-    invariant every done in readings[..at] {
-      if done is :good(day, part) { part.slot.time == Time {} or with_hours.has(day) }
-    }
-
-    if reading is :good(day, part) and part.slot.time != Time {} { with_hours.add(day) }
-  }
-
-  for at, reading in readings {
-    invariant every done in 0..at {
-      if readings[done] is :good(day, _) and with_hours.has(day) {
-        has_time(rows[done].date) or mixed.has(day)
-      }
-    }
-
-    if reading is :good(day, _) and with_hours.has(day) and not has_time(rows[at].date) {
-      mixed.add(day)
-    }
-  }
-
-  mixed
-}
-
-// A day that has a bad row has no sum, since it would be short of a part. Nor has a mixed one.
-pub fn sums_by_day(readings: [Reading], mixed: Set<Day>) -> Map<Day, Sum> {
-  claim every day in mixed { not result.has(day) }
-  claim every day, sum in result { adds_up(sum, parts_of(readings, day)) }
+pub fn totals_by_day(readings: [Reading]) -> Map<Day, DayTotal> {
   claim every reading in readings {
-    if reading is :bad(some(day), _) { not result.has(day) }
+    if reading.day() is some(day) { result.has(day) }
   }
 
-  var given = Map<Day, List<Part>>(), spoiled = Set<Day>()
-  for at, reading in readings {
-    invariant every day: Day { (given.get(day) else []) == parts_of(readings[..at], day) }
-    invariant every done in 0..at {
-      if readings[done] is :bad(some(day), _) { spoiled.has(day) }
-    }
-
-    match reading {
-      :good(day, part) => given.get_or_insert(day, []).push(part)
-      :bad(some(day), _) => spoiled.add(day)
-      :bad(none, _) => {}
+  claim every day, total in result {
+    if total is :known(count, parts) {
+      is_sum_of(count, parts, parts_of(readings, day)) and can_be_added(readings, day)
     }
   }
 
-  var sums = Map<Day, Sum>()
-  for day, found in given {
-    invariant every done, sum in sums {
-      not spoiled.has(done) and not mixed.has(done) and adds_up(sum, parts_of(readings, done))
+  var totals = Map<Day, DayTotal>()
+  for day, own in grouped_by_day(readings) {
+    invariant every done, total in totals {
+      if total is :known(count, parts) {
+        is_sum_of(count, parts, parts_of(readings, done)) and can_be_added(readings, done)
+      }
     }
 
-    if not spoiled.has(day) and not mixed.has(day) { sums[day] = add_up(found) }
+    totals[day] = total_of(own)
   }
 
-  sums
+  totals
 }
 
-// Fails with the reason for skipping the day's row that's in this slot.
-pub fn count_of(sum: Sum, slot: Slot) -> Count? {
-  if sum.clashes.get(slot) is some(clash) { fail Problem.disagrees(clash) }
-  if not sum.clashes.is_empty() { fail Problem.other_part_skipped }
-  if sum.total.views > max_views { fail Problem.total_too_large }
-  Count.from_numbers(sum.total.views, sum.total.clicks)
+fn grouped_by_day(readings: [Reading]) -> Map<Day, List<Reading>> {
+  claim every day, own in result { parts_in(own) == parts_of(readings, day) }
+  claim every reading in readings {
+    if reading.day() is some(day) { result.get(day) is some(own) and own.has(reading) }
+  }
+
+  var groups = Map<Day, List<Reading>>()
+  for at, reading in readings {
+    invariant every day: Day {
+      parts_in(groups.get(day) else []) == parts_of(readings[..at], day)
+    }
+
+    invariant every done in readings[..at] {
+      if done.day() is some(day) { groups.get(day) is some(own) and own.has(done) }
+    }
+
+    if reading.day() is some(day) { groups.get_or_insert(day, []).push(reading) }
+  }
+
+  groups
+}
+
+// `own` has the readings that are known to be for one card and day.
+fn total_of(own: [Reading]) -> DayTotal {
+  claim if result is :known(count, parts) {
+    is_sum_of(count, parts, parts_in(own)) and every day: Day { can_be_added(own, day) }
+  }
+
+  // A row with no time may be the total of the day's rows for later hours.
+  if own.any(it => it is :good(_, _, false))
+      and own.any(it => it is :good(_, part, _) and part.slot.time != Time {}) {
+    return :unknown(:total_beside_hours)
+  }
+
+  // A day that has a bad row would be short of a part.
+  if own.any(it => it is :bad(_, _)) { return :unknown(:bad_row) }
+  add_up(parts_in(own))
+}
+
+fn parts_in(readings: [Reading]) -> List<Part> {
+  readings.filter_map(it => if it is :good(_, part, _) { part } else { none })
+}
+
+// The reason for skipping a good row that's in this slot, if its day has no total.
+pub fn problem_for(gap: Gap, slot: Slot) -> Problem {
+  match gap {
+    :total_beside_hours => :total_beside_hours
+    :clashes(clashes) if clashes.get(slot) is some(clash) => :disagrees(clash)
+    :clashes(_) | :bad_row => :other_part_skipped
+    :total_too_large => :total_too_large
+  }
 }
 
 pub spec fn parts_of(readings: [Reading], day: Day) -> [Part] {
-  readings.flat_map(reading => if reading is :good(own, part) and own == day { [part] } else { [] })
+  readings.flat_map(reading => if reading is :good(own, part, _) and own == day {
+    [part]
+  } else {
+    []
+  })
 }
 
-pub spec fn total_for(day: Day, sums: Map<Day, Sum>) -> Entry? {
-  sum = try sums.get(day)
-  if not sum.clashes.is_empty() or sum.total.views > max_views { return none }
-  Entry { id: day.0, date: day.1, count: Count.from_numbers(sum.total.views, sum.total.clicks) }
-}
-
-pub spec fn is_sum_of(entry: Entry, size: Int, given: [Part]) -> Bool {
-  are_consistent(given)
-    and (entry.count?.views else 0) == each_once(given).sum(part => part.views)
-    and (entry.count?.clicks else 0) == each_once(given).sum(part => part.clicks)
-    and size == each_once(given).size
+// None of the day's rows is bad, and if one has no time, none is for a later hour.
+pub spec fn can_be_added(readings: [Reading], day: Day) -> Bool {
+  every one in readings {
+    if one.day() == day {
+      one is :good(_, _, has_time) and every other in readings {
+        if other is :good(same, part, _) and same == day { has_time or part.slot.time == Time {} }
+      }
+    }
+  }
 }

@@ -2,13 +2,11 @@
 import ./board { Board }
 import ./cells { Calendar, Time, fits_only_other_order, has_time, read_date, read_time }
 import ./counts { Count }
-import ./day_totals {
-  count_of, days_with_total_and_hours, is_sum_of, parts_of, sums_by_day, total_for,
-}
+import ./day_totals { can_be_added, parts_of, problem_for, totals_by_day }
 import ./entry { Entry, can_take, holds }
 import ./matching { Day, day_of, gives_card, is_exact_if_edited, is_for }
 import ./names { meaning }
-import ./parts { Sum, adds_up }
+import ./parts { DayTotal, is_sum_of }
 import ./problem { Problem }
 import ./reading { Reading, is_on_day, reading_of }
 import ./sheet { Row }
@@ -74,7 +72,7 @@ pub fn review(board: Board, rows: [Row], reader: Calendar) -> List<Line> {
   spec read = rows.map(row => reading_of(board, row, calendar))
   claim every line in result {
     if line.effect.entry() is some(entry) {
-      is_sum_of(entry, line.parts, parts_of(read, (entry.id, entry.date)))
+      is_sum_of(entry.count, line.parts, parts_of(read, (entry.id, entry.date)))
     }
   }
 
@@ -111,15 +109,14 @@ pub fn review(board: Board, rows: [Row], reader: Calendar) -> List<Line> {
 
   for_paste = calendar_for(rows, reader)
   readings = rows.map(row => reading_of(board, row, for_paste))
-  mixed = days_with_total_and_hours(rows, readings)
-  sums = sums_by_day(readings, mixed)
+  totals = totals_by_day(readings)
   var lines = List<Line>()
   for at, row in rows {
     invariant lines.size == at and every done in 0..at {
-      lines[done] == line_for(board, rows[done], readings[done], sums, mixed)
+      lines[done] == line_for(board, rows[done], readings[done], totals)
     }
 
-    lines.push(line_for(board, row, readings[at], sums, mixed))
+    lines.push(line_for(board, row, readings[at], totals))
   }
 
   spec unmarked = lines
@@ -128,36 +125,26 @@ pub fn review(board: Board, rows: [Row], reader: Calendar) -> List<Line> {
     lines[at].row == rows[at]
       and lines[at].parts == unmarked[at].parts
       and lines[at].effect.entry()
-        == if readings[at] is :good(day, _) { total_for(day, sums) } else { none }
+        == if readings[at] is :good(day, _, _) { entry_for(day, totals) } else { none }
   }
 
   prove every at in 0..rows.size {
     if day_of(board, rows[at], calendar) is some(day) {
-      lines[at].effect.entry() == total_for(day, sums)
+      lines[at].effect.entry() == entry_for(day, totals)
     }
   }
 
   prove every at in 0..rows.size {
     if lines[at].effect.entry() is some(entry) {
-      day = (entry.id, entry.date)
-      total_for(day, sums) == entry
-        and sums.get(day) is some(sum)
-        and sum.parts == lines[at].parts
-        and adds_up(sum, parts_of(readings, day))
+      is_sum_of(entry.count, lines[at].parts, parts_of(readings, (entry.id, entry.date)))
     }
   }
 
   prove every at in 0..rows.size {
     if lines[at].effect.entry() is some(entry) {
-      is_sum_of(entry, lines[at].parts, parts_of(readings, (entry.id, entry.date)))
-    }
-  }
-
-  prove every at in 0..rows.size {
-    if lines[at].effect.entry() is some(entry) {
-      readings[at] is :good(day, part)
+      readings[at] is :good(day, part, _)
         and day == (entry.id, entry.date)
-        and not mixed.has(day)
+        and can_be_added(readings, day)
         and read_time(rows[at].date) == part.slot.time
     }
   }
@@ -179,36 +166,23 @@ fn mark_repeats(edit lines: List<Line>) {
   }
 }
 
-fn line_for(
-  board: Board,
-  row: Row,
-  reading: Reading,
-  sums: Map<Day, Sum>,
-  mixed: Set<Day>,
-) -> Line {
+fn line_for(board: Board, row: Row, reading: Reading, totals: Map<Day, DayTotal>) -> Line {
   claim result.row == row
-  claim result.effect.entry() == if reading is :good(day, _) { total_for(day, sums) } else { none }
+  claim result.effect.entry()
+    == if reading is :good(day, _, _) { entry_for(day, totals) } else { none }
   claim if result.effect.entry() is some(entry) {
-    sums.get((entry.id, entry.date))?.parts == result.parts
+    totals.get((entry.id, entry.date)) == DayTotal.known(entry.count, result.parts)
       and (result.effect is :unchanged(_)) == holds(board, entry)
   }
 
   match reading {
     :bad(_, problem) => Line { row, effect: :skipped(problem) }
-    :good(day, part) => {
-      sum = sums.get(day) else {
-        problem: Problem = if mixed.has(day) { :total_beside_hours } else { :other_part_skipped }
-        return Line { row, effect: :skipped(problem) }
-      }
-
-      count = count_of(sum, part.slot) catch problem {
-        return Line { row, effect: :skipped(problem) }
-      }
-
-      Line {
+    :good(day, part, _) => match totals[day] {
+      :unknown(gap) => Line { row, effect: :skipped(problem_for(gap, part.slot)) }
+      :known(count, parts) => Line {
         row,
         effect: effect_of(board, Entry { id: day.0, date: day.1, count }),
-        parts: sum.parts,
+        parts,
       }
     }
   }
@@ -227,6 +201,11 @@ pub fn Effect.change(self) -> Entry? {
   claim (result is not none) == (self is :adds(_) | :replaces(_, _))
 
   if self is :unchanged(_) { none } else { @entry() }
+}
+
+spec fn entry_for(day: Day, totals: Map<Day, DayTotal>) -> Entry? {
+  :known(count, _) = try totals.get(day) else return none
+  Entry { id: day.0, date: day.1, count }
 }
 
 spec fn is_settled(board: Board, earlier: [Line], entry: Entry) -> Bool {

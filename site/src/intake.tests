@@ -4,7 +4,7 @@ import time { Date }
 import ./card { CardId, Words, tidy }
 import ./fixtures { count, march, record, report_header, small_board, usual_plan }
 import ./plan { Plan }
-import ./reviewing { board_of, changes, effects, entry, lines_for }
+import ./reviewing { board_of, changes, effects, march_entry, lines_for }
 import ./saving { save }
 import ./sheet { read_rows }
 
@@ -12,8 +12,8 @@ test "a day that's already there is left, replaced or cleared" {
   var board = small_board()
   record(edit board, 2, [(1, 100, 3), (2, 100, 3), (3, 100, 3)])
   lines = lines_for(board, "2026-03-01,B,100,3\n2026-03-02,B,150,4\n2026-03-03,B,0,0\ntoday,B,0,0")
-  expect lines[1].effect == :replaces(entry(2, 2, 150, 4), count(100, 3))
-  expect changes(lines) == [entry(2, 2, 150, 4), Entry { id: 2, date: march(3), count: none }]
+  expect lines[1].effect == :replaces(march_entry(2, 2, 150, 4), count(100, 3))
+  expect changes(lines) == [march_entry(2, 2, 150, 4), Entry { id: 2, date: march(3), count: none }]
 }
 
 // These headlines could be taken for a comment, a header or several cells. The last is a draft.
@@ -153,7 +153,7 @@ test "any headline's row reaches its own card, unless only quotes tell it from a
 
   expect found.size == 2
   are_alike = tidy(first.replace(`"`, "")) == tidy(second.replace(`"`, ""))
-  for at, own in [entry(1, 9, 900, 90), entry(2, 8, 800, 80)] {
+  for at, own in [march_entry(1, 9, 900, 90), march_entry(2, 8, 800, 80)] {
     expect found[at] == :adds(own) or (are_alike and found[at] == :skipped(:several_headlines))
   }
 }
@@ -195,7 +195,7 @@ test "a row of thousands is saved with its own numbers, or not at all" (
   found = effects(small_board(), style.text_of([["today", "Warm bread", views, "3"]]))
   is_cut_in_two = views.contains(style.separator.text) and not style.quotes_cells
   if decimals == 0 and not is_cut_in_two {
-    expect found == [:adds(entry(2, 9, thousands * 1000 + units, 3))]
+    expect found == [:adds(march_entry(2, 9, thousands * 1000 + units, 3))]
   } else {
     expect found.size == 1 and found[0] is :skipped(_)
   }

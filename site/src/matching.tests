@@ -2,11 +2,11 @@ import ./card { Words }
 import ./fixtures { march, report_header, small_board, usual_plan }
 import ./intake { review }
 import ./names { Name }
-import ./reviewing { board_of, changes, effects, entry, lines_for }
+import ./reviewing { board_of, changes, effects, march_entry, lines_for }
 
 test "a headline is found by its letter or its words" {
   name = each("B", "b", "Warm bread", "warm  BREAD")
-  expect effects(small_board(), "today,{name},100,3") == [:adds(entry(2, 9, 100, 3))]
+  expect effects(small_board(), "today,{name},100,3") == [:adds(march_entry(2, 9, 100, 3))]
 }
 
 test "so does a part with a stray separator, which would leave the total short" {
@@ -23,14 +23,14 @@ test "but other words that only begin like a card's take nothing with them" {
   other = each("today,Bread, or toast,9,1", "today 9:00,Bread, at last,9,1")
   var board = small_board()
   board.start(board.add_draft("Bread"), usual_plan)
-  expect changes(lines_for(board, "today,Bread,100,3\n{other}")) == [entry(5, 9, 100, 3)]
+  expect changes(lines_for(board, "today,Bread,100,3\n{other}")) == [march_entry(5, 9, 100, 3)]
 }
 
 test "a stray separator's row is for the longest headline that it begins with" {
   board = board_of("Warm bread", "Warm bread, at last")
   (stray, other) = each(("Warm bread", 2), ("warm bread, at last", 1))
   text = "today 9:00,{stray},1,400,56\ntoday 15:00,A,300,12\ntoday 15:00,B,300,12"
-  expect changes(lines_for(board, text)) == [entry(other, 9, 300, 12)]
+  expect changes(lines_for(board, text)) == [march_entry(other, 9, 300, 12)]
 }
 
 test "an old wording's rows never reach the new one" {
@@ -50,7 +50,7 @@ test "an old wording's rows don't reach the new one once no card has the old wor
   edited = board.reword(id, Words(new_words), march(8))
   if edited != id { board.delete(id) }
   expect effects(board, "today,{old_words},900,90\ntoday,{new_words},90,9")
-    == [:skipped(:not_quite_edited_words(edited)), :adds(entry(edited, 9, 90, 9))]
+    == [:skipped(:not_quite_edited_words(edited)), :adds(march_entry(edited, 9, 90, 9))]
 }
 
 test "a headline that's all in quotes gets its own rows, and its edit without them doesn't" {
@@ -61,18 +61,19 @@ test "a headline that's all in quotes gets its own rows, and its edit without th
   before = effects(board, row)
   _ = board.reword(quoted, "Best loaf ever", march(9))
   expect (before, effects(board, row))
-    == ([:adds(entry(quoted, 9, 900, 90))], [:skipped(:several_headlines)])
+    == ([:adds(march_entry(quoted, 9, 900, 90))], [:skipped(:several_headlines)])
 }
 
 test "a headline of nothing but quotes isn't taken for an empty cell" {
-  expect effects(board_of("Rye", `""`), "today\t\"\"\t900\t90") == [:adds(entry(2, 9, 900, 90))]
+  expect effects(board_of("Rye", `""`), "today\t\"\"\t900\t90")
+    == [:adds(march_entry(2, 9, 900, 90))]
 }
 
 test "two running cards with the same words need their letters" {
   var board = small_board()
   board.start(board.add_draft("Warm bread"), usual_plan)
   expect effects(board, "today,Warm bread,100,3\ntoday,E,100,3")
-    == [:skipped(:several_headlines), :adds(entry(5, 9, 100, 3))]
+    == [:skipped(:several_headlines), :adds(march_entry(5, 9, 100, 3))]
 }
 
 test "a typed row goes to its own card, even if another card's words are its letter" {
@@ -80,13 +81,13 @@ test "a typed row goes to its own card, even if another card's words are its let
   _ = board.reword(1, "B", march(9))
   row = Row { line: 1, date: "today", headline: "B", views: "100", clicks: "3", id: 2 }
   lines = review(board, [row], Calendar { today: march(9), is_month_first: true })
-  expect changes(lines) == [entry(2, 9, 100, 3)]
+  expect changes(lines) == [march_entry(2, 9, 100, 3)]
 }
 
 test "a name is matched exactly, from its first day" {
   var board = small_board()
   board.give_name("Ad 2", 2, march(9))
-  expect effects(board, "today, Ad 2 ,100,3") == [:adds(entry(2, 9, 100, 3))]
+  expect effects(board, "today, Ad 2 ,100,3") == [:adds(march_entry(2, 9, 100, 3))]
   expect effects(board, "{each("today,ad 2", "today,Ad  2", "yesterday,Ad 2")},100,3")
     == [:skipped(:unknown_headline)]
 }
@@ -96,8 +97,9 @@ test "a card's words come before a name, and a name before a letter or other cap
   for name in ["A", "FRESH BREAD", "Rye"] { board.give_name(name, 2, march(9)) }
   board.add_draft("Rye")
   name = each("A", "FRESH BREAD")
-  expect effects(board, "today,{name},100,3\nyesterday,{name},90,3\ntoday,Rye,9,1")
-    == [:adds(entry(2, 9, 100, 3)), :adds(entry(1, 8, 90, 3)), :skipped(:not_running(5))]
+  expect effects(board, "today,{name},100,3\nyesterday,{name},90,3\ntoday,Rye,9,1") == [
+    :adds(march_entry(2, 9, 100, 3)), :adds(march_entry(1, 8, 90, 3)), :skipped(:not_running(5)),
+  ]
 }
 
 test "the days of a removed name or a deleted card go to no earlier card, and to no letter" {
@@ -107,5 +109,5 @@ test "the days of a removed name or a deleted card go to no earlier card, and to
   board.give_name(Name(name), 2, march(9))
   if each(false, true) { board.delete(2) } else { board.remove_name(name, 2) }
   expect effects(board, "yesterday,{name},100,3\ntoday,{name},100,3")
-    == [:adds(entry(1, 8, 100, 3)), :skipped(:name_has_no_card)]
+    == [:adds(march_entry(1, 8, 100, 3)), :skipped(:name_has_no_card)]
 }

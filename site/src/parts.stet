@@ -1,6 +1,6 @@
 // Adds up the rows that a paste has for one card and day.
 import ./cells { Time }
-import ./counts { Total }
+import ./counts { Count, max_views }
 import ./sheet { Cell }
 
 // Which part of its day a row is for.
@@ -15,27 +15,35 @@ pub data Part { slot: Slot, views: Int, clicks: Int, unused: List<Cell> } where 
 // the day by different columns may overlap, as a phone's views and a country's do.
 pub type Clash = counts | unused_cells | split_columns
 
-// The total only stands if there are no clashes.
-pub data Sum { total: Total, parts: Size, clashes: Map<Slot, Clash> }
-  where 0 <= total.clicks <= total.views
+// Why a day has no total. If several of these apply, the first is given.
+pub type Gap = total_beside_hours | bad_row | clashes(Map<Slot, Clash>) | total_too_large
 
-pub fn add_up(given: [Part]) -> Sum {
-  claim adds_up(result, given)
+// No count means that the day's parts had no views.
+pub type DayTotal = known(count: Count?, parts: Size) | unknown(Gap)
+
+pub fn add_up(given: [Part]) -> DayTotal {
+  claim match result {
+    :known(count, parts) => is_sum_of(count, parts, given)
+    :unknown(:clashes(_)) => not are_consistent(given)
+    :unknown(gap) => gap == :total_too_large
+      and are_consistent(given)
+      and each_once(given).sum(part => part.views) > max_views
+  }
 
   var by_slot = Map<Slot, Part>(), clashes = Map<Slot, Clash>()
-  var total = Total { views: 0, clicks: 0 }, parts: Size = 0
+  var views = 0, clicks = 0, parts: Size = 0
   for at, part in given {
     invariant every earlier in given[..at] { by_slot.has(earlier.slot) }
     invariant every slot, first in by_slot { first.slot == slot and given[..at].has(first) }
-    invariant 0 <= total.clicks <= total.views
-    invariant adds_up(Sum { total, parts, clashes }, given[..at])
+    invariant 0 <= clicks <= views
+    invariant clashes.is_empty() == are_consistent(given[..at])
+    invariant if clashes.is_empty() { adds_up_to(views, clicks, parts, given[..at]) }
 
     if part.slot.columns() != given[0].slot.columns() { clashes[part.slot] = :split_columns }
     match by_slot.get(part.slot) {
       none => {
         by_slot[part.slot] = part
-        total = Total { views: total.views + part.views, clicks: total.clicks + part.clicks }
-        parts += 1
+        (views, clicks, parts) = (views + part.views, clicks + part.clicks, parts + 1)
       }
       some(first) if first.unused != part.unused => clashes[part.slot] = :unused_cells
       some(first) => if first != part and not clashes.has(part.slot) {
@@ -44,16 +52,19 @@ pub fn add_up(given: [Part]) -> Sum {
     }
   }
 
-  Sum { total, parts, clashes }
+  if not clashes.is_empty() { return :unknown(:clashes(clashes)) }
+  if views > max_views { return :unknown(:total_too_large) }
+  :known(Count.from_numbers(views, clicks), parts)
 }
 
-pub spec fn adds_up(sum: Sum, given: [Part]) -> Bool {
-  sum.clashes.is_empty() == are_consistent(given)
-    and if are_consistent(given) {
-      sum.total.views == each_once(given).sum(part => part.views)
-        and sum.total.clicks == each_once(given).sum(part => part.clicks)
-        and sum.parts == each_once(given).size
-    }
+pub spec fn is_sum_of(count: Count?, parts: Int, given: [Part]) -> Bool {
+  are_consistent(given) and adds_up_to(count?.views else 0, count?.clicks else 0, parts, given)
+}
+
+spec fn adds_up_to(views: Int, clicks: Int, parts: Int, given: [Part]) -> Bool {
+  views == each_once(given).sum(part => part.views)
+    and clicks == each_once(given).sum(part => part.clicks)
+    and parts == each_once(given).size
 }
 
 // The rows split the day by the same columns, and those for the same slot say the same.

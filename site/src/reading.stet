@@ -1,7 +1,7 @@
 // Reads one row by itself, and checks that its card can take it.
 import time { Date }
 import ./board { Board }
-import ./cells { Calendar, could_be_date, read_date, read_time, read_whole }
+import ./cells { Calendar, could_be_date, has_time, read_date, read_time, read_whole }
 import ./counts { max_views }
 import ./entry { Entry, can_take }
 import ./matching { Day, day_of, is_for, running_card }
@@ -10,16 +10,24 @@ import ./problem { Problem, first_year }
 import ./sheet { Row }
 
 // What a row says by itself. Even a bad one may be known to be for a card and day.
-pub type Reading = good(Day, Part) | bad(Day?, Problem)
+pub type Reading = good(Day, Part, has_time: Bool) | bad(Day?, Problem)
+
+pub fn Reading.day(self) -> Day? {
+  match self {
+    :good(day, _, _) => day
+    :bad(day, _) => day
+  }
+}
 
 pub fn reading_of(board: Board, row: Row, calendar: Calendar) -> Reading {
   claim match result {
-    :good(day, part) => day_of(board, row, calendar) == day
+    :good(day, part, is_timed) => day_of(board, row, calendar) == day
       and is_on_day(row, day.1, calendar)
       and day.1.year >= first_year
       and is_for(board, row, day.0, day.1)
       and can_take(board, Entry { id: day.0, date: day.1, count: none })
       and is_reading_of(part, row)
+      and is_timed == has_time(row.date)
     :bad(day, _) => day_of(board, row, calendar) == day
   }
 
@@ -27,7 +35,7 @@ pub fn reading_of(board: Board, row: Row, calendar: Calendar) -> Reading {
     return :bad(day_of(board, row, calendar), problem)
   }
 
-  :good(day, part)
+  :good(day, part, has_time(row.date))
 }
 
 fn read_part(board: Board, row: Row, calendar: Calendar) -> (Day, Part) {

@@ -21,7 +21,7 @@ pub fn effects(board: Board, text: Str) -> List<Effect> {
   lines_for(board, text).map(it => it.effect)
 }
 
-pub fn entry(id: CardId, day: Int, views: Int, clicks: Int) -> Entry {
+pub fn march_entry(id: CardId, day: Int, views: Int, clicks: Int) -> Entry {
   Entry { id, date: march(day), count: count(views, clicks) }
 }
 
