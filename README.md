@@ -320,7 +320,7 @@ It's all in site/src, with each file's tests and styles beside it.
 | Part | Files |
 |-|-|
 | The rules and their claims | counts, lift, plan, comparison, card, names, board, standing, pace, phrase, workspace |
-| Reading counts | quoting, sheet, layout, cells, date_order, matching, reading, problem, parts, day_totals, entry, intake, saving |
+| Reading counts | quoting, sheet, layout, cells, date_order, batch, matching, reading, problem, parts, day_totals, entry, intake, saving |
 | Explaining a report | headings, column_choice, name_choice |
 | Other plain functions | ledger, scale, wording, example |
 | State | store, overlay, question, moves |

@@ -2,13 +2,8 @@
 import time { Date, TimeOfDay }
 import unicode
 
-// What a date such as "yesterday" or 3/4/2026 has to be read against.
-pub data Calendar {
-  today: Date,
-  is_month_first: Bool,
-  // A date in the same paste that's only real in the other order, so neither order is trusted.
-  misfit: Text? = none,
-}
+// The reader's own settings, which a date such as "yesterday" or 3/4/2026 is read against.
+pub data Calendar { today: Date, is_month_first: Bool }
 
 // A date such as 3/4/2026 doesn't say which of its numbers is the month.
 type Written = certain(Date) | either_way(month_first: Date?, day_first: Date?)
@@ -17,13 +12,17 @@ type Written = certain(Date) | either_way(month_first: Date?, day_first: Date?)
 pub fn read_date(cell: Str, calendar: Calendar) -> Date? {
   match try written_date(cell, calendar.today) {
     :certain(date) => date
-    :either_way(_, _) if calendar.misfit is not none => none
     :either_way(month_first, day_first) => if calendar.is_month_first {
       month_first
     } else {
       day_first
     }
   }
+}
+
+// It's none for a date that doesn't say which of its numbers is the month.
+pub fn read_certain_date(cell: Str, today: Date) -> Date? {
+  if written_date(cell, today) is some(:certain(date)) { date } else { none }
 }
 
 // Whether it's a real date in either order.

@@ -3,6 +3,7 @@ import time { Date }
 import widgets/dialog
 import widgets/tabs
 import widgets/toasts
+import ./batch { Batch }
 import ./card { Card, CardId, Words }
 import ./cells { Calendar }
 import ./column_choice { ColumnChoice }
@@ -90,7 +91,7 @@ pub view CountsDialog() {
 }
 
 view PasteForm() {
-  live headings = headings_in(@pasted, store.workspace.layouts, calendar())
+  live headings = headings_in(@pasted, store.workspace.layouts, store.today)
 
   // A choice is only shown, and so only saved, while the paste has what it's about.
   live columns = if @headings.any(it => it.cells == @column_choice?.header) {
@@ -107,15 +108,15 @@ view PasteForm() {
     store.workspace.layouts
   }
 
-  live rows = if @is_unfinished { [] } else { read_rows(@pasted, @layouts) }
-  live earliest = earliest_days(store.board, @rows, calendar())
+  live batch = Batch(if @is_unfinished { [] } else { read_rows(@pasted, @layouts) }, calendar())
+  live earliest = earliest_days(store.board, @batch)
   live names = pasted_names(store.board, @earliest, @name_choices)
   live choices = Choices {
     layout: if @headings.any(it => it.layout == @layout) { none } else { @layout },
     names: @names.filter(it => it.card is not none),
   }
 
-  live lines = review(@rows, names: @choices.names)
+  live lines = review(@batch, names: @choices.names)
 
   // Until a report's header is known, what seem to be its names are several cells run together.
   live are_names_open = if @columns is none and needs_header(@headings, @lines) {
@@ -215,7 +216,7 @@ view DayForm() {
     clicks: typed_for(card).clicks,
   })
 
-  live lines = review(@rows)
+  live lines = review(Batch(@rows, calendar()))
 
   <form on.submit={if save(@lines) { @typed.clear() }}>
     <label class="day">
@@ -266,11 +267,11 @@ fn calendar() -> Calendar {
   Calendar { today: store.today, is_month_first: @is_month_first }
 }
 
-fn review(rows: [Row], names: [PastedName] = []) -> List<Line> {
-  if names.is_empty() { return intake.review(store.board, rows, calendar()) }
+fn review(batch: Batch, names: [PastedName] = []) -> List<Line> {
+  if names.is_empty() { return intake.review(store.board, batch) }
   var named = copy store.board
   give_names(edit named, names) catch refusal { panic("a name was refused: {refusal.name}") }
-  intake.review(named, rows, calendar())
+  intake.review(named, batch)
 }
 
 // Saves the choices and every row that isn't skipped, as one step, and returns whether it did.

@@ -1,3 +1,4 @@
+import ./batch { Batch }
 import ./cells { Calendar }
 import ./fixtures { march }
 import ./intake
@@ -12,7 +13,7 @@ test "the example has a winner, and a lucky starter that fades as its rows are p
 
   for _ in 0..4 {
     rows = sheet.read_rows(next_rows(board, today) else panic("there are four days left"))
-    entries = changes(intake.review(board, rows, Calendar { today, is_month_first: true }))
+    entries = changes(intake.review(board, Batch(rows, Calendar { today, is_month_first: true })))
     expect entries.size == 3
     for entry in entries { board.record(entry.id, entry.date, entry.count) }
   }

@@ -1,7 +1,7 @@
 import ./fixtures { march, report_header, report_layout }
 
 fn offered(text: Str, chosen: [Layout] = []) -> List<Heading> {
-  headings_in(text, chosen, Calendar { today: march(9), is_month_first: true })
+  headings_in(text, chosen, march(9))
 }
 
 test "a header is offered once, with any separator, and a title or a row isn't" {

@@ -1,6 +1,7 @@
 // Works out what each pasted or typed row would do to the board, so that it can be shown first.
+import ./batch { Batch }
 import ./board { Board }
-import ./cells { Calendar, Time, fits_only_other_order, has_time, read_date, read_time }
+import ./cells { Calendar, Time, has_time, read_date, read_time }
 import ./counts { Count }
 import ./day_totals { can_be_added, parts_of, problem_for, totals_by_day }
 import ./entry { Entry, can_take, holds }
@@ -16,22 +17,14 @@ pub type Effect = adds(Entry) | replaces(Entry, Count) | unchanged(Entry) | skip
 // Each of a day's rows has the same entry, which adds up this many parts.
 pub data Line { row: Row, effect: Effect, parts: Size = 0 }
 
-// One date that's only real in the other order puts all of a paste's dates like it in doubt.
-pub fn calendar_for(rows: [Row], reader: Calendar) -> Calendar {
-  Calendar {
-    ..reader,
-    misfit: rows.first_where(row => fits_only_other_order(row.date, reader))?.date,
-  }
-}
-
-pub fn review(board: Board, rows: [Row], reader: Calendar) -> List<Line> {
-  spec calendar = calendar_for(rows, reader)
+pub fn review(board: Board, batch: Batch) -> List<Line> {
+  spec rows = batch.rows
 
   // Each row gets a line, which either says why it's skipped or is for the row's own card and day.
   claim result.size == rows.size and every at in 0..rows.size { result[at].row == rows[at] }
   claim every line in result {
     if line.effect.entry() is some(entry) {
-      is_on_day(line.row, entry.date, calendar)
+      is_on_day(line.row, entry.date, batch)
         and is_for(board, line.row, entry.id, entry.date)
         and can_take(board, entry)
     }
@@ -43,8 +36,8 @@ pub fn review(board: Board, rows: [Row], reader: Calendar) -> List<Line> {
   }
 
   // Once any date shows that the paste may have the other order, no saved day depends on the order.
-  spec usual = Calendar { today: reader.today, is_month_first: reader.is_month_first }
-  spec swapped = Calendar { today: reader.today, is_month_first: not reader.is_month_first }
+  spec usual = batch.calendar
+  spec swapped = Calendar { ..usual, is_month_first: not usual.is_month_first }
   claim if (any row in rows {
     read_date(row.date, usual) is none and read_date(row.date, swapped) is not none
   }) {
@@ -69,7 +62,7 @@ pub fn review(board: Board, rows: [Row], reader: Calendar) -> List<Line> {
   }
 
   // A day's total is the sum of all its parts, each once, whatever the board had for it.
-  spec read = rows.map(row => reading_of(board, row, calendar))
+  spec read = rows.map(row => reading_of(board, row, batch))
   claim every line in result {
     if line.effect.entry() is some(entry) {
       is_sum_of(entry.count, line.parts, parts_of(read, (entry.id, entry.date)))
@@ -80,8 +73,7 @@ pub fn review(board: Board, rows: [Row], reader: Calendar) -> List<Line> {
   claim every line in result {
     if line.effect.entry() is some(entry) {
       every other in result {
-        day_of(board, other.row, calendar) != (entry.id, entry.date)
-          or other.effect.entry() == entry
+        day_of(board, other.row, batch) != (entry.id, entry.date) or other.effect.entry() == entry
       }
     }
   }
@@ -107,11 +99,10 @@ pub fn review(board: Board, rows: [Row], reader: Calendar) -> List<Line> {
     if line.effect.change() is some(entry) { not holds(board, entry) }
   }
 
-  for_paste = calendar_for(rows, reader)
-  readings = rows.map(row => reading_of(board, row, for_paste))
+  readings = batch.rows.map(row => reading_of(board, row, batch))
   totals = totals_by_day(readings)
   var lines = List<Line>()
-  for at, row in rows {
+  for at, row in batch.rows {
     invariant lines.size == at and every done in 0..at {
       lines[done] == line_for(board, rows[done], readings[done], totals)
     }
@@ -129,7 +120,7 @@ pub fn review(board: Board, rows: [Row], reader: Calendar) -> List<Line> {
   }
 
   prove every at in 0..rows.size {
-    if day_of(board, rows[at], calendar) is some(day) {
+    if day_of(board, rows[at], batch) is some(day) {
       lines[at].effect.entry() == entry_for(day, totals)
     }
   }

@@ -1,12 +1,10 @@
 import csv
 import random
-import time { Date }
 import ./card { CardId, Words, tidy }
 import ./fixtures { count, march, record, report_header, small_board, usual_plan }
 import ./plan { Plan }
 import ./reviewing { board_of, changes, effects, march_entry, lines_for }
 import ./saving { save }
-import ./sheet { read_rows }
 
 test "a day that's already there is left, replaced or cleared" {
   var board = small_board()
@@ -276,50 +274,4 @@ test "a report's days are saved as the sums of their parts, in any order and how
   var fresh = awkward_board()
   save(edit fresh, lines_for(awkward_board(), report_of(again)))
   expect fresh == expected
-}
-
-table Number | value: Int {
-  two        | 2
-  twelve     | 12
-  thirteen   | 13
-  thirty     | 30
-}
-
-type DateForm = slashes | dashes | short_year | with_time | dots | month_name | year_first
-
-// A date in 2025. The first four forms don't say which of its numbers is the month.
-data Dated { first: Number, second: Number, form: DateForm }
-
-fn Dated.is_ambiguous(self) -> Bool { Int(@form) < 4 }
-
-fn Dated.text(self) -> Text {
-  (first, second) = (@first.value, @second.value)
-  match @form {
-    :slashes => "{first}/{second}/2025"
-    :dashes => "{first.zero_pad(2)}-{second.zero_pad(2)}-2025"
-    :short_year => "{first}/{second}/25"
-    :with_time => "Mon. {first}/{second}/2025 12:00 a.m."
-    :dots => "{first}.{second}.2025"
-    :month_name => "{first}-{time.month_names.get(second - 1) else "Never"}-2025"
-    :year_first => "2025/{second}/{first}"
-  }
-}
-
-fn Dated.meant(self, is_month_first: Bool) -> Date? {
-  if is_month_first and @is_ambiguous() { return Date.of(2025, @first.value, @second.value) }
-  Date.of(2025, @second.value, @first.value)
-}
-
-test "dates are read in the reader's order, unless one in the paste only fits the other" (
-  dates: List<Dated>,
-  is_month_first: Bool,
-) {
-  rows = read_rows(dates.map(it => "{it.text()},A,100,3").join("\n"))
-  lines = review(small_board(), rows, Calendar { today: march(9), is_month_first })
-  is_in_doubt =
-    dates.any(it => it.meant(is_month_first) is none and it.meant(not is_month_first) is not none)
-  for at, it in dates {
-    expected = if is_in_doubt and it.is_ambiguous() { none } else { it.meant(is_month_first) }
-    expect lines[at].effect.entry()?.date == expected
-  }
 }

@@ -1,9 +1,10 @@
 // Finds the card that a row is for, by its words, a tool's name or its letter.
 import time { Date }
 import unicode
+import ./batch { Batch }
 import ./board { Board }
 import ./card { Card, CardId, tidy }
-import ./cells { Calendar, has_time, read_date }
+import ./cells { has_time }
 import ./names { meaning }
 import ./problem { Problem }
 import ./sheet { Row }
@@ -11,8 +12,8 @@ import ./sheet { Row }
 pub type Day = (CardId, Date)
 
 // The running card and the day that a row is known to be for, whatever else is wrong with it.
-pub fn day_of(board: Board, row: Row, calendar: Calendar) -> Day? {
-  date = try read_date(row.date, calendar)
+pub fn day_of(board: Board, row: Row, batch: Batch) -> Day? {
+  date = try batch.date_of(row)
   card = running_card(board, row, date) catch problem {
     return if problem == :unknown_headline { day_if_unjoined(board, row, date) } else { none }
   }

@@ -2,7 +2,7 @@ import ./card { Words }
 import ./fixtures { march, report_header, small_board, usual_plan }
 import ./intake { review }
 import ./names { Name }
-import ./reviewing { board_of, changes, effects, march_entry, lines_for }
+import ./reviewing { board_of, changes, effects, lines_for, march_entry, reader }
 
 test "a headline is found by its letter or its words" {
   name = each("B", "b", "Warm bread", "warm  BREAD")
@@ -80,7 +80,7 @@ test "a typed row goes to its own card, even if another card's words are its let
   var board = small_board()
   _ = board.reword(1, "B", march(9))
   row = Row { line: 1, date: "today", headline: "B", views: "100", clicks: "3", id: 2 }
-  lines = review(board, [row], Calendar { today: march(9), is_month_first: true })
+  lines = review(board, Batch([row], reader))
   expect changes(lines) == [march_entry(2, 9, 100, 3)]
 }
 

@@ -1,11 +1,9 @@
 // What the person says that a paste's names mean, before that's saved.
 import time { Date }
+import ./batch { Batch }
 import ./board { Board }
 import ./card { CardId, Words }
-import ./cells { Calendar, read_date }
-import ./intake { calendar_for }
 import ./names { Name }
-import ./sheet { Row }
 
 // Another tab can edit a card meanwhile, and a choice belongs to the words that it was made for.
 pub data NameChoice { card: (CardId, Words)? = none, first_day: Date? = none }
@@ -14,13 +12,12 @@ pub data NameChoice { card: (CardId, Words)? = none, first_day: Date? = none }
 pub data PastedName { name: Name, card: CardId?, first_day: Date }
 
 // Each headline cell that could be made a name, with the earliest of its rows' dates.
-pub fn earliest_days(board: Board, rows: [Row], reader: Calendar) -> Map<Name, Date> {
-  calendar = calendar_for(rows, reader)
+pub fn earliest_days(board: Board, batch: Batch) -> Map<Name, Date> {
   var earliest = Map<Name, Date>()
-  for row in rows {
+  for row in batch.rows {
     if row.with_quotes is some(quoted) and board.has_words(quoted) { continue }
     name = Name.of(row.headline) else continue
-    date = read_date(row.date, calendar) else continue
+    date = batch.date_of(row) else continue
     earliest[name] = min(date, earliest.get(name) else date)
   }
 

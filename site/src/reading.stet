@@ -1,7 +1,8 @@
 // Reads one row by itself, and checks that its card can take it.
 import time { Date }
+import ./batch { Batch }
 import ./board { Board }
-import ./cells { Calendar, could_be_date, has_time, read_date, read_time, read_whole }
+import ./cells { could_be_date, has_time, read_time, read_whole }
 import ./counts { max_views }
 import ./entry { Entry, can_take }
 import ./matching { Day, day_of, is_for, running_card }
@@ -19,26 +20,26 @@ pub fn Reading.day(self) -> Day? {
   }
 }
 
-pub fn reading_of(board: Board, row: Row, calendar: Calendar) -> Reading {
+pub fn reading_of(board: Board, row: Row, batch: Batch) -> Reading {
   claim match result {
-    :good(day, part, is_timed) => day_of(board, row, calendar) == day
-      and is_on_day(row, day.1, calendar)
+    :good(day, part, is_timed) => day_of(board, row, batch) == day
+      and is_on_day(row, day.1, batch)
       and day.1.year >= first_year
       and is_for(board, row, day.0, day.1)
       and can_take(board, Entry { id: day.0, date: day.1, count: none })
       and is_reading_of(part, row)
       and is_timed == has_time(row.date)
-    :bad(day, _) => day_of(board, row, calendar) == day
+    :bad(day, _) => day_of(board, row, batch) == day
   }
 
-  (day, part) = read_part(board, row, calendar) catch problem {
-    return :bad(day_of(board, row, calendar), problem)
+  (day, part) = read_part(board, row, batch) catch problem {
+    return :bad(day_of(board, row, batch), problem)
   }
 
   :good(day, part, has_time(row.date))
 }
 
-fn read_part(board: Board, row: Row, calendar: Calendar) -> (Day, Part) {
+fn read_part(board: Board, row: Row, batch: Batch) -> (Day, Part) {
   named = [
     ("date", row.date),
     ("headline", row.with_quotes else row.headline),
@@ -49,9 +50,9 @@ fn read_part(board: Board, row: Row, calendar: Calendar) -> (Day, Part) {
     if cell.is_blank() { fail Problem.missing(name) }
   }
 
-  date = read_date(row.date, calendar) else fail date_problem(row.date, calendar)
+  date = batch.date_of(row) else fail date_problem(row.date, batch)
   time = read_time(row.date) else fail Problem.not_a_date
-  if date > calendar.today { fail Problem.in_the_future }
+  if date > batch.calendar.today { fail Problem.in_the_future }
   if date.year < first_year { fail Problem.too_long_ago }
   card = running_card(board, row, date)
   if card.edit_starts_on is some(edit_day) and not card.had_words_on(date) {
@@ -72,14 +73,14 @@ fn read_part(board: Board, row: Row, calendar: Calendar) -> (Day, Part) {
   )
 }
 
-fn date_problem(cell: Str, calendar: Calendar) -> Problem {
-  misfit = calendar.misfit else return :not_a_date
-  if could_be_date(cell, calendar.today) { :order_in_doubt(misfit) } else { :not_a_date }
+fn date_problem(cell: Str, batch: Batch) -> Problem {
+  misfit = batch.misfit else return :not_a_date
+  if could_be_date(cell, batch.calendar.today) { :order_in_doubt(misfit) } else { :not_a_date }
 }
 
 // It's the row's own date, and that day has come.
-pub spec fn is_on_day(row: Row, date: Date, calendar: Calendar) -> Bool {
-  read_date(row.date, calendar) == date and date <= calendar.today
+pub spec fn is_on_day(row: Row, date: Date, batch: Batch) -> Bool {
+  batch.date_of(row) == date and date <= batch.calendar.today
 }
 
 // The part has the row's own time, numbers and cells.

@@ -1,4 +1,5 @@
 // Steps that the tests of reviewing rows share. Today is Mar 9, 2026.
+import ./batch { Batch }
 import ./board { Board }
 import ./card { CardId, Words }
 import ./cells { Calendar }
@@ -10,11 +11,10 @@ import ./sheet { read_rows }
 // The entries that would change the board.
 pub fn changes(lines: [Line]) -> List<Entry> { lines.filter_map(line => line.effect.change()) }
 
+pub const reader = Calendar { today: march(9), is_month_first: true }
+
 pub fn lines_for(board: Board, text: Str) -> List<Line> {
-  review(board, read_rows(text, [report_layout]), Calendar {
-    today: march(9),
-    is_month_first: true,
-  })
+  review(board, Batch(read_rows(text, [report_layout]), reader))
 }
 
 pub fn effects(board: Board, text: Str) -> List<Effect> {
