@@ -1,9 +1,9 @@
 // Lists the names that an ad tool has for a card, with their days.
 import ./card { Card }
 import ./moves
-import ./name_fields { period_text }
 import ./names { names_of, periods }
 import ./store
+import ./wording { period_text }
 
 pub view CardNames(card: Card) {
   live listed = names_of(store.board.namings, card.id)

@@ -2,8 +2,9 @@
 import time { Date }
 import ./card { Card }
 import ./card_face { Letter }
+import ./effect_wording { effect_text }
 import ./intake { Effect }
-import ./preview { effect_text }
+import ./store
 
 pub data Typed { views: Text = "", clicks: Text = "" }
 
@@ -31,7 +32,7 @@ pub view DayFields(card: Card, typed: Typed, date: Date?, effect: Effect?, on.re
       on.input={on.retype(Typed { ..typed, clicks: value })}
     />
     <small class="effect" class.danger={effect is some(:skipped(_))}>
-      if effect is some(it) and it is not :adds(_) { {effect_text(it)} }
+      if effect is some(it) and it is not :adds(_) { {effect_text(it, store.today)} }
     </small>
   </div>
 }

@@ -1,12 +1,12 @@
 // Asks which card each of a report's names means, and from which day.
 import fields
-import locale
 import time { Date }
 import extra/data_table { column }
 import ./card { CardId }
 import ./name_choice { NameChoice, PastedName }
-import ./names { Name, Period, periods }
+import ./names { Name, periods }
 import ./store
+import ./wording { period_text }
 
 data NameRow { name: Text, saved: Text, card: CardId?, first_day: Date }
 
@@ -71,14 +71,4 @@ fn saved_meaning(name: Str) -> Text {
   })
 
   if found.is_empty() { "Not a name" } else { found.join("; ") }
-}
-
-pub fn period_text(period: Period) -> Text {
-  first = locale.date(period.first_day)
-  last_day = period.last_day else return "from {first}"
-  if last_day == period.first_day {
-    "on {first}"
-  } else {
-    "from {first} to {locale.date(last_day)}"
-  }
 }

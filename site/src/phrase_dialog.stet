@@ -7,8 +7,8 @@ import ./card_face { Letter }
 import ./moves
 import ./overlay
 import ./phrase { Replacement, checked_words, replacements }
-import ./reword_dialog { consequence }
 import ./store
+import ./wording { edit_consequence }
 
 pub view PhraseDialog() {
   var old_phrase = ""
@@ -109,7 +109,7 @@ view Changes(shown: List<Replacement>, edit choices: Map<CardId, Bool>) {
           if row.after is some(words) {
             <p class="after">{words}</p>
             if card.has_history() or store.board.favorite_id == card.id {
-              <p class="note outcome">{consequence(card)}</p>
+              <p class="note outcome">{edit_consequence(store.board, card, store.today)}</p>
             }
           } else {
             <p class="danger">"It would have no words, so it can't be changed."</p>

@@ -1,9 +1,12 @@
 // Puts figures and findings into words.
+import locale
+import time { Date }
 import ./board { Board, Refusal }
 import ./card { Card, letter_for }
 import ./comparison { Advice, Comparison, compare, is_loss, is_win }
 import ./counts { Total }
 import ./lift { Lift }
+import ./names { Period }
 import ./standing {
   advice_for, best_winner, comparison_for, has_favorite_held, has_won, is_favorite_beaten, rival_of,
 }
@@ -36,6 +39,16 @@ pub fn range_text(lift: Lift) -> Text { "{signed(lift.low)} to {signed(lift.high
 pub fn lift_text(lift: Lift) -> Text { "{signed(lift.estimate)}, from {range_text(lift)}" }
 
 pub fn days_text(days: Int) -> Text { days.with_noun("day", "days") }
+
+pub fn period_text(period: Period) -> Text {
+  first = locale.date(period.first_day)
+  last_day = period.last_day else return "from {first}"
+  if last_day == period.first_day {
+    "on {first}"
+  } else {
+    "from {first} to {locale.date(last_day)}"
+  }
+}
 
 // Why a challenger gets the advice that it does. `rival` is the favorite's letter.
 pub fn reason(comparison: Comparison, rival: Str) -> Text {
@@ -132,5 +145,24 @@ pub fn doubt_about_keeping(board: Board, card: Card) -> Text? {
     :keep => none
     :retire => reason(comparison, favorite.letter())
     :carry_on => "Its sample isn't complete, so any lead may be luck."
+  }
+}
+
+// What editing this card's words today would do.
+pub fn edit_consequence(board: Board, card: Card, today: Date) -> Text {
+  first_day = locale.date(board.start_of_edit(card, today))
+  if not card.has_history() {
+    return "New words take no counts for the days before {first_day}. If they've already been running, add them as a new draft."
+  }
+
+  letter = card.letter()
+  if board.favorite_id == card.id {
+    return "New words haven't won anything. {letter} stays the favorite, and they get a card of their own, with no clicks. Their trial can begin on {first_day}."
+  }
+
+  match card.stage {
+    :testing => "New words start a new trial on {first_day}, with the same sample size and no clicks. {letter} retires with its counts."
+    :draft => "New words become a fresh draft, with no clicks, whose trial can begin on {first_day}. {letter} retires with its counts."
+    :kept | :retired => "New words become a fresh draft, with no clicks, whose trial can begin on {first_day}. {letter} stays as it is."
   }
 }
