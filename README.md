@@ -321,7 +321,7 @@ It's all in site/src, with each file's tests and styles beside it.
 |-|-|
 | The rules and their claims | counts, lift, plan, comparison, card, names, board, standing, pace, phrase, workspace |
 | Reading counts | quoting, sheet, layout, cells, date_order, batch, matching, reading, problem, parts, day_totals, entry, intake, saving |
-| Explaining a report | headings, column_choice, name_choice |
+| Explaining a report | headings, column_choice, name_choice, paste_choices |
 | Other plain functions | ledger, scale, wording, effect_wording, example |
 | State | store, overlay, question, moves |
 | Views | app, and the rest |

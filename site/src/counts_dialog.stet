@@ -5,23 +5,22 @@ import widgets/tabs
 import widgets/toasts
 import ./batch { Batch }
 import ./card { Card, CardId, Words }
-import ./cells { Calendar }
 import ./column_choice { ColumnChoice }
 import ./column_fields { ColumnFields }
-import ./date_order
 import ./day_fields { DayFields, Typed }
+import ./effect_wording { what_is_saved }
 import ./example
-import ./headings { Heading, headings_in }
-import ./intake { Line }
-import ./layout { Layout, with_choice }
+import ./headings { headings_in }
+import ./intake { Line, review }
 import ./moves
-import ./name_choice { NameChoice, PastedName, earliest_days, give_names, pasted_names }
+import ./name_choice { NameChoice, earliest_days, pasted_names }
 import ./name_fields { NameFields }
 import ./names { Name }
 import ./overlay
+import ./paste_choices { Choices, columns_for, sections_to_open }
 import ./preview { Preview }
 import ./saving { rows_to_save }
-import ./sheet { Row, read_rows }
+import ./sheet { Row }
 import ./store
 
 table Way | label: Str {
@@ -29,12 +28,6 @@ table Way | label: Str {
   one_day | "Type one day"
 }
 
-// What's saved along with a paste's rows.
-data Choices { layout: Layout? = none, names: List<PastedName> = [] }
-
-fn Choices.is_empty(self) -> Bool { @layout is none and @names.is_empty() }
-
-var is_month_first = date_order.is_month_first()
 var way = Way.paste
 
 // These outlive the dialog, so that closing it doesn't lose a paste or a day's typing.
@@ -91,40 +84,16 @@ pub view CountsDialog() {
 }
 
 view PasteForm() {
+  // Each step is a value of its own, so that a choice doesn't redo the steps before it.
   live headings = headings_in(@pasted, store.workspace.layouts, store.today)
-
-  // A choice is only shown, and so only saved, while the paste has what it's about.
-  live columns = if @headings.any(it => it.cells == @column_choice?.header) {
-    @column_choice
-  } else {
-    none
-  }
-
-  live layout = if @columns is some(choice) { choice.layout() } else { none }
-  live is_unfinished = @columns is not none and @layout is none
-  live layouts = if @layout is some(it) {
-    with_choice(store.workspace.layouts, it)
-  } else {
-    store.workspace.layouts
-  }
-
-  live batch = Batch(if @is_unfinished { [] } else { read_rows(@pasted, @layouts) }, calendar())
+  live columns = columns_for(@headings, @column_choice, store.workspace.layouts)
+  live batch = @columns.read(@pasted, store.calendar)
   live earliest = earliest_days(store.board, @batch)
   live names = pasted_names(store.board, @earliest, @name_choices)
-  live choices = Choices {
-    layout: if @headings.any(it => it.layout == @layout) { none } else { @layout },
-    names: @names.filter(it => it.card is not none),
-  }
+  live choices = Choices.of(@columns, @names)
+  live lines = @choices.preview(store.board, @batch)
 
-  live lines = review(@batch, names: @choices.names)
-
-  // Until a report's header is known, what seem to be its names are several cells run together.
-  live are_names_open = if @columns is none and needs_header(@headings, @lines) {
-    @names.any(it => @name_choices.has(it.name))
-  } else {
-    not @name_choices.is_empty() or needs_names(@lines)
-  }
-
+  live open = sections_to_open(@headings, @columns, @names, @name_choices, @lines)
   live example_rows = if store.workspace.is_example {
     example.next_rows(store.board, store.today)
   } else {
@@ -139,7 +108,7 @@ view PasteForm() {
       return toasts.show("The board changed in another tab, so look again.", kind: :warning)
     }
 
-    if not save(@lines, choices: @choices) { return }
+    if not moves.save_counts(@lines, choices: @choices) { return }
     @pasted = ""
     drop_choices()
   }
@@ -164,13 +133,17 @@ view PasteForm() {
       </button>
     }
     if not @headings.is_empty() {
-      <details open={@columns is not none or needs_columns(@headings, @lines)}>
+      <details open={@open.columns}>
         <summary>"Columns"</summary>
-        <ColumnFields headings={@headings} choice={@columns} on.choose={@column_choice = value}/>
+        <ColumnFields
+          headings={@headings}
+          choice={@columns.choice}
+          on.choose={@column_choice = value}
+        />
       </details>
     }
     if not @names.is_empty() {
-      <details open={@are_names_open}>
+      <details open={@open.names}>
         <summary>"Your tool's names"</summary>
         <NameFields names={@names} choices={edit @name_choices}/>
       </details>
@@ -178,21 +151,6 @@ view PasteForm() {
     if not @lines.is_empty() { <Preview lines={@lines}/> }
     <Buttons lines={@lines} has_choices={not @choices.is_empty()}/>
   </form>
-}
-
-fn needs_columns(headings: [Heading], lines: [Line]) -> Bool {
-  lines.any(line => line.effect == :skipped(:disagrees(:unused_cells)))
-    or needs_header(headings, lines)
-}
-
-fn needs_header(headings: [Heading], lines: [Line]) -> Bool {
-  not headings.is_empty()
-    and headings.all(it => it.layout is none)
-    and lines.all(line => line.effect is :skipped(_))
-}
-
-fn needs_names(lines: [Line]) -> Bool {
-  lines.any(line => line.effect is :skipped(:unknown_headline | :name_has_no_card))
 }
 
 view DayForm() {
@@ -216,9 +174,9 @@ view DayForm() {
     clicks: typed_for(card).clicks,
   })
 
-  live lines = review(Batch(@rows, calendar()))
+  live lines = review(store.board, Batch(@rows, store.calendar))
 
-  <form on.submit={if save(@lines) { @typed.clear() }}>
+  <form on.submit={if moves.save_counts(@lines) { @typed.clear() }}>
     <label class="day">
       "Day" <input type="date" required max="{store.today}" value={edit @date}/>
     </label>
@@ -257,38 +215,4 @@ view Buttons(lines: List<Line>, has_choices: Bool = false) {
 
 fn sample_row() -> Text {
   "{store.today}, {store.board.favorite()?.letter() else "A"}, 1400, 56"
-}
-
-fn what_is_saved(rows: Int, has_choices: Bool) -> Text {
-  if rows == 0 and has_choices { "the choices" } else { rows.with_noun("row", "rows") }
-}
-
-fn calendar() -> Calendar {
-  Calendar { today: store.today, is_month_first: @is_month_first }
-}
-
-fn review(batch: Batch, names: [PastedName] = []) -> List<Line> {
-  if names.is_empty() { return intake.review(store.board, batch) }
-  var named = copy store.board
-  give_names(edit named, names) catch refusal { panic("a name was refused: {refusal.name}") }
-  intake.review(named, batch)
-}
-
-// Saves the choices and every row that isn't skipped, as one step, and returns whether it did.
-fn save(lines: [Line], choices: Choices = Choices {}) -> Bool {
-  saved = rows_to_save(lines)
-  has_choices = not choices.is_empty()
-  if saved == 0 and not has_choices { return false }
-  store.change(it => {
-    if choices.layout is some(chosen) { it.layouts = with_choice(it.layouts, chosen) }
-    give_names(edit it.board, choices.names)
-    saving.save(edit it.board, lines)
-  }) catch refusal {
-    moves.explain(refusal)
-    return false
-  }
-
-  toasts.show("Saved {what_is_saved(saved, has_choices)}.", kind: :success)
-  overlay.close()
-  true
 }

@@ -43,3 +43,7 @@ fn problem_text(problem: Problem, today: Date) -> Text {
     :total_too_large => "This day's parts add up to more than a billion views."
   }
 }
+
+pub fn what_is_saved(rows: Int, has_choices: Bool) -> Text {
+  if rows == 0 and has_choices { "the choices" } else { rows.with_noun("row", "rows") }
+}

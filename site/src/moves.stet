@@ -1,10 +1,14 @@
-// What happens when a card is dragged to a column, or sent there from its menu.
+// The changes that the page makes to the board, such as moving a card, and what it says of each.
 import widgets/toasts
 import ./board { Refusal }
 import ./card { Card, CardId, Stage, Words, letter_for }
+import ./effect_wording { what_is_saved }
+import ./intake { Line }
 import ./overlay
+import ./paste_choices { Choices }
 import ./plan { Plan }
 import ./question { ask }
+import ./saving { rows_to_save }
 import ./standing { best_winner }
 import ./store
 import ./wording
@@ -75,6 +79,24 @@ pub fn copy_to_drafts(id: CardId) {
 pub fn delete(id: CardId) {
   store.change(it => it.board.delete(id)) catch refusal { return explain(refusal) }
   toasts.show("Deleted {letter_for(id)}. Undo brings it back.")
+}
+
+// Saves the choices and every row that isn't skipped, as one step, and returns whether it did.
+pub fn save_counts(lines: [Line], choices: Choices = Choices {}) -> Bool {
+  saved = rows_to_save(lines)
+  has_choices = not choices.is_empty()
+  if saved == 0 and not has_choices { return false }
+  store.change(it => {
+    choices.apply_to(edit it)
+    saving.save(edit it.board, lines)
+  }) catch refusal {
+    explain(refusal)
+    return false
+  }
+
+  toasts.show("Saved {what_is_saved(saved, has_choices)}.", kind: :success)
+  overlay.close()
+  true
 }
 
 pub fn remove_name(name: Str, id: CardId) {

@@ -1,13 +1,18 @@
-// The workspace that's saved in the browser, its earlier versions, and today's date.
+// The workspace that's saved in the browser, its earlier versions, and the reader's calendar.
 import locale
 import storage
 import time { Date }
 import extra/undo { History }
+import ./cells { Calendar }
+import ./date_order
 import ./example
 import ./pace
 import ./workspace { Workspace }
 
 pub var today = local_today()
+
+var is_month_first = date_order.is_month_first()
+pub live calendar = Calendar { today: @today, is_month_first: @is_month_first }
 
 var first_visit = example.workspace(local_today())
 
