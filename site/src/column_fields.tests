@@ -43,6 +43,15 @@ test "Escape leaves the choices with the paste, and Cancel drops them, and neith
   expect tab.is_disabled("Undo")
 }
 
+test "the other form's Cancel drops them too" {
+  tab = open_with_columns_chosen()
+  tab.click("Type one day")
+  tab.click("Cancel")
+  tab.click("Add counts")
+  tab.click("Paste rows")
+  expect tab.is_visible("4 rows will be skipped.")
+}
+
 test "a choice isn't saved with another paste" {
   tab = open_with_columns_chosen()
   tab.type(paste_field, "today,B,100,3")

@@ -118,3 +118,13 @@ test "they can be opened while Columns asks for a header, and don't close as the
   tab.type("Card for Ad", "No change")
   expect open_sections(tab) == ["Columns", "Your tool's names"]
 }
+
+test "they stay as they were opened or closed by hand, while a column is chosen" {
+  tab = open_trial()
+  (headline, expected) = each(("A", "Columns, Your tool's names"), ("Ad", "Columns"))
+  tab.paste("Add counts", "Date,Headline,Views,Clicks,Unique\ntoday,{headline},100,9,7")
+  tab.click("Your tool's names")
+  tab.click("Columns")
+  tab.type("Clicks column", "Unique")
+  expect open_sections(tab).join(", ") == expected
+}

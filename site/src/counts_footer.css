@@ -1,0 +1,1 @@
+.skipped { align-self: center; margin: 0; margin-inline-end: auto }

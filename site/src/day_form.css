@@ -1,0 +1,2 @@
+p { margin: 0 }
+.day { max-width: 12rem }
