@@ -3,7 +3,7 @@ import time { Date }
 import ./cells { could_be_date, read_whole }
 import ./layout { Layout, layout_for, trimmed }
 import ./quoting { records_in }
-import ./sheet { likely_separators, ways_to_split }
+import ./sheet { normalized, separators, ways_to_split }
 
 // It has a layout if it's already taken for a header.
 pub data Heading { key line: Int, cells: List<Text>, layout: Layout? }
@@ -11,7 +11,7 @@ pub data Heading { key line: Int, cells: List<Text>, layout: Layout? }
 // A row of counts is never offered, since a header is neither saved nor shown as skipped.
 pub fn headings_in(text: Str, chosen: [Layout], today: Date) -> List<Heading> {
   var found = List<Heading>(), seen = Set<List<Text>>()
-  for record in records_in(sheet.plain(text), likely_separators) {
+  for record in records_in(normalized(text), separators) {
     ways = ways_to_split(record.text)
     layouts = ways.filter_map(cells => layout_for(cells, chosen))
     layout: read Layout? = layouts.first()

@@ -3,7 +3,12 @@ import csv
 import ./card { CardId }
 import ./cells { read_whole }
 import ./layout { Layout, layout_for, plain_layout }
-import ./quoting { Record, cut_outside_quotes, records_in, unquoted }
+import ./quoting { cut_outside_quotes, records_in, unquoted }
+
+pub const separators: List<csv.Separator> = ['\t', ',', ';', '|']
+
+const separator_set = ascii_set_where(c => separators.any(it => it == c))
+const padding_set = ascii_set_where(c => c == ' ' or separator_set.has(c))
 
 pub data Cell { column: Text, text: Text }
 
@@ -44,18 +49,18 @@ pub fn Row.cut_short(self, most: Int) -> List<Row> {
 }
 
 pub fn read_rows(text: Str, chosen: [Layout] = []) -> List<Row> {
-  cleaned = plain(text)
+  // No row goes missing. Each record of the whole text gives one, in order, unless it's blank, a
+  // comment or a header.
+  spec whole = text.replace("\u{feff}", "").replace("\r\n", "\n").replace("\r", "\n")
+  claim if separator_in(whole, chosen) returns mark {
+    result.map(row => row.line)
+      == records_in(whole, [mark]).filter(it => is_row(it.text, mark, chosen)).map(it => it.line)
+  }
+
+  cleaned = normalized(text)
   separator = separator_in(cleaned, chosen)
-  rows_from(records_in(cleaned, [separator]), separator, chosen)
-}
-
-fn rows_from(records: [Record], separator: csv.Separator, chosen: [Layout]) -> List<Row> {
-  // Each record gives one row, unless it's blank, a comment or a header.
-  claim result.map(row => row.line)
-    == records.filter(it => is_row(it.text, separator, chosen)).map(it => it.line)
-
   var layout = plain_layout, rows = List<Row>()
-  for record in records {
+  for record in records_in(cleaned, [separator]) {
     if record.text.is_blank() or is_comment(record.text) { continue }
     written = cut_outside_quotes(record.text, separator, [separator])
     if header_in(written, chosen) is some(header) {
@@ -69,10 +74,11 @@ fn rows_from(records: [Record], separator: csv.Separator, chosen: [Layout]) -> L
 }
 
 // Takes out byte order marks, and ends each line in a line feed.
-pub fn plain(text: Str) -> Text {
+pub fn normalized(text: Str) -> Text {
   text.replace("\u{feff}", "").replace("\r\n", "\n").replace("\r", "\n")
 }
 
+// Only the claim above calls this.
 fn is_row(record: Str, separator: csv.Separator, chosen: [Layout]) -> Bool {
   is_header = header_in(cut_outside_quotes(record, separator, [separator]), chosen) is not none
   not (record.is_blank() or is_comment(record) or is_header)
@@ -82,17 +88,15 @@ fn header_in(written: [Str], chosen: [Layout]) -> Layout? {
   layout_for(written.map(unquoted), chosen)
 }
 
-pub const likely_separators: List<csv.Separator> = ['\t', ',', ';', '|']
-
 // Headlines are full of punctuation, so it's the one that gives a header, or else the most counts.
 // A cell that's quoted between any of them has no say, since it may hold the others.
 fn separator_in(text: Str, chosen: [Layout]) -> csv.Separator {
-  records = records_in(text, likely_separators)
-  has_tabs = text.has('\t') and cut_outside_quotes(text, '\t', likely_separators).size > 1
+  records = records_in(text, separators)
+  has_tabs = text.has('\t') and cut_outside_quotes(text, '\t', separators).size > 1
   var best = if has_tabs { '\t' } else { csv.guess_separator(text) }, most = 0
-  for separator in likely_separators {
+  for separator in separators {
     if not text.has(separator) { continue }
-    table = records.map(it => cut_outside_quotes(it.text, separator, likely_separators))
+    table = records.map(it => cut_outside_quotes(it.text, separator, separators))
     if table.any(cells => header_in(cells, chosen) is not none) { return separator }
     found = table.count(cells => has_counts(read_row(plain_layout, 1, cells, separator)))
     if found > most { (best, most) = (separator, found) }
@@ -104,9 +108,9 @@ fn separator_in(text: Str, chosen: [Layout]) -> csv.Separator {
 // The record's cells by each separator that gives it enough for a header. Tabs leave no doubt.
 pub fn ways_to_split(record: Str) -> List<List<Text>> {
   var ways = List<List<Text>>()
-  for separator in likely_separators {
+  for separator in separators {
     if not record.has(separator) or is_comment(record) { continue }
-    cells = cut_outside_quotes(record, separator, likely_separators)
+    cells = cut_outside_quotes(record, separator, separators)
     if cells.size < plain_layout.header.size { continue }
     ways.push(cells.map(unquoted))
     if separator == '\t' { break }
@@ -119,9 +123,6 @@ fn has_counts(row: Row) -> Bool {
   read_whole(row.views) is not none and read_whole(row.clicks) is not none
 }
 
-const separators = ascii_set("\t,;|")
-const padding = ascii_set("\t,;| ")
-
 // Analytics exports often begin with comments, which a spreadsheet pads with empty cells. But a
 // headline can begin with # too, so a line that has a second cell is always read as a row.
 fn is_comment(line: Str) -> Bool {
@@ -132,33 +133,45 @@ fn is_comment(line: Str) -> Bool {
     }
   }
 
-  end = line.bytes.find_in(separators) else line.size
-  (line[..end] == "#" or line.starts_with("# ")) and line.bytes.skip(end, padding) == line.size
+  end = line.bytes.find_in(separator_set) else line.size
+  (line[..end] == "#" or line.starts_with("# ")) and line.bytes.skip(end, padding_set) == line.size
+}
+
+fn read_row(layout: Layout, line: Int, cut: [Str], separator: csv.Separator) -> Row {
+  claim result.line == line and result.id is none
+
+  given = cut[..size_without_padding(layout, cut, separator)]
+  var row = row_from_cells(layout, line, one_for_each_column(layout, given, separator))
+  if given.size > layout.header.size { row.joined_by = separator }
+  row
+}
+
+// An empty cell at the end is only padding if it can't be a last column that was left empty.
+fn size_without_padding(layout: Layout, cut: [Str], separator: csv.Separator) -> Int {
+  width = layout.header.size
+  is_padded = separator == '\t' or layout.main_columns().any(at => at + 1 == width)
+  var size: Int = cut.size
+  while is_padded and size > width and unquoted(cut[size - 1]).is_blank() { size -= 1 }
+  size
 }
 
 // Cells beyond the layout's width are taken to be a headline that has the separator in it. If
 // they were really a number such as 12,004, the headline won't be found, and the row is refused.
-fn read_row(layout: Layout, line: Int, cut: [Str], separator: csv.Separator) -> Row {
-  claim result.line == line and result.id is none
-
+fn one_for_each_column(layout: Layout, given: [Str], separator: csv.Separator) -> List<Text> {
   width = layout.header.size
-  var written = cut.map(it => "{it}")
-
-  // An empty cell at the end is only padding if it can't be a last column that was left empty.
-  is_padded = separator == '\t' or layout.main_columns().any(at => at + 1 == width)
-  while is_padded and written.size > width and unquoted(written[written.size - 1]).is_blank() {
-    written.pop()
-  }
-
-  var joined_by: csv.Separator? = none
+  var written = given.map(it => "{it}")
   if written.size > width {
-    joined_by = separator
     end = layout.headline + 1 + written.size - width
     written[layout.headline] = written[layout.headline..end].join("{Char(separator)}")
     written.remove_range(layout.headline + 1, end)
   }
 
   written.grow_by(width - written.size, "")
+  written
+}
+
+// Puts each column's cell in the field that the layout has it for.
+fn row_from_cells(layout: Layout, line: Int, written: [Text]) -> Row {
   cells = written.map(it => unquoted(it))
   var row = Row {
     line,
@@ -166,7 +179,6 @@ fn read_row(layout: Layout, line: Int, cut: [Str], separator: csv.Separator) -> 
     headline: "",
     views: cells[layout.views].trim(),
     clicks: cells[layout.clicks].trim(),
-    joined_by,
   }.with_headline(written[layout.headline])
 
   for at, column in layout.header {
