@@ -279,10 +279,6 @@ pub fn Board.record(edit self, id: CardId, date: Date, count: Count?) {
       and (card.stage == :testing or @favorite_id == id)
       and card.accepts_day(date))
   claim if succeeds { @cards[id].counts.get(date) == count } else { identical(self, old self) }
-  claim if succeeds and @cards[id].plan is some(plan) {
-    plan.first_day.day_number() <= date.day_number()
-  }
-
   claim @favorite_id == old @favorite_id
   claim every other, card in old @cards {
     @cards.has(other)

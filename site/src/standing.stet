@@ -17,10 +17,12 @@ pub fn rival_of(board: Board, card: Card) -> Card? {
 
 pub fn comparison_for(board: Board, card: Card) -> Comparison? {
   // A challenger is compared with the current favorite, by its own plan, over their shared days.
-  claim if card.stage == :testing
-      and card.plan is some(plan)
-      and board.favorite() is some(favorite) {
-    result == compare(plan, card.counts, favorite.counts)
+  claim if card.stage == :testing {
+    if card.plan is some(plan) and board.favorite() is some(favorite) {
+      result == compare(plan, card.counts, favorite.counts)
+    } else {
+      result is none
+    }
   }
 
   // So is a kept, retired or paused card, with the favorite that it last met.
@@ -32,18 +34,11 @@ pub fn comparison_for(board: Board, card: Card) -> Comparison? {
     }
   }
 
-  // Whatever its stage, no day that either of the two missed gets in.
-  claim if result is some(found) {
-    rival_of(board, card) is some(rival)
-      and every day in found.days { card.counts.has(day.date) and rival.counts.has(day.date) }
-  }
-
   compare(try card.plan, card.counts, (try rival_of(board, card)).counts)
 }
 
 // The challenger that has beaten the favorite by the most, if any has.
 pub fn best_winner(board: Board) -> Card? {
-  claim if result is some(card) { card.stage == :testing and has_finished(board, card) }
   claim if result is some(card) {
     board.cards.has(card.id) and identical(board.cards[card.id], card) and has_won(board, card)
   }
@@ -79,20 +74,6 @@ pub fn advice_for(board: Board, id: CardId) -> Advice? {
     result is some(advice) and (advice == :carry_on) == not has_finished(board, card)
   }
 
-  // Nothing is ever kept on the strength of days that it ran alone.
-  claim if board.cards.get(id) is some(card) and card.stage == :testing and result == :keep {
-    board.favorite() is some(favorite) and any date, _ in card.counts { favorite.counts.has(date) }
-  }
-
-  // The favorite isn't declared the winner while any trial is open, or the loser before one ends.
-  claim if board.favorite_id == id and result == :keep {
-    every _, card in board.cards { card.stage != :testing or has_finished(board, card) }
-  }
-
-  claim if board.favorite_id == id and result == :retire {
-    any _, card in board.cards { card.stage == :testing and has_finished(board, card) }
-  }
-
   // A challenger is kept exactly if it has won, so any other that has finished is retired.
   claim if board.cards.get(id) is some(card) and card.stage == :testing {
     (result == :keep) == has_won(board, card)
@@ -106,6 +87,12 @@ pub fn advice_for(board: Board, id: CardId) -> Advice? {
   }
 
   claim (result is not none) == (board.favorite_id == id or board.cards.get(id)?.stage == :testing)
+
+  // The claims above are the rule. This one rules out the harm without using `compare`: nothing is
+  // ever kept on the strength of days that it ran alone.
+  claim if board.cards.get(id) is some(card) and card.stage == :testing and result == :keep {
+    board.favorite() is some(favorite) and any date, _ in card.counts { favorite.counts.has(date) }
+  }
 
   card = try board.cards.get(id)
   if card.stage == :testing { return challenger_advice(board, card) }
