@@ -42,14 +42,14 @@ pub type Board {
   // No card has counts from before its trial's first day.
   claim every _, card in @cards {
     if card.plan is some(plan) {
-      every date, _ in card.counts { plan.first_day.day_number() <= date.day_number() }
+      every date, _ in card.counts { plan.first_day <= date }
     }
   }
   // Edited words have neither counts nor a trial from before their edit starts.
   claim every _, card in @cards {
     if card.edit_starts_on is some(edit_day) {
-      (every date, _ in card.counts { edit_day.day_number() <= date.day_number() })
-        and if card.plan is some(plan) { edit_day.day_number() <= plan.first_day.day_number() }
+      (every date, _ in card.counts { edit_day <= date })
+        and if card.plan is some(plan) { edit_day <= plan.first_day }
     }
   }
   // A rival is another card, and one that has already been made.
@@ -224,6 +224,7 @@ pub fn Board.keep(edit self, id: CardId) {
 pub fn Board.retire(edit self, id: CardId) {
   claim if succeeds { @cards[id].stage == :retired }
   claim every other, card in old @cards { other == id or @cards.get(other) == card }
+  claim old @favorite_id == id or @favorite_id == old @favorite_id
   claim if old @cards.get(id)?.stage == :testing {
     succeeds and @cards.values().count(card => card.stage == :testing) < @places
   }
@@ -348,6 +349,16 @@ pub fn Board.remove_name(edit self, name: Str, id: CardId) {
 // The first day that new words could take, if this card were edited today. Counts come by the day,
 // so today's may hold the old words' clicks, unless those never ran.
 pub fn Board.start_of_edit(self, card: Card, today: Date) -> Date {
+  claim every date: Date {
+    is_in_time = if @favorite_id == card.id or card.has_history() {
+      today < date
+    } else {
+      today <= date
+    }
+
+    (result <= date) == (is_in_time and card.had_words_on(date))
+  }
+
   if @favorite_id != card.id and not card.has_history() { return card.soonest_day(today) }
   card.soonest_day(today.plus_days(1) else panic("the calendar has ended"))
 }
@@ -434,6 +445,8 @@ pub fn Board.reword(edit self, id: CardId, words: Words, today: Date) -> CardId 
   }
 
   stage = @cards[id].stage
+  prove if stage is :testing | :draft { @favorite_id != id }
+  prove if stage == :testing { @favorite_id is not none and @cards[id].plan is not none }
   if stage is :testing | :draft { @retire(id) }
   var fresh = Card { id: @next_id, words, reworded_from: id, edit_starts_on: first_day }
   if stage == :testing and @cards[id].plan is some(plan) {

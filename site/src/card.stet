@@ -32,6 +32,7 @@ pub data Card {
   edit_starts_on: Date? = none,
 }
 
+// Saved boards and backups have this field under its first name, so they still open.
 pub Card is Json { edit_starts_on as "edited_on" }
 
 // Whether the card has a plan or counts, which belong to its present words.
@@ -41,7 +42,7 @@ pub fn Card.had_words_on(self, date: Date) -> Bool {
   claim result == not (@edit_starts_on is some(edit_day) and date < edit_day)
 
   edit_day = @edit_starts_on else return true
-  edit_day.day_number() <= date.day_number()
+  edit_day <= date
 }
 
 // The first day, from this one on, that belongs to the card's words.
@@ -54,7 +55,7 @@ pub fn Card.accepts_day(self, date: Date) -> Bool {
 
   if not @had_words_on(date) { return false }
   plan = @plan else return true
-  plan.first_day.day_number() <= date.day_number()
+  plan.first_day <= date
 }
 
 pub fn Card.letter(self) -> Text { letter_for(@id) }
