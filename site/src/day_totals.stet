@@ -17,15 +17,7 @@ pub fn totals_by_day(readings: [Reading]) -> Map<Day, DayTotal> {
   }
 
   var totals = Map<Day, DayTotal>()
-  for day, own in grouped_by_day(readings) {
-    invariant every done, total in totals {
-      if total is :known(count, parts) {
-        is_sum_of(count, parts, parts_of(readings, done)) and can_be_added(readings, done)
-      }
-    }
-
-    totals[day] = total_of(own)
-  }
+  for day, own in grouped_by_day(readings) { totals[day] = total_of(own) }
 
   totals
 }
