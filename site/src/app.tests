@@ -1,5 +1,8 @@
-import test_tabs { css, open_tab }
-import ./browsing { add_draft, choose, click_outside_dialog, letters_by_column }
+import test_tabs { css, open_tab, wait }
+import ./browsing {
+  add_draft, choose, click_outside_dialog, letters_by_column, on_card, paste_field, preview_results,
+  save_rows, verdict,
+}
 
 with test_tabs
 
@@ -63,4 +66,42 @@ test "clicking about at random never breaks the page" {
   tab = open_tab("/")
   if each(false, true) { tab.click("Start my own board") }
   tab.run_random_steps(120)
+}
+
+test "README.md's example gives the figures that it shows, on whatever day it's run" {
+  tab = open_tab("/")
+  is_next_day = each(false, true)
+  if is_next_day { wait(24h) }
+  tab.click("Start my own board")
+  for (words, letter, stage) in [("Fresh bread", "A", "kept"), ("Warm bread", "B", "testing")] {
+    tab.type("New headline", words)
+    tab.press("enter")
+    tab.drag(css("[data-card={letter}] h3"), css("[data-stage={stage}] .cards"))
+  }
+
+  tab.click("Other")
+  tab.type("Views for each headline", "2000")
+  tab.type("Shared days, at least", "2")
+  tab.type("First day", if is_next_day { "2027-03-01" } else { "2027-02-28" })
+  tab.click("Start the trial")
+
+  // The rows are indented, as they would be if they were copied from the file itself.
+  rows = [
+    "yesterday,Fresh bread,1000,40",
+    "yesterday,Warm bread,1000,60",
+    "today,Warm bread,1000,60",
+  ]
+  tab.click("Add counts")
+  tab.type(paste_field, rows.map(row => "       {row}\n").join(""))
+  expect preview_results(tab) == ["New", "New", "New"]
+  tab.click("Save 3 rows")
+  expect verdict(tab, "B") == "Continue | +50% | 95% range: +2% to +122%"
+  expect on_card(tab, "B", ".amounts, .left-out")
+    == "1,000 of 2,000 views each · 1 of 2 shared days | 1 day left out"
+
+  save_rows(tab, "today,A,1000,40")
+  expect verdict(tab, "B") == "Keep | +50% | 95% range: +14% to +98%"
+  expect on_card(tab, "A", ".advice") == "Retire" and tab.is_visible("Evidence for B")
+  tab.click("Keep B")
+  expect on_card(tab, "B", ".crown") == "Favorite"
 }
