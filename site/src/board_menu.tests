@@ -1,4 +1,4 @@
-import test_tabs { BrowserTab, css, open_tab }
+import test_tabs { css, open_tab }
 import ./browsing {
   add_draft, choose, from_board_menu, letters_by_column, on_card, save_rows, skip_reasons,
 }

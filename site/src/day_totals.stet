@@ -76,11 +76,7 @@ pub fn problem_for(gap: Gap, slot: Slot) -> Problem {
 }
 
 pub spec fn parts_of(readings: [Reading], day: Day) -> [Part] {
-  readings.flat_map(reading => if reading is :good(own, part, _) and own == day {
-    [part]
-  } else {
-    []
-  })
+  readings.flat_map(it => if it is :good(own, part, _) and own == day { [part] } else { [] })
 }
 
 // None of the day's rows is bad, and if one has no time, none is for a later hour.

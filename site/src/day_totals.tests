@@ -1,6 +1,6 @@
 import ./entry { Entry }
 import ./fixtures { count, march, record, report_header, small_board }
-import ./reviewing { changes, effects, march_entry, lines_for }
+import ./reviewing { changes, effects, lines_for, march_entry }
 import ./saving { rows_to_save }
 
 test "a repeated row counts once, and rows that disagree don't count at all" {

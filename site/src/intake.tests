@@ -3,7 +3,7 @@ import random
 import ./card { CardId, Words, tidy }
 import ./fixtures { count, march, record, report_header, small_board, usual_plan }
 import ./plan { Plan }
-import ./reviewing { board_of, changes, effects, march_entry, lines_for }
+import ./reviewing { board_of, changes, effects, lines_for, march_entry }
 import ./saving { save }
 
 test "a day that's already there is left, replaced or cleared" {
